@@ -1,0 +1,120 @@
+// From one stake's exposed lengths to how far the surface lowered around it.
+import json { Json }
+
+pub type Meters = Decimal(2)
+
+// The upper limit catches a length that was typed in centimeters.
+pub type Length = Meters where 0 <= it <= 20, "An exposed length is from 0 to 20 m."
+
+// What was written down for a stake at one visit. `found` is its exposed length on arrival, and if
+// it was then reset in a fresh hole, `fresh` is its length there. A length of none is missing.
+pub data Reading { found: Length? = none, is_reset: Bool = false, fresh: Length? = none }
+pub Reading is Json
+
+// The exposed length as the surveyor walked away.
+pub fn Reading.left(self) -> Length? {
+  if @is_reset { @fresh } else { @found }
+}
+
+// A stake's time in one hole, between the visits `from` and `to`.
+pub data Leg { from: Size, to: Size, start: Length, end: Length }
+
+pub fn Leg.lowering_cm(self) -> Int { @end.units - @start.units }
+
+// Why a stake gives no lowering for the season.
+pub type Fault =
+  | no_start(visit: Size)
+  | no_end(visit: Size)
+  | got_shorter(earlier: Size, visit: Size)
+
+// Splits the season at each reset, so that lengths from different holes are never compared.
+pub fn legs_of(readings: [Reading]) -> List<Leg> fails Fault {
+  require readings.size >= 2
+
+  // The legs run end to end from the first visit to the last, so no part of the season is lost.
+  claim if succeeds { is_chain(result, readings.size - 1) }
+  claim if succeeds {
+    every leg in result { is_one_hole(readings, leg) }
+  }
+
+  // Nothing ever counts as new ice.
+  claim if succeeds {
+    every leg in result { leg.lowering_cm() >= 0 }
+  }
+
+  // A sound record is never turned down.
+  claim if is_complete(readings) and never_gets_shorter(readings) { never fails }
+
+  var legs = List<Leg>(), from: Size = 0
+  for visit in 1..readings.size {
+    invariant is_chain(legs, from) and (visit < readings.size or from == readings.size - 1)
+    invariant from == 0 or from == readings.size - 1 or readings[from].is_reset
+    invariant every leg in legs { leg.lowering_cm() >= 0 }
+
+    if readings[visit].is_reset or visit == readings.size - 1 {
+      legs.push(leg_between(readings, from, visit))
+      from = visit
+    }
+  }
+
+  legs
+}
+
+// A missing reading in the middle of a leg does no harm, since only its two ends are subtracted.
+// But bare ice doesn't grow back, so a stake that gets shorter was reset unrecorded, or misread.
+fn leg_between(readings: [Reading], from: Size, to: Size) -> Leg fails Fault {
+  require from < to < readings.size
+  proved require stays_in_hole(readings, from, to)
+
+  start = readings[from].left() else fail Fault.no_start(from)
+  end = readings[to].found else fail Fault.no_end(to)
+  var earlier = from, longest = start
+  for visit in from + 1..=to {
+    invariant start <= longest and (visit <= to or longest == end)
+    invariant from <= earlier < visit and readings[earlier].left() == some(longest)
+
+    found = readings[visit].found else continue
+    if found < longest { fail Fault.got_shorter(earlier, visit) }
+    (earlier, longest) = (visit, found)
+  }
+
+  Leg { from, to, start, end }
+}
+
+pub spec fn is_chain(legs: [Leg], last: Int) -> Bool {
+  if legs.is_empty() { return last == 0 }
+  legs[0].from == 0
+    and legs[legs.size - 1].to == last
+    and every i in 1..legs.size { legs[i].from == legs[i - 1].to }
+}
+
+// Both of the leg's lengths were really written down, and the stake wasn't reset between them.
+pub spec fn is_one_hole(readings: [Reading], leg: Leg) -> Bool {
+  leg.from < leg.to < readings.size
+    and readings[leg.from].left() == some(leg.start)
+    and readings[leg.to].found == some(leg.end)
+    and stays_in_hole(readings, leg.from, leg.to)
+}
+
+spec fn stays_in_hole(readings: [Reading], from: Int, to: Int) -> Bool {
+  every visit, reading in readings { not (from < visit < to and reading.is_reset) }
+}
+
+// There's a length for both ends of the season, and for both sides of each reset within it.
+spec fn is_complete(readings: [Reading]) -> Bool {
+  last = readings.size - 1
+  every visit, reading in readings {
+    (if visit < last and (visit == 0 or reading.is_reset) { reading.left() is not none })
+      and (if visit > 0 and (visit == last or reading.is_reset) { reading.found is not none })
+  }
+}
+
+spec fn never_gets_shorter(readings: [Reading]) -> Bool {
+  every later, reading in readings {
+    every earlier in 0..later {
+      if readings[earlier].left() is some(before) and reading.found is some(after) {
+        before <= after or not stays_in_hole(readings, earlier, later)
+      }
+    }
+  }
+}

@@ -1,0 +1,54 @@
+const missed = Reading {}
+
+fn seen(found: Length) -> Reading { Reading { found } }
+fn reset(found: Length?, fresh: Length?) -> Reading { Reading { found, is_reset: true, fresh } }
+fn lowerings(readings: [Reading]) -> List<Int> { legs_of(readings).map(leg => leg.lowering_cm()) }
+
+test "the lowering before and after each reset is kept" {
+  expect lowerings([seen(0.40), seen(1.00), seen(2.50)]) == [210]
+  expect lowerings([seen(0.40), reset(3.10, 0.35), seen(2.00)]) == [270, 165]
+  expect lowerings([seen(0.40), reset(2.00, 0.10), reset(1.10, 3.00), seen(3.50)]) == [160, 100, 50]
+}
+
+test "a reset at either end of the season needs only the length that's inside it" {
+  expect lowerings([reset(none, 0.50), reset(2.00, none)]) == [150]
+}
+
+test "a missed visit is bridged if the stake stayed in its hole" {
+  expect lowerings([seen(0.40), missed, seen(2.50)]) == [210]
+}
+
+test "a length of zero is a reading, and a missing one is not" {
+  expect lowerings([seen(0), seen(2.50)]) == [250]
+  expect lowerings([missed, seen(2.50)]) fails Fault.no_start(0)
+  expect lowerings([seen(0.40), seen(1.00), missed]) fails Fault.no_end(2)
+  expect lowerings([seen(0.40), reset(none, 0.30), seen(2.00)]) fails Fault.no_end(1)
+  expect lowerings([seen(0.40), reset(3.10, none), seen(2.00)]) fails Fault.no_start(1)
+}
+
+test "a stake that gets shorter with no reset is refused, even if it ends longer than it began" {
+  expect lowerings([seen(0.40), seen(3.10), missed, seen(2.00)]) fails Fault.got_shorter(1, 3)
+}
+
+fn length(cm: Int) -> Length {
+  Length.of(Meters.units(cm)) else panic("the stake is too long")
+}
+
+// Each step is the true melt since the last visit, and the length that the stake is reset to.
+test "however a stake is reset, its legs add up to the true melt" (
+  first: u8,
+  steps: [(u8, u8?); 6],
+) {
+  var exposed = Int(first), readings: List<Reading> = [seen(length(first))]
+  for (melt, fresh) in steps {
+    exposed += melt
+    if fresh is some(cm) {
+      readings.push(reset(length(exposed), length(cm)))
+      exposed = cm
+    } else {
+      readings.push(seen(length(exposed)))
+    }
+  }
+
+  expect lowerings(readings).sum() == steps.sum(step => Int(step.0))
+}
