@@ -1,0 +1,47 @@
+// What each stake says about the season by itself: its lowering, and the water that stands for.
+import ./means
+import ./readings { Fault, Leg }
+import ./survey { Density, Stake, Survey }
+
+pub data Melt { legs: List<Leg>, lowering_cm: Int, water_mm: Int }
+pub type Season = known(Melt) | unknown(Fault)
+
+pub fn season_of(stake: Stake, density: Density) -> Season {
+  require stake.readings.size >= 2
+
+  claim (result is :known(_)) == readings.legs_of(stake.readings) succeeds
+  claim if result is :known(melt) {
+    melt.legs == readings.legs_of(stake.readings)
+      and melt.lowering_cm == melt.legs.sum(leg => leg.lowering_cm())
+  }
+
+  // A stake never gains ice, and never yields a greater depth of water than it lost of ice.
+  claim if result is :known(melt) { 0 <= melt.water_mm <= 10 * melt.lowering_cm }
+
+  legs = readings.legs_of(stake.readings) catch fault { return :unknown(fault) }
+  lowering_cm = legs.sum(leg => leg.lowering_cm())
+
+  // A centimeter of ice at 900 kg/m³ melts to 9 mm of water.
+  :known(Melt { legs, lowering_cm, water_mm: means.nearest(lowering_cm * density, 100) })
+}
+
+// A stake whose loss for the whole season is known. Only these reach the glacier's mean.
+pub data Point { id: Int, elevation: Int, water_mm: Int }
+
+pub fn point_of(stake: Stake, density: Density) -> Point? {
+  require stake.readings.size >= 2
+
+  :known(melt) = season_of(stake, density) else return none
+  Point { id: stake.id, elevation: stake.elevation, water_mm: melt.water_mm }
+}
+
+pub fn points_in_use(survey: Survey) -> List<Point> {
+  // A stake that's off, or that lacks a reading it needs, has no value at all in the mean.
+  claim every point in result {
+    any stake in survey.stakes {
+      stake.id == point.id and stake.is_on and readings.legs_of(stake.readings) succeeds
+    }
+  }
+
+  survey.stakes.filter(stake => stake.is_on).filter_map(stake => point_of(stake, survey.density))
+}

@@ -1,0 +1,47 @@
+// Everything that the surveyor wrote down. All else on the page is worked out from this.
+import json { Json }
+import time { Date }
+import ./ground { Elevation }
+import ./readings { Reading }
+
+pub type Density = Int
+  where 300 <= it <= 1000, "A density is a whole number from 300 to 1000 kg/m³."
+
+pub type BandHeight = Int where 5 <= it <= 1000, "A band is a whole number from 5 to 1000 m high."
+pub type Thousandths = Decimal(3)
+pub type Area = Thousandths where 0 <= it <= 10_000, "A band's area is from 0 to 10000 km²."
+
+pub data Stake {
+  key id: Int,
+  name: Text,
+  elevation: Elevation,
+  readings: List<Reading>,
+  is_on: Bool = true,
+  is_leaning: Bool = false,
+}
+
+// The bands are all one height and are stacked from the glacier's foot, so none can overlap or
+// leave a gap.
+pub data Bands { foot: Elevation, height: BandHeight, areas: List<Area> } where not areas.is_empty()
+
+pub fn Bands.low(self, band: Size) -> Int { @foot + band * @height }
+pub fn Bands.high(self, band: Size) -> Int { @low(band) + @height }
+pub fn Bands.head(self) -> Int { @low(@areas.size) }
+
+// In thousandths of a km².
+pub fn Bands.total_area(self) -> Int { @areas.sum(area => area.units) }
+
+pub data Survey {
+  glacier: Text,
+  density: Density,
+  visits: List<Date>,
+  stakes: List<Stake>,
+  bands: Bands,
+}
+  where visits.size >= 2
+    and stakes.all(stake => stake.readings.size == visits.size)
+    and stakes.all(stake => stakes.count(other => other.id == stake.id) == 1)
+
+pub Survey is Json
+
+pub fn Survey.stake(self, id: Int) -> Stake? { @stakes.first_where(stake => stake.id == id) }
