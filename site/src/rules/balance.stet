@@ -1,0 +1,112 @@
+// From the stakes' losses to the whole glacier's, band by band.
+import ./ground
+import ./means
+import ./melt { Point }
+import ./survey { Bands }
+
+// The ground that one stake covers. Stakes at the same elevation share theirs, and are averaged.
+pub data Reach { low: Int, high: Int, stakes: List<Int>, water_mm: Int }
+
+// A band is measured if it has a stake in use. Otherwise it's an estimate, from stakes on both
+// sides of it or, less safely, on only one.
+pub type Basis = measured | between | beyond
+
+// `meters` says how much of the band's height lies in each reach.
+pub data BandLoss { meters: List<Int>, basis: Basis, loss_mm: Int }
+
+pub type Balance {
+  pub readonly reaches: List<Reach>,
+  pub readonly bands: List<BandLoss>,
+  pub readonly contributions_mm: List<Int>,
+  pub readonly loss_mm: Int,
+}
+  claim @contributions_mm.size == @bands.size and @contributions_mm.sum() == @loss_mm
+
+pub fn balance_of(points: [Point], bands: Bands) -> Balance? {
+  // One stake is enough for an answer. With none there's no answer, rather than a loss of zero.
+  claim (result is none) == (points.is_empty() or bands.total_area() <= 0)
+  claim if result is some(balance) { is_covered(balance.reaches, bands) }
+  claim if result is some(balance) {
+    balance.bands.size == bands.areas.size and every i, band in balance.bands {
+      band.meters.sum() == bands.height
+        and (band.basis == :measured)
+          == (any point in points { bands.low(i) <= point.elevation < bands.high(i) })
+    }
+  }
+
+  if points.is_empty() or bands.total_area() <= 0 { return none }
+  levels = levels_of(points)
+  borders = ground.borders(levels, bands.foot, bands.head())
+  reaches =
+    List.filled_by(levels.size, i => reach_at(points, levels[i], borders[i], borders[i + 1]))
+  losses = List.filled_by(bands.areas.size, i => {
+    band_loss(points, reaches, borders, bands.low(i), bands.high(i))
+  })
+
+  volumes = List.filled_by(losses.size, i => losses[i].loss_mm * bands.areas[i].units)
+  Balance {
+    reaches,
+    bands: losses,
+    contributions_mm: means.divide_each(volumes, bands.total_area()),
+    loss_mm: means.nearest(volumes.sum(), bands.total_area()),
+  }
+}
+
+// The reaches run from the glacier's foot to its head with no gap or overlap, and each has a stake.
+pub spec fn is_covered(reaches: [Reach], bands: Bands) -> Bool {
+  not reaches.is_empty()
+    and reaches[0].low == bands.foot
+    and reaches[reaches.size - 1].high == bands.head()
+    and (every i in 1..reaches.size { reaches[i].low == reaches[i - 1].high })
+    and every reach in reaches { reach.low <= reach.high and not reach.stakes.is_empty() }
+}
+
+fn levels_of(points: [Point]) -> List<Int> {
+  claim result.is_empty() == points.is_empty() and ground.is_ascending(result)
+  claim every level in result {
+    any point in points { point.elevation == level }
+  }
+
+  var levels = List<Int>()
+  for point in points {
+    if not levels.has(point.elevation) { levels.push(point.elevation) }
+  }
+
+  levels.sorted()
+}
+
+fn reach_at(points: [Point], level: Int, low: Int, high: Int) -> Reach {
+  proved require any point in points { point.elevation == level }
+  claim result.low == low and result.high == high and not result.stakes.is_empty()
+
+  here = points.filter(point => point.elevation == level)
+  water_mm = means.nearest(here.sum(point => point.water_mm), here.size)
+  Reach { low, high, stakes: here.map(point => point.id), water_mm }
+}
+
+fn band_loss(points: [Point], reaches: [Reach], borders: [Int], low: Int, high: Int) -> BandLoss {
+  proved require ground.is_ascending(borders)
+
+  meters = ground.overlaps(borders, low, high)
+  weighted = List.filled_by(reaches.size, i => meters[i] * reaches[i].water_mm)
+  loss_mm = means.nearest(weighted.sum(), high - low)
+  BandLoss { meters, basis: basis_of(points, low, high), loss_mm }
+}
+
+fn basis_of(points: [Point], low: Int, high: Int) -> Basis {
+  if points.any(point => low <= point.elevation < high) { return :measured }
+  has_below = points.any(point => point.elevation < low)
+  has_above = points.any(point => point.elevation >= high)
+  if has_below and has_above { :between } else { :beyond }
+}
+
+pub fn Balance.reach_of(self, stake: Int) -> Reach? {
+  @reaches.first_where(reach => reach.stakes.has(stake))
+}
+
+// The fraction of the glacier's area that a stake stands for, which is its weight in the mean.
+pub fn Balance.weight_of(self, stake: Int, bands: Bands) -> F64 {
+  at = @reaches.find_where(reach => reach.stakes.has(stake)) else return 0.0
+  covered = List.filled_by(@bands.size, i => @bands[i].meters[at] * bands.areas[i].units)
+  F64(covered.sum()) / F64(bands.height * bands.total_area() * @reaches[at].stakes.size)
+}

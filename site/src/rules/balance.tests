@@ -1,0 +1,65 @@
+import ./sample
+import ./survey { Area, Thousandths }
+
+const three_bands = Bands { foot: 1000, height: 100, areas: [1, 2, 1] }
+
+fn point(id: Int, elevation: Int, water_mm: Int) -> Point { Point { id, elevation, water_mm } }
+
+fn worked(points: [Point], bands: Bands) -> Balance {
+  balance_of(points, bands) else panic("there should be an answer")
+}
+
+test "the sample's balance is the one that was worked out by hand" {
+  season = sample.survey()
+  balance = worked(melt.points_in_use(season), season.bands)
+  expect balance.reaches.map(reach => reach.high) == [2500, 2605, 2705, 2815, 2960, 3200]
+  expect balance.bands.map(band => band.loss_mm) == [4590, 3870, 3272, 3411, 2120, 1530, 990, 990]
+  expect balance.contributions_mm == [294, 395, 484, 655, 394, 236, 103, 49]
+  expect balance.loss_mm == 2610
+}
+
+test "a band with no stake is an estimate, between stakes or beyond them" {
+  expect worked([point(1, 1000, 9), point(2, 1200, 3)], three_bands).bands.map(band => band.basis)
+    == [:measured, :between, :measured]
+  expect worked([point(1, 1100, 9)], three_bands).bands.map(band => band.basis)
+    == [:beyond, :measured, :beyond]
+}
+
+test "stakes at one elevation count equally" {
+  balance = worked([point(1, 1100, 1000), point(2, 1100, 5000), point(3, 1100, 3300)], three_bands)
+  expect balance.loss_mm == 3100
+  expect [1, 2, 3].all(id => balance.weight_of(id, three_bands) == 1.0 / 3.0)
+}
+
+test "there's no answer without a stake, or without any area" {
+  expect balance_of([], three_bands) is none
+  expect balance_of([point(1, 1100, 9)], Bands { ..three_bands, areas: [0] }) is none
+}
+
+// Walks up the glacier a meter at a time, asking which stakes are nearest. A tie goes uphill.
+fn walked_loss(points: [Point], bands: Bands) -> F64 {
+  var total = 0.0
+  for meter in bands.foot..bands.head() {
+    closest = points.min_by(it => ((2 * meter + 1 - 2 * it.elevation).abs(), -it.elevation))
+    level = points.filter(it => it.elevation == closest?.elevation)
+    area = bands.areas[(meter - bands.foot) / bands.height].units
+    total += F64(level.sum(it => it.water_mm) * area) / F64(level.size)
+  }
+
+  total / F64(bands.height * bands.total_area())
+}
+
+test "the loss matches a slow walk, and lies among the stakes' own" (
+  stakes: List<(u8, u16)>,
+  areas: [u8; 5],
+) {
+  points = List.filled_by(stakes.size, i => point(i, stakes[i].0, stakes[i].1))
+  bands = Bands { foot: 20, height: 40, areas: areas.map(units => Area(Thousandths.units(units))) }
+  balance = balance_of(points, bands) else return
+
+  // A reach, a band and the mean are each rounded by up to half a millimeter.
+  expect (F64(balance.loss_mm) - walked_loss(points, bands)).abs() <= 1.5
+  expect points.any(it => it.water_mm <= balance.loss_mm)
+  expect points.any(it => it.water_mm >= balance.loss_mm)
+  expect worked(points.reversed(), bands).loss_mm == balance.loss_mm
+}
