@@ -20,6 +20,9 @@ pub data Stake {
   is_leaning: Bool = false,
 }
 
+// Which of the style sheet's eight colors the stake has.
+pub fn Stake.tint(self) -> Int { @id.floor_mod(8) }
+
 // The bands are all one height and are stacked from the glacier's foot, so none can overlap or
 // leave a gap.
 pub data Bands { foot: Elevation, height: BandHeight, areas: List<Area> } where not areas.is_empty()

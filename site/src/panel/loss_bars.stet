@@ -1,0 +1,37 @@
+// Each band's loss hangs under the profile. A bar is as wide as the band's area, so the ink in it
+// is what the band contributes.
+import ../book
+import ../rules/format
+import ./scene
+
+const top = 440.0
+const deepest = 84.0
+
+pub view LossBars() {
+  balance = book.worked.balance else return
+  bands = book.survey.bands
+  per_mm = deepest / F64(max(1, balance.bands.map(band => band.loss_mm).max() else 1))
+  mean_y = top + F64(balance.loss_mm) * per_mm
+
+  <text class="caption" x={scene.left} y={top - 8.0}>"Loss in each band, m w.e."</text>
+  <text class="caption" x={scene.right} y={top - 8.0} text-anchor="end">
+    "Hatched bands are estimated"
+  </text>
+  for i, band in balance.bands key i {
+    span = scene.span(bands, bands.low(i), bands.high(i))
+    depth = F64(band.loss_mm) * per_mm
+    <g class="bar" data-band={i}>
+      <rect class="water" x={span.x} y={top} width={span.width} height={depth}/>
+      if band.basis != :measured {
+        <rect fill="url(#hatch)" x={span.x} y={top} width={span.width} height={depth}/>
+      }
+      if span.width >= 29.0 {
+        <text x={span.middle()} y={top + 13.0}>{format.from_mm(band.loss_mm)}</text>
+      }
+    </g>
+  }
+  <g class="mean" style.translate="0 {mean_y}px">
+    <line x1={scene.left} x2={scene.right + 4.0}/>
+    <text x={scene.right + 9.0} y="4">"mean"</text>
+  </g>
+}

@@ -1,0 +1,31 @@
+.panel {
+  display: flex;
+  flex-direction: column;
+  gap: 0.5rem;
+  padding: 1.5rem 1.75rem 1.25rem;
+  color: #dbe9f8;
+  background: radial-gradient(90% 55% at 62% 36%, #12305a, transparent), var(--night);
+  print-color-adjust: exact;
+}
+
+p { margin: 0; }
+.answer { color: var(--mist); font-size: 1.05rem; line-height: 3.75rem; }
+
+.answer strong {
+  color: white;
+  font: 400 3.4rem / 1 var(--font-sans);
+  letter-spacing: -0.03em;
+  text-shadow: 0 0 28px #5cc8ff99;
+}
+
+.answer .none { font-size: 2.2rem; }
+#standing { color: var(--mist); }
+#standing b { padding: 0.15em 0.55em; border-radius: 1em; color: var(--night); background: #bfeaff; }
+
+@media screen and (min-width: 64rem) {
+  .panel { position: sticky; top: 0; height: 100dvh; }
+}
+
+@media (max-width: 40rem) {
+  .panel { padding-inline: 1rem; }
+}

@@ -1,0 +1,50 @@
+import test_tabs { BrowserTab, css, open_tab }
+
+with test_tabs
+
+fn pixels(tab: BrowserTab, selector: Str, name: Str) -> Text {
+  (tab.attribute(css(selector), name)?.to_float() else panic("it isn't a number")).to_fixed(1)
+}
+
+// Where a stake's ground starts and how wide it is. The glacier's 5 km² run from 16 to 616.
+fn ground(tab: BrowserTab, stake: Int) -> Text {
+  patch = ".ribbon[data-stake='{stake}'] rect"
+  "{pixels(tab, patch, "x")} + {pixels(tab, patch, "width")}"
+}
+
+fn hatched(tab: BrowserTab) -> List<Int> {
+  [0, 1, 2, 3, 4, 5, 6, 7].filter(band => tab.count(css(".estimated[data-band='{band}']")) == 1)
+}
+
+test "the panel opens on the sample's loss, with a bar for each band" {
+  tab = open_tab("/")
+  expect tab.texts(css("#loss")) == ["2.610"]
+  expect tab.texts(css("#standing")) == ["13.05 million m³ of water, from 5.000 km² of ice"]
+  expect tab.texts(css(".bar text"))
+    == ["4.590", "3.870", "3.272", "3.411", "2.120", "1.530", "0.990", "0.990"]
+  expect pixels(tab, ".bar[data-band='5'] .water", "height") == "28.0"
+  expect pixels(tab, ".bar[data-band='5'] .water", "width") == "92.4"
+  expect hatched(tab) == [5, 7]
+}
+
+test "a stake's neighbors stretch over its ground while it's off" {
+  tab = open_tab("/")
+  expect [3, 4, 5].map(id => ground(tab, id)) == ["120.0 + 90.1", "210.2 + 126.2", "336.3 + 150.3"]
+  tab.click("S4 on the profile")
+  expect [3, 4, 5].map(id => ground(tab, id)) == ["120.0 + 153.5", "273.5 + 0.0", "273.5 + 213.1"]
+  expect hatched(tab) == [3, 5, 7]
+  expect tab.texts(css("#loss")) == ["2.431"]
+  expect tab.texts(css("#standing")) == ["−0.179 with S4 off, from 2.610"]
+  tab.press_in("S4 on the profile", "space")
+  expect tab.texts(css("#loss")) == ["2.610"]
+}
+
+test "one stake covers the whole glacier, and with none there's no answer" {
+  tab = open_tab("/")
+  for id in 1..=5 { tab.click("S{id} on the profile") }
+  expect ground(tab, 7) == "16.0 + 600.0"
+  expect tab.texts(css("#loss")) == ["0.990"]
+  tab.click("S7 on the profile")
+  expect tab.texts(css("#loss")) == ["No answer yet"]
+  expect tab.is_visible("Every stake with a whole season is off. Switch one on.")
+}

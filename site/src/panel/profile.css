@@ -1,0 +1,30 @@
+svg { flex: 1 1 auto; width: 100%; min-height: 0; overflow: visible; user-select: none; }
+polyline { fill: none; stroke-linejoin: round; stroke-linecap: round; }
+
+.ridge { opacity: 0.7; }
+.contour { stroke: #9cc3f0; stroke-opacity: 0.1; }
+.ice { fill: #bfeaff; filter: drop-shadow(0 0 22px #3fb4ffcc); }
+.patch { fill: var(--tint); opacity: 0.62; }
+.shade { stroke: #0b56b8; stroke-width: 56; opacity: 0.85; filter: blur(14px); }
+.flow-line { stroke: white; stroke-opacity: 0.35; }
+.surface { stroke: white; stroke-width: 2.2; filter: drop-shadow(0 0 5px #aee6ff); }
+
+.patch, .ribbon rect { transition: x var(--glide), width var(--glide); }
+.ribbon rect { fill: var(--tint); }
+.ribbon text { transition: translate var(--glide); }
+.ribbon text, .pole text { fill: var(--night); font-size: 13px; font-weight: 700; text-anchor: middle; }
+
+.pole { cursor: pointer; outline: none; filter: drop-shadow(0 0 5px var(--tint)); }
+.pole * { transition: fill 0.3s, stroke 0.3s; }
+.pole line { stroke: var(--tint); stroke-width: 2; }
+.pole .grip { stroke: transparent; stroke-width: 30; stroke-linecap: butt; }
+.pole circle { fill: white; }
+.pole rect { fill: var(--tint); stroke: var(--tint); stroke-width: 1.5; }
+
+.pole.unknown, .pole[aria-checked="false"] { filter: none; }
+.pole[aria-checked="false"] { --tint: #7f93ad; }
+.pole[aria-checked="false"] text { text-decoration: line-through; }
+.pole:is(.unknown, [aria-checked="false"]) :is(rect, circle) { fill: var(--night); }
+.pole:is(.unknown, [aria-checked="false"]) text { fill: var(--tint); }
+.pole.unknown :is(rect, line) { stroke-dasharray: 3 3; }
+.pole:is(:hover, :focus-visible) rect { stroke: white; stroke-width: 3; }

@@ -1,0 +1,145 @@
+// The glacier from the side, with its stakes and the ground that each one covers.
+import ../book
+import ../rules/survey { Stake }
+import ./loss_bars { LossBars }
+import ./scene { Pole, Span }
+
+const ribbon_y = 384.0
+const ribbon_height = 24.0
+
+data Patch { stake: Stake, span: Span }
+
+live bands = book.survey.bands
+
+// A stake that's out of use keeps a patch of no width, for its neighbors to close over.
+live patches = {
+  var x = scene.left
+  book.worked.stakes_uphill().map(stake => {
+    weight = book.worked.balance?.weight_of(stake.id, @bands) else 0.0
+    span = Span { x, width: weight * (scene.right - scene.left) }
+    x += span.width
+    Patch { stake, span }
+  })
+}
+
+pub view Profile() {
+  <svg viewBox="0 0 {scene.width} {scene.height}" role="group" aria-label="Profile of the glacier">
+    <Backdrop/>
+    <Ice/>
+    <Ribbon/>
+    <LossBars/>
+    for pole in scene.poles(@bands, book.worked.stakes_uphill()) key pole.stake.id {
+      <StakePole pole={pole}/>
+    }
+  </svg>
+}
+
+view Backdrop() {
+  <linearGradient id="rock" x1="0" y1="0" x2="0" y2="1">
+    <stop offset="0" stop-color="#27395c"/>
+    <stop offset="1" stop-color="#27395c" stop-opacity="0"/>
+  </linearGradient>
+  <path
+    class="ridge"
+    fill="url(#rock)"
+    d="M16 250l44-52 22 17 58-83 30 36 24-14 52-74 36 52 26-18 30 24 66-98 34 44 22-12 58-56 44 38 24-16 30 16v308H16z"
+  />
+  for elevation in scene.ticks(@bands) {
+    y = scene.y_at(@bands, elevation)
+    <line class="contour" x1={scene.left} x2={scene.right + 4.0} y1={y} y2={y}/>
+    <text class="caption" x={scene.right + 9.0} y={y + 4.0}>"{elevation} m"</text>
+  }
+  <polygon fill="url(#rock)" points={scene.rock_outline(@bands)}/>
+}
+
+view Ice() {
+  live outline = scene.ice_outline(@bands)
+
+  <clipPath id="ice"><polygon points={@outline}/></clipPath>
+  <pattern
+    id="hatch"
+    width="7"
+    height="7"
+    patternUnits="userSpaceOnUse"
+    patternTransform="rotate(-35)"
+  >
+    <rect width="2.5" height="7" fill="#07101f" fill-opacity="0.42"/>
+  </pattern>
+  <polygon class="ice" points={@outline}/>
+  <g clip-path="url(#ice)">
+    for patch in @patches key patch.stake.id {
+      <rect
+        class="patch tint-{patch.stake.tint()}"
+        x={patch.span.x}
+        width={patch.span.width}
+        height={scene.height}
+      />
+    }
+    <polyline class="shade" points={scene.layer(@bands, 1.0).join(" ")}/>
+    for line in 1..=3 {
+      <polyline class="flow-line" points={scene.layer(@bands, F64(line) / 4.0).join(" ")}/>
+    }
+    <EstimatedBands/>
+  </g>
+  <polyline class="surface" points={scene.layer(@bands, 0.0).join(" ")}/>
+}
+
+view EstimatedBands() {
+  balance = book.worked.balance else return
+
+  for i, band in balance.bands key i {
+    if band.basis == :measured { continue }
+    span = scene.span(@bands, @bands.low(i), @bands.high(i))
+    <rect
+      class="estimated"
+      data-band={i}
+      fill="url(#hatch)"
+      x={span.x}
+      width={span.width}
+      height={scene.height}
+    />
+  }
+}
+
+view Ribbon() {
+  <text class="caption" x={scene.left} y={ribbon_y - 8.0}>
+    "Ground that each stake covers, by area"
+  </text>
+  for patch in @patches key patch.stake.id {
+    <g class="ribbon tint-{patch.stake.tint()}" data-stake={patch.stake.id}>
+      <rect x={patch.span.x} y={ribbon_y} width={patch.span.width} height={ribbon_height}/>
+      if patch.span.width > 30.0 {
+        <text y={ribbon_y + 16.5} style.translate="{patch.span.middle()}px">
+          {patch.stake.name}
+        </text>
+      }
+    </g>
+  }
+}
+
+view StakePole(pole: Pole) {
+  fn switch() { book.switch_stake(pole.stake.id, not pole.stake.is_on) }
+
+  stake = pole.stake
+  tag_x = pole.x - if stake.is_leaning { 15.0 } else { 0.0 }
+  tag_y = pole.y - pole.length
+  tag_width = 16.0 + 8.0 * F64(stake.name.char_count())
+
+  <g
+    class="pole tint-{stake.tint()}"
+    class.unknown={book.worked.melt(stake.id) is none}
+    role="switch"
+    tabindex="0"
+    aria-checked={stake.is_on}
+    aria-label="{stake.name} on the profile"
+    on.click={switch()}
+    on.keydown.enter={switch()}
+    on.keydown.space.prevent={switch()}
+  >
+    <line class="grip" x1={pole.x} y1={pole.y} x2={tag_x} y2={tag_y}/>
+    <line x1={pole.x} y1={pole.y} x2={tag_x} y2={tag_y}/>
+    <circle cx={pole.x} cy={pole.y} r="3.5"/>
+    <rect x={tag_x - tag_width / 2.0} y={tag_y - 11.0} width={tag_width} height="22" rx="11"/>
+    <text x={tag_x} y={tag_y + 4.5}>{stake.name}</text>
+  </g>
+}

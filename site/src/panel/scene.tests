@@ -1,0 +1,12 @@
+const bands = Bands { foot: 1000, height: 100, areas: [1, 0, 3] }
+
+test "width follows area, and height follows elevation" {
+  expect [900, 1050, 1100, 1200, 1300, 1400].map(it => x_at(bands, it))
+    == [16.0, 91.0, 166.0, 166.0, 616.0, 616.0]
+  expect [1000, 1100, 1300].map(it => y_at(bands, it)) == [322.0, 232.0, 52.0]
+}
+
+test "the tags of stakes in one place stay apart, and inside the picture" {
+  crowd = List.filled_by(4, id => Stake { id, name: "S", elevation: 1260, readings: [] })
+  expect poles(bands, crowd).map(pole => pole.y - pole.length) == [50.0, 22.0, 116.0, 144.0]
+}

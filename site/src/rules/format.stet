@@ -1,0 +1,16 @@
+// How each kind of number is written on the page.
+import ./readings { Meters }
+import ./survey { Bands, Thousandths }
+
+pub fn from_cm(cm: Int) -> Text { Meters.units(cm).text() }
+pub fn from_mm(mm: Int) -> Text { Thousandths.units(mm).text() }
+pub fn total_area(bands: Bands) -> Text { Thousandths.units(bands.total_area()).text() }
+pub fn percent(fraction: F64) -> Text { "{(fraction * 100.0).to_fixed(1)}%" }
+pub fn band(bands: Bands, index: Size) -> Text { "{bands.low(index)}–{bands.high(index)} m" }
+
+pub fn shift(mm: Int) -> Text {
+  sign = if mm > 0 { "+" } else if mm < 0 { "−" } else { "" }
+  "{sign}{from_mm(mm.abs())}"
+}
+
+expect [shift(194), shift(-7), shift(0)] == ["+0.194", "−0.007", "0.000"]
