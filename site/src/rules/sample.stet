@@ -34,6 +34,9 @@ fn stake(id: Int, elevation: ground.Elevation, readings: [Reading; 4]) -> Stake 
   Stake { id, name: "S{id}", elevation, readings }
 }
 
-fn day(month: Int, number: Int) -> Date { Date.of(2026, month, number) else panic("that's a date") }
+pub fn day(month: Int, number: Int) -> Date {
+  Date.of(2026, month, number) else panic("that's a date")
+}
+
 fn seen(found: Length) -> Reading { Reading { found } }
 fn reset(found: Length, fresh: Length) -> Reading { Reading { found, is_reset: true, fresh } }

@@ -42,9 +42,18 @@ pub data Survey {
   bands: Bands,
 }
   where visits.size >= 2
+    and are_in_order(visits)
     and stakes.all(stake => stake.readings.size == visits.size)
     and stakes.all(stake => stakes.count(other => other.id == stake.id) == 1)
 
 pub Survey is Json
 
 pub fn Survey.stake(self, id: Int) -> Stake? { @stakes.first_where(stake => stake.id == id) }
+
+pub fn are_in_order(visits: [Date]) -> Bool {
+  for i in 1..visits.size {
+    if visits[i - 1] >= visits[i] { return false }
+  }
+
+  true
+}

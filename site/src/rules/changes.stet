@@ -1,0 +1,163 @@
+// Every edit that can be made to a survey, and the reasons for turning one down.
+import time { Date }
+import unicode
+import ./ground { Elevation }
+import ./readings { Length, Reading }
+import ./survey { Area, BandHeight, Bands, Density, Stake, Survey, are_in_order }
+
+// A stake's name has to fit on its tag in the profile.
+const longest_name = 10
+
+pub type End = foot | head
+
+pub type Change =
+  | name_glacier(Text)
+  | set_density(Density)
+  | add_stake
+  | remove_stake(id: Int)
+  | name_stake(id: Int, name: Text)
+  | set_elevation(id: Int, elevation: Elevation)
+  | switch_stake(id: Int, is_on: Bool)
+  | mark_leaning(id: Int, is_leaning: Bool)
+  | set_found(id: Int, visit: Size, length: Length?)
+  | set_fresh(id: Int, visit: Size, length: Length?)
+  | mark_reset(id: Int, visit: Size, is_reset: Bool)
+  | add_visit(Date)
+  | move_visit(visit: Size, date: Date)
+  | remove_visit(visit: Size)
+  | set_foot(Elevation)
+  | set_band_height(BandHeight)
+  | set_area(band: Size, area: Area)
+  | add_band(End)
+  | remove_band(End)
+
+pub table Refusal | message: Str {
+  gone            | "That's no longer in the survey."
+  bad_name        | "A stake's name has 1 to 10 characters."
+  name_taken      | "Another stake has that name."
+  date_taken      | "There's already a visit on that day."
+  out_of_order    | "A visit has to stay between the ones before and after it."
+  too_few_visits  | "A season needs at least two visits."
+  holds_reset     | "A stake was reset on that visit. Without it, the reset would look like new ice."
+  last_band       | "The glacier needs at least one band."
+  below_sea_level | "That band would be below sea level."
+  too_high        | "The glacier's foot can't be that high."
+}
+
+// A survey's parts while an edit is under way, when they needn't yet agree with each other.
+data Draft {
+  glacier: Text,
+  density: Density,
+  visits: List<Date>,
+  stakes: List<Stake>,
+  bands: Bands,
+}
+
+pub fn changed(survey: Survey, change: Change) -> Survey fails Refusal {
+  Survey { glacier, density, visits, stakes, bands } = copy survey
+  var draft = Draft { glacier, density, visits, stakes, bands }
+  draft.apply(change)
+  draft.finish()
+}
+
+fn Draft.finish(take self) -> Survey {
+  Draft { glacier, density, visits, stakes, bands } = take self
+
+  // allow(slow-guard): A survey is small, and this is the one check of it for each edit.
+  Survey { glacier, density, visits, stakes, bands }
+}
+
+fn Draft.apply(edit self, change: Change) {
+  match change {
+    :name_glacier(name) => @glacier = unicode.trim(name)
+    :set_density(density) => @density = density
+    :add_stake => @add_stake()
+    :remove_stake(id) => @stakes.retain(stake => stake.id != id)
+    :name_stake(id, name) => @name_stake(id, unicode.trim(name))
+    :set_elevation(id, elevation) => @stake(id).elevation = elevation
+    :switch_stake(id, is_on) => @stake(id).is_on = is_on
+    :mark_leaning(id, is_leaning) => @stake(id).is_leaning = is_leaning
+    :set_found(id, visit, length) => @reading(id, visit).found = length
+    :set_fresh(id, visit, length) => @reading(id, visit).fresh = length
+    :mark_reset(id, visit, is_reset) => @reading(id, visit).is_reset = is_reset
+    :add_visit(date) => @add_visit(date)
+    :move_visit(visit, date) => @move_visit(visit, date)
+    :remove_visit(visit) => @remove_visit(visit)
+    :set_foot(foot) => @bands.foot = foot
+    :set_band_height(height) => @bands.height = height
+    :set_area(band, _) if band >= @bands.areas.size => fail Refusal.gone
+    :set_area(band, area) => @bands.areas[band] = area
+    :add_band(end) => add_band(edit @bands, end)
+    :remove_band(end) => remove_band(edit @bands, end)
+  }
+}
+
+fn Draft.stake(edit self, id: Int) -> edit Stake fails Refusal {
+  at = @stakes.find_where(stake => stake.id == id) else fail Refusal.gone
+  @stakes[at]
+}
+
+fn Draft.reading(edit self, id: Int, visit: Size) -> edit Reading fails Refusal {
+  if visit >= @visits.size { fail Refusal.gone }
+  @stake(id).readings[visit]
+}
+
+// A new stake has no readings, so it doesn't count until it's been given some.
+fn Draft.add_stake(edit self) {
+  var id = (@stakes.map(stake => stake.id).max() else 0) + 1
+  while @stakes.any(stake => stake.name == "S{id}") { id += 1 }
+
+  elevation = Elevation.of((@bands.foot + @bands.head()) / 2) else @bands.foot
+  @stakes.push(Stake {
+    id,
+    name: "S{id}",
+    elevation,
+    readings: List.filled(@visits.size, Reading {}),
+  })
+}
+
+fn Draft.name_stake(edit self, id: Int, name: Str) {
+  if not (1 <= name.char_count() <= longest_name) { fail Refusal.bad_name }
+  if @stakes.any(other => other.id != id and other.name == name) { fail Refusal.name_taken }
+  @stake(id).name = name
+}
+
+fn Draft.add_visit(edit self, date: Date) {
+  if @visits.has(date) { fail Refusal.date_taken }
+  at = @visits.count(visit => visit < date)
+  @visits.insert(at, date)
+  for edit stake in @stakes { stake.readings.insert(at, Reading {}) }
+}
+
+fn Draft.move_visit(edit self, visit: Size, date: Date) {
+  if visit >= @visits.size { fail Refusal.gone }
+  @visits[visit] = date
+  if not are_in_order(@visits) { fail Refusal.out_of_order }
+}
+
+fn Draft.remove_visit(edit self, visit: Size) {
+  if visit >= @visits.size { fail Refusal.gone }
+  if @visits.size == 2 { fail Refusal.too_few_visits }
+  is_midseason = 0 < visit < @visits.size - 1
+  if is_midseason and @stakes.any(it => it.readings[visit].is_reset) { fail Refusal.holds_reset }
+
+  _ = @visits.remove(visit)
+  for edit stake in @stakes { _ = stake.readings.remove(visit) }
+}
+
+fn add_band(edit bands: Bands, end: End) {
+  if end == :foot {
+    bands.foot = Elevation.of(bands.foot - bands.height) else fail Refusal.below_sea_level
+  }
+
+  bands.areas.insert(if end == :foot { 0 } else { bands.areas.size }, 0)
+}
+
+fn remove_band(edit bands: Bands, end: End) {
+  if bands.areas.size == 1 { fail Refusal.last_band }
+  if end == :foot {
+    bands.foot = Elevation.of(bands.high(0)) else fail Refusal.too_high
+  }
+
+  _ = bands.areas.remove(if end == :foot { 0 } else { bands.areas.size - 1 })
+}

@@ -1,0 +1,59 @@
+import ./melt
+import ./sample
+import ./working { Working }
+
+fn after(changes: [Change]) -> Survey {
+  var edited = sample.survey()
+  for change in changes { edited = changed(edited, change) }
+
+  edited
+}
+
+fn loss_after(changes: [Change]) -> Int? { Working(after(changes)).balance?.loss_mm }
+
+test "an empty stake, band or midseason visit leaves the answer alone" {
+  expect loss_after([:add_stake, :add_band(:foot), :add_band(:head), :add_visit(sample.day(8, 1))])
+    == 2610
+}
+
+test "a season that's made longer has no answer until the stakes are read" {
+  expect loss_after([:add_visit(sample.day(10, 9))]) is none
+}
+
+test "a band that's added or removed at the foot leaves the others where they are" {
+  expect after([:add_band(:foot)]).bands.low(1) == 2400
+  expect after([:add_band(:foot), :remove_band(:foot)]) == sample.survey()
+  expect after([:set_foot(50), :add_band(:foot)]) fails Refusal.below_sea_level
+  expect after(List.filled(8, Change.remove_band(:head))) fails Refusal.last_band
+}
+
+test "visits stay in order, and one that holds a reset stays in the season" {
+  expect after([:add_visit(sample.day(7, 17))]) fails Refusal.date_taken
+  expect after([:move_visit(0, sample.day(7, 17))]) fails Refusal.out_of_order
+  expect after([:remove_visit(1)]) fails Refusal.holds_reset
+  expect after(List.filled(3, Change.remove_visit(0))) fails Refusal.too_few_visits
+}
+
+test "no two stakes have one name" {
+  expect after([:name_stake(1, " S2 ")]) fails Refusal.name_taken
+  expect after([:name_stake(1, " ")]) fails Refusal.bad_name
+  expect after([:name_stake(1, "S8"), :add_stake]).stakes[7].name == "S9"
+}
+
+test "dropping a midseason visit never changes what a stake says" (readings: [Reading; 4]) {
+  var before = sample.survey()
+  before.stakes = [Stake { id: 1, name: "S1", elevation: 2500, readings }]
+  [point] = melt.points_in_use(before) else return
+  shortened = changed(before, :remove_visit(each(1, 2))) catch :holds_reset { return }
+  expect melt.points_in_use(shortened) == [point]
+}
+
+test "any run of edits leaves a survey that can be worked out" (changes: List<Change>) {
+  var edited = sample.survey()
+  for change in changes {
+    edited = changed(edited, change) catch _ { continue }
+  }
+
+  has_answer = not melt.points_in_use(edited).is_empty() and edited.bands.total_area() > 0
+  expect (Working(edited).balance is not none) == has_answer
+}
