@@ -39,3 +39,39 @@ svg .caption { fill: var(--mist); font-size: 12px; }
 .tint-5 { --tint: #74e2f7; }
 .tint-6 { --tint: #dcb0f5; }
 .tint-7 { --tint: #93abff; }
+
+.tag {
+  display: inline-block;
+  min-width: 2.6rem;
+  min-height: 0;
+  padding: 0.1rem 0.5rem;
+  border: 0;
+  border-radius: 1rem;
+  color: var(--night);
+  background: var(--tint);
+  font-size: 0.8rem;
+  font-weight: 700;
+  text-align: center;
+}
+
+.tag.off { color: #526173; background: #e1e6ec; text-decoration: line-through; }
+
+/* The sections of the field book, and their tables. */
+main > section { display: grid; grid-template-columns: minmax(0, 1fr); gap: 0.7rem; }
+main > section > header, .cluster { display: flex; align-items: center; gap: 0.5rem; }
+main > section > header { flex-wrap: wrap; }
+main h2 { margin: 0 auto 0 0; font: 500 1.45rem var(--font-heading); }
+main h2 small { font: 0.85rem var(--font-sans); }
+main p { margin: 0; }
+.note { color: var(--muted-foreground); font-size: 0.82rem; }
+.note svg { display: inline; vertical-align: -0.2em; }
+
+.ledger { --row-background: white; --background: white; margin: 0; padding: 0; border: 1px solid var(--border); border-radius: 0.6rem; background: white; }
+.ledger :is(td, th) { height: 2.4rem; padding: 0.25rem 0.4rem; }
+.ledger :is(td, th):first-child { padding-inline-start: 0.8rem; }
+.ledger :is(td, th):last-child { padding-inline-end: 0.8rem; }
+
+.entry { width: 4.1rem; height: 1.75rem; min-height: 0; padding: 0 0.4rem; border-color: #c9d3de; text-align: end; }
+.entry:placeholder-shown { border: 1px dashed #b4541b; }
+.entry::placeholder { color: #a34a15; font-size: 0.78rem; font-style: italic; }
+.entry:invalid { border-color: #c62828; background: #fff0f0; }

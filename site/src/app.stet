@@ -1,4 +1,7 @@
+import widgets/toasts
+import widgets/tooltips
 import ./panel/panel { Panel }
+import ./sheets/field_book { FieldBook }
 
 view Page() {
   <div class="page light">
@@ -7,6 +10,10 @@ view Page() {
       <p>"A summer's melt, worked out step by step."</p>
     </header>
     <Panel/>
-    <main></main>
+    <main>
+      <FieldBook/>
+    </main>
+    <toasts.ToastList/>
+    <tooltips.Tooltips/>
   </div>
 }

@@ -118,7 +118,9 @@ view Ribbon() {
 }
 
 view StakePole(pole: Pole) {
-  fn switch() { book.switch_stake(pole.stake.id, not pole.stake.is_on) }
+  fn switch() {
+    book.change(:switch_stake(pole.stake.id, not pole.stake.is_on))
+  }
 
   stake = pole.stake
   tag_x = pole.x - if stake.is_leaning { 15.0 } else { 0.0 }

@@ -1,12 +1,18 @@
 // How each kind of number is written on the page.
 import ./readings { Meters }
-import ./survey { Bands, Thousandths }
+import ./survey { Bands, Survey, Thousandths }
+
+const months = ["Jan", "Feb", "Mar", "Apr", "May", "Jun", "Jul", "Aug", "Sep", "Oct", "Nov", "Dec"]
 
 pub fn from_cm(cm: Int) -> Text { Meters.units(cm).text() }
 pub fn from_mm(mm: Int) -> Text { Thousandths.units(mm).text() }
 pub fn total_area(bands: Bands) -> Text { Thousandths.units(bands.total_area()).text() }
 pub fn percent(fraction: F64) -> Text { "{(fraction * 100.0).to_fixed(1)}%" }
 pub fn band(bands: Bands, index: Size) -> Text { "{bands.low(index)}–{bands.high(index)} m" }
+
+pub fn visit(survey: Survey, index: Size) -> Text {
+  "{survey.visits[index].day} {months[survey.visits[index].month - 1]}"
+}
 
 pub fn shift(mm: Int) -> Text {
   sign = if mm > 0 { "+" } else if mm < 0 { "−" } else { "" }

@@ -1,0 +1,137 @@
+// The table of exposed lengths, as they were written down on the ice.
+import icons { Icon }
+import extra/data_table
+import widgets/menus
+import ../book
+import ../rules/format
+import ../rules/survey { Stake }
+import ./sheet { Sheet }
+
+pub view FieldBook() {
+  // A visit's column has its position for a name.
+  live visits = List.filled_by(book.survey.visits.size, i => sheet.number_column("{i}", day_of(i)))
+  live columns = [sheet.name_column("Stake"), sheet.number_column("elevation", "Elevation")]
+    + @visits
+    + [data_table.actions_column("More", width: 48)]
+
+  <section id="readings">
+    <header>
+      <h2>"Exposed lengths " <small>"in meters"</small></h2>
+      <button class="small" on.click={book.change(:add_stake)}>
+        <Icon name={icons.plus}/>"Add a stake"
+      </button>
+    </header>
+    <Sheet
+      label="Exposed lengths"
+      lines={sheet.stake_lines(book.survey.stakes)}
+      columns={@columns}
+      empty="Add a stake to begin."
+      cell={Cell}
+    />
+    <p class="note">
+      "Leave a missed reading blank. Press " <Icon name={icons.drill}/>
+      " where a stake was reset in a fresh hole, and give its new length."
+    </p>
+  </section>
+}
+
+fn day_of(visit: Size) -> Text { format.visit(book.survey, visit) }
+
+view Cell(line: sheet.Line, field: Text) {
+  stake = book.survey.stake(line.id) else return
+
+  match field {
+    "name" => <NameCell stake={stake}/>
+    "elevation" => <input
+      class="entry"
+      inputmode="numeric"
+      aria-label="Elevation of {stake.name}"
+      value={stake.elevation}
+      on.change={book.change(:set_elevation(stake.id, value))}
+    />
+    "actions" => <StakeMenu stake={stake}/>
+    else => if field.to_int() is some(visit) { <ReadingCell stake={stake} visit={visit}/> }
+  }
+}
+
+view NameCell(stake: Stake) {
+  <div class="cluster">
+    <input
+      type="checkbox"
+      role="switch"
+      aria-label="Use {stake.name}"
+      checked={stake.is_on}
+      on.change={book.change(:switch_stake(stake.id, checked))}
+    />
+    <input
+      class="tag tint-{stake.tint()}"
+      class.off={not stake.is_on}
+      style.width="{stake.name.char_count() + 4}ch"
+      aria-label="Name of {stake.name}"
+      value={stake.name}
+      on.change={book.change(:name_stake(stake.id, value))}
+    />
+    if stake.is_leaning { <em class="note">"leaning"</em> }
+  </div>
+}
+
+view ReadingCell(stake: Stake, visit: Size) {
+  reading = stake.readings.get(visit) else return
+  name = "{stake.name} on {day_of(visit)}"
+
+  <div class="reading">
+    // Tab goes from one length to the next, so the keyboard's way to this is the stake's menu.
+    <button
+      class="plain drill"
+      tabindex="-1"
+      aria-label="Reset {name}"
+      aria-pressed={reading.is_reset}
+      data-tip="Reset in a fresh hole"
+      on.click={book.change(:mark_reset(stake.id, visit, not reading.is_reset))}
+    >
+      <Icon name={icons.drill}/>
+    </button>
+    <input
+      class="entry"
+      inputmode="decimal"
+      placeholder="missing"
+      aria-label={name}
+      value={reading.found}
+      on.change={book.change(:set_found(stake.id, visit, value))}
+    />
+    if reading.is_reset {
+      <Icon name={icons.corner_down_right}/>
+      <input
+        class="entry"
+        inputmode="decimal"
+        placeholder="new"
+        aria-label="{name}, after the reset"
+        value={reading.fresh}
+        on.change={book.change(:set_fresh(stake.id, visit, value))}
+      />
+    }
+  </div>
+}
+
+view StakeMenu(stake: Stake) {
+  <menus.Menu class="ghost icon small" aria-label="More for {stake.name}">
+    view label() { <Icon name={icons.ellipsis}/> }
+    <menus.CheckboxItem
+      checked={stake.is_leaning}
+      on.click={book.change(:mark_leaning(stake.id, not stake.is_leaning))}
+    >
+      "Was leaning"
+    </menus.CheckboxItem>
+    for visit, reading in stake.readings key visit {
+      <menus.CheckboxItem
+        checked={reading.is_reset}
+        on.click={book.change(:mark_reset(stake.id, visit, not reading.is_reset))}
+      >
+        "Was reset on {day_of(visit)}"
+      </menus.CheckboxItem>
+    }
+    <menus.MenuItem on.click={book.change(:remove_stake(stake.id))}>
+      "Remove {stake.name}"
+    </menus.MenuItem>
+  </menus.Menu>
+}

@@ -1,0 +1,54 @@
+import test_tabs { open_tab }
+import ../helpers { enter, shown_loss }
+
+with test_tabs
+
+test "a corrected length or elevation changes the answer" {
+  tab = open_tab("/")
+  enter(tab, "S4 on 24 Sep", "3.48")
+  expect shown_loss(tab) == "2.459"
+  enter(tab, "Elevation of S7", "3150")
+  expect shown_loss(tab) == "2.523"
+}
+
+test "clearing a last reading is like switching the stake off, and not like a zero" {
+  tab = open_tab("/")
+  enter(tab, "S4 on 24 Sep", "")
+  expect shown_loss(tab) == "2.431"
+  enter(tab, "S4 on 24 Sep", "4.28")
+  expect shown_loss(tab) == "2.610"
+  tab.click("Use S4")
+  expect shown_loss(tab) == "2.431"
+}
+
+test "a stake sits out while its reset is half entered, and then gives the same melt as before" {
+  tab = open_tab("/")
+  tab.click("Reset S4 on 20 Aug")
+  expect shown_loss(tab) == "2.431"
+  enter(tab, "S4 on 20 Aug, after the reset", "0.21")
+  enter(tab, "S4 on 24 Sep", "1.28")
+  expect shown_loss(tab) == "2.610"
+}
+
+test "a length that can't be one changes nothing" {
+  tab = open_tab("/")
+  tab.type("S4 on 24 Sep", each("428", "-1", "four"))
+  tab.focus("S5 on 24 Sep")
+  expect shown_loss(tab) == "2.610"
+  expect tab.value("S4 on 24 Sep") == "4.28"
+}
+
+test "a stake can be added, read, renamed and removed" {
+  tab = open_tab("/")
+  tab.click("Add a stake")
+  expect shown_loss(tab) == "2.610"
+  enter(tab, "S8 on 12 Jun", "0")
+  enter(tab, "S8 on 24 Sep", "2")
+  expect shown_loss(tab) == "2.499"
+  enter(tab, "Name of S8", "S1")
+  expect tab.is_visible("Another stake has that name.") and tab.value("Name of S8") == "S8"
+  enter(tab, "Name of S8", "Icefall")
+  tab.click("More for Icefall")
+  tab.click("Remove Icefall")
+  expect shown_loss(tab) == "2.610"
+}

@@ -1,0 +1,47 @@
+// The parts that all of the page's tables share.
+import fields
+import extra/data_table { Column, Query }
+import ../rules/survey { Stake }
+
+// A row is only an id and a name. Its cells look up their own figures in the working.
+pub data Line { id: Int, name: Text }
+pub Line is fields.Fields
+
+pub fn stake_lines(stakes: [Stake]) -> List<Line> {
+  stakes.map(it => Line { id: it.id, name: it.name })
+}
+
+pub fn name_column(label: Str) -> Column { data_table.column("name", label, sortable: false) }
+
+pub fn text_column(field: Str, label: Str) -> Column {
+  data_table.column(field, label, cell_class: "wrap", has_data: false)
+}
+
+pub fn number_column(field: Str, label: Str) -> Column {
+  data_table.column(field, label, numeric: true, has_data: false)
+}
+
+// Every row shows at once, in the order given, so that a column can be added up by eye.
+pub view Sheet(
+  label: Str,
+  lines: List<Line>,
+  columns: List<Column>,
+  empty: Str,
+  cell: view(Line, Text),
+) {
+  live table =
+    data_table.table(lines, line => "{line.id}", columns, Query { page_size: max(1, lines.size) })
+
+  <data_table.Table
+    table={@table}
+    label={label}
+    empty={empty}
+    cards={false}
+    cell={cell}
+    class="ledger pin-first"
+  />
+}
+
+pub view Tag(stake: Stake) {
+  <span class="tag tint-{stake.tint()}" class.off={not stake.is_on}>{stake.name}</span>
+}
