@@ -100,6 +100,16 @@ fn basis_of(points: [Point], low: Int, high: Int) -> Basis {
   if has_below and has_above { :between } else { :beyond }
 }
 
+pub data Cover { reach: Reach, meters: Int }
+
+// The reaches that lie in a band, each with how much of the band's height it has.
+pub fn Balance.covers(self, band: Size) -> List<Cover> {
+  loss = @bands.get(band) else return []
+  List
+    .filled_by(@reaches.size, i => Cover { reach: @reaches[i], meters: loss.meters[i] })
+    .filter(cover => cover.meters > 0)
+}
+
 pub fn Balance.reach_of(self, stake: Int) -> Reach? {
   @reaches.first_where(reach => reach.stakes.has(stake))
 }
