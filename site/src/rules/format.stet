@@ -19,4 +19,10 @@ pub fn shift(mm: Int) -> Text {
   "{sign}{from_mm(mm.abs())}"
 }
 
+pub fn list(names: [Text]) -> Text {
+  if names.size <= 2 { return names.join(" and ") }
+  "{names[..names.size - 1].join(", ")} and {names[names.size - 1]}"
+}
+
+expect list(["S1", "S2", "S3"]) == "S1, S2 and S3"
 expect [shift(194), shift(-7), shift(0)] == ["+0.194", "−0.007", "0.000"]

@@ -21,6 +21,7 @@ pub type Figure =
   | loss_without(stake: Int)
   | shift(stake: Int)
   | loss_all_on
+  | shift_from_all_on
 
 // The figure itself, and everything that went into it.
 pub fn behind(working: Working, figure: Figure) -> Set<Figure> {
@@ -57,6 +58,7 @@ fn sources(working: Working, figure: Figure) -> List<Figure>? {
     }
     :shift(stake) => placed_waters(stand_ins(working, stake) + [stake]) + [Figure.total_area]
     :loss_all_on => placed_waters(working.ranking.map(it => it.stake)) + [Figure.total_area]
+    :shift_from_all_on => [:loss, :loss_all_on]
   }
 }
 

@@ -1,5 +1,6 @@
 // A survey together with all that follows from it. The views read their figures from one of these.
 import ./balance { Balance }
+import ./format
 import ./melt { Melt, Season }
 import ./ranking { Influence }
 import ./survey { Stake, Survey }
@@ -34,3 +35,7 @@ pub fn Working.influence(self, id: Int) -> Influence? { @ranking.first_where(it 
 
 // The stakes from the lowest to the highest.
 pub fn Working.stakes_uphill(self) -> List<Stake> { @survey.stakes.sorted_by(it => it.elevation) }
+
+pub fn Working.names(self, ids: [Int]) -> Text {
+  format.list(ids.filter_map(id => @survey.stake(id)?.name))
+}

@@ -1,0 +1,27 @@
+import ./sample
+
+fn said(figure: Figure) -> Text? {
+  explain(Working(sample.survey()), figure).map(it => "{it.sum} = {it.value} {it.unit}")
+}
+
+expect said(:leg(1, 1)) == "1.49 − 0.35 = 1.14 m of ice"
+expect said(:lowering(1)) == "(4.38 − 0.42) + (1.49 − 0.35) = 5.10 m of ice"
+expect said(:water(3)) == "3.60 m of ice × 900 ÷ 1000 = 3.240 m w.e."
+expect said(:ground(4)) == "The area from 2705 to 2815 m = 21.0% of the glacier"
+expect said(:band_loss(5)) == "60/100 × 1.890 (S5) + 40/100 × 0.990 (S7) = 1.530 m w.e."
+expect said(:share(5)) == "0.770 ÷ 5.000 km² = 15.4% of the glacier"
+expect said(:contribution(5)) == "1.530 × 0.770 ÷ 5.000 km² = 0.236 m w.e."
+
+expect said(:contribution(7))
+  == "0.990 × 0.250 ÷ 5.000 km² = 0.049 m w.e., rounded the other way so that the bands add up"
+
+expect said(:volume) == "2.610 m × 5.000 km² = 13.05 million m³"
+expect said(:loss_without(7)) == "The mean with its ground given to S5 = 2.804 m w.e."
+expect said(:shift(4)) == "2.431 with S3 and S5 standing in − 2.610 = −0.179 m w.e."
+
+test "a figure that the working doesn't have is never made up" {
+  missing: List<Figure> = [
+    :lowering(6), :water(6), :ground(6), :shift(6), :leg(3, 1), :water(99), :contribution(8),
+  ]
+  for figure in missing { expect said(figure) is none }
+}
