@@ -6,6 +6,7 @@
   --font-heading: "Iowan Old Style", "Palatino Linotype", Charter, Georgia, "Liberation Serif", serif;
   --paper: #f6f8fa;
   --night: #07101f;
+  --lamp: #ffd366;
   --mist: #a3b9d3;
   --glide: 0.7s cubic-bezier(0.3, 0, 0.1, 1);
   font-variant-numeric: tabular-nums;
@@ -75,3 +76,12 @@ main p { margin: 0; }
 .entry:placeholder-shown { border: 1px dashed #b4541b; }
 .entry::placeholder { color: #a34a15; font-size: 0.78rem; font-style: italic; }
 .entry:invalid { border-color: #c62828; background: #fff0f0; }
+
+/* Figures that can be touched, and the light that they throw. */
+.figure { display: inline-block; width: auto; min-height: 0; padding: 0.1em 0.25em; border-radius: 0.3rem; color: inherit; font: inherit; }
+button.figure { text-decoration: underline dotted #8097b0 1px; text-underline-offset: 0.25em; cursor: pointer; }
+.figure.absent { color: var(--muted-foreground); }
+.figure, .entry { transition: background-color 0.15s, box-shadow 0.15s; }
+:is(.figure, .entry).lit { border-color: #d79b12; color: #3b2900; background: #ffe9ad; }
+.entry.lit { background: var(--lamp); box-shadow: 0 0 10px #ffc53d; }
+.figure[aria-pressed="true"] { box-shadow: 0 0 0 2px #d79b12; }

@@ -2,9 +2,10 @@ import widgets/toasts
 import widgets/tooltips
 import ./panel/panel { Panel }
 import ./sheets/field_book { FieldBook }
+import ./spotlight
 
 view Page() {
-  <div class="page light">
+  <div class="page light" on.keydown.escape={spotlight.clear()}>
     <header class="masthead">
       <h1>"Stake readings to ice loss"</h1>
       <p>"A summer's melt, worked out step by step."</p>

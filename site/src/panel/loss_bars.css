@@ -5,3 +5,5 @@
 .mean { pointer-events: none; transition: translate var(--glide); }
 .mean line { stroke: white; stroke-dasharray: 5 4; }
 .mean text { fill: white; font-size: 12px; }
+
+.bar.lit .water { fill: #9a6a0c; }

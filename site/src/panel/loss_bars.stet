@@ -2,6 +2,7 @@
 // is what the band contributes.
 import ../book
 import ../rules/format
+import ../spotlight { TouchableShape }
 import ./scene
 
 const top = 440.0
@@ -20,7 +21,7 @@ pub view LossBars() {
   for i, band in balance.bands key i {
     span = scene.span(bands, bands.low(i), bands.high(i))
     depth = F64(band.loss_mm) * per_mm
-    <g class="bar" data-band={i}>
+    <TouchableShape figure={:band_loss(i)} class="bar" data-band={i}>
       <rect class="water" x={span.x} y={top} width={span.width} height={depth}/>
       if band.basis != :measured {
         <rect fill="url(#hatch)" x={span.x} y={top} width={span.width} height={depth}/>
@@ -28,7 +29,7 @@ pub view LossBars() {
       if span.width >= 29.0 {
         <text x={span.middle()} y={top + 13.0}>{format.from_mm(band.loss_mm)}</text>
       }
-    </g>
+    </TouchableShape>
   }
   <g class="mean" style.translate="0 {mean_y}px">
     <line x1={scene.left} x2={scene.right + 4.0}/>

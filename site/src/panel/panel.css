@@ -18,9 +18,11 @@ p { margin: 0; }
   text-shadow: 0 0 28px #5cc8ff99;
 }
 
+.answer :global(.figure) { padding: 0 0.1em 0 0; background: none; box-shadow: none; text-shadow: inherit; text-underline-offset: 0.12em; }
+.answer :global(.figure.lit) { color: var(--lamp); }
 .answer .none { font-size: 2.2rem; }
 #standing { color: var(--mist); }
-#standing b { padding: 0.15em 0.55em; border-radius: 1em; color: var(--night); background: #bfeaff; }
+#standing b { display: inline-block; border-radius: 0.3rem; color: var(--night); background: #bfeaff; }
 
 @media screen and (min-width: 64rem) {
   .panel { position: sticky; top: 0; height: 100dvh; }

@@ -1,34 +1,39 @@
 // The dark panel, which keeps the answer and the glacier in sight beside the working.
 import ../book
-import ../rules/format
+import ../spotlight { Touchable }
+import ./caption { Caption }
 import ./profile { Profile }
 
 pub view Panel() {
   <aside class="panel dark" aria-label="The glacier">
     <header>
       <p class="eyebrow">"{book.survey.glacier} · seasonal loss"</p>
-      if book.worked.balance is some(balance) {
-        <Answer loss_mm={balance.loss_mm}/>
+      if book.worked.balance is not none {
+        <Answer/>
       } else {
         <NoAnswer/>
       }
     </header>
     <Profile/>
+    <Caption/>
   </aside>
 }
 
-view Answer(loss_mm: Int) {
+view Answer() {
   live off =
-    book.survey.stakes.filter(stake => not stake.is_on and book.worked.melt(stake.id) is not none)
+    book.worked.ranking.map(it => it.stake).filter(id => book.survey.stake(id)?.is_on == false)
 
-  <p class="answer"><strong id="loss">{format.from_mm(loss_mm)}</strong> " m water equivalent"</p>
+  <p class="answer"><strong id="loss"><Touchable figure={:loss}/></strong> " m water equivalent"</p>
   <p id="standing" role="status">
-    if book.worked.all_on_mm is some(all_on_mm) and not @off.is_empty() {
-      <b>{format.shift(loss_mm - all_on_mm)}</b>
-      " with {@off.map(stake => stake.name).join(", ")} off, from {format.from_mm(all_on_mm)}"
+    if @off.is_empty() {
+      <Touchable figure={:volume}/>
+      " million m³ of water, from "
+      <Touchable figure={:total_area}/>
+      " km² of ice"
     } else {
-      volume = F64(loss_mm * book.survey.bands.total_area()) / 1_000_000.0
-      "{volume.to_fixed(2)} million m³ of water, from {format.total_area(book.survey.bands)} km² of ice"
+      <b><Touchable figure={:shift_from_all_on}/></b>
+      " with {book.worked.names(@off.sorted())} off, from "
+      <Touchable figure={:loss_all_on}/>
     }
   </p>
 }

@@ -27,4 +27,5 @@ polyline { fill: none; stroke-linejoin: round; stroke-linecap: round; }
 .pole:is(.unknown, [aria-checked="false"]) :is(rect, circle) { fill: var(--night); }
 .pole:is(.unknown, [aria-checked="false"]) text { fill: var(--tint); }
 .pole.unknown :is(rect, line) { stroke-dasharray: 3 3; }
+.pole.lit, .ribbon.lit { --tint: var(--lamp); }
 .pole:is(:hover, :focus-visible) rect { stroke: white; stroke-width: 3; }

@@ -1,6 +1,7 @@
 // The glacier from the side, with its stakes and the ground that each one covers.
 import ../book
 import ../rules/survey { Stake }
+import ../spotlight { TouchableShape }
 import ./loss_bars { LossBars }
 import ./scene { Pole, Span }
 
@@ -106,14 +107,18 @@ view Ribbon() {
     "Ground that each stake covers, by area"
   </text>
   for patch in @patches key patch.stake.id {
-    <g class="ribbon tint-{patch.stake.tint()}" data-stake={patch.stake.id}>
+    <TouchableShape
+      figure={:ground(patch.stake.id)}
+      class="ribbon tint-{patch.stake.tint()}"
+      data-stake={patch.stake.id}
+    >
       <rect x={patch.span.x} y={ribbon_y} width={patch.span.width} height={ribbon_height}/>
       if patch.span.width > 30.0 {
         <text y={ribbon_y + 16.5} style.translate="{patch.span.middle()}px">
           {patch.stake.name}
         </text>
       }
-    </g>
+    </TouchableShape>
   }
 }
 
@@ -130,10 +135,13 @@ view StakePole(pole: Pole) {
   <g
     class="pole tint-{stake.tint()}"
     class.unknown={book.worked.melt(stake.id) is none}
+    class.lit={spotlight.lit.has(:lowering(stake.id))}
     role="switch"
     tabindex="0"
     aria-checked={stake.is_on}
     aria-label="{stake.name} on the profile"
+    on.pointerenter={spotlight.touch(:water(stake.id))}
+    on.pointerleave={spotlight.leave(:water(stake.id))}
     on.click={switch()}
     on.keydown.enter={switch()}
     on.keydown.space.prevent={switch()}

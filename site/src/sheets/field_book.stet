@@ -5,6 +5,7 @@ import widgets/menus
 import ../book
 import ../rules/format
 import ../rules/survey { Stake }
+import ../spotlight
 import ./sheet { Sheet }
 
 pub view FieldBook() {
@@ -44,6 +45,7 @@ view Cell(line: sheet.Line, field: Text) {
     "name" => <NameCell stake={stake}/>
     "elevation" => <input
       class="entry"
+      class.lit={spotlight.lit.has(:elevation(stake.id))}
       inputmode="numeric"
       aria-label="Elevation of {stake.name}"
       value={stake.elevation}
@@ -93,6 +95,7 @@ view ReadingCell(stake: Stake, visit: Size) {
     </button>
     <input
       class="entry"
+      class.lit={spotlight.lit.has(:found(stake.id, visit))}
       inputmode="decimal"
       placeholder="missing"
       aria-label={name}
@@ -103,6 +106,7 @@ view ReadingCell(stake: Stake, visit: Size) {
       <Icon name={icons.corner_down_right}/>
       <input
         class="entry"
+        class.lit={spotlight.lit.has(:fresh(stake.id, visit))}
         inputmode="decimal"
         placeholder="new"
         aria-label="{name}, after the reset"

@@ -1,0 +1,48 @@
+// Spells out the touched figure. It repeats the readings, which may have been scrolled away.
+import icons { Icon }
+import ../book
+import ../rules/explain { explain }
+import ../rules/survey { Stake }
+import ../sheets/sheet { Tag }
+import ../spotlight
+
+pub view Caption() {
+  if spotlight.subject is some(figure) and explain(book.worked, figure) is some(explanation) {
+    <div class="trace active">
+      <header>
+        <h2 class="eyebrow">{explanation.title}</h2>
+        if spotlight.is_pinned {
+          <button class="ghost small" on.click={spotlight.clear()}>
+            <Icon name={icons.pin_off}/>"Unpin"
+          </button>
+        }
+      </header>
+      <p id="sum">
+        "{explanation.sum} = " <strong>{explanation.value}</strong> " {explanation.unit}"
+      </p>
+      <ul aria-label="Readings behind it">
+        for stake in book.survey.stakes { <Readings stake={stake}/> }
+      </ul>
+    </div>
+  } else {
+    <div class="trace hints">
+      <p>
+        <Icon name={icons.pointer}/>"Touch any underlined figure to light the readings behind it."
+      </p>
+      <p>
+        <Icon name={icons.toggle_left}/>
+        "Press a stake to switch it off, and watch its neighbors stretch."
+      </p>
+    </div>
+  }
+}
+
+view Readings(stake: Stake) {
+  melt = book.worked.melt(stake.id) else return
+
+  for i, leg in melt.legs key i {
+    if spotlight.lit.has(:leg(stake.id, i)) {
+      <li><Tag stake={stake}/> <span>"{leg.start} → {leg.end}"</span></li>
+    }
+  }
+}

@@ -1,0 +1,44 @@
+import test_tabs { BrowserTab, css, open_tab }
+import ./helpers { enter }
+
+with test_tabs
+
+fn is_lit(tab: BrowserTab, field: Str) -> Bool { tab.count(css(".lit[aria-label='{field}']")) == 1 }
+
+test "touching a band lights its stakes and their readings, until the pointer leaves" {
+  tab = open_tab("/")
+  tab.hover(css(".bar[data-band='5']"))
+  expect tab.texts(css("#sum")) == ["60/100 × 1.890 (S5) + 40/100 × 0.990 (S7) = 1.530 m w.e."]
+  expect tab.texts(css(".trace li span")) == ["S5", "0.36 → 2.46", "S7", "0.44 → 1.54"]
+  expect tab.texts(css(".pole.lit")) == ["S5", "S7"]
+  expect tab.count(css(".reading .lit")) == 4
+  expect ["S5 on 12 Jun", "S5 on 24 Sep", "S7 on 12 Jun", "S7 on 24 Sep"].all(it => is_lit(tab, it))
+  tab.hover(css("h1"))
+  expect tab.count(css(".lit")) == 0
+}
+
+test "a pinned figure stays lit and follows an edit, until Escape" {
+  tab = open_tab("/")
+  tab.click(css(".bar[data-band='0']"))
+  tab.hover(css("h1"))
+  expect is_lit(tab, "S1 on 20 Aug, after the reset") and not is_lit(tab, "S1 on 17 Jul")
+  enter(tab, "S1 on 24 Sep", "1.39")
+  expect tab.texts(css("#sum strong")) == ["4.500"]
+  tab.press("escape")
+  expect tab.count(css(".lit")) == 0
+}
+
+test "the focus lights a figure too" {
+  tab = open_tab("/")
+  tab.focus(css("#loss button"))
+  expect tab.texts(css(".pole.lit")) == ["S1", "S2", "S3", "S4", "S5", "S7"]
+  expect tab.count(css(".reading .lit")) == 16
+}
+
+test "nothing stays lit for a figure that has gone" {
+  tab = open_tab("/")
+  tab.click(css(".ribbon[data-stake='4']"))
+  expect is_lit(tab, "Elevation of S4")
+  tab.click("Use S4")
+  expect tab.count(css(".lit")) == 0
+}
