@@ -63,8 +63,21 @@ main > section > header, .cluster { display: flex; align-items: center; gap: 0.5
 main > section > header { flex-wrap: wrap; }
 main h2 { margin: 0 auto 0 0; font: 500 1.45rem var(--font-heading); }
 main h2 small { font: 0.85rem var(--font-sans); }
+main h2[data-step]::before {
+  content: attr(data-step);
+  display: inline-block;
+  width: 1.6rem;
+  margin-inline-end: 0.6rem;
+  border-radius: 50%;
+  color: white;
+  background: #12305a;
+  font: 700 0.85rem / 1.6rem var(--font-sans);
+  text-align: center;
+  vertical-align: 0.2em;
+}
 main p { margin: 0; }
 .note { color: var(--muted-foreground); font-size: 0.82rem; }
+.caution { color: #a34a15; font-size: 0.85rem; }
 .note svg { display: inline; vertical-align: -0.2em; }
 
 .ledger { --row-background: white; --background: white; margin: 0; padding: 0; border: 1px solid var(--border); border-radius: 0.6rem; background: white; }

@@ -2,6 +2,7 @@ import widgets/toasts
 import widgets/tooltips
 import ./panel/panel { Panel }
 import ./sheets/field_book { FieldBook }
+import ./sheets/stake_steps { LoweringStep, WaterStep }
 import ./spotlight
 
 view Page() {
@@ -13,6 +14,8 @@ view Page() {
     <Panel/>
     <main>
       <FieldBook/>
+      <LoweringStep/>
+      <WaterStep/>
     </main>
     <toasts.ToastList/>
     <tooltips.Tooltips/>

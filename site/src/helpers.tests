@@ -6,3 +6,8 @@ pub fn enter(tab: BrowserTab, field: Str, text: Str) {
 }
 
 pub fn shown_loss(tab: BrowserTab) -> Text { tab.texts(css("#loss"))[0] }
+
+// The cells in one column of a section's table, counting from 1.
+pub fn column(tab: BrowserTab, section: Str, number: Int) -> List<Text> {
+  tab.texts(css("#{section} tbody tr > :nth-child({number})"))
+}

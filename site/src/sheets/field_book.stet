@@ -4,6 +4,7 @@ import extra/data_table
 import widgets/menus
 import ../book
 import ../rules/format
+import ../rules/remarks
 import ../rules/survey { Stake }
 import ../spotlight
 import ./sheet { Sheet }
@@ -29,6 +30,12 @@ pub view FieldBook() {
       empty="Add a stake to begin."
       cell={Cell}
     />
+    <div role="status">
+      for stake in book.survey.stakes {
+        warning = remarks.warning(book.worked, stake) else continue
+        <p class="caution cluster"><Icon name={icons.triangle_alert}/>{warning}</p>
+      }
+    </div>
     <p class="note">
       "Leave a missed reading blank. Press " <Icon name={icons.drill}/>
       " where a stake was reset in a fresh hole, and give its new length."

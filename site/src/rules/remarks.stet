@@ -1,0 +1,38 @@
+// What the surveyor should know about a stake's record, in words.
+import ./format
+import ./readings { Fault }
+import ./survey { Stake, Survey }
+import ./working { Working }
+
+pub fn fault(survey: Survey, stake: Stake, found: Fault) -> Text {
+  match found {
+    :no_start(visit) if stake.readings[visit].is_reset =>
+      "it has no length after its reset on {format.visit(survey, visit)}"
+    :no_end(visit) if stake.readings[visit].is_reset =>
+      "it has no length before its reset on {format.visit(survey, visit)}"
+    :no_start(visit) | :no_end(visit) => "it has no reading on {format.visit(survey, visit)}"
+    :got_shorter(earlier, visit) =>
+      "it's shorter on {format.visit(survey, visit)} than on {format.visit(survey, earlier)}"
+  }
+}
+
+pub fn warning(working: Working, stake: Stake) -> Text? {
+  bands = working.survey.bands
+  if working.season(stake) is :unknown(found) {
+    advice = if found is :got_shorter(_, _) { " Was it reset, or misread?" } else { "" }
+    return "{stake.name} is left out: {fault(working.survey, stake, found)}.{advice}"
+  }
+
+  if bands.foot <= stake.elevation <= bands.head() { return none }
+  "{stake.name} stands outside the bands, which run from {bands.foot} to {bands.head()} m."
+}
+
+// The days inside a leg on which the stake wasn't read.
+pub fn bridged_days(survey: Survey, stake: Stake) -> List<Text> {
+  var days = List<Text>()
+  for visit in 1..stake.readings.size - 1 {
+    if stake.readings[visit].found is none { days.push(format.visit(survey, visit)) }
+  }
+
+  days
+}

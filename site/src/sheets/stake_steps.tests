@@ -1,0 +1,45 @@
+import test_tabs { css, open_tab }
+import ../helpers { column, enter, shown_loss }
+
+with test_tabs
+
+test "the working goes from each hole's lengths to lowering, and on to water" {
+  tab = open_tab("/")
+  holes = column(tab, "lowering", 2)
+  expect holes[1] == "1.58 (2.13 − 0.55) + 2.72 (3.12 − 0.40)"
+  expect holes[2] == "3.60 (3.90 − 0.30) across the gap on 20 Aug"
+  expect holes[5] == "Unknown: it has no reading on 24 Sep"
+  expect column(tab, "lowering", 3) == ["5.10", "4.30", "3.60", "3.80", "2.10", "—", "1.10"]
+  expect column(tab, "water", 4) == ["4.590", "3.870", "3.240", "3.420", "1.890", "—", "0.990"]
+}
+
+test "the density changes the water, and not the lowering" {
+  tab = open_tab("/")
+  enter(tab, "Ice density, kg/m³", "1000")
+  expect column(tab, "water", 2)[0] == "5.10" and column(tab, "water", 4)[0] == "5.100"
+  expect shown_loss(tab) == "2.900"
+}
+
+test "a reset that isn't marked is questioned, and never counted as new ice" {
+  tab = open_tab("/")
+  tab.click("Reset S1 on 20 Aug")
+  expect tab.is_visible(
+    "S1 is left out: it's shorter on 24 Sep than on 20 Aug. Was it reset, or misread?"
+  )
+  expect column(tab, "lowering", 3)[0] == "—"
+  tab.click("Reset S1 on 20 Aug")
+  expect column(tab, "lowering", 3)[0] == "5.10"
+}
+
+test "a warning names the side of a reset that's missing, and a stake that's off the glacier" {
+  tab = open_tab("/")
+  enter(tab, "S1 on 20 Aug", "")
+  enter(tab, "S2 on 17 Jul, after the reset", "")
+  enter(tab, "Elevation of S3", "265")
+  expect tab.texts(css("#readings .caution")) == [
+    "S1 is left out: it has no length before its reset on 20 Aug.",
+    "S2 is left out: it has no length after its reset on 17 Jul.",
+    "S3 stands outside the bands, which run from 2400 to 3200 m.",
+    "S6 is left out: it has no reading on 24 Sep.",
+  ]
+}
