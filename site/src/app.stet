@@ -1,6 +1,7 @@
 import widgets/toasts
 import widgets/tooltips
 import ./panel/panel { Panel }
+import ./sheets/band_step { BandStep }
 import ./sheets/field_book { FieldBook }
 import ./sheets/stake_steps { LoweringStep, WaterStep }
 import ./spotlight
@@ -16,6 +17,7 @@ view Page() {
       <FieldBook/>
       <LoweringStep/>
       <WaterStep/>
+      <BandStep/>
     </main>
     <toasts.ToastList/>
     <tooltips.Tooltips/>

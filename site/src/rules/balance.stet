@@ -9,7 +9,11 @@ pub data Reach { low: Int, high: Int, stakes: List<Int>, water_mm: Int }
 
 // A band is measured if it has a stake in use. Otherwise it's an estimate, from stakes on both
 // sides of it or, less safely, on only one.
-pub type Basis = measured | between | beyond
+pub table Basis | label: Str {
+  measured      | "measured"
+  between       | "estimated"
+  beyond        | "estimated, one side"
+}
 
 // `meters` says how much of the band's height lies in each reach.
 pub data BandLoss { meters: List<Int>, basis: Basis, loss_mm: Int }

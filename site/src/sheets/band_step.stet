@@ -1,0 +1,134 @@
+// The third step of the working, from each band's loss and area to the glacier's mean.
+import icons { Icon }
+import widgets/menus
+import ../book
+import ../rules/changes { End }
+import ../rules/format
+import ../spotlight { Touchable }
+import ./sheet { Line, Sheet, Tag }
+
+const total_line = Line { id: -1, name: "Whole glacier" }
+
+live bands = book.survey.bands
+
+pub view BandStep() {
+  live lines = List.filled_by(@bands.areas.size, id => Line { id, name: format.band(@bands, id) })
+  live columns = [
+    sheet.name_column("Band"),
+    sheet.text_column("cover", "Covered by"),
+    sheet.number_column("loss", "Loss, m w.e."),
+    sheet.number_column("area", "Area, km²"),
+    sheet.number_column("share", "Share"),
+    sheet.number_column("contribution", "Contribution"),
+  ]
+
+  <section id="bands">
+    <header><h2 data-step="3">"Mean weighted by area"</h2><BandLayout/></header>
+    <p>
+      "Each stake covers the ground halfway up and down to its neighbors. A band's loss comes from the "
+      "stakes that cover it, and counts by the band's share of the area."
+    </p>
+    <Sheet
+      label="Elevation bands"
+      lines={@lines + [total_line]}
+      columns={@columns}
+      empty=""
+      cell={Cell}
+    />
+    <p class="note">
+      "A band is "
+      <span class="estimate">"estimated"</span>
+      " if no stake in use stands in it. One that's "
+      <span class="estimate beyond">"estimated, one side"</span>
+      " lies past the last stake and just repeats it, so trust it least."
+    </p>
+  </section>
+}
+
+view Cell(line: Line, field: Text) {
+  match field {
+    "name" => "{line.name}"
+    else => if line == total_line {
+      <TotalCell field={field}/>
+    } else {
+      <BandCell band={line.id} field={field}/>
+    }
+  }
+}
+
+view BandCell(band: Size, field: Str) {
+  area = @bands.areas.get(band) else return
+
+  match field {
+    "cover" => <Cover band={band}/>
+    "loss" => <Touchable figure={:band_loss(band)}/>
+    "area" => <input
+      class="entry"
+      class.lit={spotlight.lit.has(:area(band))}
+      inputmode="decimal"
+      aria-label="Area of {format.band(@bands, band)}"
+      value={area}
+      on.change={book.change(:set_area(band, value))}
+    />
+    "share" => <Touchable figure={:share(band)}/>
+    else => <Touchable figure={:contribution(band)}/>
+  }
+}
+
+view TotalCell(field: Str) {
+  if field == "area" { <Touchable figure={:total_area}/> }
+  if field == "contribution" { <Touchable figure={:loss}/> }
+}
+
+view Cover(band: Size) {
+  balance = book.worked.balance else return
+  basis = balance.bands.get(band)?.basis else return
+
+  <div class="cluster cover">
+    for id in balance.covers(band).flat_map(cover => cover.reach.stakes) {
+      if book.survey.stake(id) is some(stake) { <Tag stake={stake}/> " " }
+    }
+    if basis != :measured {
+      <span class="estimate" class.beyond={basis == :beyond}>{basis.label}</span>
+    }
+  </div>
+}
+
+view BandLayout() {
+  <menus.Popover class="small" popup_label="Layout of the bands">
+    view label() { <Icon name={icons.layers}/> "Bands" }
+    <div class="stack">
+      <label>
+        "Foot of the glacier, m"
+        <input inputmode="numeric" value={@bands.foot} on.change={book.change(:set_foot(value))}/>
+      </label>
+      <label>
+        "Height of each band, m"
+        <input
+          inputmode="numeric"
+          value={@bands.height}
+          on.change={book.change(:set_band_height(value))}
+        />
+      </label>
+      for end in End.all {
+        <div class="cluster">
+          <span class="end-name">"Band at the {end.name}"</span>
+          <button
+            class="small"
+            aria-label="Add a band at the {end.name}"
+            on.click={book.change(:add_band(end))}
+          >
+            "Add"
+          </button>
+          <button
+            class="small"
+            aria-label="Remove the band at the {end.name}"
+            on.click={book.change(:remove_band(end))}
+          >
+            "Remove"
+          </button>
+        </div>
+      }
+    </div>
+  </menus.Popover>
+}

@@ -1,0 +1,63 @@
+import test_tabs { css, open_tab }
+import ../helpers { column, enter, shown_loss }
+import ../rules/survey { Thousandths }
+
+with test_tabs
+
+test "the table has each band's cover, loss, share and contribution" {
+  tab = open_tab("/")
+  expect column(tab, "bands", 1)[0] == "2400–2500 m"
+  expect column(tab, "bands", 2)[4..8]
+    == ["S4 S5", "S5 S7 estimated", "S7", "S7 estimated, one side"]
+  expect column(tab, "bands", 3)[..8]
+    == ["4.590", "3.870", "3.272", "3.411", "2.120", "1.530", "0.990", "0.990"]
+  expect column(tab, "bands", 5)[..8]
+    == ["6.4%", "10.2%", "14.8%", "19.2%", "18.6%", "15.4%", "10.4%", "5.0%"]
+  expect column(tab, "bands", 6)
+    == ["0.294", "0.395", "0.484", "0.655", "0.394", "0.236", "0.103", "0.049", "2.610"]
+}
+
+test "the contributions that are shown add up to the answer as stake after stake goes off" {
+  tab = open_tab("/")
+  for switched, id in [4, 1, 7, 2, 5] {
+    tab.click("Use S{id}")
+    parts = column(tab, "bands", 6)[..8].filter_map(text => Thousandths.read(text))
+    expect parts.size == 8 and format.from_mm(parts.sum(it => it.units)) == shown_loss(tab)
+    expect tab.count(css("#bands tbody .estimate")) == 3 + switched
+  }
+}
+
+test "finding the lost reading makes its band a measured one" {
+  tab = open_tab("/")
+  enter(tab, "S6 on 24 Sep", "2.11")
+  expect column(tab, "bands", 2)[5] == "S5 S6"
+}
+
+test "a new band counts once it has an area" {
+  tab = open_tab("/")
+  tab.click("Bands")
+  tab.click("Add a band at the foot")
+  tab.press("escape")
+  expect shown_loss(tab) == "2.610"
+  enter(tab, "Area of 2300–2400 m", "5")
+  expect shown_loss(tab) == "3.600"
+}
+
+test "an area can be typed just as it's shown" {
+  tab = open_tab("/")
+  enter(tab, "Area of 3100–3200 m", "5.250")
+  expect shown_loss(tab) == "1.800"
+}
+
+test "the bands can be laid out afresh, and there's no answer while they have no area" {
+  tab = open_tab("/")
+  tab.click("Bands")
+  enter(tab, "Foot of the glacier, m", "2450")
+  enter(tab, "Height of each band, m", "150")
+  for _ in 0..8 { tab.click("Remove the band at the head") }
+  expect tab.is_visible("The glacier needs at least one band.")
+  tab.press("escape")
+  expect shown_loss(tab) == "4.110"
+  enter(tab, "Area of 2450–2600 m", "0")
+  expect tab.is_visible("Give the bands their areas.")
+}
