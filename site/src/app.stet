@@ -3,6 +3,8 @@ import widgets/tooltips
 import ./panel/panel { Panel }
 import ./sheets/band_step { BandStep }
 import ./sheets/field_book { FieldBook }
+import ./sheets/findings { Findings }
+import ./sheets/ranking_step { RankingStep }
 import ./sheets/stake_steps { LoweringStep, WaterStep }
 import ./spotlight
 
@@ -14,10 +16,12 @@ view Page() {
     </header>
     <Panel/>
     <main>
+      <Findings/>
       <FieldBook/>
       <LoweringStep/>
       <WaterStep/>
       <BandStep/>
+      <RankingStep/>
     </main>
     <toasts.ToastList/>
     <tooltips.Tooltips/>

@@ -20,9 +20,13 @@ pub fn influence_of(point: Point, in_use: [Point], bands: Bands) -> Influence? {
 }
 
 pub fn ranked(influences: [Influence]) -> List<Influence> {
-  // Every stake is listed once, with the largest shift first, whichever way it goes.
+  // Every stake is listed once, with the largest shift first, whichever way it goes. Ahead of those
+  // comes a stake that the whole answer rests on.
   claim is_permutation(result, influences)
-  claim every i in 1..result.size { result[i - 1].size_mm() >= result[i].size_mm() }
+  claim every i in 1..result.size {
+    result[i - 1].without_mm is none
+      or (result[i].without_mm is not none and result[i - 1].size_mm() >= result[i].size_mm())
+  }
 
-  influences.sorted_by(influence => -influence.size_mm())
+  influences.sorted_by(it => (it.without_mm is not none, -it.size_mm()))
 }

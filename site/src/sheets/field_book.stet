@@ -7,7 +7,7 @@ import ../rules/format
 import ../rules/remarks
 import ../rules/survey { Stake }
 import ../spotlight
-import ./sheet { Sheet }
+import ./sheet { Sheet, Switch }
 
 pub view FieldBook() {
   // A visit's column has its position for a name.
@@ -65,13 +65,7 @@ view Cell(line: sheet.Line, field: Text) {
 
 view NameCell(stake: Stake) {
   <div class="cluster">
-    <input
-      type="checkbox"
-      role="switch"
-      aria-label="Use {stake.name}"
-      checked={stake.is_on}
-      on.change={book.change(:switch_stake(stake.id, checked))}
-    />
+    <Switch stake={stake} label="Use {stake.name}"/>
     <input
       class="tag tint-{stake.tint()}"
       class.off={not stake.is_on}

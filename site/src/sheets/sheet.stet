@@ -1,6 +1,7 @@
 // The parts that all of the page's tables share.
 import fields
 import extra/data_table { Column, Query }
+import ../book
 import ../rules/survey { Stake }
 
 // A row is only an id and a name. Its cells look up their own figures in the working.
@@ -44,4 +45,14 @@ pub view Sheet(
 
 pub view Tag(stake: Stake) {
   <span class="tag tint-{stake.tint()}" class.off={not stake.is_on}>{stake.name}</span>
+}
+
+pub view Switch(stake: Stake, label: Str) {
+  <input
+    type="checkbox"
+    role="switch"
+    aria-label={label}
+    checked={stake.is_on}
+    on.change={book.change(:switch_stake(stake.id, checked))}
+  />
 }

@@ -1,0 +1,74 @@
+// The last step of the working, which ranks the stakes by how far the answer moves without each.
+import ../book
+import ../rules/ranking { Influence }
+import ../spotlight { Touchable }
+import ./sheet { Line, Sheet, Switch, Tag }
+
+live largest_mm = book.worked.ranking.map(it => it.size_mm()).max() else 0
+
+pub view RankingStep() {
+  live stakes = book.worked.ranking.filter_map(it => book.survey.stake(it.stake))
+  live unranked = book.survey.stakes.map(it => it.id).filter(id => book.worked.melt(id) is none)
+  live columns = [
+    sheet.name_column("Stake"),
+    sheet.number_column("ground", "Covers"),
+    sheet.text_column("bar", "Less loss · More loss"),
+    sheet.number_column("shift", "Shift, m w.e."),
+    sheet.number_column("without", "Loss without it"),
+  ]
+
+  <section id="ranking">
+    <header><h2 data-step="4">"What the answer leans on"</h2></header>
+    <p>
+      "Here the mean is worked out again without each stake, with the others as you've set them. "
+      "Those at the top would be missed most, so they most deserve replacing next season."
+    </p>
+    <Sheet
+      label="Stakes by their shift"
+      lines={sheet.stake_lines(@stakes)}
+      columns={@columns}
+      empty="There's nothing to rank yet."
+      cell={Cell}
+    />
+    if not @unranked.is_empty() {
+      <p class="note">
+        "{book.worked.names(@unranked)} can't be ranked without a whole season of readings."
+      </p>
+    }
+  </section>
+}
+
+view Cell(line: Line, field: Text) {
+  stake = book.survey.stake(line.id) else return
+  place = book.worked.ranking.find_where(it => it.stake == line.id) else return
+
+  match field {
+    "name" => <div class="cluster">
+      <b class="place">"{place + 1}"</b>
+      <Switch stake={stake} label="{stake.name} in the ranking"/>
+      <Tag stake={stake}/>
+      if stake.is_leaning { <em class="note">"leaning"</em> }
+    </div>
+    "ground" => <Touchable figure={:ground(stake.id)}/>
+    "bar" => <ShiftBar influence={book.worked.ranking[place]}/>
+    "shift" => <Touchable figure={:shift(stake.id)}/>
+    else => <Touchable figure={:loss_without(stake.id)}/>
+  }
+}
+
+view ShiftBar(influence: Influence) {
+  if influence.shift_mm() is some(shift_mm) {
+    reach = 50.0 * F64(shift_mm) / F64(max(1, @largest_mm))
+    <svg
+      viewBox="-50 0 100 10"
+      preserveAspectRatio="none"
+      aria-hidden="true"
+      data-stake={influence.stake}
+    >
+      <rect class.less={shift_mm < 0} x={min(0.0, reach)} y="2" width={reach.abs()} height="6"/>
+      <line y2="10"/>
+    </svg>
+  } else {
+    <span class="caution">"No answer without it"</span>
+  }
+}
