@@ -91,8 +91,8 @@ main p { margin: 0; }
 .entry:invalid { border-color: #c62828; background: #fff0f0; }
 
 /* Figures that can be touched, and the light that they throw. */
-.figure { display: inline-block; width: auto; min-height: 0; padding: 0.1em 0.25em; border-radius: 0.3rem; color: inherit; font: inherit; }
-button.figure { text-decoration: underline dotted #8097b0 1px; text-underline-offset: 0.25em; cursor: pointer; }
+.figure { display: inline-block; width: auto; min-height: 0; padding: 0.1em 0.25em; border-radius: 0.3rem; color: inherit; font: inherit; vertical-align: baseline; }
+button.figure { text-decoration: underline dotted #4f8fc7 1.5px; text-underline-offset: 0.25em; cursor: pointer; }
 .figure.absent { color: var(--muted-foreground); }
 .figure, .entry { transition: background-color 0.15s, box-shadow 0.15s; }
 :is(.figure, .entry).lit { border-color: #d79b12; color: #3b2900; background: #ffe9ad; }

@@ -60,6 +60,7 @@ pub view Touchable(figure: Figure) {
 pub view TouchableShape(figure: Figure, children: view(), ...g) {
   <g
     class.lit={@lit.has(figure)}
+    role="presentation"
     style.cursor="pointer"
     on.pointerenter={touch(figure)}
     on.pointerleave={leave(figure)}
