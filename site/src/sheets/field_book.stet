@@ -8,6 +8,7 @@ import ../rules/remarks
 import ../rules/survey { Stake }
 import ../spotlight
 import ./sheet { Sheet, Switch }
+import ./visits { VisitsButton }
 
 pub view FieldBook() {
   // A visit's column has its position for a name.
@@ -19,6 +20,7 @@ pub view FieldBook() {
   <section id="readings">
     <header>
       <h2>"Exposed lengths " <small>"in meters"</small></h2>
+      <VisitsButton/>
       <button class="small" on.click={book.change(:add_stake)}>
         <Icon name={icons.plus}/>"Add a stake"
       </button>

@@ -1,0 +1,38 @@
+import test_tabs { css, open_tab }
+import ../helpers { column, enter, shown_loss }
+
+with test_tabs
+
+test "a later visit makes the season longer, for the stakes that are read on it" {
+  tab = open_tab("/")
+  tab.click("Visits")
+  expect tab.is_disabled("Add visit")
+  tab.type("Date of a new visit", "2026-10-08")
+  tab.click("Add visit")
+  tab.click("Close")
+  expect tab.is_visible("At least one stake needs readings for the whole season.")
+  enter(tab, "S6 on 8 Oct", "2.51")
+  expect shown_loss(tab) == "1.800"
+}
+
+test "a visit moves with its readings, but not past another" {
+  tab = open_tab("/")
+  tab.click("Visits")
+  tab.type("Date of visit 2", "2026-08-30")
+  tab.click("Move visit 2")
+  expect tab.is_visible("A visit has to stay between the ones before and after it.")
+  tab.type("Date of visit 2", "2026-07-19")
+  tab.click("Move visit 2")
+  tab.click("Close")
+  expect tab.value("S1 on 19 Jul") == "2.31"
+}
+
+test "the last visit can be removed, but not one in midseason that holds a reset" {
+  tab = open_tab("/")
+  tab.click("Visits")
+  tab.click("Remove visit 2")
+  expect tab.has_text(css(".toast"), "A stake was reset on that visit.")
+  tab.click("Remove visit 4")
+  tab.click("Close")
+  expect column(tab, "lowering", 3) == ["3.96", "3.39", "—", "2.73", "1.71", "1.32", "0.89"]
+}
