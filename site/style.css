@@ -18,9 +18,6 @@
 
 /* The frame. On a wide screen the field book scrolls past the panel, which stays put. */
 .page { --gutter: clamp(1rem, 2.6vw, 3rem); background: var(--paper); }
-.masthead { padding: 1.5rem var(--gutter) 1.25rem; }
-.masthead h1 { margin: 0; font-size: 2rem; font-weight: 500; letter-spacing: -0.02em; }
-.masthead p { margin: 0.35rem 0 0; color: var(--muted-foreground); }
 main { display: grid; grid-template-columns: minmax(0, 1fr); align-content: start; gap: 2.25rem; padding: 0 var(--gutter) 5rem; }
 
 @media screen and (min-width: 64rem) {

@@ -1,5 +1,9 @@
+import widgets/dialog
+import widgets/shortcuts { Command }
 import widgets/toasts
 import widgets/tooltips
+import ./book
+import ./masthead { Masthead }
 import ./panel/panel { Panel }
 import ./sheets/band_step { BandStep }
 import ./sheets/field_book { FieldBook }
@@ -8,12 +12,27 @@ import ./sheets/ranking_step { RankingStep }
 import ./sheets/stake_steps { LoweringStep, WaterStep }
 import ./spotlight
 
+type Shortcut = undo | redo | unpin
+
+const commands = [
+  Command { id: Shortcut.undo, label: "Undo", keys: "mod+z" },
+  Command { id: Shortcut.redo, label: "Redo", keys: "mod+shift+z" },
+  Command { id: Shortcut.unpin, label: "Unpin the figure", keys: "escape" },
+]
+
+fn run(shortcut: Shortcut) {
+  match shortcut {
+    :undo => book.step_back()
+    :redo => book.step_forward()
+    :unpin => spotlight.clear()
+  }
+}
+
 view Page() {
-  <div class="page light" on.keydown.escape={spotlight.clear()}>
-    <header class="masthead">
-      <h1>"Stake readings to ice loss"</h1>
-      <p>"A summer's melt, worked out step by step."</p>
-    </header>
+  var listener = shortcuts.Listener()
+
+  <div class="page light" on.keydown={if @listener.press(event, commands) is some(id) { run(id) }}>
+    <Masthead/>
     <Panel/>
     <main>
       <Findings/>
@@ -23,6 +42,7 @@ view Page() {
       <BandStep/>
       <RankingStep/>
     </main>
+    <dialog.ConfirmDialog/>
     <toasts.ToastList/>
     <tooltips.Tooltips/>
   </div>

@@ -1,18 +1,62 @@
-// The field book that's open, and the working that follows from it.
+// The field book that's open, which is kept in the browser, and the working that follows from it.
+import storage
+import extra/undo
+import widgets/dialog
 import widgets/toasts
 import ./rules/changes { Change }
 import ./rules/sample
+import ./rules/survey { Survey }
 import ./rules/working { Working }
 
-pub var survey = sample.survey()
+var history = undo.History<Survey>.new()
+
+// Once another tab has saved, an Undo here would erase its work.
+live saved = storage.slot("survey", sample.survey(), on.outside_change: @history.clear())
+
+pub live survey = @saved.value
 pub live worked = Working(@survey)
+pub live is_unreadable = @saved.is_unreadable
+pub live can_undo = @history.can_undo()
+pub live can_redo = @history.can_redo()
 
 // Returns false if the edit was refused, after saying why.
 pub fn change(wanted: Change) -> ignorable Bool {
-  @survey = changes.changed(@survey, wanted) catch refusal {
+  @saved.read_again()
+  edited = changes.changed(@survey, wanted) catch refusal {
     toasts.show(refusal.message, kind: :warning)
     return false
   }
 
+  save(edited)
   true
+}
+
+// Undo is forgotten at a reload, so this asks before it drops the surveyor's own work.
+pub action replace_with(next: Survey) {
+  skip if running
+
+  if @survey != sample.survey() {
+    detail = "The readings that are here now will go."
+    if not await dialog.confirm("Replace this survey?", detail, "Replace", is_destructive: true) {
+      return
+    }
+  }
+
+  save(next)
+}
+
+fn save(next: Survey) {
+  if next == @survey { return }
+  @history.record(@survey)
+  @saved.set(next)
+}
+
+pub fn step_back() {
+  var restored = copy @survey
+  if @history.undo(edit restored) { @saved.set(restored) }
+}
+
+pub fn step_forward() {
+  var restored = copy @survey
+  if @history.redo(edit restored) { @saved.set(restored) }
 }

@@ -7,7 +7,15 @@ import ./profile { Profile }
 pub view Panel() {
   <aside class="panel dark" aria-label="The glacier">
     <header>
-      <p class="eyebrow">"{book.survey.glacier} · seasonal loss"</p>
+      <div class="cluster eyebrow">
+        "Seasonal loss of"
+        <input
+          aria-label="Name of the glacier"
+          placeholder="Name your glacier"
+          value={book.survey.glacier}
+          on.change={book.change(:name_glacier(value))}
+        />
+      </div>
       if book.worked.balance is not none {
         <Answer/>
       } else {

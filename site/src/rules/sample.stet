@@ -7,7 +7,7 @@ import ./survey { Bands, Stake, Survey }
 
 pub fn survey() -> Survey {
   Survey {
-    glacier: "Ptarmigan Glacier",
+    glacier: "Ptarmigan Glacier (made up)",
     density: 900,
     visits: [day(6, 12), day(7, 17), day(8, 20), day(9, 24)],
     stakes: [
@@ -27,6 +27,18 @@ pub fn survey() -> Survey {
       height: 100,
       areas: [0.32, 0.51, 0.74, 0.96, 0.93, 0.77, 0.52, 0.25],
     },
+  }
+}
+
+// A survey with nothing measured yet, for a summer that ends today.
+pub fn blank(today: Date?) -> Survey {
+  last = today else day(9, 24)
+  Survey {
+    glacier: "",
+    density: 900,
+    visits: [last.plus_days(-100) else panic("the calendar began long ago"), last],
+    stakes: [],
+    bands: Bands { foot: 2000, height: 100, areas: [0, 0, 0, 0, 0] },
   }
 }
 

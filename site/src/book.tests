@@ -1,0 +1,66 @@
+import test_tabs { css, open_blank_tab, open_tab }
+import ./helpers { enter, shown_loss }
+
+with test_tabs
+
+test "edits outlast a reload" {
+  tab = open_tab("/")
+  enter(tab, "S4 on 24 Sep", "")
+  tab.reload()
+  expect shown_loss(tab) == "2.431" and tab.value("S4 on 24 Sep") == ""
+}
+
+test "a removed stake comes back with Undo, and goes again with Redo" {
+  tab = open_tab("/")
+  expect tab.is_disabled("Undo")
+  tab.click("More for S7")
+  tab.click("Remove S7")
+  tab.click("Undo")
+  expect shown_loss(tab) == "2.610" and tab.value("S7 on 24 Sep") == "1.54"
+  tab.click("Redo")
+  expect shown_loss(tab) == "2.804"
+  tab.press("ctrl+z")
+  expect shown_loss(tab) == "2.610"
+}
+
+test "two tabs keep each other's edits, and neither can undo the other's" {
+  (first, second) = (open_tab("/"), open_tab("/"))
+  first.click("Use S4")
+  second.click("Use S7")
+  expect first.texts(css("#standing")) == ["+0.015 with S4 and S7 off, from 2.610"]
+  expect shown_loss(second) == "2.625"
+  expect first.is_disabled("Undo")
+}
+
+test "a blank survey can be filled in from nothing" {
+  tab = open_tab("/")
+  tab.click("Survey")
+  tab.click("Start a blank survey")
+  expect shown_loss(tab) == "No answer yet"
+  enter(tab, "Name of the glacier", "Vadret Nair")
+  tab.click("Add a stake")
+  enter(tab, css("#readings tr > :nth-child(3) input"), "0.5")
+  enter(tab, css("#readings tr > :nth-child(4) input"), "2.5")
+  enter(tab, "Area of 2000–2100 m", "1")
+  expect shown_loss(tab) == "1.800"
+}
+
+test "an edited survey isn't replaced without asking" {
+  tab = open_tab("/")
+  tab.click("Use S4")
+  for (answer, loss) in [("Cancel", "2.431"), ("Replace", "2.610")] {
+    tab.click("Survey")
+    tab.click("Go back to the example")
+    tab.click(answer)
+    expect shown_loss(tab) == loss
+  }
+}
+
+test "a saved survey that's damaged is reported" {
+  tab = open_blank_tab()
+  tab.store(:local, "survey", "[]")
+  tab.visit("/")
+  expect tab.is_visible(
+    "The survey saved in this browser couldn't be read, so this is the example."
+  )
+}

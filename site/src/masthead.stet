@@ -1,0 +1,53 @@
+// The page's title, and the buttons that act on the whole survey.
+import icons { Icon }
+import locale
+import widgets/menus
+import ./book
+import ./rules/sample
+
+pub view Masthead() {
+  <header class="masthead">
+    <h1>"Stake readings to ice loss"</h1>
+    <div class="cluster tools">
+      <button
+        class="ghost icon small"
+        aria-label="Undo"
+        data-tip="Undo"
+        disabled={not book.can_undo}
+        on.click={book.step_back()}
+      >
+        <Icon name={icons.undo_2}/>
+      </button>
+      <button
+        class="ghost icon small"
+        aria-label="Redo"
+        data-tip="Redo"
+        disabled={not book.can_redo}
+        on.click={book.step_forward()}
+      >
+        <Icon name={icons.redo_2}/>
+      </button>
+      <SurveyMenu/>
+    </div>
+    <p>
+      "How much did the glacier lose this summer, and how heavily does that lean on any one stake?"
+    </p>
+    if book.is_unreadable {
+      <p class="alert warning" role="alert">
+        "The survey saved in this browser couldn't be read, so this is the example."
+      </p>
+    }
+  </header>
+}
+
+view SurveyMenu() {
+  <menus.Menu class="small">
+    view label() { "Survey" <Icon name={icons.chevron_down}/> }
+    <menus.MenuItem on.click={book.replace_with(sample.blank(locale.local_date(Clock.now())))}>
+      "Start a blank survey"
+    </menus.MenuItem>
+    <menus.MenuItem on.click={book.replace_with(sample.survey())}>
+      "Go back to the example"
+    </menus.MenuItem>
+  </menus.Menu>
+}
