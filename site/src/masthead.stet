@@ -1,8 +1,10 @@
 // The page's title, and the buttons that act on the whole survey.
 import icons { Icon }
 import locale
+import uploads
 import widgets/menus
 import ./book
+import ./survey_files
 import ./rules/sample
 
 pub view Masthead() {
@@ -27,6 +29,16 @@ pub view Masthead() {
       >
         <Icon name={icons.redo_2}/>
       </button>
+      <uploads.DropZone on.files={open_first(value)}>
+        <uploads.FileButton
+          class="ghost small"
+          accept=".json"
+          multiple={false}
+          on.files={open_first(value)}
+        >
+          "Open"
+        </uploads.FileButton>
+      </uploads.DropZone>
       <SurveyMenu/>
     </div>
     <p>
@@ -40,9 +52,17 @@ pub view Masthead() {
   </header>
 }
 
+fn open_first(chosen: [File]) { survey_files.open_survey(chosen.first() else return) }
+
 view SurveyMenu() {
   <menus.Menu class="small">
     view label() { "Survey" <Icon name={icons.chevron_down}/> }
+    <menus.MenuItem on.click={survey_files.download_working()}>
+      "Download the working as CSV"
+    </menus.MenuItem>
+    <menus.MenuItem on.click={survey_files.download_survey()}>
+      "Save the survey to a file"
+    </menus.MenuItem>
     <menus.MenuItem on.click={book.replace_with(sample.blank(locale.local_date(Clock.now())))}>
       "Start a blank survey"
     </menus.MenuItem>

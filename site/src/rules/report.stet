@@ -1,0 +1,62 @@
+// The working as a spreadsheet. A figure that's unknown is an empty cell, and never a zero.
+import csv
+import ./format
+import ./remarks
+import ./working { Working }
+
+pub fn as_csv(working: Working) -> Text {
+  var sheet = csv.Writer.for_people(',')
+  visits = working.survey.visits
+  sheet.write_row(["Glacier", working.survey.glacier])
+  sheet.write_row(["Season", "{visits[0]}", "{visits[visits.size - 1]}"])
+  sheet.write_row(["Ice density (kg/m³)", "{working.survey.density}"])
+  sheet.write_row(["Loss (m w.e.)", meters(working.balance?.loss_mm)])
+  write_stakes(edit sheet, working)
+  write_bands(edit sheet, working)
+
+  // Excel needs the byte-order mark to read the file as UTF-8.
+  "\u{feff}{sheet.take_text()}"
+}
+
+fn meters(mm: Int?) -> Text { mm.map(format.from_mm) else "" }
+
+fn write_stakes(edit sheet: csv.Writer, working: Working) {
+  sheet.write_row(["", ""])
+  sheet.write_row([
+    "Stake",
+    "Elevation (m)",
+    "Switch",
+    "Lowering (m)",
+    "Water (m w.e.)",
+    "Shift without it (m w.e.)",
+    "Remark",
+  ])
+  for stake in working.survey.stakes {
+    melt = working.melt(stake.id)
+    sheet.write_row([
+      stake.name,
+      "{stake.elevation}",
+      if stake.is_on { "on" } else { "off" },
+      melt.map(it => format.from_cm(it.lowering_cm)) else "",
+      meters(melt?.water_mm),
+      meters(working.influence(stake.id)?.shift_mm()),
+      remarks.warning(working, stake) else if stake.is_leaning { "Was leaning." } else { "" },
+    ])
+  }
+}
+
+fn write_bands(edit sheet: csv.Writer, working: Working) {
+  balance = working.balance else return
+  bands = working.survey.bands
+  sheet.write_row(["", ""])
+  sheet.write_row(["Band", "Area (km²)", "Basis", "Loss (m w.e.)", "Contribution (m w.e.)"])
+  for i, band in balance.bands {
+    sheet.write_row([
+      format.band(bands, i),
+      "{bands.areas[i]}",
+      band.basis.label,
+      meters(band.loss_mm),
+      meters(balance.contributions_mm[i]),
+    ])
+  }
+}

@@ -1,0 +1,38 @@
+import csv
+import test_tabs { open_tab }
+import ./helpers { shown_loss }
+import ./rules/sample
+
+with test_tabs
+
+test "the spreadsheet has the page's figures, and leaves unknown ones empty" {
+  tab = open_tab("/")
+  tab.click("Use S4")
+  tab.click("Survey")
+  tab.click("Download the working as CSV")
+  rows = csv.rows(tab.downloads()[0].body.utf8_lossy(), ',').map(cells => cells.join(","))
+  expect rows.has("Loss (m w.e.),2.431")
+  expect rows.has("S4,2760,off,3.80,3.420,-0.179,Was leaning.")
+  expect rows.has("S6,2960,on,,,,S6 is left out: it has no reading on 24 Sep.")
+  expect rows.has("2900–3000 m,0.770,estimated,1.530,0.236")
+}
+
+test "a saved survey opens in another browser" {
+  tab = open_tab("/")
+  tab.click("Use S4")
+  tab.click("Survey")
+  tab.click("Save the survey to a file")
+  other = open_tab("/", browser: "colleague")
+  other.add_file("survey.json", "application/json", tab.downloads()[0].body)
+  other.drop_files("Open", ["survey.json"])
+  expect shown_loss(other) == "2.431"
+}
+
+test "a file whose readings don't match its visits is refused" {
+  tab = open_tab("/")
+  damaged = json.encode(sample.survey()).replace(`"2026-07-17",`, "")
+  tab.add_file("survey.json", "application/json", damaged.bytes)
+  tab.drop_files("Open", ["survey.json"])
+  expect tab.is_visible("That isn't a survey that this page saved.")
+  expect shown_loss(tab) == "2.610"
+}
