@@ -17,16 +17,20 @@
 }
 
 /* The frame. On a wide screen the field book scrolls past the panel, which stays put. */
-.page { --gutter: clamp(1rem, 2.6vw, 3rem); background: var(--paper); }
+.page { --gutter: clamp(1rem, 6vw - 2.9rem, 3rem); background: var(--paper); }
 main { display: grid; grid-template-columns: minmax(0, 1fr); align-content: start; gap: 2.25rem; padding: 0 var(--gutter) 5rem; }
 
 @media screen and (min-width: 64rem) {
-  .page { display: grid; grid-template: auto 1fr / minmax(0, 54fr) minmax(0, 46fr); }
+  .page { display: grid; grid-template: auto 1fr / minmax(42rem, 54fr) minmax(0, 46fr); }
   .page > aside { grid-area: 1 / 2 / span 2; }
 }
 
+@media screen and (width < 64rem) {
+  main { padding-block: 1.25rem 11rem; }
+}
+
 .eyebrow { color: var(--mist); font-size: 0.75rem; font-weight: 600; letter-spacing: 0.09em; text-transform: uppercase; }
-svg .caption { fill: var(--mist); font-size: 12px; }
+svg .caption { fill: var(--mist); font-size: calc(12px * var(--lettering)); }
 
 /* A stake has one color wherever it appears. */
 .tint-0 { --tint: #b9e88f; }
@@ -82,10 +86,17 @@ main p { margin: 0; }
 .ledger :is(td, th):first-child { padding-inline-start: 0.8rem; }
 .ledger :is(td, th):last-child { padding-inline-end: 0.8rem; }
 
-.entry { width: 4.1rem; height: 1.75rem; min-height: 0; padding: 0 0.4rem; border-color: #c9d3de; text-align: end; }
+.entry { width: 3.7rem; height: 1.75rem; min-height: 0; padding: 0 0.35rem; border-color: #c9d3de; text-align: end; }
 .entry:placeholder-shown { border: 1px dashed #b4541b; }
 .entry::placeholder { color: #a34a15; font-size: 0.78rem; font-style: italic; }
 .entry:invalid { border-color: #c62828; background: #fff0f0; }
+
+@media (max-width: 40rem) {
+  .ledger :is(td, th) { padding-inline: 0.2rem; font-size: 0.8rem; }
+  .ledger :is(td, th):first-child { padding-inline-start: 0.5rem; }
+  .ledger :is(td, th):last-child { padding-inline-end: 0.5rem; }
+  .ledger thead * { white-space: normal; font-size: 0.72rem; }
+}
 
 /* Figures that can be touched, and the light that they throw. */
 .figure { display: inline-block; width: auto; min-height: 0; padding: 0.1em 0.25em; border-radius: 0.3rem; color: inherit; font: inherit; vertical-align: baseline; }

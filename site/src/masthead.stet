@@ -42,7 +42,8 @@ pub view Masthead() {
       <SurveyMenu/>
     </div>
     <p>
-      "How much did the glacier lose this summer, and how heavily does that lean on any one stake?"
+      "What did the summer cost the glacier, and which stake does that lean on?"
+      if book.survey.glacier == sample.survey().glacier { " This one is made up." }
     </p>
     if book.is_unreadable {
       <p class="alert warning" role="alert">

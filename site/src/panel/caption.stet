@@ -7,8 +7,9 @@ import ../sheets/sheet { Tag }
 import ../spotlight
 
 pub view Caption() {
+  <Hints/>
   if spotlight.subject is some(figure) and explain(book.worked, figure) is some(explanation) {
-    <div class="trace active">
+    <div class="trace active" class.pinned={spotlight.is_pinned}>
       <header>
         <h2 class="eyebrow">{explanation.title}</h2>
         if spotlight.is_pinned {
@@ -24,17 +25,25 @@ pub view Caption() {
         for stake in book.survey.stakes { <Readings stake={stake}/> }
       </ul>
     </div>
-  } else {
-    <div class="trace hints">
-      <p>
-        <Icon name={icons.pointer}/>"Touch any underlined figure to light the readings behind it."
-      </p>
-      <p>
-        <Icon name={icons.toggle_left}/>
-        "Press a stake to switch it off, and watch its neighbors stretch."
-      </p>
-    </div>
+  } else if explain(book.worked, :loss) is some(loss) {
+    <p class="reminder" aria-hidden="true">"Loss " <b>{loss.value}</b> " {loss.unit}"</p>
   }
+}
+
+view Hints() {
+  <div class="trace hints">
+    <p>
+      <Icon name={icons.pointer}/>"Touch any underlined figure to light the readings behind it."
+    </p>
+    <p>
+      <Icon name={icons.toggle_left}/>
+      "Press a stake to switch it off, and watch its neighbors stretch."
+    </p>
+    <p>
+      <Icon name={icons.move_horizontal}/>
+      "Width in the profile is area, so wider ground weighs more."
+    </p>
+  </div>
 }
 
 view Readings(stake: Stake) {

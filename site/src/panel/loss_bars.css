@@ -8,3 +8,8 @@
 
 .bar.lit .water { fill: var(--lamp); }
 .bar.lit text { fill: var(--night); stroke: var(--lamp); }
+
+@container (max-width: 30rem) {
+  .bar text, .mean text { font-size: 16px; }
+  .bar .tight { display: none; }
+}

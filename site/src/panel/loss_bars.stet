@@ -27,7 +27,9 @@ pub view LossBars() {
         <rect fill="url(#hatch)" x={span.x} y={top} width={span.width} height={depth}/>
       }
       if span.width >= 29.0 {
-        <text x={span.middle()} y={top + 13.0}>{format.from_mm(band.loss_mm)}</text>
+        <text class.tight={span.width < 44.0} x={span.middle()} y={top} dy="1.1em">
+          {format.from_mm(band.loss_mm)}
+        </text>
       }
     </TouchableShape>
   }

@@ -1,4 +1,5 @@
 .panel {
+  container-type: inline-size;
   display: flex;
   flex-direction: column;
   gap: 0.5rem;

@@ -1,4 +1,4 @@
-svg { flex: 1 1 auto; width: 100%; min-height: 0; overflow: visible; user-select: none; }
+svg { --lettering: 1; flex: 1 1 auto; max-height: 75dvh; width: 100%; min-height: 0; overflow: visible; user-select: none; }
 polyline { fill: none; stroke-linejoin: round; stroke-linecap: round; }
 
 .ridge { opacity: 0.7; }
@@ -29,3 +29,10 @@ polyline { fill: none; stroke-linejoin: round; stroke-linecap: round; }
 .pole.unknown :is(rect, line) { stroke-dasharray: 3 3; }
 .pole.lit, .ribbon.lit { --tint: var(--lamp); }
 .pole:is(:hover, :focus-visible) rect { stroke: white; stroke-width: 3; }
+
+/* The drawing shrinks with the panel, so its lettering has to grow to stay readable. */
+@container (max-width: 30rem) {
+  svg { --lettering: 1.45; }
+  .ribbon text { font-size: 17px; }
+  .pole :is(rect, text) { scale: 1.45; transform-box: fill-box; transform-origin: center; }
+}

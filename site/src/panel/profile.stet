@@ -103,6 +103,7 @@ view EstimatedBands() {
 }
 
 view Ribbon() {
+  if book.worked.balance is none { return }
   <text class="caption" x={scene.left} y={ribbon_y - 8.0}>
     "Ground that each stake covers, by area"
   </text>

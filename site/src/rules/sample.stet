@@ -7,7 +7,7 @@ import ./survey { Bands, Stake, Survey }
 
 pub fn survey() -> Survey {
   Survey {
-    glacier: "Ptarmigan Glacier (made up)",
+    glacier: "Ptarmigan Glacier",
     density: 900,
     visits: [day(6, 12), day(7, 17), day(8, 20), day(9, 24)],
     stakes: [

@@ -14,3 +14,16 @@
 .beyond { border-color: #d9a07c; color: #8f3f10; background: repeating-linear-gradient(55deg, #fbe5d6 0 2px, white 2px 6px); }
 
 section :global(tbody tr:last-child > *) { border-top: 2px solid #12305a; font-weight: 700; }
+
+@media (min-width: 40rem) {
+  .entry { width: 4.4rem; }
+}
+
+/* On a phone, the share gives way so that the contributions stay in sight. */
+@media (max-width: 40rem) {
+  .cover { min-width: 0; }
+  .cover .estimate { padding-inline: 0.2rem; font-size: 0.68rem; white-space: normal; overflow-wrap: normal; }
+  section :global(tr > :first-child) { min-width: 4rem; white-space: normal; }
+  section :global(tr > :nth-child(2)) { min-width: 0; }
+  section :global(tr > :nth-child(5)) { display: none; }
+}

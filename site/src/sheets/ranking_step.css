@@ -6,3 +6,11 @@ rect.less { fill: #58aee6; }
 line { stroke: #526173; vector-effect: non-scaling-stroke; }
 
 section :global(tr > :nth-child(3)) { text-align: center; }
+
+/* A phone has room for just the shift. */
+@media (max-width: 40rem) {
+  section :global(tr > :is(:nth-child(2), :nth-child(5))) { display: none; }
+  svg { width: 5.5rem; }
+  section :global(tr > :nth-child(3)) { min-width: 0; }
+  section :global(tr > :nth-child(4)) { padding-inline-end: 0.5rem; }
+}
