@@ -1,3 +1,3 @@
 form { flex-direction: row; }
 input { flex: 1; min-width: 0; }
-form button { flex: none; width: 6.5rem; margin: 0; }
+form button { flex: none; min-width: 5rem; margin: 0; }

@@ -27,19 +27,23 @@ pub view VisitsButton() {
 view Visit(visit: Size, date: Date) {
   var typed: Date? = date
 
+  // The second half of a double click would land on the next visit's button.
+  fn remove(click: PointerEvent) {
+    if click.click_count <= 1 { book.change(:remove_visit(visit)) }
+  }
+
   <form class="cluster" on.submit={book.change(:move_visit(visit, @typed else return))}>
     <input type="date" required aria-label="Date of visit {visit + 1}" value={edit @typed}/>
-    if @typed == date {
-      <button
-        type="button"
-        aria-label="Remove visit {visit + 1}"
-        on.click={book.change(:remove_visit(visit))}
-      >
-        "Remove"
-      </button>
-    } else {
-      <button class="primary" aria-label="Move visit {visit + 1}">"Move"</button>
-    }
+    <button
+      aria-label="Move visit {visit + 1}"
+      class.primary={@typed != date}
+      disabled={@typed == date}
+    >
+      "Move"
+    </button>
+    <button type="button" aria-label="Remove visit {visit + 1}" on.click={remove(event)}>
+      "Remove"
+    </button>
   </form>
 }
 

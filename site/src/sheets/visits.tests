@@ -36,3 +36,13 @@ test "the last visit can be removed, but not one in midseason that holds a reset
   tab.click("Close")
   expect column(tab, "lowering", 3) == ["3.96", "3.39", "—", "2.73", "1.71", "1.32", "0.89"]
 }
+
+test "a double click moves or removes just one visit" {
+  tab = open_tab("/")
+  tab.click("Visits")
+  tab.type("Date of visit 1", "2026-06-10")
+  tab.double_click("Move visit 1")
+  expect tab.value("Date of visit 1") == "2026-06-10"
+  tab.double_click("Remove visit 1")
+  expect tab.value("Date of visit 1") == "2026-07-17"
+}
