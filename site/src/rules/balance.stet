@@ -33,8 +33,7 @@ pub fn balance_of(points: [Point], bands: Bands) -> Balance? {
   claim if result is some(balance) {
     balance.bands.size == bands.areas.size and every i, band in balance.bands {
       band.meters.sum() == bands.height
-        and (band.basis == :measured)
-          == (any point in points { bands.low(i) <= point.elevation < bands.high(i) })
+        and (band.basis == :measured) == (any point in points { stands_in(point, bands, i) })
     }
   }
 
@@ -44,7 +43,7 @@ pub fn balance_of(points: [Point], bands: Bands) -> Balance? {
   reaches =
     List.filled_by(levels.size, i => reach_at(points, levels[i], borders[i], borders[i + 1]))
   losses = List.filled_by(bands.areas.size, i => {
-    band_loss(points, reaches, borders, bands.low(i), bands.high(i))
+    band_loss(reaches, borders, bands.low(i), bands.high(i), basis_of(points, bands, i))
   })
 
   volumes = List.filled_by(losses.size, i => losses[i].loss_mm * bands.areas[i].units)
@@ -63,6 +62,11 @@ pub spec fn is_covered(reaches: [Reach], bands: Bands) -> Bool {
     and reaches[reaches.size - 1].high == bands.head()
     and (every i in 1..reaches.size { reaches[i].low == reaches[i - 1].high })
     and every reach in reaches { reach.low <= reach.high and not reach.stakes.is_empty() }
+}
+
+pub spec fn stands_in(point: Point, bands: Bands, band: Int) -> Bool {
+  rise = point.elevation - bands.foot - band * bands.height
+  0 <= rise < bands.height or (rise == bands.height and band == bands.areas.size - 1)
 }
 
 fn levels_of(points: [Point]) -> List<Int> {
@@ -88,17 +92,21 @@ fn reach_at(points: [Point], level: Int, low: Int, high: Int) -> Reach {
   Reach { low, high, stakes: here.map(point => point.id), water_mm }
 }
 
-fn band_loss(points: [Point], reaches: [Reach], borders: [Int], low: Int, high: Int) -> BandLoss {
+fn band_loss(reaches: [Reach], borders: [Int], low: Int, high: Int, basis: Basis) -> BandLoss {
   proved require ground.is_ascending(borders)
 
   meters = ground.overlaps(borders, low, high)
   weighted = List.filled_by(reaches.size, i => meters[i] * reaches[i].water_mm)
   loss_mm = means.nearest(weighted.sum(), high - low)
-  BandLoss { meters, basis: basis_of(points, low, high), loss_mm }
+  BandLoss { meters, basis, loss_mm }
 }
 
-fn basis_of(points: [Point], low: Int, high: Int) -> Basis {
-  if points.any(point => low <= point.elevation < high) { return :measured }
+fn basis_of(points: [Point], bands: Bands, band: Size) -> Basis {
+  (low, high) = (bands.low(band), bands.high(band))
+
+  // A stake on the edge between two bands stands in the upper one.
+  highest = if band == bands.areas.size - 1 { high } else { high - 1 }
+  if points.any(point => low <= point.elevation <= highest) { return :measured }
   has_below = points.any(point => point.elevation < low)
   has_above = points.any(point => point.elevation >= high)
   if has_below and has_above { :between } else { :beyond }

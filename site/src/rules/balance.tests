@@ -25,6 +25,10 @@ test "a band with no stake is an estimate, between stakes or beyond them" {
     == [:beyond, :measured, :beyond]
 }
 
+test "a stake at the very head of the glacier measures the top band" {
+  expect worked([point(1, 1300, 9)], three_bands).bands[2].basis == :measured
+}
+
 test "stakes at one elevation count equally" {
   balance = worked([point(1, 1100, 1000), point(2, 1100, 5000), point(3, 1100, 3300)], three_bands)
   expect balance.loss_mm == 3100
