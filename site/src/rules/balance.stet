@@ -37,6 +37,14 @@ pub fn balance_of(points: [Point], bands: Bands) -> Balance? {
     }
   }
 
+  // No band is made to absorb the rounding: each gives its loss times its share, to within 1 mm.
+  claim if result is some(balance) {
+    every i, part in balance.contributions_mm {
+      (balance.bands[i].loss_mm * bands.areas[i].units - part * bands.total_area()).abs()
+        < bands.total_area()
+    }
+  }
+
   if points.is_empty() or bands.total_area() <= 0 { return none }
   levels = levels_of(points)
   borders = ground.borders(levels, bands.foot, bands.head())

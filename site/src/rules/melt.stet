@@ -43,5 +43,12 @@ pub fn points_in_use(survey: Survey) -> List<Point> {
     }
   }
 
+  // Every other stake is there.
+  claim every stake in survey.stakes {
+    if stake.is_on and season_of(stake, survey.density) is :known(melt) {
+      result.has(Point { id: stake.id, elevation: stake.elevation, water_mm: melt.water_mm })
+    }
+  }
+
   survey.stakes.filter(stake => stake.is_on).filter_map(stake => point_of(stake, survey.density))
 }
