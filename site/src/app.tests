@@ -1,5 +1,8 @@
+import json
 import test_tabs { css, open_blank_tab, open_tab }
 import ./helpers { shown_loss }
+import ./rules/sample
+import ./rules/survey { Area, Bands, Stake, Survey }
 
 with test_tabs
 
@@ -36,4 +39,29 @@ test "a finger pins a figure without moving it, unpins it, and switches a stake"
   tab.tap("S4 on the profile")
   expect shown_loss(tab) == "2.431"
   expect tab.texts(css(".reminder")) == ["Loss 2.431 m w.e."]
+}
+
+test "a run of random clicks and keys doesn't break the page" {
+  set_time_limit(3m)
+  open_tab("/").run_random_steps(120)
+}
+
+test "a survey of 30 stakes and 30 bands shows every row" {
+  set_time_limit(3m)
+  small = sample.survey()
+  stakes = List.filled_by(30, id => {
+    Stake { ..small.stakes[2], id, name: "P{id}", elevation: 2410 + 25 * id }
+  })
+
+  large = Survey {
+    ..small,
+    stakes,
+    bands: Bands { foot: 2400, height: 25, areas: List.filled(30, Area(0.2)) },
+  }
+
+  tab = open_blank_tab()
+  tab.store(:local, "survey", json.encode(large))
+  tab.visit("/")
+  expect tab.count(css("#ranking tbody tr")) == 30 and tab.count(css("#bands tbody tr")) == 31
+  expect shown_loss(tab) == "3.240"
 }
