@@ -114,7 +114,7 @@ view Ribbon() {
       data-stake={patch.stake.id}
     >
       <rect x={patch.span.x} y={ribbon_y} width={patch.span.width} height={ribbon_height}/>
-      if patch.span.width > 30.0 {
+      if patch.span.width > scene.tag_width(patch.stake) - 8.0 {
         <text y={ribbon_y + 16.5} style.translate="{patch.span.middle()}px">
           {patch.stake.name}
         </text>
@@ -131,7 +131,7 @@ view StakePole(pole: Pole) {
   stake = pole.stake
   tag_x = pole.x - if stake.is_leaning { 15.0 } else { 0.0 }
   tag_y = pole.y - pole.length
-  tag_width = 16.0 + 8.0 * F64(stake.name.char_count())
+  tag_width = scene.tag_width(stake)
 
   <g
     class="pole tint-{stake.tint()}"

@@ -80,7 +80,7 @@ pub fn poles(bands: Bands, stakes: [Stake]) -> List<Pole> {
   for stake in stakes {
     (x, y) = (x_at(bands, stake.elevation), y_at(bands, stake.elevation))
     var length = shortest_pole
-    while placed.any(pole => pole.is_tag_near(x, y - length)) {
+    while placed.any(pole => pole.is_tag_near(stake, x, y - length)) {
       length += if length > 0.0 { tag_size } else { -tag_size }
       if y - length < tag_size / 2.0 { length = -tag_size }
     }
@@ -88,9 +88,13 @@ pub fn poles(bands: Bands, stakes: [Stake]) -> List<Pole> {
     placed.push(Pole { stake, x, y, length })
   }
 
-  placed
+  // Long poles are drawn first, so that they don't cover a shorter one's tag or take its clicks.
+  placed.sorted_by(pole => -pole.length.abs())
 }
 
-fn Pole.is_tag_near(self, x: F64, y: F64) -> Bool {
-  (@x - x).abs() < tag_size + 8.0 and (@y - @length - y).abs() < tag_size
+pub fn tag_width(stake: Stake) -> F64 { 16.0 + 8.0 * F64(stake.name.char_count()) }
+
+fn Pole.is_tag_near(self, other: Stake, x: F64, y: F64) -> Bool {
+  room = (tag_width(@stake) + tag_width(other)) / 2.0
+  (@x - x).abs() < room and (@y - @length - y).abs() < tag_size
 }

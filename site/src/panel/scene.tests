@@ -6,7 +6,7 @@ test "width follows area, and height follows elevation" {
   expect [1000, 1100, 1300].map(it => y_at(bands, it)) == [322.0, 232.0, 52.0]
 }
 
-test "the tags of stakes in one place stay apart, and inside the picture" {
+test "the tags of stakes in one place stay apart and in the picture, with the longest pole first" {
   crowd = List.filled_by(4, id => Stake { id, name: "S", elevation: 1260, readings: [] })
-  expect poles(bands, crowd).map(pole => pole.y - pole.length) == [50.0, 22.0, 116.0, 144.0]
+  expect poles(bands, crowd).map(pole => pole.y - pole.length) == [22.0, 144.0, 50.0, 116.0]
 }
