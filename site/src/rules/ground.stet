@@ -1,5 +1,5 @@
 // Shares out the glacier's height, so that each meter of it belongs to the nearest stake.
-pub type Elevation = Int where 0 <= it <= 9000, "An elevation is a whole number from 0 to 9000 m."
+pub type Elevation = Int where 0 <= it <= 9000
 
 pub spec fn is_ascending(numbers: [Int]) -> Bool {
   every later, number in numbers {

@@ -4,7 +4,7 @@ import json { Json }
 pub type Meters = Decimal(2)
 
 // The upper limit catches a length that was typed in centimeters.
-pub type Length = Meters where 0 <= it <= 20, "An exposed length is from 0 to 20 m."
+pub type Length = Meters where 0 <= it <= 20
 
 // What was written down for a stake at one visit. `found` is its exposed length on arrival, and if
 // it was then reset in a fresh hole, `fresh` is its length there. A length of none is missing.

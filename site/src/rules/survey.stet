@@ -4,12 +4,11 @@ import time { Date }
 import ./ground { Elevation }
 import ./readings { Reading }
 
-pub type Density = Int
-  where 300 <= it <= 1000, "A density is a whole number from 300 to 1000 kg/m³."
+pub type Density = Int where 300 <= it <= 1000
 
-pub type BandHeight = Int where 5 <= it <= 1000, "A band is a whole number from 5 to 1000 m high."
+pub type BandHeight = Int where 5 <= it <= 1000
 pub type Thousandths = Decimal(3)
-pub type Area = Thousandths where 0 <= it <= 10_000, "A band's area is from 0 to 10000 km²."
+pub type Area = Thousandths where 0 <= it <= 10_000
 
 pub data Stake {
   key id: Int,

@@ -5,7 +5,7 @@ import ../book
 import ../rules/changes { End }
 import ../rules/format
 import ../spotlight { Touchable }
-import ./sheet { Line, Sheet, Tag }
+import ./sheet { Line, NumberField, Sheet, Tag }
 
 const total_line = Line { id: -1, name: "Whole glacier" }
 
@@ -62,13 +62,12 @@ view BandCell(band: Size, field: Str) {
   match field {
     "cover" => <Cover band={band}/>
     "loss" => <Touchable figure={:band_loss(band)}/>
-    "area" => <input
+    "area" => <NumberField
+      field={:area(band)}
+      text="{area}"
       class="entry"
       class.lit={spotlight.lit.has(:area(band))}
-      inputmode="decimal"
       aria-label="Area of {format.band(@bands, band)}"
-      value={area}
-      on.change={book.change(:set_area(band, value))}
     />
     "share" => <Touchable figure={:share(band)}/>
     else => <Touchable figure={:contribution(band)}/>
@@ -100,15 +99,11 @@ view BandLayout() {
     <div class="stack">
       <label>
         "Foot of the glacier, m"
-        <input inputmode="numeric" value={@bands.foot} on.change={book.change(:set_foot(value))}/>
+        <NumberField field={:foot} text="{@bands.foot}"/>
       </label>
       <label>
         "Height of each band, m"
-        <input
-          inputmode="numeric"
-          value={@bands.height}
-          on.change={book.change(:set_band_height(value))}
-        />
+        <NumberField field={:band_height} text="{@bands.height}"/>
       </label>
       for end in End.all {
         <div class="cluster">

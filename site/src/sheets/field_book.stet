@@ -7,7 +7,7 @@ import ../rules/format
 import ../rules/remarks
 import ../rules/survey { Stake }
 import ../spotlight
-import ./sheet { Sheet, Switch }
+import ./sheet { NumberField, Sheet, Switch }
 import ./visits { VisitsButton }
 
 pub view FieldBook() {
@@ -52,13 +52,12 @@ view Cell(line: sheet.Line, field: Text) {
 
   match field {
     "name" => <NameCell stake={stake}/>
-    "elevation" => <input
+    "elevation" => <NumberField
+      field={:elevation(stake.id)}
+      text="{stake.elevation}"
       class="entry"
       class.lit={spotlight.lit.has(:elevation(stake.id))}
-      inputmode="numeric"
       aria-label="Elevation of {stake.name}"
-      value={stake.elevation}
-      on.change={book.change(:set_elevation(stake.id, value))}
     />
     "actions" => <StakeMenu stake={stake}/>
     else => if field.to_int() is some(visit) { <ReadingCell stake={stake} visit={visit}/> }
@@ -96,25 +95,23 @@ view ReadingCell(stake: Stake, visit: Size) {
     >
       <Icon name={icons.drill}/>
     </button>
-    <input
+    <NumberField
+      field={:found(stake.id, visit)}
+      text={reading.found?.text() else ""}
       class="entry"
       class.lit={spotlight.lit.has(:found(stake.id, visit))}
-      inputmode="decimal"
       placeholder="missing"
       aria-label={name}
-      value={reading.found}
-      on.change={book.change(:set_found(stake.id, visit, value))}
     />
     if reading.is_reset {
       <Icon name={icons.corner_down_right}/>
-      <input
+      <NumberField
+        field={:fresh(stake.id, visit)}
+        text={reading.fresh?.text() else ""}
         class="entry"
         class.lit={spotlight.lit.has(:fresh(stake.id, visit))}
-        inputmode="decimal"
         placeholder="new"
         aria-label="{name}, after the reset"
-        value={reading.fresh}
-        on.change={book.change(:set_fresh(stake.id, visit, value))}
       />
     }
   </div>

@@ -36,6 +36,7 @@ test "a length that can't be one changes nothing" {
   tab.focus("S5 on 24 Sep")
   expect shown_loss(tab) == "2.610"
   expect tab.value("S4 on 24 Sep") == "4.28"
+  expect tab.is_visible("That wasn't kept. Give the length in meters, from 0 to 20, such as 1.25.")
 }
 
 test "a stake can be added, read, renamed and removed" {

@@ -1,7 +1,9 @@
 // The parts that all of the page's tables share.
 import fields
 import extra/data_table { Column, Query }
+import widgets/toasts
 import ../book
+import ../rules/entries { Field }
 import ../rules/survey { Stake }
 
 // A row is only an id and a name. Its cells look up their own figures in the working.
@@ -55,4 +57,17 @@ pub view Switch(stake: Stake, label: Str) {
     checked={stake.is_on}
     on.change={book.change(:switch_stake(stake.id, checked))}
   />
+}
+
+// An entry counts at Enter, or as the field is left. One that's refused gives way to `text` again.
+pub view NumberField(field: Field, text: Text, ...input) {
+  fn enter(typed: Str) {
+    if entries.change_for(field, typed) is some(change) {
+      book.change(change)
+    } else {
+      toasts.show("That wasn't kept. {entries.advice(field)}", kind: :warning)
+    }
+  }
+
+  <input inputmode="decimal" autocomplete="off" value={text} on.change={enter(value)} .../>
 }

@@ -4,7 +4,7 @@ import ../rules/format
 import ../rules/remarks
 import ../rules/survey { Stake }
 import ../spotlight { Touchable }
-import ./sheet { Line, Sheet, Tag }
+import ./sheet { Line, NumberField, Sheet, Tag }
 
 pub view LoweringStep() {
   live columns = [
@@ -42,12 +42,11 @@ pub view WaterStep() {
       <h2 data-step="2">"Water equivalent"</h2>
       <label class="cluster">
         "Ice density, kg/m³"
-        <input
+        <NumberField
+          field={:density}
+          text="{book.survey.density}"
           class="entry"
           class.lit={spotlight.lit.has(:density)}
-          inputmode="numeric"
-          value={book.survey.density}
-          on.change={book.change(:set_density(value))}
         />
       </label>
     </header>

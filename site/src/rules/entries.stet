@@ -1,0 +1,52 @@
+// Turns what's typed in a number's field into an edit, or says what the field wants instead.
+import ./changes { Change }
+import ./ground { Elevation }
+import ./readings { Length, Meters }
+import ./survey { Area, BandHeight, Density, Thousandths }
+
+pub type Field =
+  | found(stake: Int, visit: Size)
+  | fresh(stake: Int, visit: Size)
+  | elevation(stake: Int)
+  | area(band: Size)
+  | density
+  | foot
+  | band_height
+
+pub table advice(field: Field) -> Str {
+  :found(_, _) or :fresh(_, _) => "Give the length in meters, from 0 to 20, such as 1.25."
+  :elevation(_) or :foot       => "Give the elevation in whole meters, from 0 to 9000."
+  :area(_)                     => "Give the area in km², from 0 to 10000, such as 0.325."
+  :density                     => "Give the density in whole kg/m³, from 300 to 1000."
+  :band_height                 => "Give the height in whole meters, from 5 to 1000."
+}
+
+// A blank length is a missing one. No other field may be blank.
+pub fn change_for(field: Field, typed: Str) -> Change? {
+  text = with_point(typed.trim())
+  match field {
+    :found(stake, visit) if text.is_empty() => :set_found(stake, visit, none)
+    :fresh(stake, visit) if text.is_empty() => :set_fresh(stake, visit, none)
+    :found(stake, visit) => :set_found(stake, visit, try Length.of(try Meters.read(text)))
+    :fresh(stake, visit) => :set_fresh(stake, visit, try Length.of(try Meters.read(text)))
+    :elevation(stake) => :set_elevation(stake, try Elevation.of(try text.to_int()))
+    :area(band) => :set_area(band, try Area.of(try Thousandths.read(text)))
+    :density => :set_density(try Density.of(try text.to_int()))
+    :foot => :set_foot(try Elevation.of(try text.to_int()))
+    :band_height => :set_band_height(try BandHeight.of(try text.to_int()))
+  }
+}
+
+// A comma is a decimal mark, unless it could just as well mark thousands, as in 1,250.
+fn with_point(text: Str) -> Text {
+  (whole, some(fraction)) = text.cut(',') else return text
+  if fraction.size == 3 and whole != "0" { text } else { "{whole}.{fraction}" }
+}
+
+expect change_for(:found(1, 0), " 2,31 ") == Change.set_found(1, 0, 2.31)
+expect change_for(:fresh(1, 0), " ") == Change.set_fresh(1, 0, none)
+expect change_for(:found(1, 0), "2.315") is none
+expect change_for(:area(0), "0,325") == Change.set_area(0, 0.325)
+expect change_for(:area(0), "1,250") is none
+expect change_for(:area(0), "") is none and change_for(:elevation(1), "") is none
+expect change_for(:density, "0.9") is none
