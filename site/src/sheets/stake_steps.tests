@@ -13,6 +13,12 @@ test "the working goes from each hole's lengths to lowering, and on to water" {
   expect column(tab, "water", 4) == ["4.590", "3.870", "3.240", "3.420", "1.890", "—", "0.990"]
 }
 
+test "the bars draw the water at nine tenths of the ice" {
+  tab = open_tab("/")
+  expect tab.attribute(css("#water tr:first-child .of-ice"), "style")?.contains("100%") == true
+  expect tab.attribute(css("#water tr:first-child .of-water"), "style")?.contains("90%") == true
+}
+
 test "the density changes the water, and not the lowering" {
   tab = open_tab("/")
   enter(tab, "Ice density, kg/m³", "1000")
