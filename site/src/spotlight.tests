@@ -42,3 +42,17 @@ test "nothing stays lit for a figure that has gone" {
   tab.click("Use S4")
   expect tab.count(css(".lit")) == 0
 }
+
+test "the density and the areas light only for the steps that use them" {
+  tab = open_tab("/")
+  for (figure, densities, areas) in [
+    (css("#lowering .figure", text: "5.10"), 0, 0),
+    (css("#water .figure", text: "4.590"), 1, 0),
+    (css("#bands .figure", text: "0.294"), 1, 8),
+  ] {
+    tab.focus(figure)
+    expect tab.count(css("#water input.lit")) == densities
+    expect tab.count(css("#bands input.lit")) == areas
+    expect tab.count(css(".reading .lit")) == 4
+  }
+}

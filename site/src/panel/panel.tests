@@ -1,4 +1,5 @@
 import test_tabs { BrowserTab, css, open_tab }
+import ../helpers { enter }
 
 with test_tabs
 
@@ -57,4 +58,10 @@ test "a stake stands at its elevation, and the mean's line hangs at the answer" 
   expect tab.attribute(css(".mean"), "style")?.contains("487.76") == true
   expect tab.texts(css(".pole.unknown")) == ["S6"]
   expect [4, 5, 6, 7].map(band => tab.count(css(".bar[data-band='{band}'] rect"))) == [1, 2, 1, 2]
+}
+
+test "a stake that's moved past the others takes its ground with it" {
+  tab = open_tab("/")
+  enter(tab, "Elevation of S1", "3150")
+  expect ground(tab, 1) == "586.0 + 30.0" and ground(tab, 2) == "16.0 + 104.0"
 }
