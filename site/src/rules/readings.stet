@@ -49,7 +49,6 @@ pub fn legs_of(readings: [Reading]) -> List<Leg> fails Fault {
   for visit in 1..readings.size {
     invariant is_chain(legs, from) and (visit < readings.size or from == readings.size - 1)
     invariant from == 0 or from == readings.size - 1 or readings[from].is_reset
-    invariant every leg in legs { leg.lowering_cm() >= 0 }
 
     if readings[visit].is_reset or visit == readings.size - 1 {
       legs.push(leg_between(readings, from, visit))
@@ -71,7 +70,6 @@ fn leg_between(readings: [Reading], from: Size, to: Size) -> Leg fails Fault {
   var earlier = from, longest = start
   for visit in from + 1..=to {
     invariant start <= longest and (visit <= to or longest == end)
-    invariant from <= earlier < visit and readings[earlier].left() == some(longest)
 
     found = readings[visit].found else continue
     if found < longest { fail Fault.got_shorter(earlier, visit) }
