@@ -1,4 +1,15 @@
 .cover { flex-wrap: wrap; gap: 0.2rem; min-width: 8.3rem; }
+
+.layout {
+  display: grid;
+  grid-template-columns: repeat(auto-fit, minmax(max(16rem, 40%), 1fr));
+  gap: 0.75rem 1.5rem;
+  padding: 0.8rem;
+  border: 1px solid var(--border);
+  border-radius: 0.6rem;
+  background: white;
+}
+
 .end-name { flex: 1; }
 
 .estimate {

@@ -1,6 +1,5 @@
 // The third step of the working, from each band's loss and area to the glacier's mean.
 import icons { Icon }
-import widgets/menus
 import ../book
 import ../rules/changes { End }
 import ../rules/format
@@ -12,6 +11,7 @@ const total_line = Line { id: -1, name: "Whole glacier" }
 live bands = book.survey.bands
 
 pub view BandStep() {
+  var shows_layout = false
   live lines = List.filled_by(@bands.areas.size, id => Line { id, name: format.band(@bands, id) })
   live columns = [
     sheet.name_column("Band"),
@@ -23,7 +23,18 @@ pub view BandStep() {
   ]
 
   <section id="bands">
-    <header><h2 data-step="3">"Mean weighted by area"</h2><BandLayout/></header>
+    <header>
+      <h2 data-step="3">"Mean weighted by area"</h2>
+      <button
+        class="small"
+        aria-expanded={@shows_layout}
+        on.click={@shows_layout = not @shows_layout}
+      >
+        <Icon name={icons.layers}/>
+        "Bands"
+      </button>
+    </header>
+    if @shows_layout { <BandLayout/> }
     <p>
       "Each stake covers the ground halfway up and down to its neighbors. A band's loss comes from the "
       "stakes that cover it, and counts by the band's share of the area."
@@ -93,37 +104,35 @@ view Cover(band: Size) {
   </div>
 }
 
+// This isn't a popover, since one that closes at a click outside would drop a number being typed.
 view BandLayout() {
-  <menus.Popover class="small" popup_label="Layout of the bands">
-    view label() { <Icon name={icons.layers}/> "Bands" }
-    <div class="stack">
-      <label>
-        "Foot of the glacier, m"
-        <NumberField field={:foot} text="{@bands.foot}"/>
-      </label>
-      <label>
-        "Height of each band, m"
-        <NumberField field={:band_height} text="{@bands.height}"/>
-      </label>
-      for end in End.all {
-        <div class="cluster">
-          <span class="end-name">"Band at the {end.name}"</span>
-          <button
-            class="small"
-            aria-label="Add a band at the {end.name}"
-            on.click={book.change(:add_band(end))}
-          >
-            "Add"
-          </button>
-          <button
-            class="small"
-            aria-label="Remove the band at the {end.name}"
-            on.click={book.change(:remove_band(end))}
-          >
-            "Remove"
-          </button>
-        </div>
-      }
-    </div>
-  </menus.Popover>
+  <div class="layout">
+    <label>
+      "Foot of the glacier, m"
+      <NumberField field={:foot} text="{@bands.foot}"/>
+    </label>
+    <label>
+      "Height of each band, m"
+      <NumberField field={:band_height} text="{@bands.height}"/>
+    </label>
+    for end in End.all {
+      <div class="cluster">
+        <span class="end-name">"Band at the {end.name}"</span>
+        <button
+          class="small"
+          aria-label="Add a band at the {end.name}"
+          on.click={book.change(:add_band(end))}
+        >
+          "Add"
+        </button>
+        <button
+          class="small"
+          aria-label="Remove the band at the {end.name}"
+          on.click={book.change(:remove_band(end))}
+        >
+          "Remove"
+        </button>
+      </div>
+    }
+  </div>
 }

@@ -37,7 +37,7 @@ test "a new band counts once it has an area" {
   tab = open_tab("/")
   tab.click("Bands")
   tab.click("Add a band at the foot")
-  tab.press("escape")
+  tab.click("Bands")
   expect shown_loss(tab) == "2.610"
   enter(tab, "Area of 2300–2400 m", "5")
   expect shown_loss(tab) == "3.600"
@@ -56,8 +56,16 @@ test "the bands can be laid out afresh, and there's no answer while they have no
   enter(tab, "Height of each band, m", "150")
   for _ in 0..8 { tab.click("Remove the band at the head") }
   expect tab.is_visible("The glacier needs at least one band.")
-  tab.press("escape")
+  tab.click("Bands")
   expect shown_loss(tab) == "4.110"
   enter(tab, "Area of 2450–2600 m", "0")
   expect tab.is_visible("Give the bands their areas.")
+}
+
+test "a height that's typed is kept after a click elsewhere, even one that puts its field away" {
+  tab = open_tab("/")
+  tab.click("Bands")
+  tab.type("Height of each band, m", "150")
+  tab.click(if each(true, false) { css("#bands h2") } else { "Bands" })
+  expect column(tab, "bands", 1)[0] == "2400–2550 m"
 }
