@@ -56,3 +56,4 @@ The page uses the look, extra/data_table, extra/undo, uploads, icons, and the di
 - data_table's `grid`, which edits one field to a cell. A reset puts two lengths in one cell, and each has to light by itself.
 - data_table's cards on a phone, which don't label a column whose cells the page works out. The readings scroll sideways there instead.
 - widgets/tabs, since a touched figure lights the steps before it, and those have to stay on the page.
+- The menus' `Popover` for the bands' layout, since a click outside it dropped a number that was being typed.

@@ -6,15 +6,16 @@
 header { display: flex; align-items: center; justify-content: space-between; min-height: 1.9rem; }
 h2, p, ul { margin: 0; }
 strong, li { color: var(--lamp); }
-#sum { font-size: 1rem; }
-ul { display: flex; flex-wrap: wrap; gap: 0.3rem 0.9rem; padding: 0; list-style: none; }
-li { display: flex; align-items: center; gap: 0.35rem; margin: 0; font-size: 0.82rem; }
+#sum { font-size: 0.92rem; line-height: 1.35; }
+ul { display: flex; flex-wrap: wrap; gap: 0.25rem 0.6rem; padding: 0; list-style: none; }
+li { display: flex; align-items: center; gap: 0.25rem; margin: 0; font-size: 0.78rem; }
+li :global(.tag) { min-width: 0; padding: 0 0.4rem; font-size: 0.75rem; }
 
 .reminder { display: none; padding: 0.35rem 0.8rem; border: 1px solid #35527a; border-radius: 1rem; background: var(--night); pointer-events: none; }
 
 /* The height is fixed, so that the profile doesn't move under the pointer. */
 @media screen and (min-width: 64rem) {
-  .trace { flex: none; height: clamp(8.5rem, 19dvh, 10rem); }
+  .trace { flex: none; height: clamp(9.25rem, 19dvh, 10rem); }
   .hints:has(+ .active) { display: none; }
 
   @container (max-width: 30rem) {

@@ -65,3 +65,12 @@ test "a stake that's moved past the others takes its ground with it" {
   enter(tab, "Elevation of S1", "3150")
   expect ground(tab, 1) == "586.0 + 30.0" and ground(tab, 2) == "16.0 + 104.0"
 }
+
+test "on a small laptop, the caption has room for every reading behind the answer" {
+  tab = open_tab("/")
+  tab.resize(1280, 720)
+  tab.click(css("#loss button"))
+  (box, last) =
+    (tab.bounding_box(css(".trace.active")), tab.bounding_box(css(".trace li:last-child")))
+  expect last.y + last.height <= box.y + box.height
+}
