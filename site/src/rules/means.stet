@@ -1,9 +1,13 @@
 // Weighted means of whole numbers, rounded so that the parts that are shown add up to the whole.
 
-// Divides to the nearest whole number, with a half going up.
+// Whether `whole` is the nearest whole number to the quotient, with a half going up.
+pub spec fn is_nearest(whole: Int, amount: Int, divisor: Int) -> Bool {
+  -divisor <= 2 * (amount - whole * divisor) < divisor
+}
+
 pub fn nearest(amount: Int, divisor: Int) -> Int {
   require divisor > 0
-  claim -divisor <= 2 * (amount - result * divisor) < divisor
+  claim is_nearest(result, amount, divisor)
 
   (2 * amount + divisor).floor_div(2 * divisor)
 }

@@ -15,6 +15,11 @@ pub fn season_of(stake: Stake, density: Density) -> Season {
       and melt.lowering_cm == melt.legs.sum(leg => leg.lowering_cm())
   }
 
+  // The water is the depth of ice times its density, over water's 1000 kg/m³.
+  claim if result is :known(melt) {
+    means.is_nearest(melt.water_mm, 10 * melt.lowering_cm * density, 1000)
+  }
+
   // A stake never gains ice, and never yields a greater depth of water than it lost of ice.
   claim if result is :known(melt) { 0 <= melt.water_mm <= 10 * melt.lowering_cm }
 
@@ -28,20 +33,33 @@ pub fn season_of(stake: Stake, density: Density) -> Season {
 // A stake whose loss for the whole season is known. Only these reach the glacier's mean.
 pub data Point { id: Int, elevation: Int, water_mm: Int }
 
+pub spec fn is_point_of(point: Point, stake: Stake, density: Density) -> Bool {
+  stake.readings.size >= 2
+    and readings.is_whole_season(stake.readings)
+    and point.id == stake.id
+    and point.elevation == stake.elevation
+    and means.is_nearest(point.water_mm, 10 * readings.melted_cm(stake.readings) * density, 1000)
+}
+
 pub fn point_of(stake: Stake, density: Density) -> Point? {
   require stake.readings.size >= 2
+
+  claim (result is not none) == readings.is_whole_season(stake.readings)
+  claim if result is some(point) { is_point_of(point, stake, density) }
 
   :known(melt) = season_of(stake, density) else return none
   Point { id: stake.id, elevation: stake.elevation, water_mm: melt.water_mm }
 }
 
 pub fn points_in_use(survey: Survey) -> List<Point> {
-  // A stake that's off, or that lacks a reading it needs, has no value at all in the mean.
+  // A stake that's off, or that lacks a reading it needs, has no value at all in the mean, and any
+  // other has only the value that its own readings give.
   claim every point in result {
-    any stake in survey.stakes {
-      stake.id == point.id and stake.is_on and readings.legs_of(stake.readings) succeeds
-    }
+    any stake in survey.stakes { stake.is_on and is_point_of(point, stake, survey.density) }
   }
+
+  // No stake counts twice.
+  claim result.all_distinct(point => point.id)
 
   // Every other stake is there.
   claim every stake in survey.stakes {
@@ -50,5 +68,22 @@ pub fn points_in_use(survey: Survey) -> List<Point> {
     }
   }
 
+  proof ids_differ(survey.stakes)
+  proof points_differ(survey.stakes.filter(stake => stake.is_on), survey.density)
   survey.stakes.filter(stake => stake.is_on).filter_map(stake => point_of(stake, survey.density))
+}
+
+proof fn ids_differ(stakes: [Stake]) {
+  require every stake in stakes { stakes.count(other => other.id == stake.id) <= 1 }
+  claim stakes.all_distinct(stake => stake.id)
+
+  if stakes.size > 0 { ids_differ(stakes[..stakes.size - 1]) }
+}
+
+proof fn points_differ(stakes: [Stake], density: Density) {
+  require stakes.all_distinct(stake => stake.id)
+  require every stake in stakes { stake.readings.size >= 2 }
+  claim stakes.filter_map(stake => point_of(stake, density)).all_distinct(point => point.id)
+
+  if stakes.size > 0 { points_differ(stakes[..stakes.size - 1], density) }
 }

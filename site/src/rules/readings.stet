@@ -42,13 +42,17 @@ pub fn legs_of(readings: [Reading]) -> List<Leg> fails Fault {
     every leg in result { leg.lowering_cm() >= 0 }
   }
 
-  // A sound record is never turned down.
-  claim if is_complete(readings) and never_gets_shorter(readings) { never fails }
+  // A sound record is never turned down, and no other is accepted.
+  claim succeeds == is_whole_season(readings)
+  claim if succeeds { result.sum(leg => leg.lowering_cm()) == melted_cm(readings) }
 
   var legs = List<Leg>(), from: Size = 0
   for visit in 1..readings.size {
     invariant is_chain(legs, from) and (visit < readings.size or from == readings.size - 1)
     invariant from == 0 or from == readings.size - 1 or readings[from].is_reset
+    invariant is_complete(readings, from) and never_gets_shorter(readings, 0, from)
+    invariant legs.sum(leg => leg.lowering_cm())
+      == if from == 0 { 0 } else { melted_until(readings, from) }
 
     if readings[visit].is_reset or visit == readings.size - 1 {
       legs.push(leg_between(readings, from, visit))
@@ -64,12 +68,17 @@ pub fn legs_of(readings: [Reading]) -> List<Leg> fails Fault {
 fn leg_between(readings: [Reading], from: Size, to: Size) -> Leg fails Fault {
   require from < to < readings.size
   proved require stays_in_hole(readings, from, to)
+  claim if succeeds { never_gets_shorter(readings, from, to) }
 
   start = readings[from].left() else fail Fault.no_start(from)
   end = readings[to].found else fail Fault.no_end(to)
   var earlier = from, longest = start
   for visit in from + 1..=to {
     invariant start <= longest and (visit <= to or longest == end)
+    invariant never_gets_shorter(readings, from, visit - 1)
+    invariant every seen in from + 1..visit {
+      if readings[seen].found is some(length) { length <= longest }
+    }
 
     found = readings[visit].found else continue
     if found < longest { fail Fault.got_shorter(earlier, visit) }
@@ -98,20 +107,47 @@ spec fn stays_in_hole(readings: [Reading], from: Int, to: Int) -> Bool {
   every visit, reading in readings { not (from < visit < to and reading.is_reset) }
 }
 
-// There's a length for both ends of the season, and for both sides of each reset within it.
-spec fn is_complete(readings: [Reading]) -> Bool {
+pub spec fn is_whole_season(readings: [Reading]) -> Bool {
   last = readings.size - 1
+  is_complete(readings, last) and never_gets_shorter(readings, 0, last)
+}
+
+// A whole season's lowering, reckoned without legs: how much longer the stake ended than it began,
+// plus all that the resets took off it.
+pub spec fn melted_cm(readings: [Reading]) -> Int {
+  require readings.size >= 2
+
+  melted_until(readings, readings.size - 1)
+}
+
+spec fn melted_until(readings: [Reading], last: Int) -> Int {
+  require 0 < last < readings.size
+
+  cm(readings[last].found)
+    - cm(readings[0].left())
+    + readings[1..last].sum(reading => cm(reading.found) - cm(reading.left()))
+}
+
+// In a whole season, only a bridged visit lacks a length, and there it cancels out.
+spec fn cm(length: Length?) -> Int { length?.units else 0 }
+
+// There's a length for the first visit and for `last`, and for both sides of each reset between.
+spec fn is_complete(readings: [Reading], last: Int) -> Bool {
   every visit, reading in readings {
     (if visit < last and (visit == 0 or reading.is_reset) { reading.left() is not none })
-      and (if visit > 0 and (visit == last or reading.is_reset) { reading.found is not none })
+      and (if 0 < visit <= last and (visit == last or reading.is_reset) {
+        reading.found is not none
+      })
   }
 }
 
-spec fn never_gets_shorter(readings: [Reading]) -> Bool {
+spec fn never_gets_shorter(readings: [Reading], from: Int, to: Int) -> Bool {
   every later, reading in readings {
     every earlier in 0..later {
       if readings[earlier].left() is some(before) and reading.found is some(after) {
-        before <= after or not stays_in_hole(readings, earlier, later)
+        if from <= earlier and later <= to and stays_in_hole(readings, earlier, later) {
+          before <= after
+        }
       }
     }
   }

@@ -28,6 +28,8 @@ test "a length of zero is a reading, and a missing one is not" {
 
 test "a stake that gets shorter with no reset is refused, even if it ends longer than it began" {
   expect lowerings([seen(0.40), seen(3.10), missed, seen(2.00)]) fails Fault.got_shorter(1, 3)
+  expect lowerings([seen(0.40), seen(2.01), seen(2.00)]) fails Fault.got_shorter(1, 2)
+  expect lowerings([seen(0.40), seen(0.40)]) == [0]
 }
 
 fn length(cm: Int) -> Length {
