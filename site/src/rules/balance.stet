@@ -2,7 +2,10 @@
 import ./ground
 import ./means
 import ./melt { Point }
+import ./method
 import ./survey { Bands }
+
+part proofs/balance
 
 // The ground that one stake covers. Stakes at the same elevation share theirs, and are averaged.
 pub data Reach { low: Int, high: Int, stakes: List<Int>, water_mm: Int }
@@ -33,9 +36,23 @@ pub fn balance_of(points: [Point], bands: Bands) -> Balance? {
   claim if result is some(balance) {
     balance.bands.size == bands.areas.size and every i, band in balance.bands {
       band.meters.sum() == bands.height
-        and (band.basis == :measured) == (any point in points { stands_in(point, bands, i) })
+        and band.meters
+          == balance.reaches.map(reach => meters_within(reach, bands.low(i), bands.high(i)))
+        and is_basis(band.basis, points, bands, i)
     }
   }
+
+  // Each meter of ground belongs to just the stakes that are nearest, and takes their loss.
+  claim if result is some(balance) {
+    every reach in balance.reaches { is_of_nearest(reach, points) }
+  }
+
+  // Each band's loss, and the glacier's, is just what a walk up the glacier would give.
+  claim if result is some(balance) {
+    every i, band in balance.bands { band.loss_mm == method.band_mm(points, bands, i) }
+  }
+
+  claim result?.loss_mm == method.glacier_mm(points, bands)
 
   // No band is made to absorb the rounding: each gives its loss times its share, to within 1 mm.
   claim if result is some(balance) {
@@ -54,7 +71,12 @@ pub fn balance_of(points: [Point], bands: Bands) -> Balance? {
     band_loss(reaches, borders, bands.low(i), bands.high(i), basis_of(points, bands, i))
   })
 
+  prove every i, band in losses { band.loss_mm == method.band_mm(points, bands, i) } by {
+    walk_matches(points, reaches, bands.low(i), bands.high(i))
+  }
+
   volumes = List.filled_by(losses.size, i => losses[i].loss_mm * bands.areas[i].units)
+  prove volumes == range_list(0, bands.areas.size).map(band => method.volume(points, bands, band))
   Balance {
     reaches,
     bands: losses,
@@ -72,6 +94,25 @@ pub spec fn is_covered(reaches: [Reach], bands: Bands) -> Bool {
     and every reach in reaches { reach.low <= reach.high and not reach.stakes.is_empty() }
 }
 
+pub spec fn is_of_nearest(reach: Reach, points: [Point]) -> Bool {
+  every meter in reach.low..reach.high {
+    reach.stakes == method.nearest_to(points, meter).map(point => point.id)
+      and reach.water_mm == method.meter_mm(points, meter)
+  }
+}
+
+pub spec fn meters_within(reach: Reach, low: Int, high: Int) -> Int {
+  max(0, min(reach.high, high) - max(reach.low, low))
+}
+
+pub spec fn is_basis(basis: Basis, points: [Point], bands: Bands, band: Int) -> Bool {
+  low = bands.foot + band * bands.height
+  if any point in points { stands_in(point, bands, band) } { return basis == :measured }
+  is_one_sided = (every point in points { point.elevation < low })
+    or (every point in points { point.elevation > low })
+  basis == if is_one_sided { Basis.beyond } else { Basis.between }
+}
+
 pub spec fn stands_in(point: Point, bands: Bands, band: Int) -> Bool {
   rise = point.elevation - bands.foot - band * bands.height
   0 <= rise < bands.height or (rise == bands.height and band == bands.areas.size - 1)
@@ -83,6 +124,8 @@ fn levels_of(points: [Point]) -> List<Int> {
     any point in points { point.elevation == level }
   }
 
+  claim every point in points { result.has(point.elevation) }
+
   var levels = List<Int>()
   for point in points {
     if not levels.has(point.elevation) { levels.push(point.elevation) }
@@ -93,23 +136,42 @@ fn levels_of(points: [Point]) -> List<Int> {
 
 fn reach_at(points: [Point], level: Int, low: Int, high: Int) -> Reach {
   proved require any point in points { point.elevation == level }
+  proved require every meter in low..high { method.is_nearest_level(points, level, meter) }
   claim result.low == low and result.high == high and not result.stakes.is_empty()
+  claim is_of_nearest(result, points)
 
   here = points.filter(point => point.elevation == level)
+  prove every meter in low..high { identical(method.nearest_to(points, meter), here) } by {
+    filter_same(
+      points,
+      point => method.is_nearest_level(points, point.elevation, meter),
+      point => point.elevation == level,
+    )
+  }
+
   water_mm = means.nearest(here.sum(point => point.water_mm), here.size)
   Reach { low, high, stakes: here.map(point => point.id), water_mm }
 }
 
 fn band_loss(reaches: [Reach], borders: [Int], low: Int, high: Int, basis: Basis) -> BandLoss {
-  proved require ground.is_ascending(borders)
+  proved require ground.is_ascending(borders) and borders.size == reaches.size + 1
+  proved require every i, reach in reaches {
+    reach.low == borders[i] and reach.high == borders[i + 1]
+  }
+
+  claim low < high and result.loss_mm == method.rounded(weighted_mm(reaches, low, high), high - low)
+  claim result.meters == reaches.map(reach => meters_within(reach, low, high))
 
   meters = ground.overlaps(borders, low, high)
   weighted = List.filled_by(reaches.size, i => meters[i] * reaches[i].water_mm)
+  prove weighted == reaches.map(reach => meters_within(reach, low, high) * reach.water_mm)
   loss_mm = means.nearest(weighted.sum(), high - low)
   BandLoss { meters, basis, loss_mm }
 }
 
 fn basis_of(points: [Point], bands: Bands, band: Size) -> Basis {
+  claim is_basis(result, points, bands, band)
+
   (low, high) = (bands.low(band), bands.high(band))
 
   // A stake on the edge between two bands stands in the upper one.

@@ -1,4 +1,6 @@
 // Shares out the glacier's height, so that each meter of it belongs to the nearest stake.
+import ./method
+
 pub type Elevation = Int where 0 <= it <= 9000
 
 pub spec fn is_ascending(numbers: [Int]) -> Bool {
@@ -17,12 +19,10 @@ pub fn borders(levels: [Int], foot: Int, head: Int) -> List<Int> {
   claim result.size == levels.size + 1 and is_ascending(result)
   claim result[0] == foot and result[levels.size] == head
 
-  // No stake is nearer to the middle of a meter than the one that covers it.
+  // No stake is nearer to the middle of a meter than the one that covers it. A tie goes uphill.
   claim every i, level in levels {
     every meter in result[i]..result[i + 1] {
-      every other in levels {
-        (2 * meter + 1 - 2 * level).abs() <= (2 * meter + 1 - 2 * other).abs()
-      }
+      every other in levels { method.wins_meter(level, other, meter) }
     }
   }
 
