@@ -3,6 +3,8 @@
 import ./melt { Point }
 import ./survey { Bands }
 
+part proofs/method
+
 // The bands' losses, weighted by area. There's no answer without a stake, or without any area.
 pub spec fn glacier_mm(points: [Point], bands: Bands) -> Int? {
   whole = bands.areas.sum(area => area.units)
@@ -50,4 +52,35 @@ pub spec fn rounded(amount: Int, divisor: Int) -> Int {
   claim -divisor <= 2 * (amount - result * divisor) < divisor
 
   (2 * amount + divisor).floor_div(2 * divisor)
+}
+
+// However the stakes stand, no band and no answer has more loss than every stake, or less. So a gap
+// between stakes can't thin the answer out, and nothing can turn it into new ice.
+pub proof fn lies_among_the_stakes(points: [Point], bands: Bands, least: Int, most: Int) {
+  require not points.is_empty() and every point in points { least <= point.water_mm <= most }
+  claim every band in 0..bands.areas.size { least <= band_mm(points, bands, band) <= most }
+  claim if glacier_mm(points, bands) is some(loss) { least <= loss <= most }
+
+  prove every band in 0..bands.areas.size { least <= band_mm(points, bands, band) <= most } by {
+    band_is_bounded(points, bands, band, least, most)
+  }
+
+  volumes_are_bounded(points, bands, bands.areas.size, least, most)
+}
+
+// It doesn't matter where in the field book a stake is listed.
+pub proof fn order_is_ignored(points: [Point], others: [Point], bands: Bands) {
+  require is_permutation(points, others)
+  claim glacier_mm(points, bands) == glacier_mm(others, bands)
+
+  prove every band in 0..bands.areas.size {
+    volume(points, bands, band) == volume(others, bands, band)
+  } by {
+    walks_agree(
+      points,
+      others,
+      bands.foot + band * bands.height,
+      bands.foot + band * bands.height + bands.height,
+    )
+  }
 }
