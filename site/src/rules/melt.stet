@@ -3,6 +3,8 @@ import ./means
 import ./readings { Fault, Leg }
 import ./survey { Density, Stake, Survey }
 
+part proofs/melt
+
 pub data Melt { legs: List<Leg>, lowering_cm: Int, water_mm: Int }
 pub type Season = known(Melt) | unknown(Fault)
 
@@ -51,7 +53,15 @@ pub fn point_of(stake: Stake, density: Density) -> Point? {
   Point { id: stake.id, elevation: stake.elevation, water_mm: melt.water_mm }
 }
 
+pub spec fn points_of(stakes: [Stake], density: Density) -> List<Point> {
+  require every stake in stakes { stake.readings.size >= 2 }
+
+  stakes.filter_map(stake => point_of(stake, density))
+}
+
 pub fn points_in_use(survey: Survey) -> List<Point> {
+  claim result == points_of(survey.stakes.filter(stake => stake.is_on), survey.density)
+
   // A stake that's off, or that lacks a reading it needs, has no value at all in the mean, and any
   // other has only the value that its own readings give.
   claim every point in result {
@@ -71,19 +81,4 @@ pub fn points_in_use(survey: Survey) -> List<Point> {
   proof ids_differ(survey.stakes)
   proof points_differ(survey.stakes.filter(stake => stake.is_on), survey.density)
   survey.stakes.filter(stake => stake.is_on).filter_map(stake => point_of(stake, survey.density))
-}
-
-proof fn ids_differ(stakes: [Stake]) {
-  require every stake in stakes { stakes.count(other => other.id == stake.id) <= 1 }
-  claim stakes.all_distinct(stake => stake.id)
-
-  if stakes.size > 0 { ids_differ(stakes[..stakes.size - 1]) }
-}
-
-proof fn points_differ(stakes: [Stake], density: Density) {
-  require stakes.all_distinct(stake => stake.id)
-  require every stake in stakes { stake.readings.size >= 2 }
-  claim stakes.filter_map(stake => point_of(stake, density)).all_distinct(point => point.id)
-
-  if stakes.size > 0 { points_differ(stakes[..stakes.size - 1], density) }
 }

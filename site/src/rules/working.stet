@@ -1,27 +1,88 @@
 // A survey together with all that follows from it. The views read their figures from one of these.
 import ./balance { Balance }
 import ./format
-import ./melt { Melt, Season }
+import ./melt { Melt, Point, Season }
+import ./method
 import ./ranking { Influence }
-import ./survey { Stake, Survey }
+import ./readings
+import ./survey { Bands, Density, Stake, Survey }
 
-pub data Working {
-  survey: Survey,
-  balance: Balance?,
-  ranking: List<Influence>,
-  all_on_mm: Int?,  // What the loss would be if no stake were switched off.
+part proofs/working
+
+// Only `Working.new` can make one, so its figures always belong to its survey.
+pub type Working {
+  pub readonly survey: Survey,
+  pub readonly balance: Balance?,
+  pub readonly ranking: List<Influence>,
+  pub readonly all_on_mm: Int?,  // What the loss would be if no stake were switched off.
 }
 
 pub fn Working.new(survey: Survey) -> Working {
+  claim result.survey == survey
+
+  // The bands and the answer come from just the stakes that are on and have a whole season.
+  claim result.balance == balance.balance_of(melt.points_in_use(survey), survey.bands)
+  claim result.balance?.loss_mm == answer(survey)
+  claim result.all_on_mm
+    == method.glacier_mm(melt.points_of(survey.stakes, survey.density), survey.bands)
+
+  // A stake's two figures are the answers with its switch on and off, and the others as they are.
+  claim every influence in result.ranking { is_switching(influence, survey) }
+
+  // Given some area, each stake that has a whole season is ranked once, and no other is.
+  claim every stake in survey.stakes {
+    (any influence in result.ranking { influence.stake == stake.id })
+      == (readings.is_whole_season(stake.readings) and survey.bands.total_area() > 0)
+  }
+
+  claim result.ranking.all_distinct(influence => influence.stake)
+  claim ranking.is_ranked(result.ranking)
+
   usable = survey.stakes.filter_map(stake => melt.point_of(stake, survey.density))
   in_use = melt.points_in_use(survey)
   influences = usable.filter_map(point => ranking.influence_of(point, in_use, survey.bands))
+  proof melt.ids_differ(survey.stakes)
+  proof melt.points_differ(survey.stakes, survey.density)
+  proof influences_differ(usable, in_use, survey.bands)
+  prove every stake in survey.stakes {
+    if melt.point_of(stake, survey.density) is some(point)
+        and ranking.influence_of(point, in_use, survey.bands) is some(influence) {
+      is_switching(influence, survey)
+    }
+  } by {
+    if melt.point_of(stake, survey.density) is some(point) {
+      leaving_out_is_switching(survey, stake, point)
+    }
+  }
+
   Working {
     survey,
     balance: balance.balance_of(in_use, survey.bands),
     ranking: ranking.ranked(influences),
     all_on_mm: balance.balance_of(usable, survey.bands)?.loss_mm,
   }
+}
+
+pub spec fn answer(survey: Survey) -> Int? {
+  on = survey.stakes.filter(stake => stake.is_on)
+  method.glacier_mm(melt.points_of(on, survey.density), survey.bands)
+}
+
+pub spec fn answer_if_switched(survey: Survey, id: Int, is_on: Bool) -> Int? {
+  method.glacier_mm(
+    melt.points_of(on_if_switched(survey.stakes, id, is_on), survey.density),
+    survey.bands,
+  )
+}
+
+spec fn on_if_switched(stakes: [Stake], id: Int, is_on: Bool) -> List<Stake> {
+  stakes.filter(stake => if stake.id == id { is_on } else { stake.is_on })
+}
+
+pub spec fn is_switching(influence: Influence, survey: Survey) -> Bool {
+  (any stake in survey.stakes { stake.id == influence.stake })
+    and answer_if_switched(survey, influence.stake, true) == some(influence.with_mm)
+    and answer_if_switched(survey, influence.stake, false) == influence.without_mm
 }
 
 pub fn Working.season(self, stake: Stake) -> Season { melt.season_of(stake, @survey.density) }

@@ -1,0 +1,59 @@
+part of working
+
+// The ranking takes a point out of those in use, and puts it back at the end of the list.
+proof fn leaving_out_is_switching(survey: Survey, stake: Stake, point: Point) {
+  require survey.stakes.has(stake) and melt.point_of(stake, survey.density) == some(point)
+
+  spec rest = other_points(survey.stakes, survey.density, stake.id)
+  claim method.glacier_mm(rest, survey.bands) == answer_if_switched(survey, stake.id, false)
+  claim method.glacier_mm(rest + [point], survey.bands)
+    == answer_if_switched(survey, stake.id, true)
+
+  melt.ids_differ(survey.stakes)
+  off_leaves_the_others(survey.stakes, survey.density, stake.id)
+  on_adds_its_point(survey.stakes, survey.density, stake, point)
+  method.order_is_ignored(
+    melt.points_of(on_if_switched(survey.stakes, stake.id, true), survey.density),
+    rest + [point],
+    survey.bands,
+  )
+}
+
+spec fn other_points(stakes: [Stake], density: Density, id: Int) -> List<Point> {
+  require every stake in stakes { stake.readings.size >= 2 }
+
+  melt.points_of(stakes.filter(stake => stake.is_on), density).filter(other => other.id != id)
+}
+
+proof fn off_leaves_the_others(stakes: [Stake], density: Density, id: Int) {
+  require every stake in stakes { stake.readings.size >= 2 }
+  claim melt.points_of(on_if_switched(stakes, id, false), density)
+    == other_points(stakes, density, id)
+
+  if stakes.size > 0 {
+    off_leaves_the_others(stakes[..stakes.size - 1], density, id)
+  }
+}
+
+proof fn on_adds_its_point(stakes: [Stake], density: Density, stake: Stake, point: Point) {
+  require stakes.all_distinct(it => it.id)
+    and every it in stakes { it.readings.size >= 2 and (it.id != stake.id or it == stake) }
+  require stake.readings.size >= 2 and melt.point_of(stake, density) == some(point)
+  claim is_permutation(
+    melt.points_of(on_if_switched(stakes, stake.id, true), density),
+    other_points(stakes, density, stake.id) + if stakes.has(stake) { [point] } else { [] },
+  )
+
+  if stakes.size > 0 {
+    on_adds_its_point(stakes[..stakes.size - 1], density, stake, point)
+  }
+}
+
+proof fn influences_differ(points: [Point], in_use: [Point], bands: Bands) {
+  require points.all_distinct(point => point.id)
+  claim points
+    .filter_map(point => ranking.influence_of(point, in_use, bands))
+    .all_distinct(influence => influence.stake)
+
+  if points.size > 0 { influences_differ(points[..points.size - 1], in_use, bands) }
+}
