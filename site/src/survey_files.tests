@@ -1,5 +1,5 @@
 import csv
-import test_tabs { open_tab }
+import test_tabs { open_blank_tab, open_tab }
 import ./helpers { shown_loss }
 import ./rules/sample
 
@@ -35,4 +35,29 @@ test "a file whose readings don't match its visits is refused" {
   tab.drop_files("Open", ["survey.json"])
   expect tab.is_visible("That isn't a survey that this page saved.")
   expect shown_loss(tab) == "2.610"
+}
+
+test "a file is refused if a stake's name is empty, too long, padded or another stake's" {
+  tab = open_tab("/")
+  name = each("", "Eleven long", "S1 ", "S1")
+  damaged = json.encode(sample.survey()).replace(`"S2"`, "\"{name}\"")
+  tab.add_file("survey.json", "application/json", damaged.bytes)
+  tab.drop_files("Open", ["survey.json"])
+  expect tab.is_visible("That isn't a survey that this page saved.")
+  expect tab.value("Name of S2") == "S2"
+}
+
+test "a survey that the first version saved with a name twice still opens, from a file or the browser" {
+  older = json.encode(sample.survey()).replace(`"stet_version":2,`, "").replace(`"S2"`, `"S1"`)
+  tab = open_blank_tab()
+  if each(true, false) {
+    tab.store(:local, "survey", older)
+    tab.visit("/")
+  } else {
+    tab.visit("/")
+    tab.add_file("survey.json", "application/json", older.bytes)
+    tab.drop_files("Open", ["survey.json"])
+  }
+
+  expect shown_loss(tab) == "2.610" and tab.value("S1~2 on 17 Jul, after the reset") == "0.40"
 }

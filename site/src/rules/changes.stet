@@ -3,10 +3,10 @@ import time { Date }
 import unicode
 import ./ground { Elevation }
 import ./readings { Length, Reading }
-import ./survey { Area, BandHeight, Bands, Density, Stake, Survey, are_in_order }
+import ./survey { Area, BandHeight, Bands, Density, Stake, StakeName, Survey, are_in_order }
 
-// A stake's name has to fit on its tag in the profile.
-const longest_name = 10
+// An opened file may have any ids, and to count on from a huge one would make too long a name.
+const largest_counted_id = 99_999_999
 
 pub type End = foot | head
 
@@ -73,7 +73,7 @@ fn Draft.apply(edit self, change: Change) {
     :set_density(density) => @density = density
     :add_stake => @add_stake()
     :remove_stake(id) => @stakes.retain(stake => stake.id != id)
-    :name_stake(id, name) => @name_stake(id, unicode.trim(name))
+    :name_stake(id, name) => @name_stake(id, name)
     :set_elevation(id, elevation) => @stake(id).elevation = elevation
     :switch_stake(id, is_on) => @stake(id).is_on = is_on
     :mark_leaning(id, is_leaning) => @stake(id).is_leaning = is_leaning
@@ -104,8 +104,9 @@ fn Draft.reading(edit self, id: Int, visit: Size) -> edit Reading fails Refusal 
 
 // A new stake has no readings, so it doesn't count until it's been given some.
 fn Draft.add_stake(edit self) {
-  var id = (@stakes.map(stake => stake.id).max() else 0) + 1
-  while @stakes.any(stake => stake.name == "S{id}") { id += 1 }
+  counted = @stakes.map(stake => stake.id).filter(it => 0 <= it <= largest_counted_id)
+  var id = (counted.max() else 0) + 1
+  while @stakes.any(stake => stake.id == id or stake.name == "S{id}") { id += 1 }
 
   elevation = Elevation.of((@bands.foot + @bands.head()) / 2) else @bands.foot
   @stakes.push(Stake {
@@ -116,8 +117,8 @@ fn Draft.add_stake(edit self) {
   })
 }
 
-fn Draft.name_stake(edit self, id: Int, name: Str) {
-  if not (1 <= name.char_count() <= longest_name) { fail Refusal.bad_name }
+fn Draft.name_stake(edit self, id: Int, typed: Str) {
+  name = StakeName.of(unicode.trim(typed)) else fail Refusal.bad_name
   if @stakes.any(other => other.id != id and other.name == name) { fail Refusal.name_taken }
   @stake(id).name = name
 }

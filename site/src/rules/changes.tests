@@ -37,6 +37,8 @@ test "visits stay in order, and one that holds a reset stays in the season" {
 test "no two stakes have one name" {
   expect after([:name_stake(1, " S2 ")]) fails Refusal.name_taken
   expect after([:name_stake(1, " ")]) fails Refusal.bad_name
+  expect after([:name_stake(1, "Überhänge 2")]) fails Refusal.bad_name
+  expect after([:name_stake(1, " Überhänge2 ")]).stakes[0].name == "Überhänge2"
   expect after([:name_stake(1, "S8"), :add_stake]).stakes[7].name == "S9"
 }
 
@@ -56,4 +58,10 @@ test "any run of edits leaves a survey that can be worked out" (changes: List<Ch
 
   has_answer = not melt.points_in_use(edited).is_empty() and edited.bands.total_area() > 0
   expect (Working(edited).balance is not none) == has_answer
+}
+
+test "a stake can be added whatever ids an opened file brought" {
+  var opened = sample.survey()
+  opened.stakes[0].id = each(999_999_999, Int.max_value(), Int.min_value())
+  expect changed(opened, :add_stake).stakes[7].name == "S8"
 }

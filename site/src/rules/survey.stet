@@ -1,7 +1,9 @@
 // Everything that the surveyor wrote down. All else on the page is worked out from this.
 import json { Json }
 import time { Date }
+import unicode
 import ./ground { Elevation }
+import ./older_surveys { SurveyV1 }
 import ./readings { Reading }
 
 pub type Density = Int where 300 <= it <= 1000
@@ -10,9 +12,13 @@ pub type BandHeight = Int where 5 <= it <= 1000
 pub type Thousandths = Decimal(3)
 pub type Area = Thousandths where 0 <= it <= 10_000
 
+// A stake's name has to fit on its tag in the profile.
+pub const longest_name = 10
+pub type StakeName = Text where 1 <= it.char_count() <= longest_name and it == unicode.trim(it)
+
 pub data Stake {
   key id: Int,
-  name: Text,
+  name: StakeName,
   elevation: Elevation,
   readings: List<Reading>,
   is_on: Bool = true,
@@ -44,8 +50,13 @@ pub data Survey {
     and are_in_order(visits)
     and stakes.all(stake => stake.readings.size == visits.size)
     and stakes.all(stake => stakes.count(other => other.id == stake.id) == 1)
+    and stakes.all(stake => stakes.count(other => other.name == stake.name) == 1)
 
-pub Survey is Json
+pub Survey is Json {
+  is_saved = true
+  version = 2
+  fn upgrade(take saved: SurveyV1) -> Survey { older_surveys.upgraded(saved) }
+}
 
 pub fn Survey.stake(self, id: Int) -> Stake? { @stakes.first_where(stake => stake.id == id) }
 
