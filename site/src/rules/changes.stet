@@ -1,6 +1,7 @@
 // Every edit that can be made to a survey, and the reasons for turning one down.
 import time { Date }
 import unicode
+import ./effects
 import ./ground { Elevation }
 import ./readings { Length, Reading }
 import ./survey { Area, BandHeight, Bands, Density, Stake, StakeName, Survey, are_in_order }
@@ -54,6 +55,20 @@ data Draft {
 }
 
 pub fn changed(survey: Survey, change: Change) -> Survey fails Refusal {
+  claim succeeds == effects.is_allowed(change, survey)
+
+  // An edit changes what it names and nothing else, and any reading that it adds is a missing one.
+  claim if succeeds { effects.stakes_follow(change, survey, result.stakes) }
+  claim if succeeds { effects.visits_follow(change, survey.visits, result.visits) }
+  claim if succeeds { effects.bands_follow(change, survey.bands, result.bands) }
+  claim if succeeds {
+    result.density == if change is :set_density(to) { to } else { survey.density }
+  }
+
+  claim if succeeds {
+    result.glacier == if change is :name_glacier(to) { unicode.trim(to) } else { survey.glacier }
+  }
+
   Survey { glacier, density, visits, stakes, bands } = copy survey
   var draft = Draft { glacier, density, visits, stakes, bands }
   draft.apply(change)
