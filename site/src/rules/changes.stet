@@ -4,7 +4,10 @@ import unicode
 import ./effects
 import ./ground { Elevation }
 import ./readings { Length, Reading }
-import ./survey { Area, BandHeight, Bands, Density, Stake, StakeName, Survey, are_in_order }
+import ./survey {
+  Area, BandHeight, Bands, Density, Stake, StakeName, Survey, are_in_order,
+  earlier_visits_come_first, stakes_differ,
+}
 
 // An opened file may have any ids, and to count on from a huge one would make too long a name.
 const largest_counted_id = 99_999_999
@@ -71,11 +74,21 @@ pub fn changed(survey: Survey, change: Change) -> Survey fails Refusal {
 
   Survey { glacier, density, visits, stakes, bands } = copy survey
   var draft = Draft { glacier, density, visits, stakes, bands }
+  proof stakes_differ(survey.stakes)
   draft.apply(change)
   draft.finish()
 }
 
 fn Draft.finish(take self) -> Survey {
+  // An edit that would break a Survey's rules has been refused by now, so it can't panic here.
+  proved require @visits.size >= 2
+  proved require every i in 1..@visits.size { @visits[i - 1] < @visits[i] }
+  proved require every stake in @stakes { stake.readings.size == @visits.size }
+  proved require @stakes.all_distinct(stake => stake.id)
+  proved require @stakes.all_distinct(stake => stake.name)
+  claim result.stakes == old @stakes and result.visits == old @visits and result.bands == old @bands
+  claim result.glacier == old @glacier and result.density == old @density
+
   Draft { glacier, density, visits, stakes, bands } = take self
 
   // allow(slow-guard): A survey is small, and this is the one check of it for each edit.
@@ -139,7 +152,15 @@ fn Draft.name_stake(edit self, id: Int, typed: Str) {
 }
 
 fn Draft.add_visit(edit self, date: Date) {
+  claim if succeeds and are_in_order(old @visits) {
+    every i in 1..@visits.size { @visits[i - 1] < @visits[i] }
+  }
+
   if @visits.has(date) { fail Refusal.date_taken }
+  proof {
+    if are_in_order(@visits) { earlier_visits_come_first(@visits, date) }
+  }
+
   at = @visits.count(visit => visit < date)
   @visits.insert(at, date)
   for edit stake in @stakes { stake.readings.insert(at, Reading {}) }

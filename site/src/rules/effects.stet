@@ -6,6 +6,7 @@ import unicode
 import ./changes { Change }
 import ./readings { Reading }
 import ./survey { Bands, Stake, Survey }
+import ./working
 
 const unread = Reading { found: none, is_reset: false, fresh: none }
 
@@ -125,4 +126,29 @@ pub spec fn bands_follow(change: Change, was: Bands, now: Bands) -> Bool {
   is_foot_right
     and are_areas_right
     and now.height == if change is :set_band_height(to) { to } else { was.height }
+}
+
+// The answer that the ranking promises is the one that comes when the switch is pressed.
+pub proof fn switching_gives_its_answer(was: Survey, now: Survey, id: Int, is_on: Bool) {
+  require changes.changed(was, :switch_stake(id, is_on)) returns after and after == now
+  claim working.answer(now) == working.answer_if_switched(was, id, is_on)
+
+  working.switched_points(was.stakes, now.stakes, was.density, id, is_on)
+}
+
+// To add or remove a visit within the season never costs a stake any melt, nor gives it any.
+pub proof fn midseason_visits_keep_the_melt(was: Survey, now: Survey, change: Change, row: Size) {
+  require change is :add_visit(_) | :remove_visit(_)
+  require changes.changed(was, change) returns after and after == now
+  require now.visits.first() == was.visits.first() and now.visits.last() == was.visits.last()
+  require row < was.stakes.size and readings.is_whole_season(was.stakes[row].readings)
+  claim row < now.stakes.size
+    and readings.is_whole_season(now.stakes[row].readings)
+    and readings.melted_cm(now.stakes[row].readings) == readings.melted_cm(was.stakes[row].readings)
+
+  if change is :add_visit(date) {
+    readings.gap_is_bridged(was.stakes[row].readings, place_of(date, was.visits), unread)
+  }
+
+  if change is :remove_visit(visit) { readings.visit_is_spare(was.stakes[row].readings, visit) }
 }

@@ -23,6 +23,10 @@ pub table advice(field: Field) -> Str {
 
 // A blank length is a missing one. No other field may be blank.
 pub fn change_for(field: Field, typed: Str) -> Change? {
+  claim if result is some(change) { is_edit_of(change, field) }
+  claim (result is some(:set_found(_, _, none) | :set_fresh(_, _, none)))
+    == (typed.trim().is_empty() and field is :found(_, _) | :fresh(_, _))
+
   text = with_point(typed.trim())
   match field {
     :found(stake, visit) if text.is_empty() => :set_found(stake, visit, none)
@@ -34,6 +38,19 @@ pub fn change_for(field: Field, typed: Str) -> Change? {
     :density => :set_density(try Density.of(try text.to_int()))
     :foot => :set_foot(try Elevation.of(try text.to_int()))
     :band_height => :set_band_height(try BandHeight.of(try text.to_int()))
+  }
+}
+
+spec fn is_edit_of(change: Change, field: Field) -> Bool {
+  match change {
+    :set_found(stake, visit, _) => field == :found(stake, visit)
+    :set_fresh(stake, visit, _) => field == :fresh(stake, visit)
+    :set_elevation(stake, _) => field == :elevation(stake)
+    :set_area(band, _) => field == :area(band)
+    :set_density(_) => field == :density
+    :set_foot(_) => field == :foot
+    :set_band_height(_) => field == :band_height
+    else => false
   }
 }
 
@@ -50,3 +67,7 @@ expect change_for(:area(0), "0,325") == Change.set_area(0, 0.325)
 expect change_for(:area(0), "1,250") is none
 expect change_for(:area(0), "") is none and change_for(:elevation(1), "") is none
 expect change_for(:density, "0.9") is none
+
+test "a mark that stands for no reading is never taken for a length of zero" {
+  expect change_for(:found(1, 0), each("-", "—", ".", ",", "+", "?", "n/a", "NaN")) is none
+}

@@ -1,7 +1,7 @@
 // What each stake says about the season by itself: its lowering, and the water that stands for.
 import ./means
 import ./readings { Fault, Leg }
-import ./survey { Density, Stake, Survey }
+import ./survey { Density, Stake, Survey, stakes_differ }
 
 part proofs/melt
 
@@ -78,7 +78,7 @@ pub fn points_in_use(survey: Survey) -> List<Point> {
     }
   }
 
-  proof ids_differ(survey.stakes)
+  proof stakes_differ(survey.stakes)
   proof points_differ(survey.stakes.filter(stake => stake.is_on), survey.density)
   survey.stakes.filter(stake => stake.is_on).filter_map(stake => point_of(stake, survey.density))
 }

@@ -1,6 +1,8 @@
 // From one stake's exposed lengths to how far the surface lowered around it.
 import json { Json }
 
+part proofs/readings
+
 pub type Meters = Decimal(2)
 
 // The upper limit catches a length that was typed in centimeters.

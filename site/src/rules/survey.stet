@@ -6,6 +6,8 @@ import ./ground { Elevation }
 import ./older_surveys { SurveyV1 }
 import ./readings { Reading }
 
+part proofs/survey
+
 pub type Density = Int where 300 <= it <= 1000
 
 pub type BandHeight = Int where 5 <= it <= 1000
@@ -61,6 +63,8 @@ pub Survey is Json {
 pub fn Survey.stake(self, id: Int) -> Stake? { @stakes.first_where(stake => stake.id == id) }
 
 pub fn are_in_order(visits: [Date]) -> Bool {
+  claim result == every i in 1..visits.size { visits[i - 1] < visits[i] }
+
   for i in 1..visits.size {
     if visits[i - 1] >= visits[i] { return false }
   }

@@ -5,7 +5,7 @@ import ./melt { Melt, Point, Season }
 import ./method
 import ./ranking { Influence }
 import ./readings
-import ./survey { Bands, Density, Stake, Survey }
+import ./survey { Bands, Density, Stake, Survey, stakes_differ }
 
 part proofs/working
 
@@ -41,7 +41,7 @@ pub fn Working.new(survey: Survey) -> Working {
   usable = survey.stakes.filter_map(stake => melt.point_of(stake, survey.density))
   in_use = melt.points_in_use(survey)
   influences = usable.filter_map(point => ranking.influence_of(point, in_use, survey.bands))
-  proof melt.ids_differ(survey.stakes)
+  proof stakes_differ(survey.stakes)
   proof melt.points_differ(survey.stakes, survey.density)
   proof influences_differ(usable, in_use, survey.bands)
   prove every stake in survey.stakes {
@@ -75,7 +75,7 @@ pub spec fn answer_if_switched(survey: Survey, id: Int, is_on: Bool) -> Int? {
   )
 }
 
-spec fn on_if_switched(stakes: [Stake], id: Int, is_on: Bool) -> List<Stake> {
+pub spec fn on_if_switched(stakes: [Stake], id: Int, is_on: Bool) -> List<Stake> {
   stakes.filter(stake => if stake.id == id { is_on } else { stake.is_on })
 }
 

@@ -1,12 +1,5 @@
 part of melt
 
-pub proof fn ids_differ(stakes: [Stake]) {
-  require every stake in stakes { stakes.count(other => other.id == stake.id) <= 1 }
-  claim stakes.all_distinct(stake => stake.id)
-
-  if stakes.size > 0 { ids_differ(stakes[..stakes.size - 1]) }
-}
-
 pub proof fn points_differ(stakes: [Stake], density: Density) {
   require stakes.all_distinct(stake => stake.id)
   require every stake in stakes { stake.readings.size >= 2 }

@@ -9,7 +9,7 @@ proof fn leaving_out_is_switching(survey: Survey, stake: Stake, point: Point) {
   claim method.glacier_mm(rest + [point], survey.bands)
     == answer_if_switched(survey, stake.id, true)
 
-  melt.ids_differ(survey.stakes)
+  stakes_differ(survey.stakes)
   off_leaves_the_others(survey.stakes, survey.density, stake.id)
   on_adds_its_point(survey.stakes, survey.density, stake, point)
   method.order_is_ignored(
@@ -56,4 +56,18 @@ proof fn influences_differ(points: [Point], in_use: [Point], bands: Bands) {
     .all_distinct(influence => influence.stake)
 
   if points.size > 0 { influences_differ(points[..points.size - 1], in_use, bands) }
+}
+
+pub proof fn switched_points(was: [Stake], now: [Stake], density: Density, id: Int, is_on: Bool) {
+  require now.size == was.size and every i, stake in was {
+    stake.readings.size >= 2
+      and now[i] == Stake { ..stake, is_on: if stake.id == id { is_on } else { stake.is_on } }
+  }
+
+  claim melt.points_of(now.filter(stake => stake.is_on), density)
+    == melt.points_of(on_if_switched(was, id, is_on), density)
+
+  if was.size > 0 {
+    switched_points(was[..was.size - 1], now[..now.size - 1], density, id, is_on)
+  }
 }

@@ -1,0 +1,38 @@
+part of readings
+
+pub proof fn visit_is_spare(readings: [Reading], at: Int) {
+  require 0 < at < readings.size - 1 and not readings[at].is_reset and is_whole_season(readings)
+
+  spec fewer = readings.without(at)
+  claim is_whole_season(fewer)
+  claim melted_cm(fewer) == melted_cm(readings)
+
+  prove every later in 0..fewer.size {
+    every earlier in 0..later {
+      if stays_in_hole(fewer, earlier, later) {
+        stays_in_hole(readings, earlier + Int(earlier >= at), later + Int(later >= at))
+      }
+    }
+  }
+
+  prove fewer[1..fewer.size - 1] == readings[1..readings.size - 1].without(at - 1)
+}
+
+pub proof fn gap_is_bridged(readings: [Reading], at: Int, gap: Reading) {
+  require 0 < at < readings.size and is_whole_season(readings)
+  require gap.found is none and not gap.is_reset
+
+  spec more = readings[..at] + [gap] + readings[at..]
+  claim is_whole_season(more)
+  claim melted_cm(more) == melted_cm(readings)
+
+  prove every later in 0..readings.size {
+    every earlier in 0..later {
+      if stays_in_hole(more, earlier + Int(earlier >= at), later + Int(later >= at)) {
+        stays_in_hole(readings, earlier, later)
+      }
+    }
+  }
+
+  prove more[1..more.size - 1].without(at - 1) == readings[1..readings.size - 1]
+}
