@@ -56,3 +56,11 @@ test "the density and the areas light only for the steps that use them" {
     expect tab.count(css(".reading .lit")) == 4
   }
 }
+
+test "the shift from a stake that's off lights that stake and the ones that stretched" {
+  tab = open_tab("/")
+  tab.click("Use S4")
+  tab.focus(css("#standing .figure", text: "−0.179"))
+  expect tab.texts(css(".pole.lit")) == ["S3", "S4", "S5"]
+  expect tab.count(css(".reading .lit")) == 6
+}

@@ -147,9 +147,14 @@ fn volume(working: Working) -> Explanation? {
 }
 
 fn loss_without(working: Working, id: Int) -> Explanation? {
+  stand_ins = working.names(trace.stand_ins(working, id))
   Explanation {
     title: "The loss without {working.names([id])}",
-    sum: "The mean with its ground given to {working.names(trace.stand_ins(working, id))}",
+    sum: if stand_ins.is_empty() {
+      "The same mean, since it covers no ground"
+    } else {
+      "The mean with its ground given to {stand_ins}"
+    },
     value: format.from_mm(try (try working.influence(id)).without_mm),
   }
 }
@@ -158,9 +163,10 @@ fn shift(working: Working, id: Int) -> Explanation? {
   influence = try working.influence(id)
   without = format.from_mm(try influence.without_mm)
   stand_ins = working.names(trace.stand_ins(working, id))
+  how = if stand_ins.is_empty() { "without it" } else { "with {stand_ins} standing in" }
   Explanation {
     title: "Shift without {working.names([id])}",
-    sum: "{without} with {stand_ins} standing in − {format.from_mm(influence.with_mm)}",
+    sum: "{without} {how} − {format.from_mm(influence.with_mm)}",
     value: format.shift(try influence.shift_mm()),
   }
 }

@@ -1,3 +1,4 @@
+import ./changes
 import ./sample
 
 fn said(figure: Figure) -> Text? {
@@ -24,4 +25,14 @@ test "a figure that the working doesn't have is never made up" {
     :lowering(6), :water(6), :ground(6), :shift(6), :leg(3, 1), :water(99), :contribution(8),
   ]
   for figure in missing { expect said(figure) is none }
+}
+
+test "a stake far below the glacier stands in for nobody, and nobody stands in for it" {
+  slipped = Working(changes.changed(sample.survey(), :set_elevation(3, 265)))
+  expect explain(slipped, :loss_without(1))?.sum == "The mean with its ground given to S2"
+  expect explain(slipped, :loss_without(3))?.sum == "The same mean, since it covers no ground"
+  expect explain(slipped, :shift(3))?.sum == "2.674 without it − 2.674"
+  for figure in [Figure.loss, :loss_all_on, :loss_without(1), :shift(1), :shift(3)] {
+    expect not trace.behind(slipped, figure).has(:found(3, 0))
+  }
 }

@@ -59,6 +59,11 @@ pub spec fn points_of(stakes: [Stake], density: Density) -> List<Point> {
   stakes.filter_map(stake => point_of(stake, density))
 }
 
+// The stakes that have a whole season, whether they're on or off.
+pub fn usable_points(survey: Survey) -> List<Point> {
+  survey.stakes.filter_map(stake => point_of(stake, survey.density))
+}
+
 pub fn points_in_use(survey: Survey) -> List<Point> {
   claim result == points_of(survey.stakes.filter(stake => stake.is_on), survey.density)
 

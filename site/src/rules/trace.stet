@@ -1,5 +1,7 @@
 // Which figures each figure was worked out from, all the way back to what was written down.
+import ./balance
 import ./melt { Point }
+import ./survey { Bands }
 import ./working { Working }
 
 pub type Figure =
@@ -37,7 +39,8 @@ pub fn behind(working: Working, figure: Figure) -> Set<Figure> {
 
 // Returns none for a figure that the working doesn't have.
 fn sources(working: Working, figure: Figure) -> List<Figure>? {
-  band_count = working.survey.bands.areas.size
+  bands = working.survey.bands
+  band_count = bands.areas.size
   match figure {
     :found(_, _) | :fresh(_, _) | :elevation(_) | :area(_) | :density => []
     :leg(stake, index) => ends_of_leg(working, stake, index)
@@ -49,18 +52,24 @@ fn sources(working: Working, figure: Figure) -> List<Figure>? {
       placed_waters((try working.balance).covers(band).flat_map(it => it.reach.stakes))
     :total_area => List.filled_by(band_count, band => Figure.area(band))
     :share(_) => [:total_area]
+    :contribution(band) if bands.areas.get(band)?.units == 0 => [:share(band)]
     :contribution(band) => [:band_loss(band), :share(band)]
     :loss => List.filled_by(band_count, band => Figure.contribution(band))
     :volume => [:loss]
-    :loss_without(stake) => {
-      others = melt.points_in_use(working.survey).map(it => it.id).filter(id => id != stake)
-      placed_waters(others) + [Figure.total_area]
+    :loss_without(stake) => weighed_waters(reweighed(others_in_use(working, stake), [], bands))
+    :shift(stake) => {
+      stretched = stand_ins(working, stake)
+      weighed_waters(if stretched.is_empty() { [] } else { stretched + [stake] })
     }
-    :shift(stake) => placed_waters(stand_ins(working, stake) + [stake]) + [Figure.total_area]
-    :loss_all_on => placed_waters(working.ranking.map(it => it.stake)) + [Figure.total_area]
-    :shift_from_all_on => [:loss, :loss_all_on]
+    :loss_all_on => weighed_waters(reweighed(melt.usable_points(working.survey), [], bands))
+    :shift_from_all_on => {
+      (usable, in_use) = (melt.usable_points(working.survey), melt.points_in_use(working.survey))
+      weighed_waters(reweighed(usable, in_use, bands))
+    }
   }
 }
+
+fn weighed_waters(stakes: [Int]) -> List<Figure> { placed_waters(stakes) + [Figure.total_area] }
 
 fn placed_waters(stakes: [Int]) -> List<Figure> {
   stakes.map(id => Figure.water(id)) + stakes.map(id => Figure.elevation(id))
@@ -86,14 +95,28 @@ fn bounds_of_ground(working: Working, id: Int) -> List<Figure>? {
   nearby.map(stake => Figure.elevation(stake)) + [Figure.total_area]
 }
 
-// The stakes that cover this one's ground when it's off: any at its own elevation, or else the
-// nearest below and above.
+// The stakes that take over this one's ground when it's off. There are none if it has no ground.
 pub fn stand_ins(working: Working, id: Int) -> List<Int> {
-  level = working.survey.stake(id)?.elevation else return []
-  others = melt.points_in_use(working.survey).filter(point => point.id != id)
-  levels = others.map(point => point.elevation)
-  (below, above) = (levels.filter(it => it <= level).max(), levels.filter(it => it >= level).min())
-  others
-    .filter(point => point.elevation == below or point.elevation == above)
+  stake = working.survey.stake(id) else return []
+  point = melt.point_of(stake, working.survey.density) else return []
+  others = others_in_use(working, id)
+  levels = others.map(it => it.elevation)
+  below = levels.filter(it => it < point.elevation).max() else point.elevation
+  above = levels.filter(it => it > point.elevation).min() else point.elevation
+
+  // Each row of the ranking asks this, so it weighs only the neighbors.
+  neighbors = others.filter(it => below <= it.elevation <= above)
+  reweighed(neighbors, neighbors + [point], working.survey.bands)
+}
+
+fn others_in_use(working: Working, id: Int) -> List<Point> {
+  melt.points_in_use(working.survey).filter(point => point.id != id)
+}
+
+// Those of `points` that have a different weight in their mean than in the mean of `others`.
+fn reweighed(points: [Point], others: [Point], bands: Bands) -> List<Int> {
+  (own, other) = (balance.balance_of(points, bands), balance.balance_of(others, bands))
+  points
     .map(point => point.id)
+    .filter(id => (own?.weight_of(id, bands) else 0.0) != (other?.weight_of(id, bands) else 0.0))
 }

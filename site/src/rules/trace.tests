@@ -1,5 +1,8 @@
-import ./changes
+import ./changes { Change }
+import ./explain
+import ./readings { Length, Meters, Reading }
 import ./sample
+import ./survey { Area, Bands, Stake, Survey }
 
 fn lengths_behind(figure: Figure) -> Set<Figure> {
   var lengths = Set<Figure>()
@@ -20,6 +23,12 @@ test "an estimated band rests on its neighbors, and not on the stake that was lo
     == Set.of([Figure.found(5, 0), :found(5, 3), :found(7, 0), :found(7, 3)])
 }
 
+test "a stake whose ground has no area is behind its band, but not behind the answer" {
+  working = Working(changes.changed(sample.survey(), :set_area(0, 0)))
+  expect behind(working, :band_loss(0)).has(:found(1, 0))
+  expect not behind(working, :loss).has(:found(1, 0))
+}
+
 test "a stake's stand-ins are the nearest ones in use" {
   expect [1, 4, 5, 7].map(
     id => stand_ins(Working(sample.survey()), id).map(it => "S{it}").join(" ")
@@ -36,5 +45,128 @@ test "a reading is behind a band just if changing it changes that band" {
     has_moved = before.balance.map(it => it.bands[band].loss_mm)
       != after.balance.map(it => it.bands[band].loss_mm)
     expect behind(before, :band_loss(band)).has(:found(stake.id, visit)) == has_moved
+  }
+}
+
+// Stakes stand 50 m apart, from well below the glacier to well above it, so that they often share
+// an elevation or cover no ground.
+type Rung = Int where -8 <= it <= 8
+type Call = read | missed | reset | reset_undone
+data Sketch { rung: Rung, is_off: Bool, calls: [(Call, u8); 4] }
+
+fn sketched_readings(calls: [(Call, u8)]) -> List<Reading> {
+  var exposed = 0
+  List.filled_by(calls.size, visit => {
+    (call, extra_cm) = calls[visit]
+    exposed += 150 + Int(extra_cm)
+    found = Length(Meters.units(exposed))
+    if call == :reset { exposed = 30 }
+    match call {
+      :read => Reading { found }
+      :missed => Reading {}
+      :reset => Reading { found, is_reset: true, fresh: 0.30 }
+      :reset_undone => Reading { found, fresh: 0.30 }
+    }
+  })
+}
+
+fn sketched(sketches: [Sketch], empty_band: u8) -> Working {
+  stakes = List.filled_by(sketches.size, id => {
+    Sketch { rung, is_off, calls } = sketches[id]
+    Stake {
+      id,
+      name: "S{id}",
+      elevation: 2200 + 50 * rung,
+      readings: sketched_readings(calls),
+      is_on: not is_off,
+    }
+  })
+
+  var areas: List<Area> = [2, 1, 2]
+  areas.insert(empty_band % 4, 0)
+  Working(Survey {
+    ..sample.survey(),
+    density: 1000,
+    stakes,
+    bands: Bands { foot: 2000, height: 100, areas },
+  })
+}
+
+fn shown(working: Working, figure: Figure) -> Text? { explain.explain(working, figure)?.value }
+
+// Each figure that can be touched, with what it lights.
+fn lighting(working: Working) -> List<(Figure, Set<Figure>)> {
+  var figures: List<Figure> = [:total_area, :loss, :volume, :loss_all_on, :shift_from_all_on]
+  for band in 0..working.survey.bands.areas.size {
+    figures += [:band_loss(band), :share(band), :contribution(band)]
+  }
+
+  for id in working.survey.stakes.map(it => it.id) {
+    figures += [:leg(id, 0), :leg(id, 1), :leg(id, 2), :lowering(id), :water(id)]
+    figures += [:ground(id), :loss_without(id), :shift(id)]
+  }
+
+  figures.filter(it => shown(working, it) is not none).map(it => (it, behind(working, it)))
+}
+
+// 1.20 m divides evenly among five stakes or fewer, quarters of a band and fifths of the area. So
+// rounding can neither hide a move nor make one.
+fn longer_lengths(stake: Stake) -> List<(Figure, Change)> {
+  var edits = List<(Figure, Change)>()
+  for visit, reading in stake.readings {
+    if reading.found is some(length) {
+      edits.push((:found(stake.id, visit), :set_found(stake.id, visit, length + 1.20)))
+    }
+
+    if reading.fresh is some(length) {
+      edits.push((:fresh(stake.id, visit), :set_fresh(stake.id, visit, length + 1.20)))
+    }
+  }
+
+  edits
+}
+
+test "every figure lights just the lengths that move it" (sketches: [Sketch; 5], empty_band: u8) {
+  before = sketched(sketches, empty_band)
+  figures = lighting(before)
+  for (length, change) in before.survey.stakes.flat_map(longer_lengths) {
+    after = Working(changes.changed(before.survey, change))
+    moved = figures.map(it => it.0).filter(it => shown(after, it) != shown(before, it))
+    expect figures.filter(it => it.1.has(length)).map(it => it.0) == moved
+  }
+}
+
+test "every figure lights the density and the areas that move it" (
+  sketches: [Sketch; 5],
+  empty_band: u8,
+) {
+  before = sketched(sketches, empty_band)
+  figures = lighting(before)
+  var edits = List.filled_by(4, band => (Figure.area(band), Change.set_area(band, 7)))
+  edits.push((:density, :set_density(500)))
+  for (entry, change) in edits {
+    after = Working(changes.changed(before.survey, change))
+    for (figure, lit) in figures {
+      expect lit.has(entry) or shown(after, figure) == shown(before, figure)
+    }
+  }
+}
+
+test "an elevation lights for the ground that it moves, and wherever its stake is weighed" (
+  sketches: [Sketch; 5],
+  empty_band: u8,
+) {
+  before = sketched(sketches, empty_band)
+  figures = lighting(before)
+  for stake in before.survey.stakes {
+    after = Working(changes.changed(before.survey, :set_elevation(stake.id, stake.elevation + 20)))
+    for (figure, lit) in figures {
+      is_lit = lit.has(:elevation(stake.id))
+      expect match figure {
+        :leg(_, _) | :lowering(_) | :water(_) => not is_lit
+        :ground(_) => is_lit or shown(after, figure) == shown(before, figure)
+        else => is_lit == lit.has(:water(stake.id))
+      }
+    }
   }
 }

@@ -38,7 +38,7 @@ pub fn Working.new(survey: Survey) -> Working {
   claim result.ranking.all_distinct(influence => influence.stake)
   claim ranking.is_ranked(result.ranking)
 
-  usable = survey.stakes.filter_map(stake => melt.point_of(stake, survey.density))
+  usable = melt.usable_points(survey)
   in_use = melt.points_in_use(survey)
   influences = usable.filter_map(point => ranking.influence_of(point, in_use, survey.bands))
   proof stakes_differ(survey.stakes)
