@@ -12,6 +12,9 @@ import ./sheets/ranking_step { RankingStep }
 import ./sheets/stake_steps { LoweringStep, WaterStep }
 import ./spotlight
 
+// No control saves a survey except by an edit, or by replacing it whole.
+claim never uses book.save except [book.change, book.replace_with]
+
 type Shortcut = undo | redo | unpin
 
 const commands = [

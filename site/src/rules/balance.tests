@@ -67,3 +67,15 @@ test "the loss matches a slow walk, and lies among the stakes' own" (
   expect points.any(it => it.water_mm >= balance.loss_mm)
   expect worked(points.reversed(), bands).loss_mm == balance.loss_mm
 }
+
+test "a stake's weight is the part of the walk that it gives" (
+  elevations: [u8; 6],
+  areas: [u8; 5],
+) {
+  bands = Bands { foot: 20, height: 40, areas: areas.map(units => Area(Thousandths.units(units))) }
+  for id in 0..6 {
+    points = List.filled_by(6, i => point(i, elevations[i], Int(i == id)))
+    balance = balance_of(points, bands) else return
+    expect (balance.weight_of(id, bands) - walked_loss(points, bands)).abs() < 1e-9
+  }
+}

@@ -71,3 +71,9 @@ expect change_for(:density, "0.9") is none
 test "a mark that stands for no reading is never taken for a length of zero" {
   expect change_for(:found(1, 0), each("-", "—", ".", ",", "+", "?", "n/a", "NaN")) is none
 }
+
+test "a length or an area can be typed just as it's shown" (length: Length, area: Area) {
+  expect change_for(:found(1, 2), length.text()) == Change.set_found(1, 2, length)
+  expect change_for(:fresh(1, 2), length.text()) == Change.set_fresh(1, 2, length)
+  expect change_for(:area(2), area.text()) == Change.set_area(2, area)
+}

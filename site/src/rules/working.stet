@@ -88,6 +88,18 @@ pub spec fn is_switching(influence: Influence, survey: Survey) -> Bool {
 pub fn Working.season(self, stake: Stake) -> Season { melt.season_of(stake, @survey.density) }
 
 pub fn Working.melt(self, id: Int) -> Melt? {
+  // The lowering and the water that are shown for a stake are those that go into the mean.
+  claim every stake in @survey.stakes {
+    if stake.id == id {
+      (result is not none) == readings.is_whole_season(stake.readings)
+        and if result is some(shown) {
+          shown.lowering_cm == readings.melted_cm(stake.readings)
+            and melt.point_of(stake, @survey.density)?.water_mm == shown.water_mm
+        }
+    }
+  }
+
+  proof stakes_differ(@survey.stakes)
   :known(known) = @season(try @survey.stake(id)) else return none
   known
 }

@@ -1,0 +1,30 @@
+import ./changes { Change }
+import ./sample
+
+test "an edited survey reads back the same, with its missing lengths and its resets" (
+  readings: [Reading; 4],
+  edits: List<Change>,
+) {
+  var edited = sample.survey()
+  edited.stakes[0].readings = readings
+  for change in edits {
+    edited = changes.changed(edited, change) catch _ { continue }
+  }
+
+  expect json.decode<Survey>(json.encode(edited)) == edited
+}
+
+test "a file can't bring what an edit would refuse" {
+  (good, bad) = each(
+    (`"id":2`, `"id":1`),
+    ("2026-07-17", "2026-06-12"),
+    ("2026-07-17", "2026-08-21"),
+    (`"density":900`, `"density":1001`),
+    (`"elevation":2440`, `"elevation":-1`),
+    (`"found":0.42`, `"found":-0.01`),
+    (`"fresh":0.35`, `"fresh":20.01`),
+    (`"height":100`, `"height":0`),
+    ("[0.320,", "[-0.320,"),
+  )
+  expect json.try_decode<Survey>(json.encode(sample.survey()).replace(good, bad)) is none
+}
