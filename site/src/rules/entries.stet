@@ -77,3 +77,14 @@ test "a length or an area can be typed just as it's shown" (length: Length, area
   expect change_for(:fresh(1, 2), length.text()) == Change.set_fresh(1, 2, length)
   expect change_for(:area(2), area.text()) == Change.set_area(2, area)
 }
+
+test "a whole number is kept just as it's typed" (
+  elevation: Elevation,
+  density: Density,
+  height: BandHeight,
+) {
+  expect change_for(:elevation(1), "{elevation}") == Change.set_elevation(1, elevation)
+  expect change_for(:foot, "{elevation}") == Change.set_foot(elevation)
+  expect change_for(:density, "{density}") == Change.set_density(density)
+  expect change_for(:band_height, "{height}") == Change.set_band_height(height)
+}

@@ -16,6 +16,7 @@ expect said(:contribution(5)) == "1.530 × 0.770 ÷ 5.000 km² = 0.236 m w.e."
 expect said(:contribution(7))
   == "0.990 × 0.250 ÷ 5.000 km² = 0.049 m w.e., rounded the other way so that the bands add up"
 
+expect said(:loss) == "0.294 + 0.395 + 0.484 + 0.655 + 0.394 + 0.236 + 0.103 + 0.049 = 2.610 m w.e."
 expect said(:volume) == "2.610 m × 5.000 km² = 13.05 million m³"
 expect said(:loss_without(7)) == "The mean with its ground given to S5 = 2.804 m w.e."
 expect said(:shift(4)) == "2.431 with S3 and S5 standing in − 2.610 = −0.179 m w.e."
@@ -35,4 +36,26 @@ test "a stake far below the glacier stands in for nobody, and nobody stands in f
   for figure in [Figure.loss, :loss_all_on, :loss_without(1), :shift(1), :shift(3)] {
     expect not trace.behind(slipped, figure).has(:found(3, 0))
   }
+}
+
+// At 2400–2600 m, S1 has 100 m. S2 and S3 share the rest, with the mean of 3.943 and 3.301.
+test "the sums follow the density, the bands' height and a shared elevation" {
+  var survey = sample.survey()
+  survey.density = 917
+  survey.bands.height = 200
+  survey.stakes[2].elevation = 2560
+  working = Working(survey)
+  expect explain(working, :water(3))?.sum == "3.60 m of ice × 917 ÷ 1000"
+  expect explain(working, :ground(3))?.sum == "The area from 2500 to 2660 m ÷ 2 stakes"
+  expect explain(working, :band_loss(0))?.sum
+    == "100/200 × 4.677 (S1) + 100/200 × 3.622 (mean of S2 and S3)"
+  expect explain(working, :band_loss(0))?.value == "4.150"
+}
+
+test "with one stake on, there's no figure for the loss without it" {
+  var survey = sample.survey()
+  for row in 0..6 { survey.stakes[row].is_on = false }
+  working = Working(survey)
+  expect explain(working, :loss_without(7)) is none and explain(working, :shift(7)) is none
+  expect explain(working, :shift_from_all_on)?.sum == "0.990 now − 2.610 with every stake on"
 }

@@ -1,0 +1,21 @@
+import ./sample
+import ./survey { Survey, Thousandths }
+
+fn rows_of(survey: Survey) -> List<List<Text>> { csv.rows(as_csv(Working(survey)), ',') }
+
+fn mm(cell: Str) -> Int {
+  (Thousandths.read(cell) else panic("it isn't a figure")).units
+}
+
+test "the spreadsheet's contributions add up to its loss, whichever stakes are off" (
+  switches: [Bool; 6],
+) {
+  var survey = sample.survey()
+  for row, is_on in switches { survey.stakes[row].is_on = is_on }
+  rows = rows_of(survey)
+  expect rows[rows.size - 8..].sum(band => mm(band[4])) == mm(rows[3][1])
+}
+
+test "with no answer, the spreadsheet's loss is empty" {
+  expect rows_of(sample.blank(none))[3] == ["Loss (m w.e.)", ""]
+}
