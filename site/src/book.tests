@@ -23,6 +23,13 @@ test "a removed stake comes back with Undo, and goes again with Redo" {
   expect shown_loss(tab) == "2.610"
 }
 
+test "an entry that changes nothing, or is refused, leaves nothing to undo" {
+  tab = open_tab("/")
+  enter(tab, "S4 on 24 Sep", "4,28")
+  enter(tab, "Name of S4", "S5")
+  expect tab.is_disabled("Undo")
+}
+
 test "two tabs keep each other's edits, and neither can undo the other's" {
   (first, second) = (open_tab("/"), open_tab("/"))
   first.click("Use S4")

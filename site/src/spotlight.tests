@@ -64,3 +64,21 @@ test "the shift from a stake that's off lights that stake and the ones that stre
   expect tab.texts(css(".pole.lit")) == ["S3", "S4", "S5"]
   expect tab.count(css(".reading .lit")) == 6
 }
+
+test "each side of a reset lights only for its own hole" {
+  tab = open_tab("/")
+  for (lowering, start, end, caption) in [
+    ("3.96", "S1 on 12 Jun", "S1 on 20 Aug", "0.42 → 4.38"),
+    ("1.14", "S1 on 20 Aug, after the reset", "S1 on 24 Sep", "0.35 → 1.49"),
+  ] {
+    tab.focus(css("#lowering .figure", text: lowering))
+    expect tab.count(css("#readings .lit")) == 2 and is_lit(tab, start) and is_lit(tab, end)
+    expect tab.texts(css(".trace li span")) == ["S1", caption]
+  }
+}
+
+test "a band lights the elevations of just the stakes that cover it" {
+  tab = open_tab("/")
+  tab.focus(css("#bands .figure", text: "1.530"))
+  expect [1, 2, 3, 4, 5, 6, 7].filter(id => is_lit(tab, "Elevation of S{id}")) == [5, 7]
+}

@@ -9,6 +9,7 @@ test "the table has each band's cover, loss, share and contribution" {
   expect column(tab, "bands", 1)[0] == "2400–2500 m"
   expect column(tab, "bands", 2)[4..8]
     == ["S4 S5", "S5 S7 estimated", "S7", "S7 estimated, one side"]
+  expect tab.texts(css("#bands tbody .beyond")) == ["estimated, one side"]
   expect column(tab, "bands", 3)[..8]
     == ["4.590", "3.870", "3.272", "3.411", "2.120", "1.530", "0.990", "0.990"]
   expect column(tab, "bands", 5)[..8]

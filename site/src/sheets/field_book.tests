@@ -23,8 +23,14 @@ test "clearing a last reading is like switching the stake off, and not like a ze
 
 test "a stake sits out while its reset is half entered, and then gives the same melt as before" {
   tab = open_tab("/")
-  tab.click("Reset S4 on 20 Aug")
-  expect shown_loss(tab) == "2.431"
+  if each(true, false) {
+    tab.click("Reset S4 on 20 Aug")
+  } else {
+    tab.click("More for S4")
+    tab.click("Was reset on 20 Aug")
+  }
+
+  expect shown_loss(tab) == "2.431" and tab.value("S4 on 20 Aug, after the reset") == ""
   enter(tab, "S4 on 20 Aug, after the reset", "0.21")
   enter(tab, "S4 on 24 Sep", "1.28")
   expect shown_loss(tab) == "2.610"

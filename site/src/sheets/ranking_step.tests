@@ -1,5 +1,5 @@
 import test_tabs { css, open_tab }
-import ../helpers { column, shown_loss }
+import ../helpers { column, enter, shown_loss }
 
 with test_tabs
 
@@ -38,4 +38,12 @@ test "marking a stake as leaning raises the doubt, and doesn't change the answer
   tab.click("Was leaning")
   expect tab.texts(css(".findings h2"))[0] == "S2 was leaning"
   expect shown_loss(tab) == "2.610"
+}
+
+test "no stake is said to matter most when none shifts the answer" {
+  tab = open_tab("/")
+  for stake in 1..=4 { enter(tab, "S{stake} on 24 Sep", "") }
+  enter(tab, "S7 on 24 Sep", "2.54")
+  expect column(tab, "ranking", 4) == ["0.000", "0.000"]
+  expect tab.count(css(".findings h2")) == 0
 }
