@@ -35,6 +35,7 @@ pub fn change(wanted: Change) -> ignorable Bool {
 pub action replace_with(next: Survey) {
   skip if running
 
+  @saved.read_again()
   if @survey != sample.survey() {
     detail = "The readings that are here now will go."
     if not await dialog.confirm("Replace this survey?", detail, "Replace", is_destructive: true) {
@@ -52,11 +53,13 @@ fn save(next: Survey) {
 }
 
 pub fn step_back() {
+  @saved.read_again()
   var restored = copy @survey
   if @history.undo(edit restored) { @saved.set(restored) }
 }
 
 pub fn step_forward() {
+  @saved.read_again()
   var restored = copy @survey
   if @history.redo(edit restored) { @saved.set(restored) }
 }

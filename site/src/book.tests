@@ -1,4 +1,5 @@
-import test_tabs { css, open_blank_tab, open_tab }
+import json
+import test_tabs { BrowserTab, css, open_blank_tab, open_tab }
 import ./helpers { enter, shown_loss }
 
 with test_tabs
@@ -37,6 +38,39 @@ test "two tabs keep each other's edits, and neither can undo the other's" {
   expect first.texts(css("#standing")) == ["+0.015 with S4 and S7 off, from 2.610"]
   expect shown_loss(second) == "2.625"
   expect first.is_disabled("Undo")
+}
+
+// Another tab clears S7's last reading, an instant before this one acts.
+fn save_unheard(tab: BrowserTab) {
+  theirs = changes.changed(sample.survey(), :set_found(7, 3, none))
+  tab.store(:local, "survey", json.encode(theirs), is_heard: false)
+}
+
+test "an edit keeps what another tab has only just saved" {
+  tab = open_tab("/")
+  save_unheard(tab)
+  tab.click("Use S4")
+  tab.reload()
+  expect shown_loss(tab) == "2.625"
+}
+
+test "Undo and Redo don't erase what another tab has only just saved" {
+  tab = open_tab("/")
+  for button in ["Use S4", "Use S3", "Undo"] { tab.click(button) }
+  save_unheard(tab)
+  tab.click(each("Undo", "Redo"))
+  tab.reload()
+  expect shown_loss(tab) == "2.804"
+}
+
+test "what another tab has only just saved isn't replaced without asking" {
+  tab = open_tab("/")
+  tab.click("Survey")
+  save_unheard(tab)
+  tab.click("Start a blank survey")
+  expect tab.is_visible("Replace this survey?")
+  tab.click("Cancel")
+  expect shown_loss(tab) == "2.804"
 }
 
 test "a blank survey can be filled in from nothing" {
