@@ -41,6 +41,7 @@ pub fn upgraded(saved: SurveyV1) -> Survey {
       done.id == saved.stakes[i].id and done.readings == saved.stakes[i].readings
     }
 
+    // This is why the Survey can be made at the end.
     invariant every done in stakes { stakes.count(other => other.name == done.name) == 1 }
 
     StakeV1 { id, elevation, readings, is_on, is_leaning, .. } = stake

@@ -51,7 +51,6 @@ pub fn legs_of(readings: [Reading]) -> List<Leg> fails Fault {
   var legs = List<Leg>(), from: Size = 0
   for visit in 1..readings.size {
     invariant is_chain(legs, from) and (visit < readings.size or from == readings.size - 1)
-    invariant from == 0 or from == readings.size - 1 or readings[from].is_reset
     invariant is_complete(readings, from) and never_gets_shorter(readings, 0, from)
     invariant legs.sum(leg => leg.lowering_cm())
       == if from == 0 { 0 } else { melted_until(readings, from) }
@@ -77,7 +76,6 @@ fn leg_between(readings: [Reading], from: Size, to: Size) -> Leg fails Fault {
   var earlier = from, longest = start
   for visit in from + 1..=to {
     invariant start <= longest and (visit <= to or longest == end)
-    invariant never_gets_shorter(readings, from, visit - 1)
     invariant every seen in from + 1..visit {
       if readings[seen].found is some(length) { length <= longest }
     }

@@ -99,7 +99,6 @@ pub fn Working.melt(self, id: Int) -> Melt? {
     }
   }
 
-  proof stakes_differ(@survey.stakes)
   :known(known) = @season(try @survey.stake(id)) else return none
   known
 }

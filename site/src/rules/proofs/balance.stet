@@ -21,8 +21,7 @@ proof fn walk_matches(points: [Point], reaches: [Reach], low: Int, high: Int) {
     top.water_mm,
     top.water_mm,
   )
+
+  // The walk is the part below the top reach, and then that reach's own meters.
   range_list_join(low, from, to)
-  prove method.walked_mm(points, low, to)
-    == method.walked_mm(points, low, from) + method.walked_mm(points, from, to)
-  prove meters_within(top, low, high) == to - from
 }

@@ -13,14 +13,12 @@ proof fn meters_agree(points: [Point], others: [Point], meter: Int) {
   require is_permutation(points, others)
   claim meter_mm(points, meter) == meter_mm(others, meter)
 
-  permutation_has_same_items(points, others)
   permutation_filter(points, others, it => is_nearest_level(points, it.elevation, meter))
   filter_same(
     others,
     it => is_nearest_level(points, it.elevation, meter),
     it => is_nearest_level(others, it.elevation, meter),
   )
-  prove is_permutation(nearest_to(points, meter), nearest_to(others, meter))
 }
 
 proof fn one_is_nearest(points: [Point], meter: Int) {
@@ -29,8 +27,6 @@ proof fn one_is_nearest(points: [Point], meter: Int) {
 
   (rest, last) = (points[..points.size - 1], points[points.size - 1])
   if not rest.is_empty() { one_is_nearest(rest, meter) }
-  prove is_nearest_level(points, last.elevation, meter)
-    or any point in rest { is_nearest_level(points, point.elevation, meter) }
 }
 
 proof fn meter_is_bounded(points: [Point], meter: Int, least: Int, most: Int) {
@@ -38,7 +34,6 @@ proof fn meter_is_bounded(points: [Point], meter: Int, least: Int, most: Int) {
   claim least <= meter_mm(points, meter) <= most
 
   one_is_nearest(points, meter)
-  prove nearest_to(points, meter).size > 0
   sum_bounds(nearest_to(points, meter), point => point.water_mm, least, most)
 }
 
@@ -65,6 +60,5 @@ proof fn volumes_are_bounded(points: [Point], bands: Bands, count: Int, least: I
     volumes_are_bounded(points, bands, count - 1, least, most)
     top = bands.areas[count - 1].units
     prove least * top <= volume(points, bands, count - 1) <= most * top
-    prove area == bands.areas[..count - 1].sum(it => it.units) + top
   }
 }

@@ -7,14 +7,6 @@ pub proof fn visit_is_spare(readings: [Reading], at: Int) {
   claim is_whole_season(fewer)
   claim melted_cm(fewer) == melted_cm(readings)
 
-  prove every later in 0..fewer.size {
-    every earlier in 0..later {
-      if stays_in_hole(fewer, earlier, later) {
-        stays_in_hole(readings, earlier + Int(earlier >= at), later + Int(later >= at))
-      }
-    }
-  }
-
   prove fewer[1..fewer.size - 1] == readings[1..readings.size - 1].without(at - 1)
 }
 
@@ -25,14 +17,4 @@ pub proof fn gap_is_bridged(readings: [Reading], at: Int, gap: Reading) {
   spec more = readings[..at] + [gap] + readings[at..]
   claim is_whole_season(more)
   claim melted_cm(more) == melted_cm(readings)
-
-  prove every later in 0..readings.size {
-    every earlier in 0..later {
-      if stays_in_hole(more, earlier + Int(earlier >= at), later + Int(later >= at)) {
-        stays_in_hole(readings, earlier, later)
-      }
-    }
-  }
-
-  prove more[1..more.size - 1].without(at - 1) == readings[1..readings.size - 1]
 }

@@ -13,5 +13,4 @@ pub proof fn earlier_visits_come_first(visits: [Date], date: Date) {
   claim every i, visit in visits { (visit < date) == (i < visits.count(it => it < date)) }
 
   if visits.size > 0 { earlier_visits_come_first(visits[..visits.size - 1], date) }
-  if visits.size > 1 { prove visits[visits.size - 2] < visits[visits.size - 1] }
 }

@@ -9,7 +9,6 @@ proof fn leaving_out_is_switching(survey: Survey, stake: Stake, point: Point) {
   claim method.glacier_mm(rest + [point], survey.bands)
     == answer_if_switched(survey, stake.id, true)
 
-  stakes_differ(survey.stakes)
   off_leaves_the_others(survey.stakes, survey.density, stake.id)
   on_adds_its_point(survey.stakes, survey.density, stake, point)
   method.order_is_ignored(
