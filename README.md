@@ -28,26 +28,36 @@ Each step is rounded to a millimeter, and starts from the figures that the last 
 - A missed visit is bridged if the stake stayed in its hole. A stake with no length at either end of the season, or on either side of a reset within it, is left out, and the page says why.
 - A stake that gets shorter with no reset is left out too, even by a centimeter, until the reading is corrected or cleared or the reset is marked. A midseason visit that holds a reset can't be removed.
 - "Leaning" is a note of doubt. It corrects nothing.
-- Stakes at one elevation share their ground equally. One on the edge between two bands stands in the upper. One outside the bands gets a warning, and still counts wherever it's nearest.
+- Stakes at one elevation share their ground equally, and a meter that's just halfway between two elevations goes to the upper. A stake on the edge between two bands stands in the upper. One outside the bands gets a warning, and still counts wherever it's nearest.
+- A figure lights just the lengths that can move it, apart from rounding. So a stake with no area to cover doesn't light for the answer, and a shift lights only the stakes whose ground changes.
+- A stake's name has 1 to 10 characters, with no space at either end, and no two are the same, though they may differ only in case. A file that breaks this is refused. But the page's first version took any names from a file, so a survey in its format still opens, and a name that's bad or taken is cut short and numbered, as in "Icefal~3".
 - With no stake in use, or no area, there's no answer.
 - Width in the profile is area, and not distance. The ice's thickness is only for looks.
 
 ## The rules, and how each is checked
 
-The rules are in site/src/rules, which has no state or views. A proof says nothing of a call that panics, as on an overflow.
+The rules are in site/src/rules, which has no state or views. The proofs run from a survey to the `Working` that the page reads, and from one survey to the next through any edit. Two files say what's right, and never run: method.stet walks the glacier a meter at a time, and effects.stet says what each edit does. The lemmas that only help are in rules/proofs.
 
 | Rule | Proved | Only tested |
 |-|-|-|
-| A reset never looks like new ice | The lowering is the sum over holes that run from the first visit to the last. No hole spans a marked reset, and none has a negative lowering. | That the sum is the true melt, on generated seasons. The conversion to water, apart from its bounds. |
-| A missing reading is never zero | Every length that's subtracted was written down. The stakes in use are just those that are on and have a whole season. A complete record that never gets shorter is always accepted. | That a blank field is stored as missing, and that those stakes are the ones passed to the mean. |
-| The contributions sum to the result | They do so exactly, and each is within 1 mm of its band's loss times its share of the area. | Each band's loss, against hand-worked figures and a model that walks the glacier a meter at a time. |
-| The whole glacier stays covered | Given a stake in use and some area, there's an answer. The stakes' ground runs from foot to head with no gap or overlap, and fills every band. The borders give each meter to the nearest elevation that has a stake. | That each piece of ground takes its own stake's loss. |
-| Estimated bands are marked | A band counts as measured just when a stake in use stands in it. | The badges and the hatching, and which estimates are one-sided. |
-| Stakes are ranked by their shift | The sort loses no stake, and puts the largest shift first, after any stake that the whole answer rests on. | That a shift is what switching the stake does. |
+| A reset never looks like new ice | The lowering is the sum over holes that run from the first visit to the last. No hole spans a marked reset, and none has a negative lowering. To add or remove a midseason visit never changes the lowering of a stake that has one. | That the sum is the true melt, on generated seasons. |
+| Lowering becomes water | A stake's water is its lowering times the density, to the nearest millimeter. | The volume in m³. |
+| A missing reading is never zero | Every length that's subtracted was written down. A stake has a whole season just when no length that it needs is missing and it never gets shorter in a hole. The mean takes each such stake that's on, once, with its own water, and no other. A blank length is stored as missing, and so are a new visit's or stake's. | That a missing length stays so in a file, and shows as a blank. The reason given for leaving a stake out. |
+| The answer is the area-weighted mean | Each band's loss is the mean over its meters of the nearest stakes' loss, and the answer is the bands' mean by area. None is below every stake's loss, or above. The order of the stakes doesn't change the answer. | The percentages, for a band's share and a stake's ground. |
+| The contributions sum to the result | They do so exactly, and each is within 1 mm of its band's loss times its share of the area. | That they still do in the table and the CSV. |
+| The whole glacier stays covered | Given a stake in use and some area, there's an answer. The stakes' ground runs from foot to head with no gap or overlap, and fills every band. Each meter belongs to just its nearest stakes, and takes their loss. | The ribbon, and the stakes listed for each band. |
+| Estimated bands are marked | A band counts as measured just when a stake in use stands in it. An estimate is one-sided just when the stakes in use are all below it or all above. | The badges and the hatching. |
+| Stakes are ranked by their shift | Given some area, each stake with a whole season is ranked once, and no other is. Its shift is just what switching it off does to the answer. The largest is first, after any stake that the whole answer rests on. | The table and its bars, and which stakes are said to stand in. |
+| An edit changes only what it names | Each edit sets its own field, and leaves every other reading, reset, stake, visit and band alone. It's refused just for the reasons in effects.stet. No edit gives two stakes one name, or puts the visits out of order. | That a typed number is read as that number, and that each control sends the right edit. |
+| A figure lights the readings behind it | Nothing. | On generated surveys, every kind of figure lights just the lengths that move it, and at least the density and areas that do. An elevation lights wherever its stake is weighed, and for the ground that a small move of it changes. |
 
-A reset that nobody recorded can't be noticed if the stake still reads longer at the next visit.
+Where the proofs stop:
 
-All that the page shows is only tested: its figures, drawings and lighting, and its editing, undo, storage and files.
+- A proof says nothing of a call that panics, as on an overflow, or that never ends.
+- A survey from a file or the browser is checked as it's read, for the ranges of its numbers, the order of its visits, a reading's place for each visit, and its stakes' ids and names. The name that's made for a new stake is checked at run time too.
+- Opening an older survey is proved to keep every reading, and never to panic. The rest of that is only tested.
+- All that the page shows is only tested: how figures and sums are written, its drawings, and its undo, storage and files.
+- A reset that nobody recorded can't be noticed if the stake still reads longer at the next visit.
 
 ## Stet's parts
 
