@@ -73,6 +73,15 @@ test "what another tab has only just saved isn't replaced without asking" {
   expect shown_loss(tab) == "2.804"
 }
 
+test "a length doesn't land on another day when another tab has just added a visit" {
+  tab = open_tab("/")
+  theirs = changes.changed(sample.survey(), :add_visit(sample.day(7, 1)))
+  tab.store(:local, "survey", json.encode(theirs), is_heard: false)
+  enter(tab, "S6 on 24 Sep", "2.11")
+  expect tab.value("S6 on 20 Aug") == "1.83"
+  expect tab.has_text(css(".toast"), "That wasn't kept. Another tab has changed the survey")
+}
+
 test "a blank survey can be filled in from nothing" {
   tab = open_tab("/")
   tab.click("Survey")
