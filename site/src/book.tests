@@ -82,6 +82,43 @@ test "a length doesn't land on another day when another tab has just added a vis
   expect tab.has_text(css(".toast"), "That wasn't kept. Another tab has changed the survey")
 }
 
+const rearrangements: List<List<Change>> = [
+  [:add_visit(sample.day(7, 1))],
+  [:remove_visit(0)],
+  [:move_visit(2, sample.day(8, 1)), :move_visit(3, sample.day(8, 20))],
+  [:add_band(:foot)],
+  [:remove_band(:foot)],
+  [:set_foot(2500)],
+  [:remove_stake(2)],
+]
+
+test "whatever another tab rearranges, an entry goes where it was typed or is refused aloud" {
+  var theirs = sample.survey()
+  for change in rearrangements[each(0..rearrangements.size)] {
+    theirs = changes.changed(theirs, change)
+  }
+
+  field = each("S3 on 20 Aug", "Elevation of S3", "Area of 2600–2700 m")
+  tab = open_tab("/")
+  tab.type(field, "3")
+  tab.store(:local, "survey", json.encode(theirs), is_heard: each(true, false))
+  tab.press("enter")
+
+  // This browser has their survey from the start.
+  model = open_tab("/", browser: "model")
+  model.store(:local, "survey", json.encode(theirs))
+  if tab.count(css(".toast")) == 0 { enter(model, field, "3") }
+  expect tab.stored(:local, "survey") == model.stored(:local, "survey")
+}
+
+test "Undo brings back what another tab saved while Replace was asking" {
+  tab = open_tab("/")
+  for button in ["Use S4", "Survey", "Start a blank survey"] { tab.click(button) }
+  save_unheard(tab)
+  for button in ["Replace", "Undo"] { tab.click(button) }
+  expect shown_loss(tab) == "2.804"
+}
+
 test "a blank survey can be filled in from nothing" {
   tab = open_tab("/")
   tab.click("Survey")
