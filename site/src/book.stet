@@ -21,7 +21,18 @@ pub live can_redo = @history.can_redo()
 
 // Returns false if the edit was refused, after saying why.
 pub fn change(wanted: Change) -> ignorable Bool {
+  seen = copy @survey
   @saved.read_again()
+
+  // An edit names its place by a number, which another tab may have given to something else.
+  if not @survey.is_laid_out_like(seen) {
+    toasts.show(
+      "That wasn't kept. Another tab has changed the survey, so look again.",
+      kind: :warning,
+    )
+    return false
+  }
+
   edited = changes.changed(@survey, wanted) catch refusal {
     toasts.show(refusal.message, kind: :warning)
     return false
@@ -41,6 +52,8 @@ pub action replace_with(next: Survey) {
     if not await dialog.confirm("Replace this survey?", detail, "Replace", is_destructive: true) {
       return
     }
+
+    @saved.read_again()
   }
 
   save(next)

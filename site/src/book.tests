@@ -104,11 +104,13 @@ test "whatever another tab rearranges, an entry goes where it was typed or is re
   tab.store(:local, "survey", json.encode(theirs), is_heard: each(true, false))
   tab.press("enter")
 
-  // This browser has their survey from the start.
-  model = open_tab("/", browser: "model")
-  model.store(:local, "survey", json.encode(theirs))
-  if tab.count(css(".toast")) == 0 { enter(model, field, "3") }
-  expect tab.stored(:local, "survey") == model.stored(:local, "survey")
+  // An edit sets only one field, so if one Undo takes it all back, nothing else was touched.
+  if tab.count(css(".toast")) == 0 {
+    expect tab.value(field).to_float() == 3.0
+    tab.click("Undo")
+  }
+
+  expect tab.stored(:local, "survey") == json.encode(theirs)
 }
 
 test "Undo brings back what another tab saved while Replace was asking" {

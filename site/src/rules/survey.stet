@@ -62,6 +62,13 @@ pub Survey is Json {
 
 pub fn Survey.stake(self, id: Int) -> Stake? { @stakes.first_where(stake => stake.id == id) }
 
+// The two have the same visits, stakes and bands, whatever has been entered for them.
+pub fn Survey.is_laid_out_like(self, other: Survey) -> Bool {
+  @visits == other.visits
+    and @stakes.map(it => (it.id, it.name)) == other.stakes.map(it => (it.id, it.name))
+    and (@bands.foot, @bands.height, @bands.head()) == (other.bands.foot, other.bands.height, other.bands.head())
+}
+
 pub fn are_in_order(visits: [Date]) -> Bool {
   claim result == every i in 1..visits.size { visits[i - 1] < visits[i] }
 

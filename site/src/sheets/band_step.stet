@@ -10,9 +10,12 @@ const total_line = Line { id: -1, name: "Whole glacier" }
 
 live bands = book.survey.bands
 
+// A row's id is its elevation, so that an area that's being typed stays with its band.
+live lines =
+  List.filled_by(@bands.areas.size, i => Line { id: @bands.low(i), name: format.band(@bands, i) })
+
 pub view BandStep() {
   var shows_layout = false
-  live lines = List.filled_by(@bands.areas.size, id => Line { id, name: format.band(@bands, id) })
   live columns = [
     sheet.name_column("Band"),
     sheet.text_column("cover", "Covered by"),
@@ -61,8 +64,8 @@ view Cell(line: Line, field: Text) {
     "name" => "{line.name}"
     else => if line == total_line {
       <TotalCell field={field}/>
-    } else {
-      <BandCell band={line.id} field={field}/>
+    } else if @lines.find(line) is some(band) {
+      <BandCell band={band} field={field}/>
     }
   }
 }

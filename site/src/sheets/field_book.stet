@@ -11,8 +11,11 @@ import ./sheet { NumberField, Sheet, Switch }
 import ./visits { VisitsButton }
 
 pub view FieldBook() {
-  // A visit's column has its position for a name.
-  live visits = List.filled_by(book.survey.visits.size, i => sheet.number_column("{i}", day_of(i)))
+  // A column is named for its date, so that a length that's being typed stays with its visit.
+  live visits = List.filled_by(
+    book.survey.visits.size,
+    i => sheet.number_column("{book.survey.visits[i]}", day_of(i)),
+  )
   live columns = [sheet.name_column("Stake"), sheet.number_column("elevation", "Elevation")]
     + @visits
     + [data_table.actions_column("More", width: 48)]
@@ -60,7 +63,9 @@ view Cell(line: sheet.Line, field: Text) {
       aria-label="Elevation of {stake.name}"
     />
     "actions" => <StakeMenu stake={stake}/>
-    else => if field.to_int() is some(visit) { <ReadingCell stake={stake} visit={visit}/> }
+    else => if book.survey.visits.find_where(date => "{date}" == field) is some(visit) {
+      <ReadingCell stake={stake} visit={visit}/>
+    }
   }
 }
 
