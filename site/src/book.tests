@@ -11,6 +11,13 @@ test "edits outlast a reload" {
   expect shown_loss(tab) == "2.431" and tab.value("S4 on 24 Sep") == ""
 }
 
+test "a length that's been typed outlasts a reload, without Enter" {
+  tab = open_tab("/")
+  tab.type("S6 on 24 Sep", "2.11")
+  tab.reload()
+  expect tab.value("S6 on 24 Sep") == "2.11"
+}
+
 test "a removed stake comes back with Undo, and goes again with Redo" {
   tab = open_tab("/")
   expect tab.is_disabled("Undo")
