@@ -18,6 +18,29 @@ test "a length that's been typed outlasts a reload, without Enter" {
   expect tab.value("S6 on 24 Sep") == "2.11"
 }
 
+test "to leave the page keeps just what Enter would have, in every kind of field" {
+  (field, text) = each(
+    ("S4 on 24 Sep", "3.48"),
+    ("S4 on 24 Sep", "348"),
+    ("S1 on 20 Aug, after the reset", ""),
+    ("Elevation of S4", "2770"),
+    ("Area of 2600–2700 m", "0.8"),
+    ("Ice density, kg/m³", "917"),
+    ("Height of each band, m", "150"),
+    ("Name of S4", "Icefall"),
+    ("Name of the glacier", "Vadret Nair"),
+  )
+  (tab, model) = (open_tab("/"), open_tab("/", browser: "model"))
+  for it in [tab, model] {
+    it.click("Bands")
+    it.type(field, text)
+  }
+
+  model.press("enter")
+  for it in [tab, model] { it.reload() }
+  expect tab.screen() == model.screen()
+}
+
 test "a removed stake comes back with Undo, and goes again with Redo" {
   tab = open_tab("/")
   expect tab.is_disabled("Undo")
