@@ -1,3 +1,4 @@
+import browser
 import widgets/dialog
 import widgets/shortcuts { Command }
 import widgets/toasts
@@ -29,6 +30,16 @@ fn run(shortcut: Shortcut) {
     :redo => book.step_forward()
     :unpin => spotlight.clear()
   }
+}
+
+// An entry counts as its field is left, which a browser doesn't do for a page that's closing.
+task keep_last_entry {
+  window.on_beforeunload(_ => leave_field())
+  window.on_pagehide(_ => leave_field())
+}
+
+fn leave_field() {
+  if document.active_element?.as<HTMLInputElement>() is some(field) { field.blur() }
 }
 
 view Page() {

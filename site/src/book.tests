@@ -37,8 +37,8 @@ test "to leave the page keeps just what Enter would have, in every kind of field
   }
 
   model.press("enter")
-  for it in [tab, model] { it.reload() }
-  expect tab.screen() == model.screen()
+  tab.reload()
+  expect tab.stored(:local, "survey") == model.stored(:local, "survey")
 }
 
 test "a removed stake comes back with Undo, and goes again with Redo" {
