@@ -11,6 +11,15 @@ test "edits outlast a reload" {
   expect shown_loss(tab) == "2.431" and tab.value("S4 on 24 Sep") == ""
 }
 
+// A killed browser can lose a minute of what was saved in `:local`.
+test "edits outlast a crash" {
+  tab = open_tab("/")
+  enter(tab, "S6 on 24 Sep", "2.11")
+  tab.store(:local, "survey", none, is_heard: false)
+  tab.reload()
+  expect tab.value("S6 on 24 Sep") == "2.11"
+}
+
 test "a length that's been typed outlasts a reload, without Enter" {
   tab = open_tab("/")
   tab.type("S6 on 24 Sep", "2.11")
