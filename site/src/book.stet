@@ -10,12 +10,17 @@ import ./rules/working { Working }
 
 var history = undo.History<Survey>.new()
 
-// Once another tab has saved, an Undo here would erase its work.
-live saved = storage.slot("survey", sample.survey(), on.outside_change: @history.clear())
+// This area outlasts a crash. Once another tab has saved, an Undo here would erase its work.
+live saved =
+  storage.slot("survey", sample.survey(), area: :unsent, on.outside_change: @history.clear())
 
-pub live survey = @saved.value
+// Earlier builds keep the survey here. It's read until the first save, and written for a rollback.
+live older = storage.slot("survey", sample.survey())
+live has_saved = @saved.found is not none or @saved.is_unreadable
+
+pub live survey = if @has_saved { @saved.value } else { @older.value }
 pub live worked = Working(@survey)
-pub live is_unreadable = @saved.is_unreadable
+pub live is_unreadable = if @has_saved { @saved.is_unreadable } else { @older.is_unreadable }
 pub live can_undo = @history.can_undo()
 pub live can_redo = @history.can_redo()
 
@@ -62,17 +67,23 @@ pub action replace_with(next: Survey) {
 fn save(next: Survey) {
   if next == @survey { return }
   @history.record(@survey)
+  store(next)
+}
+
+// The two slots share one notice of a failed save, so the one that counts goes last.
+fn store(next: Survey) {
+  @older.set(next)
   @saved.set(next)
 }
 
 pub fn step_back() {
   @saved.read_again()
   var restored = copy @survey
-  if @history.undo(edit restored) { @saved.set(restored) }
+  if @history.undo(edit restored) { store(restored) }
 }
 
 pub fn step_forward() {
   @saved.read_again()
   var restored = copy @survey
-  if @history.redo(edit restored) { @saved.set(restored) }
+  if @history.redo(edit restored) { store(restored) }
 }

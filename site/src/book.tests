@@ -20,6 +20,27 @@ test "edits outlast a crash" {
   expect tab.value("S6 on 24 Sep") == "2.11"
 }
 
+test "a survey that an earlier build saved is taken up, and kept up to date for that build" {
+  earlier = changes.changed(sample.survey(), :switch_stake(4, false))
+  tab = open_blank_tab()
+  tab.store(:local, "survey", json.encode(earlier))
+  tab.visit("/")
+  expect shown_loss(tab) == "2.431"
+  tab.click("Use S7")
+  tab.reload()
+  expect shown_loss(tab) == "2.625"
+  expect tab.stored(:local, "survey")
+    == json.encode(changes.changed(earlier, :switch_stake(7, false)))
+}
+
+test "edits that can't be saved stay on the page, which says so" {
+  tab = open_tab("/")
+  tab.set_storage_full(true)
+  for button in ["Use S4", "Use S7"] { tab.click(button) }
+  expect shown_loss(tab) == "2.625"
+  expect tab.has_text(css("body"), "Your changes couldn't be saved on this device.")
+}
+
 test "a length that's been typed outlasts a reload, without Enter" {
   tab = open_tab("/")
   tab.type("S6 on 24 Sep", "2.11")
@@ -47,7 +68,7 @@ test "to leave the page keeps just what Enter would have, in every kind of field
 
   model.press("enter")
   tab.reload()
-  expect tab.stored(:local, "survey") == model.stored(:local, "survey")
+  expect tab.stored(:unsent, "survey") == model.stored(:unsent, "survey")
 }
 
 test "a removed stake comes back with Undo, and goes again with Redo" {
@@ -82,7 +103,7 @@ test "two tabs keep each other's edits, and neither can undo the other's" {
 // Another tab clears S7's last reading, an instant before this one acts.
 fn save_unheard(tab: BrowserTab) {
   theirs = changes.changed(sample.survey(), :set_found(7, 3, none))
-  tab.store(:local, "survey", json.encode(theirs), is_heard: false)
+  tab.store(:unsent, "survey", json.encode(theirs), is_heard: false)
 }
 
 test "an edit keeps what another tab has only just saved" {
@@ -115,7 +136,7 @@ test "what another tab has only just saved isn't replaced without asking" {
 test "a length doesn't land on another day when another tab has just added a visit" {
   tab = open_tab("/")
   theirs = changes.changed(sample.survey(), :add_visit(sample.day(7, 1)))
-  tab.store(:local, "survey", json.encode(theirs), is_heard: false)
+  tab.store(:unsent, "survey", json.encode(theirs), is_heard: false)
   enter(tab, "S6 on 24 Sep", "2.11")
   expect tab.value("S6 on 20 Aug") == "1.83"
   expect tab.has_text(css(".toast"), "That wasn't kept. Another tab has changed the survey")
@@ -140,7 +161,7 @@ test "whatever another tab rearranges, an entry goes where it was typed or is re
   field = each("S3 on 20 Aug", "Elevation of S3", "Area of 2600–2700 m")
   tab = open_tab("/")
   tab.type(field, "3")
-  tab.store(:local, "survey", json.encode(theirs), is_heard: each(true, false))
+  tab.store(:unsent, "survey", json.encode(theirs), is_heard: each(true, false))
   tab.press("enter")
 
   // An edit sets only one field, so if one Undo takes it all back, nothing else was touched.
@@ -149,7 +170,7 @@ test "whatever another tab rearranges, an entry goes where it was typed or is re
     tab.click("Undo")
   }
 
-  expect tab.stored(:local, "survey") == json.encode(theirs)
+  expect tab.stored(:unsent, "survey") == json.encode(theirs)
 }
 
 test "Undo brings back what another tab saved while Replace was asking" {
@@ -185,9 +206,9 @@ test "an edited survey isn't replaced without asking" {
 }
 
 test "a saved survey that's damaged is reported" {
-  tab = open_blank_tab()
-  tab.store(:local, "survey", "[]")
-  tab.visit("/")
+  tab = open_tab("/")
+  tab.store(if each(true, false) { :unsent } else { :local }, "survey", "[]")
+  tab.reload()
   expect tab.is_visible(
     "The survey saved in this browser couldn't be read, so this is the example."
   )
