@@ -21,6 +21,14 @@ test "an older survey keeps its good names, and the others are mended" {
   expect names_after(["A~3", "A", "A"]) == ["A~3", "A", "A~4"]
 }
 
+test "a mended name is never one that a later stake has" {
+  expect names_after(["A", "A", "A~2"]) == ["A", "A~3", "A~2"]
+}
+
+test "a name is mended even in the thousandth row" {
+  expect names_after(List.filled(1000, "Icefall"))[999] == "Icefa~1000"
+}
+
 test "an older survey loses nothing but bad names, and reads back once it's saved" (
   names: List<Text>,
 ) {
