@@ -34,6 +34,14 @@ pub fn upgraded(saved: SurveyV1) -> Survey {
   claim never panics
   claim result.stakes.map(stake => stake.readings) == saved.stakes.map(stake => stake.readings)
 
+  // A good name stays with the first stake that had it.
+  claim every i, stake in saved.stakes {
+    if StakeName.of(stake.name) is not none
+        and every earlier in 0..i { saved.stakes[earlier].name != stake.name } {
+      result.stakes[i].name == stake.name
+    }
+  }
+
   var stakes = List<Stake>()
   for row, stake in saved.stakes {
     invariant stakes.size == row

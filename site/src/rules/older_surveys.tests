@@ -29,6 +29,11 @@ test "a name is mended even in the thousandth row" {
   expect names_after(List.filled(1000, "Icefall"))[999] == "Icefa~1000"
 }
 
+test "a name of any length is mended, on either side of each new digit" {
+  name: Text = "Überhänge links".first_chars(each(0, 4, 5, 6, 10, 11))
+  expect Set.of(names_after(List.filled(1001, name))).size == 1001
+}
+
 test "an older survey loses nothing but bad names, and reads back once it's saved" (
   names: List<Text>,
 ) {

@@ -66,7 +66,8 @@ pub fn Survey.stake(self, id: Int) -> Stake? { @stakes.first_where(stake => stak
 pub fn Survey.is_laid_out_like(self, other: Survey) -> Bool {
   @visits == other.visits
     and @stakes.map(it => (it.id, it.name)) == other.stakes.map(it => (it.id, it.name))
-    and (@bands.foot, @bands.height, @bands.head()) == (other.bands.foot, other.bands.height, other.bands.head())
+    and (@bands.foot, @bands.height, @bands.head())
+      == (other.bands.foot, other.bands.height, other.bands.head())
 }
 
 pub fn are_in_order(visits: [Date]) -> Bool {
