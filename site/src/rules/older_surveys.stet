@@ -36,10 +36,7 @@ pub fn upgraded(saved: SurveyV1) -> Survey {
 
   // A good name stays with the first stake that had it.
   claim every i, stake in saved.stakes {
-    if StakeName.of(stake.name) is not none
-        and every earlier in 0..i { saved.stakes[earlier].name != stake.name } {
-      result.stakes[i].name == stake.name
-    }
+    if has_good_name(saved.stakes, i) { result.stakes[i].name == stake.name }
   }
 
   var stakes = List<Stake>()
@@ -49,11 +46,18 @@ pub fn upgraded(saved: SurveyV1) -> Survey {
       done.id == saved.stakes[i].id and done.readings == saved.stakes[i].readings
     }
 
+    // A name is changed only if it won't do, and never to one that any stake had.
+    invariant every i, done in stakes {
+      done.name == saved.stakes[i].name
+        or (not has_good_name(saved.stakes, i)
+          and every other in saved.stakes { other.name != done.name })
+    }
+
     // This is why the Survey can be made at the end.
     invariant every done in stakes { stakes.count(other => other.name == done.name) == 1 }
 
     StakeV1 { id, elevation, readings, is_on, is_leaning, .. } = stake
-    name = free_name(stake.name, stakes)
+    name = free_name(stake.name, stakes, saved.stakes)
     stakes.push(Stake { id, name, elevation, readings, is_on, is_leaning })
   }
 
@@ -61,17 +65,31 @@ pub fn upgraded(saved: SurveyV1) -> Survey {
   Survey { glacier, density, visits, stakes, bands }
 }
 
-// A name that won't do is cut short and given its row's number, as in "Icefal~3".
-fn free_name(wanted: Str, earlier: [Stake]) -> StakeName {
-  claim every stake in earlier { stake.name != result }
+spec fn has_good_name(stakes: [StakeV1], row: Int) -> Bool {
+  require 0 <= row < stakes.size
 
-  var tried: Text = wanted, number: Int = earlier.size
+  StakeName.of(stakes[row].name) is not none
+    and every earlier in 0..row { stakes[earlier].name != stakes[row].name }
+}
+
+// A name that won't do is cut short and given its row's number, as in "Icefal~3".
+fn free_name(wanted: Str, earlier: [Stake], saved: [StakeV1]) -> StakeName {
+  claim every stake in earlier { stake.name != result }
+  claim if StakeName.of(wanted) is not none and every stake in earlier { stake.name != wanted } {
+    result == wanted
+  } else {
+    every stake in saved { stake.name != result }
+  }
+
+  if StakeName.of(wanted) is some(name) and earlier.all(stake => stake.name != name) { return name }
+  var number: Int = earlier.size
   loop {
-    if StakeName.of(tried) is some(name) and earlier.all(stake => stake.name != name) {
+    number = number +% 1  // An upgrade may not panic, and any number will do for a label.
+    suffix = "~{number}"
+    room = (survey.longest_name - suffix.size).clamp(0, 6)
+    name = StakeName.of("{unicode.trim(wanted).first_bytes(room)}{suffix}") else continue
+    if earlier.all(stake => stake.name != name) and saved.all(stake => stake.name != name) {
       return name
     }
-
-    number = number +% 1  // An upgrade may not panic, and any number will do for a label.
-    tried = "{unicode.trim(wanted).first_bytes(6)}~{number}"
   }
 }
