@@ -61,3 +61,14 @@ test "a survey that the first version saved with a name twice still opens, from 
 
   expect shown_loss(tab) == "2.610" and tab.value("S1~2 on 17 Jul, after the reset") == "0.40"
 }
+
+test "a small file with thousands of bands is refused, before it can replace the survey" {
+  var huge = sample.survey()
+  huge.bands.areas = List.filled(3000, huge.bands.areas[0])
+  tab = open_tab("/")
+  tab.click("Use S4")
+  tab.add_file("survey.json", "application/json", json.encode(huge).bytes)
+  tab.drop_files("Open", ["survey.json"])
+  expect tab.is_visible("A survey can have up to 100 stakes, 200 visits and 300 bands.")
+  expect shown_loss(tab) == "2.431"
+}
