@@ -72,6 +72,9 @@ pub fn changed(survey: Survey, change: Change) -> Survey fails Refusal {
     result.glacier == if change is :name_glacier(to) { unicode.trim(to) } else { survey.glacier }
   }
 
+  // A survey that's made here is never too large to be opened from its file.
+  claim if succeeds and survey.fits_page() { result.fits_page() }
+
   Survey { glacier, density, visits, stakes, bands } = copy survey
   var draft = Draft { glacier, density, visits, stakes, bands }
   proof stakes_differ(survey.stakes)

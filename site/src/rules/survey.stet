@@ -62,6 +62,16 @@ pub Survey is Json {
 
 pub fn Survey.stake(self, id: Int) -> Stake? { @stakes.first_where(stake => stake.id == id) }
 
+// The work of drawing a survey grows as the cube of its size, so a much larger one freezes the
+// page. This isn't a rule of Survey, since one that an earlier build has saved must still be read.
+pub const most_stakes = 100
+pub const most_visits = 200
+pub const most_bands = 300
+
+pub fn Survey.fits_page(self) -> Bool {
+  @stakes.size <= most_stakes and @visits.size <= most_visits and @bands.areas.size <= most_bands
+}
+
 // The two have the same visits, stakes and bands, whatever has been entered for them.
 pub fn Survey.is_laid_out_like(self, other: Survey) -> Bool {
   @visits == other.visits
