@@ -16,9 +16,6 @@ import ./spotlight
 // No control saves a survey except by an edit, or by replacing it whole.
 claim never uses book.save except [book.change, book.replace_with]
 
-// No survey is brought in that would freeze the page.
-claim before book.replace_with(next) { next.fits_page() }
-
 type Shortcut = undo | redo | unpin
 
 const commands = [

@@ -51,6 +51,8 @@ pub fn change(wanted: Change) -> ignorable Bool {
 pub action replace_with(next: Survey) {
   skip if running
 
+  proved require next.fits_page()
+
   @saved.read_again()
   if @survey != sample.survey() {
     detail = "The readings that are here now will go."

@@ -3,6 +3,7 @@ import browser
 import json
 import widgets/toasts
 import ./book
+import ./rules/changes { Refusal }
 import ./rules/report
 import ./rules/survey { Survey }
 
@@ -22,7 +23,11 @@ pub action open_survey(file: File) {
 
   text = if Files.size(file) <= largest_file { await Files.read_text(file) } else { none }
   if text is some(contents) and json.try_decode<Survey>(contents) is some(opened) {
-    book.replace_with(opened)
+    if opened.fits_page() {
+      book.replace_with(opened)
+    } else {
+      toasts.show(Refusal.too_large.message, kind: :error)
+    }
   } else {
     toasts.show("That isn't a survey that this page saved.", kind: :error)
   }

@@ -1,6 +1,7 @@
 import csv
 import test_tabs { open_blank_tab, open_tab }
 import ./helpers { shown_loss }
+import ./rules/readings { Reading }
 import ./rules/sample
 
 with test_tabs
@@ -71,4 +72,31 @@ test "a small file with thousands of bands is refused, before it can replace the
   tab.drop_files("Open", ["survey.json"])
   expect tab.is_visible("A survey can have up to 100 stakes, 200 visits and 300 bands.")
   expect shown_loss(tab) == "2.431"
+}
+
+test "the largest survey can't grow, and its file is accepted" {
+  set_time_limit(3m)
+  var largest = sample.survey()
+  for day in 1..=196 {
+    largest = changes.changed(
+      largest,
+      :add_visit(sample.day(9, 24).plus_days(day) else panic("that's a date")),
+    )
+  }
+
+  for _ in 8..300 { largest = changes.changed(largest, :add_band(:head)) }
+  for _ in 7..100 { largest = changes.changed(largest, :add_stake) }
+  for row in 0..100 {
+    largest.stakes[row].readings = List.filled(200, Reading { found: 19.99, fresh: 19.99 })
+  }
+
+  expect changes.changed(largest, :add_visit(sample.day(1, 1))) fails Refusal.too_large
+  expect changes.changed(largest, :add_band(:foot)) fails Refusal.too_large
+  expect changes.changed(largest, :add_stake) fails Refusal.too_large
+
+  tab = open_tab("/")
+  tab.click("Use S4")
+  tab.add_file("survey.json", "application/json", json.encode(largest).bytes)
+  tab.drop_files("Open", ["survey.json"])
+  expect tab.is_visible("Replace this survey?")
 }

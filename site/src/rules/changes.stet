@@ -6,7 +6,7 @@ import ./ground { Elevation }
 import ./readings { Length, Reading }
 import ./survey {
   Area, BandHeight, Bands, Density, Stake, StakeName, Survey, are_in_order,
-  earlier_visits_come_first, stakes_differ,
+  earlier_visits_come_first, most_bands, most_stakes, most_visits, stakes_differ,
 }
 
 // An opened file may have any ids, and to count on from a huge one would make too long a name.
@@ -46,6 +46,7 @@ pub table Refusal | message: Str {
   last_band       | "The glacier needs at least one band."
   below_sea_level | "That band would be below sea level."
   too_high        | "The glacier's foot can't be that high."
+  too_large       | "A survey can have up to {most_stakes} stakes, {most_visits} visits and {most_bands} bands."
 }
 
 // A survey's parts while an edit is under way, when they needn't yet agree with each other.
@@ -135,6 +136,7 @@ fn Draft.reading(edit self, id: Int, visit: Size) -> edit Reading fails Refusal 
 
 // A new stake has no readings, so it doesn't count until it's been given some.
 fn Draft.add_stake(edit self) {
+  if @stakes.size >= most_stakes { fail Refusal.too_large }
   counted = @stakes.map(stake => stake.id).filter(it => 0 <= it <= largest_counted_id)
   var id = (counted.max() else 0) + 1
   while @stakes.any(stake => stake.id == id or stake.name == "S{id}") { id += 1 }
@@ -159,6 +161,7 @@ fn Draft.add_visit(edit self, date: Date) {
     every i in 1..@visits.size { @visits[i - 1] < @visits[i] }
   }
 
+  if @visits.size >= most_visits { fail Refusal.too_large }
   if @visits.has(date) { fail Refusal.date_taken }
   proof {
     if are_in_order(@visits) { earlier_visits_come_first(@visits, date) }
@@ -186,6 +189,7 @@ fn Draft.remove_visit(edit self, visit: Size) {
 }
 
 fn add_band(edit bands: Bands, end: End) {
+  if bands.areas.size >= most_bands { fail Refusal.too_large }
   if end == :foot {
     bands.foot = Elevation.of(bands.foot - bands.height) else fail Refusal.below_sea_level
   }

@@ -13,14 +13,15 @@ const unread = Reading { found: none, is_reset: false, fresh: none }
 pub spec fn is_allowed(change: Change, survey: Survey) -> Bool {
   Survey { visits, stakes, bands, .. } = survey
   match change {
-    :name_glacier(_) | :set_density(_) | :add_stake | :remove_stake(_) => true
+    :name_glacier(_) | :set_density(_) | :remove_stake(_) => true
+    :add_stake => stakes.size < 100
     :name_stake(id, typed) => has_stake(survey, id)
       and 1 <= unicode.trim(typed).char_count() <= 10
       and every other in stakes { other.id == id or other.name != unicode.trim(typed) }
     :set_elevation(id, _) | :switch_stake(id, _) | :mark_leaning(id, _) => has_stake(survey, id)
     :set_found(id, visit, _) | :set_fresh(id, visit, _) | :mark_reset(id, visit, _) =>
       has_stake(survey, id) and visit < visits.size
-    :add_visit(date) => not visits.has(date)
+    :add_visit(date) => visits.size < 200 and not visits.has(date)
     :move_visit(visit, date) => visit < visits.size
       and (visit == 0 or visits[visit - 1] < date)
       and (visit == visits.size - 1 or date < visits[visit + 1])
@@ -29,9 +30,9 @@ pub spec fn is_allowed(change: Change, survey: Survey) -> Bool {
       and if 0 < visit < visits.size - 1 {
         every stake in stakes { not stake.readings[visit].is_reset }
       }
-    :set_foot(_) | :set_band_height(_) | :add_band(:head) => true
+    :set_foot(_) | :set_band_height(_) => true
     :set_area(band, _) => band < bands.areas.size
-    :add_band(:foot) => bands.foot >= bands.height
+    :add_band(end) => bands.areas.size < 300 and (end == :head or bands.foot >= bands.height)
     :remove_band(end) =>
       bands.areas.size > 1 and (end == :head or bands.foot + bands.height <= 9000)
   }
