@@ -41,6 +41,13 @@ test "a finger pins a figure without moving it, unpins it, and switches a stake"
   expect tab.texts(css(".reminder")) == ["Loss 2.431 m w.e."]
 }
 
+test "at 200% zoom, the keyboard can find out what ground a stake covers" {
+  tab = open_tab("/")
+  tab.resize(640, 400)
+  tab.press_in("S4 in the ranking", "tab")
+  expect tab.texts(css("#sum")) == ["The area from 2705 to 2815 m = 21.0% of the glacier"]
+}
+
 test "a run of random clicks and keys doesn't break the page" {
   set_time_limit(3m)
   open_tab("/").run_random_steps(120)
