@@ -48,6 +48,25 @@ test "at 200% zoom, the keyboard can find out what ground a stake covers" {
   expect tab.texts(css("#sum")) == ["The area from 2705 to 2815 m = 21.0% of the glacier"]
 }
 
+test "in a narrow window, Tab reaches each of the profile's figures, clear of the caption" {
+  set_time_limit(3m)
+  tab = open_tab("/")
+  tab.resize(each(390, 900), 600)
+  var reached = List<Text>()
+  tab.focus("Ice density, kg/m³")
+  while tab.count(css("#ranking tr:last-child > :nth-child(4) :focus")) == 0 {
+    tab.press("tab")
+    figure = css(".figure:focus")
+    if tab.count(figure) == 0 { continue }
+    expect not tab.bounding_box(figure).overlaps(tab.bounding_box(css(".trace.active")))
+    reached.push(tab.name_of(figure))
+  }
+
+  expect ["Water equivalent at", "Loss at", "Ground that"].map(
+    kind => reached.count(it => it.starts_with(kind))
+  ) == [6, 8, 6]
+}
+
 test "a run of random clicks and keys doesn't break the page" {
   set_time_limit(3m)
   open_tab("/").run_random_steps(120)
