@@ -27,6 +27,9 @@ main { display: grid; grid-template-columns: minmax(0, 1fr); align-content: star
 
 @media screen and (width < 64rem) {
   main { padding-block: 1.25rem 11rem; }
+
+  /* This keeps the keyboard's focus clear of the caption, which rides along the bottom. */
+  html:has(:focus-visible) { scroll-padding-bottom: calc(35dvh + 3rem); }
 }
 
 .eyebrow { color: var(--mist); font-size: 0.75rem; font-weight: 600; letter-spacing: 0.09em; text-transform: uppercase; }

@@ -7,10 +7,10 @@ line { stroke: #526173; vector-effect: non-scaling-stroke; }
 
 section :global(tr > :nth-child(3)) { text-align: center; }
 
-/* A phone has room for just the shift. */
+/* A phone has little room, but a stake's ground stays, since the keyboard has no other way to it. */
 @media (max-width: 40rem) {
-  section :global(tr > :is(:nth-child(2), :nth-child(5))) { display: none; }
-  svg { width: 5.5rem; }
+  section :global(tr > :nth-child(5)) { display: none; }
+  svg { width: 3rem; }
   section :global(tr > :nth-child(3)) { min-width: 0; }
   section :global(tr > :nth-child(4)) { padding-inline-end: 0.5rem; }
 }
