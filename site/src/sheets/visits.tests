@@ -46,3 +46,12 @@ test "a double click moves or removes just one visit" {
   tab.double_click("Remove visit 1")
   expect tab.value("Date of visit 1") == "2026-07-17"
 }
+
+test "a visit that's given the wrong year can be told from the others" {
+  tab = open_tab("/")
+  tab.click("Visits")
+  tab.type("Date of a new visit", "2027-08-20")
+  tab.click("Add visit")
+  tab.click("Close")
+  expect column(tab, "lowering", 2)[0] == "Unknown: it has no reading on 20 Aug 2027"
+}
