@@ -11,7 +11,10 @@ pub fn percent(fraction: F64) -> Text { "{(fraction * 100.0).to_fixed(1)}%" }
 pub fn band(bands: Bands, index: Size) -> Text { "{bands.low(index)}–{bands.high(index)} m" }
 
 pub fn visit(survey: Survey, index: Size) -> Text {
-  "{survey.visits[index].day} {months[survey.visits[index].month - 1]}"
+  date = survey.visits[index]
+  is_one_year = survey.visits.first()?.year == survey.visits.last()?.year
+  year = if is_one_year { "" } else { " {date.year}" }
+  "{date.day} {months[date.month - 1]}{year}"
 }
 
 pub fn shift(mm: Int) -> Text {
