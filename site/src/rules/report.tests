@@ -19,3 +19,10 @@ test "the spreadsheet's contributions add up to its loss, whichever stakes are o
 test "with no answer, the spreadsheet's loss is empty" {
   expect rows_of(sample.blank(none))[3] == ["Loss (m w.e.)", ""]
 }
+
+test "a leaning stake is still said to lean when it's just outside the bands" {
+  var survey = sample.survey()
+  survey.stakes[3].elevation = 3210
+  expect rows_of(survey)[9][6]
+    == "Was leaning. S4 stands outside the bands, which run from 2400 to 3200 m."
+}
