@@ -1,5 +1,7 @@
+import ./ground { Elevation }
+import ./readings { Reading }
 import ./sample
-import ./survey { Survey, Thousandths }
+import ./survey { Stake, Survey, Thousandths }
 
 fn rows_of(survey: Survey) -> List<List<Text>> { csv.rows(as_csv(Working(survey)), ',') }
 
@@ -25,4 +27,16 @@ test "a leaning stake is still said to lean when it's just outside the bands" {
   survey.stakes[3].elevation = 3210
   expect rows_of(survey)[9][6]
     == "Was leaning. S4 stands outside the bands, which run from 2400 to 3200 m."
+}
+
+test "a stake's remark has every doubt that the page shows" (
+  readings: [Reading; 4],
+  elevation: Elevation,
+  is_leaning: Bool,
+) {
+  stake = Stake { id: 1, name: "S1", elevation, readings, is_leaning }
+  survey = Survey { ..sample.survey(), stakes: [stake] }
+  remark = rows_of(survey)[6][6]
+  expect remark.contains("Was leaning.") == is_leaning
+  expect remark.contains(remarks.warning(Working(survey), stake) else "")
 }
