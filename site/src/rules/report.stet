@@ -33,6 +33,7 @@ fn write_stakes(edit sheet: csv.Writer, working: Working) {
   ])
   for stake in working.survey.stakes {
     melt = working.melt(stake.id)
+    doubt: Text? = if stake.is_leaning { "Was leaning." } else { none }
     sheet.write_row([
       stake.name,
       "{stake.elevation}",
@@ -40,7 +41,7 @@ fn write_stakes(edit sheet: csv.Writer, working: Working) {
       melt.map(it => format.from_cm(it.lowering_cm)) else "",
       meters(melt?.water_mm),
       meters(working.influence(stake.id)?.shift_mm()),
-      remarks.warning(working, stake) else if stake.is_leaning { "Was leaning." } else { "" },
+      [doubt, remarks.warning(working, stake)].filter_map(it => it).join(" "),
     ])
   }
 }
