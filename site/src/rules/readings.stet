@@ -15,13 +15,21 @@ pub Reading is Json
 
 // The exposed length as the surveyor walked away.
 pub fn Reading.left(self) -> Length? {
+  // The claims below call this too, so it's here that a missing length is kept from becoming a
+  // zero, or the old hole's.
+  claim if @is_reset { result == @fresh } else { result == @found }
+
   if @is_reset { @fresh } else { @found }
 }
 
 // A stake's time in one hole, between the visits `from` and `to`.
 pub data Leg { from: Size, to: Size, start: Length, end: Length }
 
-pub fn Leg.lowering_cm(self) -> Int { @end.units - @start.units }
+pub fn Leg.lowering_cm(self) -> Int {
+  claim @start.units + result == @end.units
+
+  @end.units - @start.units
+}
 
 // Why a stake gives no lowering for the season.
 pub type Fault =

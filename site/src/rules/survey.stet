@@ -41,6 +41,15 @@ pub fn Bands.head(self) -> Int { @low(@areas.size) }
 // In thousandths of a km².
 pub fn Bands.total_area(self) -> Int { @areas.sum(area => area.units) }
 
+// The other claims share these helpers with the code, so this says what they have to be.
+pub proof fn bands_fill_the_glacier(bands: Bands, band: Size) {
+  require band < bands.areas.size
+  claim bands.low(0) == bands.foot and bands.high(band) - bands.low(band) == bands.height
+  claim bands.high(band)
+    == if band + 1 < bands.areas.size { bands.low(band + 1) } else { bands.head() }
+  claim bands.total_area() == bands.areas.sum(area => area.units)
+}
+
 pub data Survey {
   glacier: Text,
   density: Density,

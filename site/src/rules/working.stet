@@ -103,7 +103,16 @@ pub fn Working.melt(self, id: Int) -> Melt? {
   known
 }
 
-pub fn Working.influence(self, id: Int) -> Influence? { @ranking.first_where(it => it.stake == id) }
+pub fn Working.influence(self, id: Int) -> Influence? {
+  // The shift that's shown beside a stake is its own.
+  claim if result is some(own) {
+    own.stake == id and @ranking.has(own)
+  } else {
+    every other in @ranking { other.stake != id }
+  }
+
+  @ranking.first_where(it => it.stake == id)
+}
 
 // The stakes from the lowest to the highest.
 pub fn Working.stakes_uphill(self) -> List<Stake> { @survey.stakes.sorted_by(it => it.elevation) }
