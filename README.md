@@ -9,12 +9,25 @@ It's written in Stet, whose pages are experimental. It has only been tried in Ch
     stet test --thorough --scripts    # runs the tests, some of them in Chromium
     stet release                      # writes the site to site/dist
 
+## Questions for the owner
+
+The brief doesn't settle these. The first three can give a wrong answer with no warning, so decide them before a release.
+
+1. **Should an area or an elevation start out missing?** A new band has an area of 0 and a new stake stands mid-glacier, and both count as if they'd been measured. So a blank survey has an answer once one band of five has an area. They could be blank until they're given, as a length is.
+2. **Should the page question a reset that isn't marked?** It does only if the stake reads shorter. One stray press on S2's drill hides its 0.40, and the loss goes from 2.610 to 2.440. It could warn while a hidden length is there, or of a stake that's far out of step with its neighbors.
+3. **Should removing a visit ask first?** Its readings go at one press, and Undo ends at a reload. If it was the visit that showed a stake getting shorter, that stake counts again.
+4. **Is a centimeter too strict?** With 1.55 on 20 Aug and 1.54 on 24 Sep, S7 is left out, with a warning, and the loss goes to 2.804. A small reading error could be allowed.
+5. **Should names that look alike be refused?** "S1" and "s1" can be two stakes, as can the two ways to encode "Ü", and a pasted name can be invisible. Also, an older survey's bad names are mended with no notice.
+6. **Should a survey that can't be read be offered as a download?** The page warns, and the next edit moves it to "survey.unread" in the browser's storage, where only a developer could get it.
+7. **Should Close keep a date that's been typed under Visits?** It's dropped unless Move or Add visit was pressed.
+8. **Are 100 stakes, 200 visits and 300 bands enough?** With all three at once, a survey took 8 seconds to open and an edit took nearly 2.
+
 ## Using it
 
 - **Edit** any length, elevation, area or the density. Leave a missed reading blank. Where a stake was reset, press the drill beside that reading and give its new length.
 - **Touch** an underlined figure to see its sum and light the readings behind it. A press pins it, and Escape lets it go.
 - **Switch a stake off**, in a table or on the profile. Its neighbors stretch over its ground, and the answer shifts. Step 4 ranks the stakes by that shift.
-- **Visits** and **Bands** change the survey's shape. **Survey** starts a blank one, saves it to a file, or downloads the working as CSV. Edits are kept in the browser, and can be undone until a reload.
+- **Visits** and **Bands** change the survey's shape. **Survey** starts a blank one, saves it to a file, or downloads the working as CSV. Edits are kept in the browser, even after a crash, and can be undone until a reload. What's been typed in a field counts at Enter, or as the field or the page is left.
 
 ## The method
 
@@ -29,8 +42,11 @@ Each step is rounded to a millimeter, and starts from the figures that the last 
 - A stake that gets shorter with no reset is left out too, even by a centimeter, until the reading is corrected or cleared or the reset is marked. A midseason visit that holds a reset can't be removed.
 - "Leaning" is a note of doubt. It corrects nothing.
 - Stakes at one elevation share their ground equally, and a meter that's just halfway between two elevations goes to the upper. A stake on the edge between two bands stands in the upper. One outside the bands gets a warning, and still counts wherever it's nearest.
-- A figure lights just the lengths that can move it, apart from rounding. So a stake with no area to cover doesn't light for the answer, and a shift lights only the stakes whose ground changes.
+- A figure lights just the lengths that can move it, apart from rounding, and from a length in mid-hole, which can only get its stake left out. So a stake with no area to cover doesn't light for the answer, and a shift lights only the stakes whose ground changes.
 - A stake's name has 1 to 10 characters, with no space at either end, and no two are the same, though they may differ only in case. A file that breaks this is refused. But the page's first version took any names from a file, so a survey in its format still opens, and a name that's bad or taken is cut short and numbered, as in "Icefal~3".
+- A file or an edit is refused if it would bring more than 100 stakes, 200 visits or 300 bands.
+- An edit is refused if another tab has changed the visits, stakes or bands, and this one didn't show that yet.
+- Visits show their year if the season isn't all in one.
 - With no stake in use, or no area, there's no answer.
 - Width in the profile is area, and not distance. The ice's thickness is only for looks.
 
@@ -48,15 +64,15 @@ The rules are in site/src/rules, which has no state or views. The proofs run fro
 | The whole glacier stays covered | Given a stake in use and some area, there's an answer. The stakes' ground runs from foot to head with no gap or overlap, and fills every band. Each meter belongs to just its nearest stakes, and takes their loss. | The ribbon, and the stakes listed for each band. |
 | Estimated bands are marked | A band counts as measured just when a stake in use stands in it. An estimate is one-sided just when the stakes in use are all below it or all above. | The badges and the hatching. |
 | Stakes are ranked by their shift | Given some area, each stake with a whole season is ranked once, and no other is. Its shift is just what switching it off does to the answer. The largest is first, after any stake that the whole answer rests on. | The table and its bars, and which stakes are said to stand in. |
-| An edit changes only what it names | Each edit sets its own field, and leaves every other reading, reset, stake, visit and band alone. It's refused just for the reasons in effects.stet. No edit gives two stakes one name, or puts the visits out of order. | That a typed number is read as that number, and that each control sends the right edit. |
+| An edit changes only what it names | Each edit sets its own field, and leaves every other reading, reset, stake, visit and band alone. It's refused just for the reasons in effects.stet. No edit gives two stakes one name, puts the visits out of order, or takes a survey past its limits. | That a typed number is read as that number, and that each control sends the right edit, even if another tab changes the survey. |
 | A figure lights the readings behind it | Nothing. | On generated surveys, every kind of figure lights just the lengths that move it, and at least the density and areas that do. An elevation lights wherever its stake is weighed, and for the ground that a small move of it changes. |
 
 Where the proofs stop:
 
 - A proof says nothing of a call that panics, as on an overflow, or that never ends.
 - A survey from a file or the browser is checked as it's read, for the ranges of its numbers, the order of its visits, a reading's place for each visit, and its stakes' ids and names. The name that's made for a new stake is checked at run time too.
-- Opening an older survey is proved to keep every reading, and never to panic. The rest of that is only tested.
-- All that the page shows is only tested: how figures and sums are written, its drawings, and its undo, storage and files.
+- Opening an older survey is proved to change nothing but a bad or repeated name, and never to panic. That it ends, and the names that it makes, are only tested.
+- All that the page shows is only tested: how figures and sums are written, its drawings, and its undo, storage and files. A crash and a closed tab were tried by hand, since a test can only imitate them.
 - A reset that nobody recorded can't be noticed if the stake still reads longer at the next visit.
 
 ## Stet's parts
