@@ -9,19 +9,6 @@ It's written in Stet, whose pages are experimental. It has only been tried in Ch
     stet test --thorough --scripts    # runs the tests, some of them in Chromium
     stet release                      # writes the site to site/dist
 
-## Questions for the owner
-
-The brief doesn't settle these. The first three can give a wrong answer with no warning, so decide them before a release.
-
-1. **Should an area or an elevation start out missing?** A new band has an area of 0 and a new stake stands mid-glacier, and both count as if they'd been measured. So a blank survey has an answer once one band of five has an area. They could be blank until they're given, as a length is.
-2. **Should the page question a reset that isn't marked?** It does only if the stake reads shorter. One stray press on S2's drill hides its 0.40, and the loss goes from 2.610 to 2.440. It could warn while a hidden length is there, or of a stake that's far out of step with its neighbors.
-3. **Should removing a visit ask first?** Its readings go at one press, and Undo ends at a reload. If it was the visit that showed a stake getting shorter, that stake counts again.
-4. **Is a centimeter too strict?** With 1.55 on 20 Aug and 1.54 on 24 Sep, S7 is left out, with a warning, and the loss goes to 2.804. A small reading error could be allowed.
-5. **Should names that look alike be refused?** "S1" and "s1" can be two stakes, as can the two ways to encode "Ü", and a pasted name can be invisible. Also, an older survey's bad names are mended with no notice.
-6. **Should a survey that can't be read be offered as a download?** The page warns, and the next edit moves it to "survey.unread" in the browser's storage, where only a developer could get it.
-7. **Should Close keep a date that's been typed under Visits?** It's dropped unless Move or Add visit was pressed.
-8. **Are 100 stakes, 200 visits and 300 bands enough?** With all three at once, a survey took 8 seconds to open and an edit took nearly 2.
-
 ## Using it
 
 - **Edit** any length, elevation, area or the density. Leave a missed reading blank. Where a stake was reset, press the drill beside that reading and give its new length.
@@ -36,15 +23,18 @@ The brief doesn't settle these. The first three can give a wrong answer with no 
 3. Each stake covers the elevations halfway to its neighbors, and the end stakes cover the rest, with no gradient carried past them. A band's area is taken as even over its height. The glacier's loss is the bands' mean, weighted by area.
 4. A stake's shift is the answer without it less the answer with it, while the other switches stay as they are.
 
-Each step is rounded to a millimeter, and starts from the figures that the last one shows. The brief left these open:
+Each step is rounded to a millimeter, and starts from the figures that the last one shows. These are the other rules and limits:
 
 - A missed visit is bridged if the stake stayed in its hole. A stake with no length at either end of the season, or on either side of a reset within it, is left out, and the page says why.
 - A stake that gets shorter with no reset is left out too, even by a centimeter, until the reading is corrected or cleared or the reset is marked. A midseason visit that holds a reset can't be removed.
+- A reset that was never written down can't be noticed if the stake still reads longer at the next visit.
 - "Leaning" is a note of doubt. It corrects nothing.
 - Stakes at one elevation share their ground equally, and a meter that's just halfway between two elevations goes to the upper. A stake on the edge between two bands stands in the upper. One outside the bands gets a warning, and still counts wherever it's nearest.
 - A figure lights just the lengths that can move it, apart from rounding, and from a length in mid-hole, which can only get its stake left out. So a stake with no area to cover doesn't light for the answer, and a shift lights only the stakes whose ground changes.
-- A stake's name has 1 to 10 characters, with no space at either end, and no two are the same, though they may differ only in case. A file that breaks this is refused. But the page's first version took any names from a file, so a survey in its format still opens, and a name that's bad or taken is cut short and numbered, as in "Icefal~3".
-- A file or an edit is refused if it would bring more than 100 stakes, 200 visits or 300 bands.
+- A stake's name has 1 to 10 characters, with no space at either end, and no two are the same, though they may look alike, as "S1" and "s1" do, or be invisible. A file that breaks this is refused. But the page's first version took any names from a file, so a survey in its format still opens, and a name that's bad or taken is cut short and numbered with no notice, as in "Icefal~3".
+- A file or an edit is refused if it would bring more than 100 stakes, 200 visits or 300 bands. With all three at once, the page takes seconds to open and to follow an edit.
+- If the survey in the browser can't be read, the page warns and shows the example. The next edit moves it to "survey.unread" in the browser's storage, and it isn't offered as a download.
+- A date that's typed under Visits is dropped at Close, unless Move or Add visit was pressed.
 - An edit is refused if another tab has changed the visits, stakes or bands, and this one didn't show that yet.
 - Visits show their year if the season isn't all in one.
 - With no stake in use, or no area, there's no answer.
@@ -73,7 +63,6 @@ Where the proofs stop:
 - A survey from a file or the browser is checked as it's read, for the ranges of its numbers, the order of its visits, a reading's place for each visit, and its stakes' ids and names. The name that's made for a new stake is checked at run time too.
 - Opening an older survey is proved to change nothing but a bad or repeated name, and never to panic. That it ends, and the names that it makes, are only tested.
 - All that the page shows is only tested: how figures and sums are written, its drawings, and its undo, storage and files. A crash and a closed tab were tried by hand, since a test can only imitate them.
-- A reset that nobody recorded can't be noticed if the stake still reads longer at the next visit.
 
 ## Stet's parts
 
