@@ -1,5 +1,5 @@
-import test_tabs { open_tab }
-import ../helpers { enter, shown_loss }
+import test_tabs { css, open_tab }
+import ../helpers { column, enter, shown_loss }
 
 with test_tabs
 
@@ -58,4 +58,22 @@ test "a stake can be added, read, renamed and removed" {
   tab.click("More for Icefall")
   tab.click("Remove Icefall")
   expect shown_loss(tab) == "2.610"
+}
+
+test "a new stake is left out until it's given an elevation" {
+  tab = open_tab("/")
+  tab.click("Add a stake")
+  enter(tab, "S8 on 12 Jun", "0.40")
+  enter(tab, "S8 on 24 Sep", "1.00")
+  expect shown_loss(tab) == "2.610"
+  expect tab.value("Elevation of S8") == ""
+  expect tab.attribute("Elevation of S8", "placeholder") == "missing"
+  expect column(tab, "lowering", 3)[7] == "0.60" and column(tab, "water", 4)[7] == "0.540"
+  expect tab.is_visible("S8 is left out: it has no elevation.")
+  expect tab.is_visible("S8 can't be ranked without an elevation.")
+  expect not tab.texts(css("#ranking .tag")).has("S8") and not tab.is_visible("S8 on the profile")
+
+  enter(tab, "Elevation of S8", "3150")
+  expect shown_loss(tab) == "2.588"
+  expect tab.texts(css("#ranking .tag")).has("S8") and tab.is_visible("S8 on the profile")
 }
