@@ -73,6 +73,13 @@ pub fn changed(survey: Survey, change: Change) -> Survey fails Refusal {
     result.glacier == if change is :name_glacier(to) { unicode.trim(to) } else { survey.glacier }
   }
 
+  // No edit makes up a number that nobody measured.
+  claim if succeeds {
+    every stake in result.stakes {
+      effects.is_given_elevation(stake.elevation, stake.id, change, survey)
+    }
+  }
+
   // A survey that's made here is never too large to be opened from its file.
   claim if succeeds and survey.fits_page() { result.fits_page() }
 

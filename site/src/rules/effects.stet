@@ -4,6 +4,7 @@
 import time { Date }
 import unicode
 import ./changes { Change }
+import ./ground { Elevation }
 import ./readings { Reading }
 import ./survey { Bands, Stake, Survey }
 import ./working
@@ -129,6 +130,18 @@ pub spec fn bands_follow(change: Change, was: Bands, now: Bands) -> Bool {
   is_foot_right
     and are_areas_right
     and now.height == if change is :set_band_height(to) { to } else { was.height }
+}
+
+// The elevation is missing, or it has just been typed for that stake, or the stake already had it.
+pub spec fn is_given_elevation(
+  elevation: Elevation?,
+  id: Int,
+  change: Change,
+  was: Survey,
+) -> Bool {
+  elevation is none
+    or (change is :set_elevation(named, typed) and named == id and typed == elevation)
+    or any stake in was.stakes { stake.id == id and stake.elevation == elevation }
 }
 
 // The answer that the ranking promises is the one that comes when the switch is pressed.
