@@ -188,6 +188,7 @@ test "a blank survey can be filled in from nothing" {
   expect shown_loss(tab) == "No answer yet"
   enter(tab, "Name of the glacier", "Vadret Nair")
   tab.click("Add a stake")
+  enter(tab, "Elevation of S1", "2250")
   enter(tab, css("#readings tr > :nth-child(3) input"), "0.5")
   enter(tab, css("#readings tr > :nth-child(4) input"), "2.5")
   enter(tab, "Area of 2000–2100 m", "1")

@@ -1,17 +1,35 @@
 import csv
-import test_tabs { open_blank_tab, open_tab }
-import ./helpers { shown_loss }
+import test_tabs { BrowserTab, open_blank_tab, open_tab }
+import ./helpers { enter, shown_loss }
 import ./rules/readings { Reading }
 import ./rules/sample
 
 with test_tabs
 
+fn spreadsheet_rows(tab: BrowserTab) -> List<Text> {
+  tab.click("Survey")
+  tab.click("Download the working as CSV")
+  csv.rows(last_download(tab), ',').map(cells => cells.join(","))
+}
+
+// Saves the survey to a file, and opens that in another browser.
+fn sent_to_colleague(tab: BrowserTab) -> BrowserTab {
+  tab.click("Survey")
+  tab.click("Save the survey to a file")
+  other = open_tab("/", browser: "colleague")
+  other.add_file("survey.json", "application/json", last_download(tab).bytes)
+  other.drop_files("Open", ["survey.json"])
+  other
+}
+
+fn last_download(tab: BrowserTab) -> Text {
+  tab.downloads().last()?.body.utf8_lossy() else panic("nothing was downloaded")
+}
+
 test "the spreadsheet has the page's figures, and leaves unknown ones empty" {
   tab = open_tab("/")
   tab.click("Use S4")
-  tab.click("Survey")
-  tab.click("Download the working as CSV")
-  rows = csv.rows(tab.downloads()[0].body.utf8_lossy(), ',').map(cells => cells.join(","))
+  rows = spreadsheet_rows(tab)
   expect rows.has("Loss (m w.e.),2.431")
   expect rows.has("S4,2760,off,3.80,3.420,-0.179,Was leaning.")
   expect rows.has("S6,2960,on,,,,S6 is left out: it has no reading on 24 Sep.")
@@ -21,12 +39,16 @@ test "the spreadsheet has the page's figures, and leaves unknown ones empty" {
 test "a saved survey opens in another browser" {
   tab = open_tab("/")
   tab.click("Use S4")
-  tab.click("Survey")
-  tab.click("Save the survey to a file")
-  other = open_tab("/", browser: "colleague")
-  other.add_file("survey.json", "application/json", tab.downloads()[0].body)
-  other.drop_files("Open", ["survey.json"])
-  expect shown_loss(other) == "2.431"
+  expect shown_loss(sent_to_colleague(tab)) == "2.431"
+}
+
+test "a missing elevation is blank in the spreadsheet, and stays missing in a file" {
+  tab = open_tab("/")
+  enter(tab, "Elevation of S4", "")
+  expect spreadsheet_rows(tab)
+    .has("S4,,on,3.80,3.420,,Was leaning. S4 is left out: it has no elevation.")
+  other = sent_to_colleague(tab)
+  expect shown_loss(other) == "2.431" and other.value("Elevation of S4") == ""
 }
 
 test "a file whose readings don't match its visits is refused" {

@@ -47,14 +47,18 @@ view Answer() {
 }
 
 view NoAnswer() {
+  live whole = book.survey.stakes.filter(it => book.worked.melt(it.id) is not none)
+
   <p class="answer"><strong id="loss" class="none">"No answer yet"</strong></p>
   <p id="standing" role="status">
     if book.survey.bands.total_area() == 0 {
       "Give the bands their areas."
-    } else if book.worked.all_on_mm is none {
+    } else if @whole.is_empty() {
       "At least one stake needs readings for the whole season."
-    } else {
+    } else if @whole.all(it => not it.is_on) {
       "Every stake with a whole season is off. Switch one on."
+    } else {
+      "Give the stakes their elevations."
     }
   </p>
 }

@@ -74,3 +74,10 @@ test "on a small laptop, the caption has room for every reading behind the answe
     (tab.bounding_box(css(".trace.active")), tab.bounding_box(css(".trace li:last-child")))
   expect last.y + last.height <= box.y + box.height
 }
+
+test "when only elevations are lacking for an answer, the panel asks for them" {
+  tab = open_tab("/")
+  for id in 1..=5 { tab.click("Use S{id}") }
+  enter(tab, "Elevation of S7", "")
+  expect tab.texts(css("#standing")) == ["Give the stakes their elevations."]
+}

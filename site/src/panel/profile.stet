@@ -15,7 +15,7 @@ live bands = book.survey.bands
 // A stake that's out of use keeps a patch of no width, for its neighbors to close over.
 live patches = {
   var x = scene.left
-  book.worked.stakes_uphill().map(stake => {
+  book.worked.stakes_uphill().map(((stake, _)) => {
     weight = book.worked.balance?.weight_of(stake.id, @bands) else 0.0
     span = Span { x, width: weight * (scene.right - scene.left) }
     x += span.width

@@ -75,10 +75,10 @@ const shortest_pole = 38.0
 
 // Stakes that stand close together get poles of different lengths, to keep their tags apart. When
 // the sky is full, a tag hangs below the surface.
-pub fn poles(bands: Bands, stakes: [Stake]) -> List<Pole> {
+pub fn poles(bands: Bands, stakes: [(Stake, Int)]) -> List<Pole> {
   var placed = List<Pole>()
-  for stake in stakes {
-    (x, y) = (x_at(bands, stake.elevation), y_at(bands, stake.elevation))
+  for (stake, elevation) in stakes {
+    (x, y) = (x_at(bands, elevation), y_at(bands, elevation))
     var length = shortest_pole
     while placed.any(pole => pole.is_tag_near(stake, x, y - length)) {
       length += if length > 0.0 { tag_size } else { -tag_size }

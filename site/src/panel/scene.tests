@@ -7,6 +7,6 @@ test "width follows area, and height follows elevation" {
 }
 
 test "the tags of stakes in one place stay apart and in the picture, with the longest pole first" {
-  crowd = List.filled_by(4, id => Stake { id, name: "S", elevation: 1260, readings: [] })
+  crowd = List.filled_by(4, id => (Stake { id, name: "S", elevation: 1260, readings: [] }, 1260))
   expect poles(bands, crowd).map(pole => pole.y - pole.length) == [22.0, 144.0, 50.0, 116.0]
 }

@@ -20,7 +20,7 @@ pub type Change =
   | add_stake
   | remove_stake(id: Int)
   | name_stake(id: Int, name: Text)
-  | set_elevation(id: Int, elevation: Elevation)
+  | set_elevation(id: Int, elevation: Elevation?)
   | switch_stake(id: Int, is_on: Bool)
   | mark_leaning(id: Int, is_leaning: Bool)
   | set_found(id: Int, visit: Size, length: Length?)
@@ -141,18 +141,17 @@ fn Draft.reading(edit self, id: Int, visit: Size) -> edit Reading fails Refusal 
   @stake(id).readings[visit]
 }
 
-// A new stake has no readings, so it doesn't count until it's been given some.
+// A new stake has no elevation and no readings, so it doesn't count until it's been given them.
 fn Draft.add_stake(edit self) {
   if @stakes.size >= most_stakes { fail Refusal.too_large }
   counted = @stakes.map(stake => stake.id).filter(it => 0 <= it <= largest_counted_id)
   var id = (counted.max() else 0) + 1
   while @stakes.any(stake => stake.id == id or stake.name == "S{id}") { id += 1 }
 
-  elevation = Elevation.of((@bands.foot + @bands.head()) / 2) else @bands.foot
   @stakes.push(Stake {
     id,
     name: "S{id}",
-    elevation,
+    elevation: none,
     readings: List.filled(@visits.size, Reading {}),
   })
 }

@@ -48,6 +48,7 @@ pub spec fn stakes_follow(change: Change, was: Survey, now: [Stake]) -> Bool {
   match change {
     :add_stake => now.size == count + 1
       and now[..count] == was.stakes
+      and now[count].elevation is none
       and now[count].is_on
       and not now[count].is_leaning
       and every reading in now[count].readings { reading == unread }

@@ -174,7 +174,7 @@ fn shift(working: Working, id: Int) -> Explanation? {
 fn loss_all_on(working: Working) -> Explanation? {
   Explanation {
     title: "The loss with every stake on",
-    sum: "The mean from all {working.ranking.size} stakes that have a whole season",
+    sum: "The mean from all {working.ranking.size} stakes that have an elevation and a whole season",
     value: format.from_mm(try working.all_on_mm),
   }
 }

@@ -32,25 +32,31 @@ pub fn season_of(stake: Stake, density: Density) -> Season {
   :known(Melt { legs, lowering_cm, water_mm: means.nearest(lowering_cm * density, 100) })
 }
 
-// A stake whose loss for the whole season is known. Only these reach the glacier's mean.
+// A stake whose elevation and whole season are known. Only these reach the glacier's mean.
 pub data Point { id: Int, elevation: Int, water_mm: Int }
+
+// Any other stake is said to be left out, whether it's on or off.
+pub spec fn is_usable(stake: Stake) -> Bool {
+  stake.elevation is not none and readings.is_whole_season(stake.readings)
+}
 
 pub spec fn is_point_of(point: Point, stake: Stake, density: Density) -> Bool {
   stake.readings.size >= 2
     and readings.is_whole_season(stake.readings)
     and point.id == stake.id
-    and point.elevation == stake.elevation
+    and stake.elevation is some(elevation)
+    and point.elevation == elevation
     and means.is_nearest(point.water_mm, 10 * readings.melted_cm(stake.readings) * density, 1000)
 }
 
 pub fn point_of(stake: Stake, density: Density) -> Point? {
   require stake.readings.size >= 2
 
-  claim (result is not none) == readings.is_whole_season(stake.readings)
+  claim (result is not none) == is_usable(stake)
   claim if result is some(point) { is_point_of(point, stake, density) }
 
   :known(melt) = season_of(stake, density) else return none
-  Point { id: stake.id, elevation: stake.elevation, water_mm: melt.water_mm }
+  Point { id: stake.id, elevation: try stake.elevation, water_mm: melt.water_mm }
 }
 
 pub spec fn points_of(stakes: [Stake], density: Density) -> List<Point> {
@@ -59,7 +65,7 @@ pub spec fn points_of(stakes: [Stake], density: Density) -> List<Point> {
   stakes.filter_map(stake => point_of(stake, density))
 }
 
-// The stakes that have a whole season, whether they're on or off.
+// The stakes that have an elevation and a whole season, whether they're on or off.
 pub fn usable_points(survey: Survey) -> List<Point> {
   survey.stakes.filter_map(stake => point_of(stake, survey.density))
 }
@@ -67,7 +73,7 @@ pub fn usable_points(survey: Survey) -> List<Point> {
 pub fn points_in_use(survey: Survey) -> List<Point> {
   claim result == points_of(survey.stakes.filter(stake => stake.is_on), survey.density)
 
-  // A stake that's off, or that lacks a reading it needs, has no value at all in the mean, and any
+  // A stake that's off, or that lacks a number it needs, has no value at all in the mean, and any
   // other has only the value that its own readings give.
   claim every point in result {
     any stake in survey.stakes { stake.is_on and is_point_of(point, stake, survey.density) }
@@ -78,8 +84,10 @@ pub fn points_in_use(survey: Survey) -> List<Point> {
 
   // Every other stake is there.
   claim every stake in survey.stakes {
-    if stake.is_on and season_of(stake, survey.density) is :known(melt) {
-      result.has(Point { id: stake.id, elevation: stake.elevation, water_mm: melt.water_mm })
+    if stake.is_on
+        and season_of(stake, survey.density) is :known(melt)
+        and stake.elevation is some(elevation) {
+      result.has(Point { id: stake.id, elevation, water_mm: melt.water_mm })
     }
   }
 

@@ -36,7 +36,7 @@ pub fn upgraded(saved: SurveyV1) -> Survey {
   claim result.glacier == saved.glacier and result.density == saved.density
   claim result.visits == saved.visits and result.bands == saved.bands
   claim result.stakes.map(it => (it.id, it.elevation, it.is_on, it.is_leaning))
-    == saved.stakes.map(it => (it.id, it.elevation, it.is_on, it.is_leaning))
+    == saved.stakes.map(it => (it.id, some(it.elevation), it.is_on, it.is_leaning))
 
   // A good name stays with the first stake that had it.
   claim every i, stake in saved.stakes {

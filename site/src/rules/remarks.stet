@@ -19,11 +19,13 @@ pub fn fault(survey: Survey, stake: Stake, found: Fault) -> Text {
 pub fn warning(working: Working, stake: Stake) -> Text? {
   bands = working.survey.bands
   if working.season(stake) is :unknown(found) {
+    also = if stake.elevation is none { "it has no elevation, and " } else { "" }
     advice = if found is :got_shorter(_, _) { " Was it reset, or misread?" } else { "" }
-    return "{stake.name} is left out: {fault(working.survey, stake, found)}.{advice}"
+    return "{stake.name} is left out: {also}{fault(working.survey, stake, found)}.{advice}"
   }
 
-  if bands.foot <= stake.elevation <= bands.head() { return none }
+  elevation = stake.elevation else return "{stake.name} is left out: it has no elevation."
+  if bands.foot <= elevation <= bands.head() { return none }
   "{stake.name} stands outside the bands, which run from {bands.foot} to {bands.head()} m."
 }
 

@@ -36,7 +36,7 @@ fn write_stakes(edit sheet: csv.Writer, working: Working) {
     doubt: Text? = if stake.is_leaning { "Was leaning." } else { none }
     sheet.write_row([
       stake.name,
-      "{stake.elevation}",
+      format.elevation(stake),
       if stake.is_on { "on" } else { "off" },
       melt.map(it => format.from_cm(it.lowering_cm)) else "",
       meters(melt?.water_mm),

@@ -31,7 +31,7 @@ test "a leaning stake is still said to lean when it's just outside the bands" {
 
 test "a stake's remark has every doubt that the page shows" (
   readings: [Reading; 4],
-  elevation: Elevation,
+  elevation: Elevation?,
   is_leaning: Bool,
 ) {
   stake = Stake { id: 1, name: "S1", elevation, readings, is_leaning }

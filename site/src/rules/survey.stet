@@ -21,7 +21,7 @@ pub type StakeName = Text where 1 <= it.char_count() <= longest_name and it == u
 pub data Stake {
   key id: Int,
   name: StakeName,
-  elevation: Elevation,
+  elevation: Elevation?,
   readings: List<Reading>,
   is_on: Bool = true,
   is_leaning: Bool = false,

@@ -49,8 +49,8 @@ test "a reading is behind a band just if changing it changes that band" {
 }
 
 // Stakes stand 50 m apart, from well below the glacier to well above it, so that they often share
-// an elevation or cover no ground.
-type Rung = Int where -8 <= it <= 8
+// an elevation or cover no ground. One past the top rung has no elevation.
+type Rung = Int where -8 <= it <= 9
 type Call = read | missed | reset | reset_undone
 data Sketch { rung: Rung, is_off: Bool, calls: [(Call, u8); 4] }
 
@@ -76,7 +76,7 @@ fn sketched(sketches: [Sketch], empty_band: u8) -> Working {
     Stake {
       id,
       name: "S{id}",
-      elevation: 2200 + 50 * rung,
+      elevation: if rung == 9 { none } else { 2200 + 50 * rung },
       readings: sketched_readings(calls),
       is_on: not is_off,
     }
@@ -159,7 +159,8 @@ test "an elevation lights for the ground that it moves, and wherever its stake i
   before = sketched(sketches, empty_band)
   figures = lighting(before)
   for stake in before.survey.stakes {
-    after = Working(changes.changed(before.survey, :set_elevation(stake.id, stake.elevation + 20)))
+    elevation = stake.elevation else continue
+    after = Working(changes.changed(before.survey, :set_elevation(stake.id, elevation + 20)))
     for (figure, lit) in figures {
       is_lit = lit.has(:elevation(stake.id))
       expect match figure {

@@ -1,6 +1,7 @@
 // A survey together with all that follows from it. The views read their figures from one of these.
 import ./balance { Balance }
 import ./format
+import ./means
 import ./melt { Melt, Point, Season }
 import ./method
 import ./ranking { Influence }
@@ -20,7 +21,7 @@ pub type Working {
 pub fn Working.new(survey: Survey) -> Working {
   claim result.survey == survey
 
-  // The bands and the answer come from just the stakes that are on and have a whole season.
+  // The bands and the answer come from just the stakes that are on and aren't left out.
   claim result.balance == balance.balance_of(melt.points_in_use(survey), survey.bands)
   claim result.balance?.loss_mm == answer(survey)
   claim result.all_on_mm
@@ -29,10 +30,10 @@ pub fn Working.new(survey: Survey) -> Working {
   // A stake's two figures are the answers with its switch on and off, and the others as they are.
   claim every influence in result.ranking { is_switching(influence, survey) }
 
-  // Given some area, each stake that has a whole season is ranked once, and no other is.
+  // Given some area, each stake that isn't left out is ranked once, and no other is.
   claim every stake in survey.stakes {
     (any influence in result.ranking { influence.stake == stake.id })
-      == (readings.is_whole_season(stake.readings) and survey.bands.total_area() > 0)
+      == (melt.is_usable(stake) and survey.bands.total_area() > 0)
   }
 
   claim result.ranking.all_distinct(influence => influence.stake)
@@ -44,6 +45,11 @@ pub fn Working.new(survey: Survey) -> Working {
   proof stakes_differ(survey.stakes)
   proof melt.points_differ(survey.stakes, survey.density)
   proof influences_differ(usable, in_use, survey.bands)
+  prove every stake in survey.stakes {
+    (any influence in influences { influence.stake == stake.id })
+      == (melt.is_usable(stake) and survey.bands.total_area() > 0)
+  }
+
   prove every stake in survey.stakes {
     if melt.point_of(stake, survey.density) is some(point)
         and ranking.influence_of(point, in_use, survey.bands) is some(influence) {
@@ -88,13 +94,16 @@ pub spec fn is_switching(influence: Influence, survey: Survey) -> Bool {
 pub fn Working.season(self, stake: Stake) -> Season { melt.season_of(stake, @survey.density) }
 
 pub fn Working.melt(self, id: Int) -> Melt? {
-  // The lowering and the water that are shown for a stake are those that go into the mean.
+  // The lowering and the water that are shown for a stake are its own, and those that go into
+  // the mean once it has an elevation.
   claim every stake in @survey.stakes {
     if stake.id == id {
       (result is not none) == readings.is_whole_season(stake.readings)
         and if result is some(shown) {
           shown.lowering_cm == readings.melted_cm(stake.readings)
-            and melt.point_of(stake, @survey.density)?.water_mm == shown.water_mm
+            and means.is_nearest(shown.water_mm, 10 * shown.lowering_cm * @survey.density, 1000)
+            and (stake.elevation is none
+              or melt.point_of(stake, @survey.density)?.water_mm == shown.water_mm)
         }
     }
   }
@@ -114,8 +123,10 @@ pub fn Working.influence(self, id: Int) -> Influence? {
   @ranking.first_where(it => it.stake == id)
 }
 
-// The stakes from the lowest to the highest.
-pub fn Working.stakes_uphill(self) -> List<Stake> { @survey.stakes.sorted_by(it => it.elevation) }
+// Each stake that has an elevation, with it, from the lowest to the highest.
+pub fn Working.stakes_uphill(self) -> List<(Stake, Int)> {
+  @survey.stakes.filter_map(stake => (stake, Int(try stake.elevation))).sorted_by(it => it.1)
+}
 
 pub fn Working.names(self, ids: [Int]) -> Text {
   format.list(ids.filter_map(id => @survey.stake(id)?.name))

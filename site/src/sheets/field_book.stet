@@ -57,9 +57,10 @@ view Cell(line: sheet.Line, field: Text) {
     "name" => <NameCell stake={stake}/>
     "elevation" => <NumberField
       field={:elevation(stake.id)}
-      text="{stake.elevation}"
+      text={format.elevation(stake)}
       class="entry"
       class.lit={spotlight.lit.has(:elevation(stake.id))}
+      placeholder="missing"
       aria-label="Elevation of {stake.name}"
     />
     "actions" => <StakeMenu stake={stake}/>

@@ -49,6 +49,7 @@ test "a stake can be added, read, renamed and removed" {
   tab = open_tab("/")
   tab.click("Add a stake")
   expect shown_loss(tab) == "2.610"
+  enter(tab, "Elevation of S8", "2800")
   enter(tab, "S8 on 12 Jun", "0")
   enter(tab, "S8 on 24 Sep", "2")
   expect shown_loss(tab) == "2.499"
@@ -76,4 +77,22 @@ test "a new stake is left out until it's given an elevation" {
   enter(tab, "Elevation of S8", "3150")
   expect shown_loss(tab) == "2.588"
   expect tab.texts(css("#ranking .tag")).has("S8") and tab.is_visible("S8 on the profile")
+}
+
+test "a cleared elevation is missing, through Undo and a reload, but 0 is sea level" {
+  tab = open_tab("/")
+  enter(tab, "Elevation of S4", "")
+  expect shown_loss(tab) == "2.431"
+  enter(tab, "Elevation of S4", "0")
+  expect tab.is_visible("S4 stands outside the bands, which run from 2400 to 3200 m.")
+  tab.click("Undo")
+  expect tab.value("Elevation of S4") == ""
+  tab.reload()
+  expect shown_loss(tab) == "2.431" and tab.value("Elevation of S4") == ""
+}
+
+test "a stake that lacks both an elevation and a reading is warned of both" {
+  tab = open_tab("/")
+  enter(tab, "Elevation of S6", "")
+  expect tab.is_visible("S6 is left out: it has no elevation, and it has no reading on 24 Sep.")
 }

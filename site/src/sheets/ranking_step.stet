@@ -8,7 +8,8 @@ live largest_mm = book.worked.ranking.map(it => it.size_mm()).max() else 0
 
 pub view RankingStep() {
   live stakes = book.worked.ranking.filter_map(it => book.survey.stake(it.stake))
-  live unranked = book.survey.stakes.map(it => it.id).filter(id => book.worked.melt(id) is none)
+  live unread = book.survey.stakes.map(it => it.id).filter(id => book.worked.melt(id) is none)
+  live unplaced = book.survey.stakes.filter(it => it.elevation is none).map(it => it.id)
   live columns = [
     sheet.name_column("Stake"),
     sheet.number_column("ground", "Covers"),
@@ -30,10 +31,13 @@ pub view RankingStep() {
       empty="There's nothing to rank yet."
       cell={Cell}
     />
-    if not @unranked.is_empty() {
+    if not @unread.is_empty() {
       <p class="note">
-        "{book.worked.names(@unranked)} can't be ranked without a whole season of readings."
+        "{book.worked.names(@unread)} can't be ranked without a whole season of readings."
       </p>
+    }
+    if not @unplaced.is_empty() {
+      <p class="note">"{book.worked.names(@unplaced)} can't be ranked without an elevation."</p>
     }
   </section>
 }
