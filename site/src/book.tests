@@ -192,6 +192,10 @@ test "a blank survey can be filled in from nothing" {
   enter(tab, css("#readings tr > :nth-child(3) input"), "0.5")
   enter(tab, css("#readings tr > :nth-child(4) input"), "2.5")
   enter(tab, "Area of 2000–2100 m", "1")
+  expect shown_loss(tab) == "No answer yet"
+  expect tab.texts(css("#standing"))
+    == ["Give the areas of 2100–2200 m, 2200–2300 m, 2300–2400 m and 2400–2500 m."]
+  for low in 2100..2500 by 100 { enter(tab, "Area of {low}–{low + 100} m", "1") }
   expect shown_loss(tab) == "1.800"
 }
 

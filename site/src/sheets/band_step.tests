@@ -70,3 +70,17 @@ test "a height that's typed is kept after a click elsewhere, even one that puts 
   tab.click(if each(true, false) { css("#bands h2") } else { "Bands" })
   expect column(tab, "bands", 1)[0] == "2400–2550 m"
 }
+
+test "there's no answer while a new band's area is missing, and 0 is an area" {
+  tab = open_tab("/")
+  tab.click("Bands")
+  tab.click("Add a band at the head")
+  expect shown_loss(tab) == "No answer yet"
+  expect tab.texts(css("#standing")) == ["Give the area of 3200–3300 m."]
+  expect tab.value("Area of 3200–3300 m") == ""
+  expect tab.attribute("Area of 3200–3300 m", "placeholder") == "missing"
+  for (area, loss) in [("0", "2.610"), ("0.5", "2.463"), ("", "No answer yet")] {
+    enter(tab, "Area of 3200–3300 m", area)
+    expect shown_loss(tab) == loss
+  }
+}
