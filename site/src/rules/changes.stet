@@ -80,6 +80,10 @@ pub fn changed(survey: Survey, change: Change) -> Survey fails Refusal {
     }
   }
 
+  claim if succeeds {
+    every area in result.bands.areas { effects.is_given_area(area, change, survey) }
+  }
+
   // A survey that's made here is never too large to be opened from its file.
   claim if succeeds and survey.fits_page() { result.fits_page() }
 

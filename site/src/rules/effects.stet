@@ -6,7 +6,7 @@ import unicode
 import ./changes { Change }
 import ./ground { Elevation }
 import ./readings { Reading }
-import ./survey { Bands, Stake, Survey }
+import ./survey { Area, Bands, Stake, Survey }
 import ./working
 
 const unread = Reading { found: none, is_reset: false, fresh: none }
@@ -143,6 +143,13 @@ pub spec fn is_given_elevation(
   elevation is none
     or (change is :set_elevation(named, typed) and named == id and typed == elevation)
     or any stake in was.stakes { stake.id == id and stake.elevation == elevation }
+}
+
+// Likewise for an area. Which band it belongs to is for `bands_follow` to say.
+pub spec fn is_given_area(area: Area?, change: Change, was: Survey) -> Bool {
+  area is none
+    or (change is :set_area(_, typed) and typed == area)
+    or any earlier in was.bands.areas { earlier == area }
 }
 
 // The answer that the ranking promises is the one that comes when the switch is pressed.

@@ -3,7 +3,7 @@
 import time { Date }
 import ./ground
 import ./readings { Length, Reading }
-import ./survey { Bands, Stake, Survey }
+import ./survey { Area, Bands, Stake, Survey }
 
 pub fn survey() -> Survey {
   Survey {
@@ -32,6 +32,11 @@ pub fn survey() -> Survey {
 
 // A survey with nothing measured yet, for a summer that ends today.
 pub fn blank(today: Date?) -> Survey {
+  claim result.stakes.is_empty()
+  claim every given: Area {
+    every area in result.bands.areas { area != given }
+  }
+
   last = today else day(9, 24)
   Survey {
     glacier: "",
