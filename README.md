@@ -25,7 +25,8 @@ It's written in Stet, whose pages are experimental. It has only been tried in Ch
 
 Each step is rounded to a millimeter, and starts from the figures that the last one shows. These are the other rules and limits:
 
-- A new stake's elevation is missing until it's given, and so is one that's cleared. A typed 0 is a real number. A stake with no elevation is left out, with a warning. Its lowering and water still show, but it isn't on the profile or in the ranking.
+- A new stake's elevation, a new band's area and a blank survey's areas are missing until they're given, and so is one that's cleared. A typed 0 is a real number. What's missing stays so in Undo, the browser and a file, and is blank in the CSV. An earlier build can't open a survey that lacks one, and those that it saved count as given.
+- A stake with no elevation is left out, with a warning. Its lowering and water still show, but it isn't on the profile or in the ranking.
 - A missed visit is bridged if the stake stayed in its hole. A stake with no length at either end of the season, or on either side of a reset within it, is left out, and the page says why.
 - A stake that gets shorter with no reset is left out too, even by a centimeter, until the reading is corrected or cleared or the reset is marked. A midseason visit that holds a reset can't be removed.
 - A reset that was never written down can't be noticed if the stake still reads longer at the next visit.
@@ -38,8 +39,8 @@ Each step is rounded to a millimeter, and starts from the figures that the last 
 - A date that's typed under Visits is dropped at Close, unless Move or Add visit was pressed.
 - An edit is refused if another tab has changed the visits, stakes or bands, and this one didn't show that yet.
 - Visits show their year if the season isn't all in one.
-- With no stake in use, or no area, there's no answer.
-- Width in the profile is area, and not distance. The ice's thickness is only for looks.
+- With no stake in use, or no area, there's no answer. While any area is missing there's none either, nor any other figure that needs the total area, and the page names the bands that need one.
+- Width in the profile is area, and not distance, though the bands are drawn alike while an area is missing. The ice's thickness is only for looks.
 
 ## The rules, and how each is checked
 
@@ -50,11 +51,12 @@ The rules are in site/src/rules, which has no state or views. The proofs run fro
 | A reset never looks like new ice | The lowering is the sum over holes that run from the first visit to the last. No hole spans a marked reset, and none has a negative lowering. To add or remove a midseason visit never changes the lowering of a stake that has one. | That the sum is the true melt, on generated seasons. |
 | Lowering becomes water | A stake's water is its lowering times the density, to the nearest millimeter. | The volume in m³. |
 | A missing reading is never zero | Every length that's subtracted was written down. A stake has a whole season just when no length that it needs is missing and it never gets shorter in a hole. The mean takes each such stake that's on and has an elevation, once, with its own water, and no other. A blank length is stored as missing, and so are a new visit's or stake's. | That a missing length stays so in a file, and shows as a blank. The reason given for leaving a stake out. |
+| Only a given elevation or area counts | No edit brings an elevation or an area that wasn't typed, and a blank survey has none. A blank field is stored as missing. A stake with no elevation isn't in the mean or the ranking. While an area is missing, there's no total area, answer, contribution or ranking. | That they stay missing in Undo, the browser, a file and the CSV. The warnings, the bands that are named, and that the shares and the volume go. |
 | The answer is the area-weighted mean | Each band's loss is the mean over its meters of the nearest stakes' loss, and the answer is the bands' mean by area. None is below every stake's loss, or above. The order of the stakes doesn't change the answer. | The percentages, for a band's share and a stake's ground. |
 | The contributions sum to the result | They do so exactly, and each is within 1 mm of its band's loss times its share of the area. | That they still do in the table and the CSV. |
-| The whole glacier stays covered | Given a stake in use and some area, there's an answer. The stakes' ground runs from foot to head with no gap or overlap, and fills every band. Each meter belongs to just its nearest stakes, and takes their loss. | The ribbon, and the stakes listed for each band. |
+| The whole glacier stays covered | Given a stake in use and every area, not all zero, there's an answer. The stakes' ground runs from foot to head with no gap or overlap, and fills every band. Each meter belongs to just its nearest stakes, and takes their loss. | The ribbon, and the stakes listed for each band. |
 | Estimated bands are marked | A band counts as measured just when a stake in use stands in it. An estimate is one-sided just when the stakes in use are all below it or all above. | The badges and the hatching. |
-| Stakes are ranked by their shift | Given some area, each stake with an elevation and a whole season is ranked once, and no other is. Its shift is just what switching it off does to the answer. The largest is first, after any stake that the whole answer rests on. | The table and its bars, and which stakes are said to stand in. |
+| Stakes are ranked by their shift | Given every area, not all zero, each stake with an elevation and a whole season is ranked once, and no other is. Its shift is just what switching it off does to the answer. The largest is first, after any stake that the whole answer rests on. | The table and its bars, and which stakes are said to stand in. |
 | An edit changes only what it names | Each edit sets its own field, and leaves every other reading, reset, stake, visit and band alone. It's refused just for the reasons in effects.stet. No edit gives two stakes one name, puts the visits out of order, or takes a survey past its limits. | That a typed number is read as that number, and that each control sends the right edit, even if another tab changes the survey. |
 | A figure lights the readings behind it | Nothing. | On generated surveys, every kind of figure lights just the lengths that move it, and at least the density and areas that do. An elevation lights wherever its stake is weighed, and for the ground that a small move of it changes. |
 

@@ -51,6 +51,30 @@ test "a missing elevation is blank in the spreadsheet, and stays missing in a fi
   expect shown_loss(other) == "2.431" and other.value("Elevation of S4") == ""
 }
 
+test "a missing area is blank in the spreadsheet, and stays missing in a file" {
+  tab = open_tab("/")
+  enter(tab, "Area of 2400–2500 m", "")
+  enter(tab, "Area of 2500–2600 m", "0")
+  rows = spreadsheet_rows(tab)
+  expect rows.has("Loss (m w.e.),") and rows.has("S1,2440,on,5.10,4.590,,")
+  expect rows.has("2400–2500 m,,,,") and rows.has("2500–2600 m,0.000,,,")
+  other = sent_to_colleague(tab)
+  expect other.value("Area of 2400–2500 m") == "" and other.value("Area of 2500–2600 m") == "0.000"
+  expect shown_loss(other) == "No answer yet"
+}
+
+test "a survey that was saved when no elevation or area could be missing keeps its zeros" {
+  earlier = `{"stet_version":2,"glacier":"Old","density":900,"visits":["2026-06-16","2026-09-24"],`
+    + `"stakes":[{"id":1,"name":"S1","elevation":0,"readings":[{"found":0.50,"is_reset":false},`
+    + `{"found":2.50,"is_reset":false}],"is_on":true,"is_leaning":false}],`
+    + `"bands":{"foot":0,"height":100,"areas":[1.000,0.000]}}`
+  tab = open_tab("/")
+  tab.store(:unsent, "survey", earlier)
+  tab.reload()
+  expect tab.value("Elevation of S1") == "0" and tab.value("Area of 100–200 m") == "0.000"
+  expect shown_loss(tab) == "1.800"
+}
+
 test "a file whose readings don't match its visits is refused" {
   tab = open_tab("/")
   damaged = json.encode(sample.survey()).replace(`"2026-07-17",`, "")

@@ -1,8 +1,12 @@
 // The dark panel, which keeps the answer and the glacier in sight beside the working.
 import ../book
+import ../rules/remarks
 import ../spotlight { Touchable }
 import ./caption { Caption }
 import ./profile { Profile }
+
+// Any more would push the profile out of the panel.
+const most_bands_named = 6
 
 pub view Panel() {
   <aside class="panel dark" aria-label="The glacier">
@@ -51,7 +55,9 @@ view NoAnswer() {
 
   <p class="answer"><strong id="loss" class="none">"No answer yet"</strong></p>
   <p id="standing" role="status">
-    if book.survey.bands.total_area() == 0 {
+    if remarks.missing_areas(book.survey.bands, most_bands_named) is some(request) {
+      {request}
+    } else if book.survey.bands.total_area() == 0 {
       "Give the bands their areas."
     } else if @whole.is_empty() {
       "At least one stake needs readings for the whole season."

@@ -13,12 +13,16 @@ pub const floor_y = 360.0
 const ice_depth = 78.0
 const samples = 80
 
+// Until the bands all have their areas, they're drawn alike.
+fn widths(bands: Bands) -> List<Int> {
+  if bands.weights() is some(areas) and areas.sum() > 0 { return areas }
+  List.filled(bands.areas.size, 1)
+}
+
 pub fn x_at(bands: Bands, elevation: Int) -> F64 {
   rise = elevation.clamp(bands.foot, bands.head()) - bands.foot
   var below = 0, whole = 0
-  for i, area in bands.areas {
-    // Until the bands have areas, they're drawn alike.
-    weight = if bands.total_area() == 0 { 1 } else { area.units }
+  for i, weight in widths(bands) {
     below += weight * (rise - i * bands.height).clamp(0, bands.height)
     whole += weight * bands.height
   }

@@ -10,3 +10,8 @@ test "the tags of stakes in one place stay apart and in the picture, with the lo
   crowd = List.filled_by(4, id => (Stake { id, name: "S", elevation: 1260, readings: [] }, 1260))
   expect poles(bands, crowd).map(pole => pole.y - pole.length) == [22.0, 144.0, 50.0, 116.0]
 }
+
+test "the bands are drawn alike while an area is missing" {
+  unmeasured = Bands { ..bands, areas: [1, none, 3] }
+  expect [1100, 1200].map(it => x_at(unmeasured, it)) == [216.0, 416.0]
+}

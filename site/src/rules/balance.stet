@@ -24,6 +24,7 @@ pub data BandLoss { meters: List<Int>, basis: Basis, loss_mm: Int }
 pub type Balance {
   pub readonly reaches: List<Reach>,
   pub readonly bands: List<BandLoss>,
+  areas: List<Int>,
   pub readonly contributions_mm: List<Int>,
   pub readonly loss_mm: Int,
 }
@@ -31,7 +32,7 @@ pub type Balance {
 
 pub fn balance_of(points: [Point], bands: Bands) -> Balance? {
   // One stake is enough for an answer. With none there's no answer, rather than a loss of zero.
-  claim (result is none) == (points.is_empty() or bands.total_area() <= 0)
+  claim (result is none) == (points.is_empty() or not method.has_areas(bands))
   claim if result is some(balance) { is_covered(balance.reaches, bands) }
   claim if result is some(balance) {
     balance.bands.size == bands.areas.size and every i, band in balance.bands {
@@ -57,12 +58,14 @@ pub fn balance_of(points: [Point], bands: Bands) -> Balance? {
   // No band is made to absorb the rounding: each gives its loss times its share, to within 1 mm.
   claim if result is some(balance) {
     every i, part in balance.contributions_mm {
-      (balance.bands[i].loss_mm * bands.areas[i].units - part * bands.total_area()).abs()
-        < bands.total_area()
+      (
+        balance.bands[i].loss_mm * method.units(bands.areas[i]) - part * method.whole_area(bands)
+      ).abs() < method.whole_area(bands)
     }
   }
 
-  if points.is_empty() or bands.total_area() <= 0 { return none }
+  areas = try bands.weights()
+  if points.is_empty() or areas.sum() <= 0 { return none }
   levels = levels_of(points)
   borders = ground.borders(levels, bands.foot, bands.head())
   reaches =
@@ -75,13 +78,14 @@ pub fn balance_of(points: [Point], bands: Bands) -> Balance? {
     walk_matches(points, reaches, bands.low(i), bands.high(i))
   }
 
-  volumes = List.filled_by(losses.size, i => losses[i].loss_mm * bands.areas[i].units)
+  volumes = List.filled_by(losses.size, i => losses[i].loss_mm * areas[i])
   prove volumes == range_list(0, bands.areas.size).map(band => method.volume(points, bands, band))
   Balance {
     reaches,
     bands: losses,
-    contributions_mm: means.divide_each(volumes, bands.total_area()),
-    loss_mm: means.nearest(volumes.sum(), bands.total_area()),
+    areas,
+    contributions_mm: means.divide_each(volumes, areas.sum()),
+    loss_mm: means.nearest(volumes.sum(), areas.sum()),
   }
 }
 
@@ -199,6 +203,6 @@ pub fn Balance.reach_of(self, stake: Int) -> Reach? {
 // The fraction of the glacier's area that a stake stands for, which is its weight in the mean.
 pub fn Balance.weight_of(self, stake: Int, bands: Bands) -> F64 {
   at = @reaches.find_where(reach => reach.stakes.has(stake)) else return 0.0
-  covered = List.filled_by(@bands.size, i => @bands[i].meters[at] * bands.areas[i].units)
-  F64(covered.sum()) / F64(bands.height * bands.total_area() * @reaches[at].stakes.size)
+  covered = List.filled_by(@bands.size, i => @bands[i].meters[at] * @areas[i])
+  F64(covered.sum()) / F64(bands.height * @areas.sum() * @reaches[at].stakes.size)
 }

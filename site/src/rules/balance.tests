@@ -35,22 +35,24 @@ test "stakes at one elevation count equally" {
   expect [1, 2, 3].all(id => balance.weight_of(id, three_bands) == 1.0 / 3.0)
 }
 
-test "there's no answer without a stake, or without any area" {
+test "there's no answer without a stake, without any area, or while one is missing" {
   expect balance_of([], three_bands) is none
   expect balance_of([point(1, 1100, 9)], Bands { ..three_bands, areas: [0] }) is none
+  expect balance_of([point(1, 1100, 9)], Bands { ..three_bands, areas: [1, 2, none] }) is none
 }
 
 // Walks up the glacier a meter at a time, asking which stakes are nearest. A tie goes uphill.
 fn walked_loss(points: [Point], bands: Bands) -> F64 {
+  areas = bands.areas.map(area => (area else panic("it was given")).units)
   var total = 0.0
   for meter in bands.foot..bands.head() {
     closest = points.min_by(it => ((2 * meter + 1 - 2 * it.elevation).abs(), -it.elevation))
     level = points.filter(it => it.elevation == closest?.elevation)
-    area = bands.areas[(meter - bands.foot) / bands.height].units
+    area = areas[(meter - bands.foot) / bands.height]
     total += F64(level.sum(it => it.water_mm) * area) / F64(level.size)
   }
 
-  total / F64(bands.height * bands.total_area())
+  total / F64(bands.height * areas.sum())
 }
 
 test "the loss matches a slow walk, and lies among the stakes' own" (

@@ -31,7 +31,7 @@ pub type Change =
   | remove_visit(visit: Size)
   | set_foot(Elevation)
   | set_band_height(BandHeight)
-  | set_area(band: Size, area: Area)
+  | set_area(band: Size, area: Area?)
   | add_band(End)
   | remove_band(End)
 
@@ -204,7 +204,7 @@ fn add_band(edit bands: Bands, end: End) {
     bands.foot = Elevation.of(bands.foot - bands.height) else fail Refusal.below_sea_level
   }
 
-  bands.areas.insert(if end == :foot { 0 } else { bands.areas.size }, 0)
+  bands.areas.insert(if end == :foot { 0 } else { bands.areas.size }, none)
 }
 
 fn remove_band(edit bands: Bands, end: End) {

@@ -11,9 +11,12 @@ fn after(changes: [Change]) -> Survey {
 
 fn loss_after(changes: [Change]) -> Int? { Working(after(changes)).balance?.loss_mm }
 
-test "an empty stake, band or midseason visit leaves the answer alone" {
-  expect loss_after([:add_stake, :add_band(:foot), :add_band(:head), :add_visit(sample.day(8, 1))])
-    == 2610
+test "an empty stake or midseason visit, or a band with an area of 0, leaves the answer alone" {
+  added: List<Change> = [
+    :add_stake, :add_band(:foot), :add_band(:head), :add_visit(sample.day(8, 1)),
+  ]
+  expect loss_after(added + [Change.set_area(0, 0)]) is none
+  expect loss_after(added + [Change.set_area(0, 0), :set_area(9, 0)]) == 2610
 }
 
 test "a season that's made longer has no answer until the stakes are read" {
@@ -56,7 +59,9 @@ test "any run of edits leaves a survey that can be worked out" (changes: List<Ch
     edited = changed(edited, change) catch _ { continue }
   }
 
-  has_answer = not melt.points_in_use(edited).is_empty() and edited.bands.total_area() > 0
+  has_answer = not melt.points_in_use(edited).is_empty()
+    and edited.bands.total_area() is some(area)
+    and area > 0
   expect (Working(edited).balance is not none) == has_answer
 }
 

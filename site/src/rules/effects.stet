@@ -120,9 +120,9 @@ pub spec fn bands_follow(change: Change, was: Bands, now: Bands) -> Bool {
   are_areas_right = match change {
     :set_area(band, area) =>
       band < was.areas.size and now.areas == was.areas.with_item_at(band, area)
-    :add_band(:foot) => now.areas[0] == 0 and now.areas[1..] == was.areas
+    :add_band(:foot) => now.areas[0] is none and now.areas[1..] == was.areas
     :add_band(:head) =>
-      now.areas[now.areas.size - 1] == 0 and now.areas[..now.areas.size - 1] == was.areas
+      now.areas[now.areas.size - 1] is none and now.areas[..now.areas.size - 1] == was.areas
     :remove_band(:foot) => now.areas == was.areas[1..]
     :remove_band(:head) => now.areas == was.areas[..was.areas.size - 1]
     else => now.areas == was.areas

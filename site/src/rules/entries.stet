@@ -21,17 +21,20 @@ pub table advice(field: Field) -> Str {
   :band_height                 => "Give the height in whole meters, from 5 to 1000."
 }
 
-// A blank length or elevation is a missing one. No other field may be blank.
+// A blank length, elevation or area is a missing one. No other field may be blank.
 pub fn change_for(field: Field, typed: Str) -> Change? {
   claim if result is some(change) { is_edit_of(change, field) }
-  claim (result is some(:set_found(_, _, none) | :set_fresh(_, _, none) | :set_elevation(_, none)))
-    == (typed.trim().is_empty() and field is :found(_, _) | :fresh(_, _) | :elevation(_))
+  claim (result is some(
+    :set_found(_, _, none) | :set_fresh(_, _, none) | :set_elevation(_, none) | :set_area(_, none)
+  ))
+    == (typed.trim().is_empty() and field is :found(_, _) | :fresh(_, _) | :elevation(_) | :area(_))
 
   text = with_point(typed.trim())
   match field {
     :found(stake, visit) if text.is_empty() => :set_found(stake, visit, none)
     :fresh(stake, visit) if text.is_empty() => :set_fresh(stake, visit, none)
     :elevation(stake) if text.is_empty() => :set_elevation(stake, none)
+    :area(band) if text.is_empty() => :set_area(band, none)
     :found(stake, visit) => :set_found(stake, visit, try Length.of(try Meters.read(text)))
     :fresh(stake, visit) => :set_fresh(stake, visit, try Length.of(try Meters.read(text)))
     :elevation(stake) => :set_elevation(stake, try Elevation.of(try text.to_int()))
@@ -68,7 +71,9 @@ expect change_for(:area(0), "0,325") == Change.set_area(0, 0.325)
 expect change_for(:area(0), "1,250") is none
 expect change_for(:elevation(1), "") == Change.set_elevation(1, none)
 expect change_for(:elevation(1), "0") == Change.set_elevation(1, 0)
-expect change_for(:area(0), "") is none and change_for(:foot, "") is none
+expect change_for(:area(0), "") == Change.set_area(0, none)
+expect change_for(:area(0), "0") == Change.set_area(0, 0)
+expect [Field.density, :foot, :band_height].all(field => change_for(field, "") is none)
 expect change_for(:density, "0.9") is none
 
 test "a mark that stands for no reading is never taken for a length of zero" {

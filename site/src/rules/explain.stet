@@ -89,22 +89,24 @@ fn cover_term(working: Working, cover: Cover) -> Text {
 }
 
 fn total_area(working: Working) -> Explanation? {
+  areas = try working.survey.bands.weights()
   Explanation {
     title: "The glacier's area",
-    sum: working.survey.bands.areas.map(area => "{area}").join(" + "),
-    value: format.total_area(working.survey.bands),
+    sum: areas.map(format.area).join(" + "),
+    value: format.area(areas.sum()),
     unit: "km²",
   }
 }
 
 fn share(working: Working, band: Size) -> Explanation? {
   bands = working.survey.bands
-  area = try bands.areas.get(band)
-  if bands.total_area() == 0 { return none }
+  areas = try bands.weights()
+  (area, total) = (try areas.get(band), areas.sum())
+  if total == 0 { return none }
   Explanation {
     title: "Share of the area at {format.band(bands, band)}",
-    sum: "{area} ÷ {format.total_area(bands)} km²",
-    value: format.percent(F64(area.units) / F64(bands.total_area())),
+    sum: "{format.area(area)} ÷ {format.area(total)} km²",
+    value: format.percent(F64(area) / F64(total)),
     unit: "of the glacier",
   }
 }
@@ -112,12 +114,13 @@ fn share(working: Working, band: Size) -> Explanation? {
 fn contribution(working: Working, band: Size) -> Explanation? {
   balance = try working.balance
   bands = working.survey.bands
-  (area, loss_mm) = (try bands.areas.get(band), (try balance.bands.get(band)).loss_mm)
+  areas = try bands.weights()
+  (area, loss_mm) = (try areas.get(band), (try balance.bands.get(band)).loss_mm)
   shown_mm = balance.contributions_mm[band]
-  is_nudged = shown_mm != means.nearest(loss_mm * area.units, bands.total_area())
+  is_nudged = shown_mm != means.nearest(loss_mm * area, areas.sum())
   Explanation {
     title: "Contribution of {format.band(bands, band)}",
-    sum: "{format.from_mm(loss_mm)} × {area} ÷ {format.total_area(bands)} km²",
+    sum: "{format.from_mm(loss_mm)} × {format.area(area)} ÷ {format.area(areas.sum())} km²",
     value: format.from_mm(shown_mm),
     unit: if is_nudged {
       "m w.e., rounded the other way so that the bands add up"
@@ -137,11 +140,11 @@ fn loss(working: Working) -> Explanation? {
 }
 
 fn volume(working: Working) -> Explanation? {
-  (loss_mm, bands) = ((try working.balance).loss_mm, working.survey.bands)
+  (loss_mm, area) = ((try working.balance).loss_mm, try working.survey.bands.total_area())
   Explanation {
     title: "Water that left the glacier",
-    sum: "{format.from_mm(loss_mm)} m × {format.total_area(bands)} km²",
-    value: (F64(loss_mm * bands.total_area()) / 1_000_000.0).to_fixed(2),
+    sum: "{format.from_mm(loss_mm)} m × {format.area(area)} km²",
+    value: (F64(loss_mm * area) / 1_000_000.0).to_fixed(2),
     unit: "million m³",
   }
 }

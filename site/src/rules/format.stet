@@ -6,7 +6,7 @@ const months = ["Jan", "Feb", "Mar", "Apr", "May", "Jun", "Jul", "Aug", "Sep", "
 
 pub fn from_cm(cm: Int) -> Text { Meters.units(cm).text() }
 pub fn from_mm(mm: Int) -> Text { Thousandths.units(mm).text() }
-pub fn total_area(bands: Bands) -> Text { Thousandths.units(bands.total_area()).text() }
+pub fn area(thousandths: Int) -> Text { Thousandths.units(thousandths).text() }
 pub fn elevation(stake: Stake) -> Text { stake.elevation.map(it => "{it}") else "" }
 pub fn percent(fraction: F64) -> Text { "{(fraction * 100.0).to_fixed(1)}%" }
 pub fn band(bands: Bands, index: Size) -> Text { "{bands.low(index)}–{bands.high(index)} m" }

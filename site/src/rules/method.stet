@@ -1,19 +1,31 @@
 // What the glacier's loss should be, said a meter at a time, with no sorting, borders or reaches.
 // None of this runs. The claims compare balance.stet with it, so keep the two apart.
 import ./melt { Point }
-import ./survey { Bands }
+import ./survey { Area, Bands }
 
 part proofs/method
 
-// The bands' losses, weighted by area. There's no answer without a stake, or without any area.
+// The bands' losses, weighted by area. There's no answer without a stake, or without the areas.
 pub spec fn glacier_mm(points: [Point], bands: Bands) -> Int? {
-  whole = bands.areas.sum(area => area.units)
-  if points.is_empty() or whole <= 0 { return none }
-  rounded(range_list(0, bands.areas.size).sum(band => volume(points, bands, band)), whole)
+  if points.is_empty() or not has_areas(bands) { return none }
+  rounded(
+    range_list(0, bands.areas.size).sum(band => volume(points, bands, band)),
+    whole_area(bands),
+  )
 }
 
+// Every band's area has been given, and they aren't all zero.
+pub spec fn has_areas(bands: Bands) -> Bool {
+  (every area in bands.areas { area is not none }) and whole_area(bands) > 0
+}
+
+pub spec fn whole_area(bands: Bands) -> Int { bands.areas.sum(area => units(area)) }
+
+// No figure comes of this zero, since `has_areas` has ruled out a missing area first.
+pub spec fn units(area: Area?) -> Int { area?.units else 0 }
+
 pub spec fn volume(points: [Point], bands: Bands, band: Int) -> Int {
-  band_mm(points, bands, band) * (bands.areas.get(band)?.units else 0)
+  band_mm(points, bands, band) * units(bands.areas.get(band) else none)
 }
 
 // A band's loss is the mean over the meters of its height.

@@ -19,7 +19,7 @@ pub fn Influence.size_mm(self) -> Int { (@shift_mm() else 0).abs() }
 // The other stakes stay as they are, so a stake has the same influence whether it's on or off.
 pub fn influence_of(point: Point, in_use: [Point], bands: Bands) -> Influence? {
   spec rest = in_use.filter(other => other.id != point.id)
-  claim (result is none) == (bands.total_area() <= 0)
+  claim (result is not none) == method.has_areas(bands)
   claim if result is some(influence) {
     influence.stake == point.id
       and method.glacier_mm(rest + [point], bands) == some(influence.with_mm)

@@ -1,7 +1,7 @@
-// What the surveyor should know about a stake's record, in words.
+// What the surveyor should know about her records, in words.
 import ./format
 import ./readings { Fault }
-import ./survey { Stake, Survey }
+import ./survey { Bands, Stake, Survey }
 import ./working { Working }
 
 pub fn fault(survey: Survey, stake: Stake, found: Fault) -> Text {
@@ -27,6 +27,21 @@ pub fn warning(working: Working, stake: Stake) -> Text? {
   elevation = stake.elevation else return "{stake.name} is left out: it has no elevation."
   if bands.foot <= elevation <= bands.head() { return none }
   "{stake.name} stands outside the bands, which run from {bands.foot} to {bands.head()} m."
+}
+
+// Asks for the areas that are missing, and names up to `most` of their bands.
+pub fn missing_areas(bands: Bands, most: Size) -> Text? {
+  var names = List<Text>()
+  for band, area in bands.areas {
+    if area is none { names.push(format.band(bands, band)) }
+  }
+
+  if names.is_empty() { return none }
+  if names.size > most {
+    names = names[..most] + ["{names.size - most} more, in step 3"]
+  }
+
+  "Give the {if names.size == 1 { "area" } else { "areas" }} of {format.list(names)}."
 }
 
 // The days inside a leg on which the stake wasn't read.

@@ -47,17 +47,16 @@ fn write_stakes(edit sheet: csv.Writer, working: Working) {
 }
 
 fn write_bands(edit sheet: csv.Writer, working: Working) {
-  balance = working.balance else return
   bands = working.survey.bands
   sheet.write_row(["", ""])
   sheet.write_row(["Band", "Area (km²)", "Basis", "Loss (m w.e.)", "Contribution (m w.e.)"])
-  for i, band in balance.bands {
+  for i, area in bands.areas {
     sheet.write_row([
       format.band(bands, i),
-      "{bands.areas[i]}",
-      band.basis.label,
-      meters(band.loss_mm),
-      meters(balance.contributions_mm[i]),
+      area?.text() else "",
+      working.balance?.bands[i].basis.label else "",
+      meters(working.balance?.bands[i].loss_mm),
+      meters(working.balance?.contributions_mm[i]),
     ])
   }
 }

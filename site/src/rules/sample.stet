@@ -3,7 +3,7 @@
 import time { Date }
 import ./ground
 import ./readings { Length, Reading }
-import ./survey { Area, Bands, Stake, Survey }
+import ./survey { Bands, Stake, Survey }
 
 pub fn survey() -> Survey {
   Survey {
@@ -32,10 +32,7 @@ pub fn survey() -> Survey {
 
 // A survey with nothing measured yet, for a summer that ends today.
 pub fn blank(today: Date?) -> Survey {
-  claim result.stakes.is_empty()
-  claim every given: Area {
-    every area in result.bands.areas { area != given }
-  }
+  claim result.stakes.is_empty() and every area in result.bands.areas { area is none }
 
   last = today else day(9, 24)
   Survey {
@@ -43,7 +40,7 @@ pub fn blank(today: Date?) -> Survey {
     density: 900,
     visits: [last.plus_days(-100) else panic("the calendar began long ago"), last],
     stakes: [],
-    bands: Bands { foot: 2000, height: 100, areas: [0, 0, 0, 0, 0] },
+    bands: Bands { foot: 2000, height: 100, areas: [none, none, none, none, none] },
   }
 }
 

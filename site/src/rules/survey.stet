@@ -3,6 +3,7 @@ import json { Json }
 import time { Date }
 import unicode
 import ./ground { Elevation }
+import ./method
 import ./older_surveys { SurveyV1 }
 import ./readings { Reading }
 
@@ -31,15 +32,26 @@ pub data Stake {
 pub fn Stake.tint(self) -> Int { @id.floor_mod(8) }
 
 // The bands are all one height and are stacked from the glacier's foot, so none can overlap or
-// leave a gap.
-pub data Bands { foot: Elevation, height: BandHeight, areas: List<Area> } where not areas.is_empty()
+// leave a gap. An area of none is missing.
+pub data Bands { foot: Elevation, height: BandHeight, areas: List<Area?> }
+  where not areas.is_empty()
 
 pub fn Bands.low(self, band: Size) -> Int { @foot + band * @height }
 pub fn Bands.high(self, band: Size) -> Int { @low(band) + @height }
 pub fn Bands.head(self) -> Int { @low(@areas.size) }
 
-// In thousandths of a km².
-pub fn Bands.total_area(self) -> Int { @areas.sum(area => area.units) }
+// Each band's area in thousandths of a km². There are none at all while any is missing.
+pub fn Bands.weights(self) -> List<Int>? {
+  claim (result is none) == any area in @areas { area is none }
+  claim if result is some(weights) { weights == @areas.map(area => method.units(area)) }
+
+  var weights = List<Int>()
+  for area in @areas { weights.push((try area).units) }
+
+  weights
+}
+
+pub fn Bands.total_area(self) -> Int? { (try @weights()).sum() }
 
 // The other claims share these helpers with the code, so this says what they have to be.
 pub proof fn bands_fill_the_glacier(bands: Bands, band: Size) {
@@ -47,7 +59,8 @@ pub proof fn bands_fill_the_glacier(bands: Bands, band: Size) {
   claim bands.low(0) == bands.foot and bands.high(band) - bands.low(band) == bands.height
   claim bands.high(band)
     == if band + 1 < bands.areas.size { bands.low(band + 1) } else { bands.head() }
-  claim bands.total_area() == bands.areas.sum(area => area.units)
+  claim (bands.total_area() is none) == any area in bands.areas { area is none }
+  claim if bands.total_area() is some(total) { total == method.whole_area(bands) }
 }
 
 pub data Survey {

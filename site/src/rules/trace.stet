@@ -52,7 +52,7 @@ fn sources(working: Working, figure: Figure) -> List<Figure>? {
       placed_waters((try working.balance).covers(band).flat_map(it => it.reach.stakes))
     :total_area => List.filled_by(band_count, band => Figure.area(band))
     :share(_) => [:total_area]
-    :contribution(band) if bands.areas.get(band)?.units == 0 => [:share(band)]
+    :contribution(band) if bands.areas.get(band) is some(some(area)) and area == 0 => [:share(band)]
     :contribution(band) => [:band_loss(band), :share(band)]
     :loss => List.filled_by(band_count, band => Figure.contribution(band))
     :volume => [:loss]

@@ -82,7 +82,7 @@ fn sketched(sketches: [Sketch], empty_band: u8) -> Working {
     }
   })
 
-  var areas: List<Area> = [2, 1, 2]
+  var areas: List<Area?> = [2, 1, 2]
   areas.insert(empty_band % 4, 0)
   Working(Survey {
     ..sample.survey(),

@@ -27,13 +27,18 @@ pub fn Working.new(survey: Survey) -> Working {
   claim result.all_on_mm
     == method.glacier_mm(melt.points_of(survey.stakes, survey.density), survey.bands)
 
+  // While an area is missing, there's no figure that could be published as the glacier's.
+  claim if any area in survey.bands.areas { area is none } {
+    result.balance is none and result.all_on_mm is none and result.ranking.is_empty()
+  }
+
   // A stake's two figures are the answers with its switch on and off, and the others as they are.
   claim every influence in result.ranking { is_switching(influence, survey) }
 
-  // Given some area, each stake that isn't left out is ranked once, and no other is.
+  // Given the areas, each stake that isn't left out is ranked once, and no other is.
   claim every stake in survey.stakes {
     (any influence in result.ranking { influence.stake == stake.id })
-      == (melt.is_usable(stake) and survey.bands.total_area() > 0)
+      == (melt.is_usable(stake) and method.has_areas(survey.bands))
   }
 
   claim result.ranking.all_distinct(influence => influence.stake)
@@ -47,7 +52,7 @@ pub fn Working.new(survey: Survey) -> Working {
   proof influences_differ(usable, in_use, survey.bands)
   prove every stake in survey.stakes {
     (any influence in influences { influence.stake == stake.id })
-      == (melt.is_usable(stake) and survey.bands.total_area() > 0)
+      == (melt.is_usable(stake) and method.has_areas(survey.bands))
   }
 
   prove every stake in survey.stakes {

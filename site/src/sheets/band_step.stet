@@ -3,6 +3,7 @@ import icons { Icon }
 import ../book
 import ../rules/changes { End }
 import ../rules/format
+import ../rules/remarks
 import ../spotlight { Touchable }
 import ./sheet { Line, NumberField, Sheet, Tag }
 
@@ -49,6 +50,11 @@ pub view BandStep() {
       empty=""
       cell={Cell}
     />
+    if remarks.missing_areas(@bands, @bands.areas.size) is some(request) {
+      <p class="caution cluster">
+        <Icon name={icons.triangle_alert}/>"There's no answer yet. {request}"
+      </p>
+    }
     <p class="note">
       "A band is "
       <span class="estimate">"estimated"</span>
@@ -78,9 +84,10 @@ view BandCell(band: Size, field: Str) {
     "loss" => <Touchable figure={:band_loss(band)}/>
     "area" => <NumberField
       field={:area(band)}
-      text="{area}"
+      text={area?.text() else ""}
       class="entry"
       class.lit={spotlight.lit.has(:area(band))}
+      placeholder="missing"
       aria-label="Area of {format.band(@bands, band)}"
     />
     "share" => <Touchable figure={:share(band)}/>

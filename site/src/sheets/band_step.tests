@@ -39,7 +39,7 @@ test "a new band counts once it has an area" {
   tab.click("Bands")
   tab.click("Add a band at the foot")
   tab.click("Bands")
-  expect shown_loss(tab) == "2.610"
+  expect shown_loss(tab) == "No answer yet"
   enter(tab, "Area of 2300–2400 m", "5")
   expect shown_loss(tab) == "3.600"
 }
@@ -83,4 +83,26 @@ test "there's no answer while a new band's area is missing, and 0 is an area" {
     enter(tab, "Area of 3200–3300 m", area)
     expect shown_loss(tab) == loss
   }
+}
+
+test "a cleared area takes away every figure that needs the total, through Undo and a reload" {
+  tab = open_tab("/")
+  for area in ["", "0"] { enter(tab, "Area of 2600–2700 m", area) }
+  tab.click("Undo")
+  tab.reload()
+  expect tab.value("Area of 2600–2700 m") == ""
+  expect column(tab, "bands", 4)[8] == "—"
+  expect (column(tab, "bands", 5)[..8] + column(tab, "bands", 6)).all(it => it == "—")
+  expect tab.count(css("aside .figure, .findings .figure, #ranking .figure, .ribbon, .mean")) == 0
+  expect column(tab, "water", 4)[0] == "4.590"
+}
+
+test "when many areas are missing, the panel names the first few and the step names them all" {
+  tab = open_tab("/")
+  for low in 2400..3200 by 100 { enter(tab, "Area of {low}–{low + 100} m", "") }
+  first =
+    "Give the areas of 2400–2500 m, 2500–2600 m, 2600–2700 m, 2700–2800 m, 2800–2900 m, 2900–3000 m"
+  expect tab.texts(css("#standing")) == ["{first} and 2 more, in step 3."]
+  expect tab.texts(css("#bands .caution"))
+    == ["There's no answer yet. {first}, 3000–3100 m and 3100–3200 m."]
 }

@@ -53,12 +53,12 @@ proof fn volumes_are_bounded(points: [Point], bands: Bands, count: Int, least: I
   require 0 <= count <= bands.areas.size
   require every band in 0..count { least <= band_mm(points, bands, band) <= most }
 
-  spec area = bands.areas[..count].sum(it => it.units)
+  spec area = bands.areas[..count].sum(it => units(it))
   claim least * area <= range_list(0, count).sum(band => volume(points, bands, band)) <= most * area
 
   if count > 0 {
     volumes_are_bounded(points, bands, count - 1, least, most)
-    top = bands.areas[count - 1].units
+    top = units(bands.areas[count - 1])
     prove least * top <= volume(points, bands, count - 1) <= most * top
   }
 }
