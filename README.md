@@ -39,7 +39,7 @@ Each step is rounded to a millimeter, and starts from the figures that the last 
 - A date that's typed under Visits is dropped at Close, unless Move or Add visit was pressed.
 - An edit is refused if another tab has changed the visits, stakes or bands, and this one didn't show that yet.
 - Visits show their year if the season isn't all in one.
-- With no stake in use, or no area, there's no answer. While any area is missing there's none either, nor any other figure that needs the total area, and the page names the bands that need one.
+- With no stake in use, or no area, there's no answer. While any area is missing there's none either, nor any other figure that needs the total area, and the page names the bands that need one. Each band's own loss still shows.
 - Width in the profile is area, and not distance, though the bands are drawn alike while an area is missing. The ice's thickness is only for looks.
 
 ## The rules, and how each is checked

@@ -57,7 +57,7 @@ test "a missing area is blank in the spreadsheet, and stays missing in a file" {
   enter(tab, "Area of 2500–2600 m", "0")
   rows = spreadsheet_rows(tab)
   expect rows.has("Loss (m w.e.),") and rows.has("S1,2440,on,5.10,4.590,,")
-  expect rows.has("2400–2500 m,,,,") and rows.has("2500–2600 m,0.000,,,")
+  expect rows.has("2400–2500 m,,measured,4.590,") and rows.has("2500–2600 m,0.000,measured,3.870,")
   other = sent_to_colleague(tab)
   expect other.value("Area of 2400–2500 m") == "" and other.value("Area of 2500–2600 m") == "0.000"
   expect shown_loss(other) == "No answer yet"

@@ -11,14 +11,14 @@ const deepest = 84.0
 pub view LossBars() {
   balance = book.worked.balance else return
   bands = book.survey.bands
-  per_mm = deepest / F64(max(1, balance.bands.map(band => band.loss_mm).max() else 1))
+  per_mm = deepest / F64(max(1, balance.coverage.bands.map(band => band.loss_mm).max() else 1))
   mean_y = top + F64(balance.loss_mm) * per_mm
 
   <text class="caption" x={scene.left} y={top - 8.0}>"Loss in each band, m w.e."</text>
   <text class="caption" x={scene.right} y={top - 8.0} text-anchor="end">
     "Hatched bands are estimated"
   </text>
-  for i, band in balance.bands key i {
+  for i, band in balance.coverage.bands key i {
     span = scene.span(bands, bands.low(i), bands.high(i))
     depth = F64(band.loss_mm) * per_mm
     <TouchableShape figure={:band_loss(i)} class="bar" data-band={i}>

@@ -29,6 +29,7 @@ pub view Profile() {
     <Ice/>
     <Ribbon/>
     <LossBars/>
+    if @bands.total_area() is none { <Unmeasured/> }
     for pole in scene.poles(@bands, book.worked.stakes_uphill()) key pole.stake.id {
       <StakePole pole={pole}/>
     }
@@ -86,9 +87,9 @@ view Ice() {
 }
 
 view EstimatedBands() {
-  balance = book.worked.balance else return
+  coverage = book.worked.coverage else return
 
-  for i, band in balance.bands key i {
+  for i, band in coverage.bands key i {
     if band.basis == :measured { continue }
     span = scene.span(@bands, @bands.low(i), @bands.high(i))
     <rect
@@ -120,6 +121,18 @@ view Ribbon() {
         </text>
       }
     </TouchableShape>
+  }
+}
+
+// This stands in for the ribbon and the bars, whose widths need the total area.
+view Unmeasured() {
+  <text class="caption" x={scene.left} y={ribbon_y}>
+    "Bands are drawn alike until each has its area"
+  </text>
+  if book.worked.coverage is not none {
+    <text class="caption" x={scene.left} y={ribbon_y} dy="1.5em">
+      "Hatched bands are estimated"
+    </text>
   }
 }
 

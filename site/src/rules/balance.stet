@@ -21,51 +21,23 @@ pub table Basis | label: Str {
 // `meters` says how much of the band's height lies in each reach.
 pub data BandLoss { meters: List<Int>, basis: Basis, loss_mm: Int }
 
+// Which stakes cover each band, and what it lost. None of this needs the areas.
+pub type Coverage { pub readonly reaches: List<Reach>, pub readonly bands: List<BandLoss> }
+
 pub type Balance {
-  pub readonly reaches: List<Reach>,
-  pub readonly bands: List<BandLoss>,
+  pub readonly coverage: Coverage,
   areas: List<Int>,
   pub readonly contributions_mm: List<Int>,
   pub readonly loss_mm: Int,
 }
-  claim @contributions_mm.size == @bands.size and @contributions_mm.sum() == @loss_mm
+  claim @contributions_mm.size == @coverage.bands.size and @contributions_mm.sum() == @loss_mm
 
-pub fn balance_of(points: [Point], bands: Bands) -> Balance? {
-  // One stake is enough for an answer. With none there's no answer, rather than a loss of zero.
-  claim (result is none) == (points.is_empty() or not method.has_areas(bands))
-  claim if result is some(balance) { is_covered(balance.reaches, bands) }
-  claim if result is some(balance) {
-    balance.bands.size == bands.areas.size and every i, band in balance.bands {
-      band.meters.sum() == bands.height
-        and band.meters
-          == balance.reaches.map(reach => meters_within(reach, bands.low(i), bands.high(i)))
-        and is_basis(band.basis, points, bands, i)
-    }
-  }
+// A glacier that's been given no area at all has nothing to cover.
+pub fn coverage_of(points: [Point], bands: Bands) -> Coverage? {
+  claim (result is none) == (points.is_empty() or method.has_zero_area(bands))
+  claim if result is some(coverage) { is_coverage(coverage, points, bands) }
 
-  // Each meter of ground belongs to just the stakes that are nearest, and takes their loss.
-  claim if result is some(balance) {
-    every reach in balance.reaches { is_of_nearest(reach, points) }
-  }
-
-  // Each band's loss, and the glacier's, is just what a walk up the glacier would give.
-  claim if result is some(balance) {
-    every i, band in balance.bands { band.loss_mm == method.band_mm(points, bands, i) }
-  }
-
-  claim result?.loss_mm == method.glacier_mm(points, bands)
-
-  // No band is made to absorb the rounding: each gives its loss times its share, to within 1 mm.
-  claim if result is some(balance) {
-    every i, part in balance.contributions_mm {
-      (
-        balance.bands[i].loss_mm * method.units(bands.areas[i]) - part * method.whole_area(bands)
-      ).abs() < method.whole_area(bands)
-    }
-  }
-
-  areas = try bands.weights()
-  if points.is_empty() or areas.sum() <= 0 { return none }
+  if points.is_empty() or bands.total_area() == 0 { return none }
   levels = levels_of(points)
   borders = ground.borders(levels, bands.foot, bands.head())
   reaches =
@@ -78,15 +50,47 @@ pub fn balance_of(points: [Point], bands: Bands) -> Balance? {
     walk_matches(points, reaches, bands.low(i), bands.high(i))
   }
 
-  volumes = List.filled_by(losses.size, i => losses[i].loss_mm * areas[i])
-  prove volumes == range_list(0, bands.areas.size).map(band => method.volume(points, bands, band))
-  Balance {
-    reaches,
-    bands: losses,
-    areas,
-    contributions_mm: means.divide_each(volumes, areas.sum()),
-    loss_mm: means.nearest(volumes.sum(), areas.sum()),
+  Coverage { reaches, bands: losses }
+}
+
+pub fn balance_of(points: [Point], bands: Bands) -> Balance? {
+  // One stake is enough for an answer. With none there's no answer, rather than a loss of zero.
+  claim (result is none) == (points.is_empty() or not method.has_areas(bands))
+  claim if result is some(balance) { is_coverage(balance.coverage, points, bands) }
+  claim result?.loss_mm == method.glacier_mm(points, bands)
+
+  // No band is made to absorb the rounding: each gives its loss times its share, to within 1 mm.
+  spec whole = method.whole_area(bands)
+  claim if result is some(balance) {
+    every i, part in balance.contributions_mm {
+      (balance.coverage.bands[i].loss_mm * method.units(bands.areas[i]) - part * whole).abs()
+        < whole
+    }
   }
+
+  areas = try bands.weights()
+  coverage = try coverage_of(points, bands)
+  volumes = List.filled_by(areas.size, i => coverage.bands[i].loss_mm * areas[i])
+  prove volumes == range_list(0, bands.areas.size).map(band => method.volume(points, bands, band))
+  contributions_mm = means.divide_each(volumes, areas.sum())
+  loss_mm = means.nearest(volumes.sum(), areas.sum())
+  proof only_one_is_nearest(contributions_mm.sum(), loss_mm, volumes.sum(), areas.sum())
+  Balance { coverage, areas, contributions_mm, loss_mm }
+}
+
+// Each meter of ground belongs to just the stakes that are nearest, and takes their loss. So each
+// band's loss is just what a walk up it would give.
+pub spec fn is_coverage(coverage: Coverage, points: [Point], bands: Bands) -> Bool {
+  is_covered(coverage.reaches, bands)
+    and (every reach in coverage.reaches { is_of_nearest(reach, points) })
+    and coverage.bands.size == bands.areas.size
+    and every i, band in coverage.bands {
+      band.meters.sum() == bands.height
+        and band.meters
+          == coverage.reaches.map(reach => meters_within(reach, bands.low(i), bands.high(i)))
+        and is_basis(band.basis, points, bands, i)
+        and band.loss_mm == method.band_mm(points, bands, i)
+    }
 }
 
 // The reaches run from the glacier's foot to its head with no gap or overlap, and each has a stake.
@@ -189,20 +193,21 @@ fn basis_of(points: [Point], bands: Bands, band: Size) -> Basis {
 pub data Cover { reach: Reach, meters: Int }
 
 // The reaches that lie in a band, each with how much of the band's height it has.
-pub fn Balance.covers(self, band: Size) -> List<Cover> {
+pub fn Coverage.covers(self, band: Size) -> List<Cover> {
   loss = @bands.get(band) else return []
   List
     .filled_by(@reaches.size, i => Cover { reach: @reaches[i], meters: loss.meters[i] })
     .filter(cover => cover.meters > 0)
 }
 
-pub fn Balance.reach_of(self, stake: Int) -> Reach? {
+pub fn Coverage.reach_of(self, stake: Int) -> Reach? {
   @reaches.first_where(reach => reach.stakes.has(stake))
 }
 
 // The fraction of the glacier's area that a stake stands for, which is its weight in the mean.
 pub fn Balance.weight_of(self, stake: Int, bands: Bands) -> F64 {
-  at = @reaches.find_where(reach => reach.stakes.has(stake)) else return 0.0
-  covered = List.filled_by(@bands.size, i => @bands[i].meters[at] * @areas[i])
-  F64(covered.sum()) / F64(bands.height * @areas.sum() * @reaches[at].stakes.size)
+  reaches = @coverage.reaches
+  at = reaches.find_where(reach => reach.stakes.has(stake)) else return 0.0
+  covered = List.filled_by(@areas.size, i => @coverage.bands[i].meters[at] * @areas[i])
+  F64(covered.sum()) / F64(bands.height * @areas.sum() * reaches[at].stakes.size)
 }

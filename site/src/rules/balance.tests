@@ -12,21 +12,23 @@ fn worked(points: [Point], bands: Bands) -> Balance {
 test "the sample's balance is the one that was worked out by hand" {
   season = sample.survey()
   balance = worked(melt.points_in_use(season), season.bands)
-  expect balance.reaches.map(reach => reach.high) == [2500, 2605, 2705, 2815, 2960, 3200]
-  expect balance.bands.map(band => band.loss_mm) == [4590, 3870, 3272, 3411, 2120, 1530, 990, 990]
+  expect balance.coverage.reaches.map(reach => reach.high) == [2500, 2605, 2705, 2815, 2960, 3200]
+  expect balance.coverage.bands.map(band => band.loss_mm)
+    == [4590, 3870, 3272, 3411, 2120, 1530, 990, 990]
   expect balance.contributions_mm == [294, 395, 484, 655, 394, 236, 103, 49]
   expect balance.loss_mm == 2610
 }
 
 test "a band with no stake is an estimate, between stakes or beyond them" {
-  expect worked([point(1, 1000, 9), point(2, 1200, 3)], three_bands).bands.map(band => band.basis)
+  expect worked([point(1, 1000, 9), point(2, 1200, 3)], three_bands).coverage.bands
+      .map(band => band.basis)
     == [:measured, :between, :measured]
-  expect worked([point(1, 1100, 9)], three_bands).bands.map(band => band.basis)
+  expect worked([point(1, 1100, 9)], three_bands).coverage.bands.map(band => band.basis)
     == [:beyond, :measured, :beyond]
 }
 
 test "a stake at the very head of the glacier measures the top band" {
-  expect worked([point(1, 1300, 9)], three_bands).bands[2].basis == :measured
+  expect worked([point(1, 1300, 9)], three_bands).coverage.bands[2].basis == :measured
 }
 
 test "stakes at one elevation count equally" {

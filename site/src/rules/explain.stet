@@ -62,7 +62,7 @@ fn water(working: Working, id: Int) -> Explanation? {
 
 fn ground(working: Working, id: Int) -> Explanation? {
   balance = try working.balance
-  reach = try balance.reach_of(id)
+  reach = try balance.coverage.reach_of(id)
   sharing = if reach.stakes.size > 1 { " ÷ {reach.stakes.size} stakes" } else { "" }
   Explanation {
     title: "Ground that {working.names([id])} covers",
@@ -73,11 +73,11 @@ fn ground(working: Working, id: Int) -> Explanation? {
 }
 
 fn band_loss(working: Working, band: Size) -> Explanation? {
-  balance = try working.balance
+  coverage = try working.coverage
   Explanation {
     title: "Loss at {format.band(working.survey.bands, band)}",
-    sum: balance.covers(band).map(cover => cover_term(working, cover)).join(" + "),
-    value: format.from_mm((try balance.bands.get(band)).loss_mm),
+    sum: coverage.covers(band).map(cover => cover_term(working, cover)).join(" + "),
+    value: format.from_mm((try coverage.bands.get(band)).loss_mm),
   }
 }
 
@@ -115,7 +115,7 @@ fn contribution(working: Working, band: Size) -> Explanation? {
   balance = try working.balance
   bands = working.survey.bands
   areas = try bands.weights()
-  (area, loss_mm) = (try areas.get(band), (try balance.bands.get(band)).loss_mm)
+  (area, loss_mm) = (try areas.get(band), (try balance.coverage.bands.get(band)).loss_mm)
   shown_mm = balance.contributions_mm[band]
   is_nudged = shown_mm != means.nearest(loss_mm * area, areas.sum())
   Explanation {

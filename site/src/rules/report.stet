@@ -54,8 +54,8 @@ fn write_bands(edit sheet: csv.Writer, working: Working) {
     sheet.write_row([
       format.band(bands, i),
       area?.text() else "",
-      working.balance?.bands[i].basis.label else "",
-      meters(working.balance?.bands[i].loss_mm),
+      working.coverage?.bands[i].basis.label else "",
+      meters(working.coverage?.bands[i].loss_mm),
       meters(working.balance?.contributions_mm[i]),
     ])
   }

@@ -49,7 +49,7 @@ fn sources(working: Working, figure: Figure) -> List<Figure>? {
     :water(stake) => [:lowering(stake), :density]
     :ground(stake) => bounds_of_ground(working, stake)
     :band_loss(band) =>
-      placed_waters((try working.balance).covers(band).flat_map(it => it.reach.stakes))
+      placed_waters((try working.coverage).covers(band).flat_map(it => it.reach.stakes))
     :total_area => List.filled_by(band_count, band => Figure.area(band))
     :share(_) => [:total_area]
     :contribution(band) if bands.areas.get(band) is some(some(area)) and area == 0 => [:share(band)]
@@ -89,7 +89,7 @@ fn ends_of_leg(working: Working, id: Int, index: Size) -> List<Figure>? {
 }
 
 fn bounds_of_ground(working: Working, id: Int) -> List<Figure>? {
-  reaches = (try working.balance).reaches
+  reaches = (try working.coverage).reaches
   at = try reaches.find_where(reach => reach.stakes.has(id))
   nearby = reaches[max(0, at - 1)..min(reaches.size, at + 2)].flat_map(reach => reach.stakes)
   nearby.map(stake => Figure.elevation(stake)) + [Figure.total_area]

@@ -42,8 +42,8 @@ test "a reading is behind a band just if changing it changes that band" {
   found = stake.readings[visit].found else return
   after = Working(changes.changed(before.survey, :set_found(stake.id, visit, found + 0.10)))
   for band in 0..8 {
-    has_moved = before.balance.map(it => it.bands[band].loss_mm)
-      != after.balance.map(it => it.bands[band].loss_mm)
+    has_moved = before.coverage.map(it => it.bands[band].loss_mm)
+      != after.coverage.map(it => it.bands[band].loss_mm)
     expect behind(before, :band_loss(band)).has(:found(stake.id, visit)) == has_moved
   }
 }

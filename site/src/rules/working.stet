@@ -1,5 +1,5 @@
 // A survey together with all that follows from it. The views read their figures from one of these.
-import ./balance { Balance }
+import ./balance { Balance, Coverage }
 import ./format
 import ./means
 import ./melt { Melt, Point, Season }
@@ -13,6 +13,7 @@ part proofs/working
 // Only `Working.new` can make one, so its figures always belong to its survey.
 pub type Working {
   pub readonly survey: Survey,
+  pub readonly coverage: Coverage?,
   pub readonly balance: Balance?,
   pub readonly ranking: List<Influence>,
   pub readonly all_on_mm: Int?,  // What the loss would be if no stake were switched off.
@@ -22,6 +23,7 @@ pub fn Working.new(survey: Survey) -> Working {
   claim result.survey == survey
 
   // The bands and the answer come from just the stakes that are on and aren't left out.
+  claim result.coverage == balance.coverage_of(melt.points_in_use(survey), survey.bands)
   claim result.balance == balance.balance_of(melt.points_in_use(survey), survey.bands)
   claim result.balance?.loss_mm == answer(survey)
   claim result.all_on_mm
@@ -68,6 +70,7 @@ pub fn Working.new(survey: Survey) -> Working {
 
   Working {
     survey,
+    coverage: balance.coverage_of(in_use, survey.bands),
     balance: balance.balance_of(in_use, survey.bands),
     ranking: ranking.ranked(influences),
     all_on_mm: balance.balance_of(usable, survey.bands)?.loss_mm,

@@ -101,11 +101,11 @@ view TotalCell(field: Str) {
 }
 
 view Cover(band: Size) {
-  balance = book.worked.balance else return
-  basis = balance.bands.get(band)?.basis else return
+  coverage = book.worked.coverage else return
+  basis = coverage.bands.get(band)?.basis else return
 
   <div class="cluster cover">
-    for id in balance.covers(band).flat_map(cover => cover.reach.stakes) {
+    for id in coverage.covers(band).flat_map(cover => cover.reach.stakes) {
       if book.survey.stake(id) is some(stake) { <Tag stake={stake}/> " " }
     }
     if basis != :measured {

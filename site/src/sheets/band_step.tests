@@ -106,3 +106,13 @@ test "when many areas are missing, the panel names the first few and the step na
   expect tab.texts(css("#bands .caution"))
     == ["There's no answer yet. {first}, 3000–3100 m and 3100–3200 m."]
 }
+
+test "each band keeps its cover and its loss while an area is missing" {
+  tab = open_tab("/")
+  (cover, losses) = (column(tab, "bands", 2), column(tab, "bands", 3))
+  enter(tab, "Area of 2900–3000 m", "")
+  expect column(tab, "bands", 2) == cover and column(tab, "bands", 3) == losses
+  expect tab.is_visible("Bands are drawn alike until each has its area")
+  tab.focus(css("#bands .figure", text: "1.530"))
+  expect tab.texts(css(".pole.lit")) == ["S5", "S7"]
+}
