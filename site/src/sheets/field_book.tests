@@ -96,3 +96,38 @@ test "a stake that lacks both an elevation and a reading is warned of both" {
   enter(tab, "Elevation of S6", "")
   expect tab.is_visible("S6 is left out: it has no elevation, and it has no reading on 24 Sep.")
 }
+
+test "a new length stays in sight when its reset is unmarked, and leaves its stake out" {
+  tab = open_tab("/")
+  if each(true, false) {
+    tab.click("Reset S2 on 17 Jul")
+  } else {
+    tab.click("More for S2")
+    tab.click("Was reset on 17 Jul")
+  }
+
+  expect shown_loss(tab) == "2.603"
+  expect tab.value("S2 on 17 Jul, after the reset") == "0.40"
+  expect tab.is_visible(
+    "S2 is left out: it has a new length on 17 Jul with no reset marked. "
+      + "Mark the reset, or clear the new length."
+  )
+  tab.click("Reset S2 on 17 Jul")
+  expect shown_loss(tab) == "2.610"
+
+  tab.click("Reset S2 on 17 Jul")
+  enter(tab, "S2 on 17 Jul, after the reset", "0")
+  expect shown_loss(tab) == "2.603" and tab.value("S2 on 17 Jul, after the reset") == "0.00"
+  enter(tab, "S2 on 17 Jul, after the reset", "")
+  expect shown_loss(tab) == "2.440"
+  expect tab.texts(css("#readings .caution")) == ["S6 is left out: it has no reading on 24 Sep."]
+}
+
+test "an unmarked new length on the last visit stays in sight, and counts for nothing" {
+  tab = open_tab("/")
+  tab.click("Reset S5 on 24 Sep")
+  enter(tab, "S5 on 24 Sep, after the reset", "0.30")
+  tab.click("Reset S5 on 24 Sep")
+  expect tab.value("S5 on 24 Sep, after the reset") == "0.30" and shown_loss(tab) == "2.610"
+  expect tab.texts(css("#readings .caution")) == ["S6 is left out: it has no reading on 24 Sep."]
+}
