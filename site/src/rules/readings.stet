@@ -52,6 +52,15 @@ pub fn legs_of(readings: [Reading]) -> List<Leg> fails Fault {
     every leg in result { leg.lowering_cm() >= 0 }
   }
 
+  // No leg runs across a new length. Any within the season is a marked reset's, and starts a leg.
+  claim if succeeds {
+    every leg in result {
+      every visit in leg.from..leg.to {
+        readings[visit].fresh is none or (visit == leg.from and readings[visit].is_reset)
+      }
+    }
+  }
+
   // A sound record is never turned down, and no other is accepted.
   claim succeeds == is_whole_season(readings)
   claim if succeeds { result.sum(leg => leg.lowering_cm()) == melted_cm(readings) }

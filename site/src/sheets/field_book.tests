@@ -1,5 +1,8 @@
-import test_tabs { css, open_tab }
+import json
+import test_tabs { css, open_blank_tab, open_tab }
 import ../helpers { column, enter, shown_loss }
+import ../rules/readings { Reading }
+import ../rules/sample
 
 with test_tabs
 
@@ -130,4 +133,19 @@ test "an unmarked new length on the last visit stays in sight, and counts for no
   tab.click("Reset S5 on 24 Sep")
   expect tab.value("S5 on 24 Sep, after the reset") == "0.30" and shown_loss(tab) == "2.610"
   expect tab.texts(css("#readings .caution")) == ["S6 is left out: it has no reading on 24 Sep."]
+}
+
+test "every length in a saved survey is shown" (readings: [Reading; 4]) {
+  var saved = sample.survey()
+  saved.stakes = [Stake { id: 1, name: "S1", elevation: 2500, readings }]
+  tab = open_blank_tab()
+  tab.store(:local, "survey", json.encode(saved))
+  tab.visit("/")
+  for visit, reading in readings {
+    name = "S1 on {format.visit(saved, visit)}"
+    if reading.found is some(length) { expect tab.value(name) == length.text() }
+    if reading.fresh is some(length) {
+      expect tab.value("{name}, after the reset") == length.text()
+    }
+  }
 }
