@@ -22,6 +22,9 @@ pub fn Reading.left(self) -> Length? {
   if @is_reset { @fresh } else { @found }
 }
 
+// The length in a fresh hole is kept when its mark is taken off, since that may be a slip.
+pub fn Reading.is_unmarked_reset(self) -> Bool { @fresh is not none and not @is_reset }
+
 // A stake's time in one hole, between the visits `from` and `to`.
 pub data Leg { from: Size, to: Size, start: Length, end: Length }
 
@@ -33,6 +36,7 @@ pub fn Leg.lowering_cm(self) -> Int {
 
 // Why a stake gives no lowering for the season.
 pub type Fault =
+  | unmarked_reset
   | no_start(visit: Size)
   | no_end(visit: Size)
   | got_shorter(earlier: Size, visit: Size)
@@ -64,6 +68,10 @@ pub fn legs_of(readings: [Reading]) -> List<Leg> fails Fault {
   // A sound record is never turned down, and no other is accepted.
   claim succeeds == is_whole_season(readings)
   claim if succeeds { result.sum(leg => leg.lowering_cm()) == melted_cm(readings) }
+
+  // This comes first, as it may be the cause of any other fault. The season has ended by the time
+  // of the last visit's new length.
+  if readings[..readings.size - 1].any(it => it.is_unmarked_reset()) { fail Fault.unmarked_reset }
 
   var legs = List<Leg>(), from: Size = 0
   for visit in 1..readings.size {
@@ -126,7 +134,11 @@ spec fn stays_in_hole(readings: [Reading], from: Int, to: Int) -> Bool {
 
 pub spec fn is_whole_season(readings: [Reading]) -> Bool {
   last = readings.size - 1
-  is_complete(readings, last) and never_gets_shorter(readings, 0, last)
+  is_complete(readings, last)
+    and never_gets_shorter(readings, 0, last)
+    and every visit, reading in readings {
+      visit == last or reading.fresh is none or reading.is_reset
+    }
 }
 
 // A whole season's lowering, reckoned without legs: how much longer the stake ended than it began,

@@ -32,6 +32,13 @@ test "a stake that gets shorter with no reset is refused, even if it ends longer
   expect lowerings([seen(0.40), seen(0.40)]) == [0]
 }
 
+test "a new length with no reset marked is refused, except on the last visit" {
+  unmarked = Reading { found: 1.00, fresh: 0 }
+  expect lowerings([unmarked, seen(2.50)]) fails Fault.unmarked_reset
+  expect lowerings([missed, unmarked, seen(0.50)]) fails Fault.unmarked_reset
+  expect lowerings([seen(0.40), unmarked]) == [60]
+}
+
 fn length(cm: Int) -> Length {
   Length.of(Meters.units(cm)) else panic("the stake is too long")
 }

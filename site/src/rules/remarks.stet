@@ -6,6 +6,8 @@ import ./working { Working }
 
 pub fn fault(survey: Survey, stake: Stake, found: Fault) -> Text {
   match found {
+    :unmarked_reset =>
+      "it has a new length on {format.list(unmarked_days(survey, stake))} with no reset marked"
     :no_start(visit) if stake.readings[visit].is_reset =>
       "it has no length after its reset on {format.visit(survey, visit)}"
     :no_end(visit) if stake.readings[visit].is_reset =>
@@ -16,12 +18,17 @@ pub fn fault(survey: Survey, stake: Stake, found: Fault) -> Text {
   }
 }
 
+table advice(found: Fault) -> Str {
+  :unmarked_reset            => " Mark the reset, or clear the new length."
+  :got_shorter(_, _)         => " Was it reset, or misread?"
+  :no_start(_) or :no_end(_) => ""
+}
+
 pub fn warning(working: Working, stake: Stake) -> Text? {
   bands = working.survey.bands
   if working.season(stake) is :unknown(found) {
     also = if stake.elevation is none { "it has no elevation, and " } else { "" }
-    advice = if found is :got_shorter(_, _) { " Was it reset, or misread?" } else { "" }
-    return "{stake.name} is left out: {also}{fault(working.survey, stake, found)}.{advice}"
+    return "{stake.name} is left out: {also}{fault(working.survey, stake, found)}.{advice(found)}"
   }
 
   elevation = stake.elevation else return "{stake.name} is left out: it has no elevation."
@@ -49,6 +56,15 @@ pub fn bridged_days(survey: Survey, stake: Stake) -> List<Text> {
   var days = List<Text>()
   for visit in 1..stake.readings.size - 1 {
     if stake.readings[visit].found is none { days.push(format.visit(survey, visit)) }
+  }
+
+  days
+}
+
+fn unmarked_days(survey: Survey, stake: Stake) -> List<Text> {
+  var days = List<Text>()
+  for visit in 0..stake.readings.size - 1 {
+    if stake.readings[visit].is_unmarked_reset() { days.push(format.visit(survey, visit)) }
   }
 
   days

@@ -40,3 +40,11 @@ test "a stake's remark has every doubt that the page shows" (
   expect remark.contains("Was leaning.") == is_leaning
   expect remark.contains(remarks.warning(Working(survey), stake) else "")
 }
+
+test "a remark names each day in the season that has an unmarked new length, and both ways out" {
+  var survey = sample.survey()
+  for visit in [0, 2, 3] { survey.stakes[5].readings[visit].fresh = 0.30 }
+  expect rows_of(survey)[11][6]
+    == "S6 is left out: it has a new length on 12 Jun and 20 Aug with no reset marked. "
+      + "Mark the reset, or clear the new length."
+}

@@ -65,6 +65,8 @@ fn sketched_readings(calls: [(Call, u8)]) -> List<Reading> {
       :read => Reading { found }
       :missed => Reading {}
       :reset => Reading { found, is_reset: true, fresh: 0.30 }
+      // Before the last visit this leaves the stake out, so it's kept rare there.
+      :reset_undone if visit < calls.size - 1 and extra_cm % 4 != 3 => Reading { found }
       :reset_undone => Reading { found, fresh: 0.30 }
     }
   })

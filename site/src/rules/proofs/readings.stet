@@ -12,7 +12,7 @@ pub proof fn visit_is_spare(readings: [Reading], at: Int) {
 
 pub proof fn gap_is_bridged(readings: [Reading], at: Int, gap: Reading) {
   require 0 < at < readings.size and is_whole_season(readings)
-  require gap.found is none and not gap.is_reset
+  require gap.found is none and gap.fresh is none and not gap.is_reset
 
   spec more = readings[..at] + [gap] + readings[at..]
   claim is_whole_season(more)
