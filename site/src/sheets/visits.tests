@@ -55,3 +55,33 @@ test "a visit that's given the wrong year can be told from the others" {
   tab.click("Close")
   expect column(tab, "lowering", 2)[0] == "Unknown: it has no reading on 20 Aug 2027"
 }
+
+test "removing a visit that holds lengths asks first, and is one step of Undo" {
+  tab = open_tab("/")
+  for button in ["Visits", "Remove visit 4"] { tab.click(button) }
+  expect tab.is_visible("Remove the visit on 24 Sep?")
+  expect tab.is_visible("6 lengths will go. S3 would be left out. S6 would no longer be left out.")
+  for button in ["Cancel", "Close"] { tab.click(button) }
+  expect shown_loss(tab) == "2.610" and tab.is_disabled("Undo")
+  for button in ["Visits", "Remove visit 4", "Remove the visit", "Close"] { tab.click(button) }
+  expect shown_loss(tab) == "2.056"
+  tab.click("Undo")
+  expect shown_loss(tab) == "2.610" and tab.is_disabled("Undo")
+}
+
+test "a visit with no lengths goes at once, but one length is enough to ask" {
+  tab = open_tab("/")
+  tab.click("Visits")
+  tab.type("Date of a new visit", "2026-08-01")
+  for button in ["Add visit", "Remove visit 3"] { tab.click(button) }
+  expect not tab.is_visible("Remove the visit") and tab.value("Date of visit 3") == "2026-08-20"
+
+  tab.type("Date of a new visit", "2026-08-01")
+  for button in ["Add visit", "Close"] { tab.click(button) }
+  enter(tab, "S5 on 1 Aug", "0.20")
+  expect shown_loss(tab) == "2.787"
+  for button in ["Visits", "Remove visit 3"] { tab.click(button) }
+  expect tab.is_visible("1 length will go. S5 would no longer be left out.")
+  for button in ["Remove the visit", "Close"] { tab.click(button) }
+  expect shown_loss(tab) == "2.610"
+}
