@@ -26,6 +26,9 @@ pub live can_redo = @history.can_redo()
 
 // Returns false if the edit was refused, after saying why.
 pub fn change(wanted: Change) -> ignorable Bool {
+  // This doesn't ask, so no control may use it to drop a visit's lengths.
+  proved require wanted is not :remove_visit(_)
+
   seen = copy @survey
   @saved.read_again()
 

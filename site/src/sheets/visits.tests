@@ -1,5 +1,9 @@
-import test_tabs { css, open_tab }
+import json
+import test_tabs { BrowserTab, css, open_blank_tab, open_tab }
 import ../helpers { column, enter, shown_loss }
+import ../rules/readings { Reading }
+import ../rules/sample
+import ../rules/survey { Stake }
 
 with test_tabs
 
@@ -84,4 +88,41 @@ test "a visit with no lengths goes at once, but one length is enough to ask" {
   expect tab.is_visible("1 length will go. S5 would no longer be left out.")
   for button in ["Remove the visit", "Close"] { tab.click(button) }
   expect shown_loss(tab) == "2.610"
+}
+
+// How many lengths the page shows, and whether it says that S1 is left out.
+fn seen(tab: BrowserTab) -> (Int, Bool) {
+  var lengths = 0
+  for day in ["12 Jun", "17 Jul", "20 Aug", "24 Sep"] {
+    for field in ["S1 on {day}", "S1 on {day}, after the reset"] {
+      if tab.count(field) == 1 and tab.value(field) != "" { lengths += 1 }
+    }
+  }
+
+  (lengths, tab.has_text(css("#readings"), "S1 is left out"))
+}
+
+test "a visit's removal does just what its question said, and takes no length unasked" (
+  odd_one: Reading,
+  places: (u8, u8),
+) {
+  var readings = List.filled(4, Reading { found: 1.00 })
+  readings[places.0 % 4] = odd_one
+  var saved = sample.survey()
+  saved.stakes = [Stake { id: 1, name: "S1", elevation: 2500, readings }]
+  tab = open_blank_tab()
+  tab.store(:local, "survey", json.encode(saved))
+  tab.visit("/")
+  (had, was_out) = seen(tab)
+  for button in ["Visits", "Remove visit {places.1 % 4 + 1}"] { tab.click(button) }
+  question = tab.texts(css("[role='alertdialog'] p")).join(" ")
+  if question != "" { tab.click("Remove the visit") }
+  tab.click("Close")
+
+  (has, is_out) = seen(tab)
+  expect (question != "") == (has < had)
+  if has == had { return }
+  expect question.starts_with("{had - has} length")
+  expect question.contains("S1 would be left out") == (is_out and not was_out)
+  expect question.contains("S1 would no longer be left out") == (was_out and not is_out)
 }
