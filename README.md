@@ -29,6 +29,7 @@ Each step is rounded to a millimeter, and starts from the figures that the last 
 - A stake with no elevation is left out, with a warning. Its lowering and water still show, but it isn't on the profile or in the ranking.
 - A missed visit is bridged if the stake stayed in its hole. A stake with no length at either end of the season, or on either side of a reset within it, is left out, and the page says why.
 - A stake that gets shorter with no reset is left out too, even by a centimeter, until the reading is corrected or cleared or the reset is marked. A midseason visit that holds a reset can't be removed.
+- Removing a visit that holds any length asks first. The question counts the lengths, new ones too, and names each stake that would start or stop being left out, whether it's on or off. If another tab changes the survey meanwhile, the visit stays.
 - A new length stays in sight when its reset is unmarked, and its stake is left out, with a warning, until the reset is marked or that length is cleared. On the last visit a new length counts for nothing, so there the stake stays in.
 - A reset that was never written down can't be noticed if the stake still reads longer at the next visit.
 - "Leaning" is a note of doubt. It corrects nothing.
@@ -59,6 +60,7 @@ The rules are in site/src/rules, which has no state or views. The proofs run fro
 | Estimated bands are marked | A band counts as measured just when a stake in use stands in it. An estimate is one-sided just when the stakes in use are all below it or all above. | The badges and the hatching. |
 | Stakes are ranked by their shift | Given every area, not all zero, each stake with an elevation and a whole season is ranked once, and no other is. Its shift is just what switching it off does to the answer. The largest is first, after any stake that the whole answer rests on. | The table and its bars, and which stakes are said to stand in. |
 | An edit changes only what it names | Each edit sets its own field, and leaves every other reading, reset, stake, visit and band alone. It's refused just for the reasons in effects.stet. No edit gives two stakes one name, puts the visits out of order, or takes a survey past its limits. | That a typed number is read as that number, and that each control sends the right edit, even if another tab changes the survey. |
+| A visit's lengths don't go unasked | The count is just the lengths on that visit, and the stakes named are just those that the edit would put out or bring in. No control can remove a visit as a plain edit. | That the page asks, in what words, and that it heeds the answer. |
 | A figure lights the readings behind it | Nothing. | On generated surveys, every kind of figure lights just the lengths that move it, and at least the density and areas that do. An elevation lights wherever its stake is weighed, and for the ground that a small move of it changes. |
 
 Where the proofs stop:

@@ -14,7 +14,7 @@ import ./sheets/stake_steps { LoweringStep, WaterStep }
 import ./spotlight
 
 // No control saves a survey except by an edit, by replacing it whole, or by Undo or Redo.
-claim never uses book.save except [book.change, book.replace_with]
+claim never uses book.save except [book.change, book.remove_visit, book.replace_with]
 claim never uses Storage.set except [book.save, book.step_back, book.step_forward]
 
 type Shortcut = undo | redo | unpin

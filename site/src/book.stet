@@ -4,9 +4,13 @@ import extra/undo
 import widgets/dialog
 import widgets/toasts
 import ./rules/changes { Change }
+import ./rules/format
+import ./rules/removal
 import ./rules/sample
 import ./rules/survey { Survey }
 import ./rules/working { Working }
+
+const overtaken = "That wasn't kept. Another tab has changed the survey, so look again."
 
 var history = undo.History<Survey>.new()
 
@@ -29,25 +33,48 @@ pub fn change(wanted: Change) -> ignorable Bool {
   // This doesn't ask, so no control may use it to drop a visit's lengths.
   proved require wanted is not :remove_visit(_)
 
+  save(edited(wanted) else return false)
+  true
+}
+
+pub action remove_visit(visit: Size) {
+  skip if running
+
+  next = edited(:remove_visit(visit)) else return
+  seen = copy @survey
+  cost = removal.removal_of(seen, visit)
+  if cost.lengths > 0 {
+    title = "Remove the visit on {format.visit(seen, visit)}?"
+    if not await dialog.confirm(title, cost.text(), "Remove the visit", is_destructive: true) {
+      return
+    }
+
+    // She agreed to what the question said, which another tab's edit may have made untrue.
+    @saved.read_again()
+    if @survey != seen {
+      toasts.show(overtaken, kind: :warning)
+      return
+    }
+  }
+
+  save(next)
+}
+
+// The survey as the edit would leave it. Returns none if it's refused, after saying why.
+fn edited(wanted: Change) -> Survey? {
   seen = copy @survey
   @saved.read_again()
 
   // An edit names its place by a number, which another tab may have given to something else.
   if not @survey.is_laid_out_like(seen) {
-    toasts.show(
-      "That wasn't kept. Another tab has changed the survey, so look again.",
-      kind: :warning,
-    )
-    return false
+    toasts.show(overtaken, kind: :warning)
+    return none
   }
 
-  edited = changes.changed(@survey, wanted) catch refusal {
+  changes.changed(@survey, wanted) catch refusal {
     toasts.show(refusal.message, kind: :warning)
-    return false
+    return none
   }
-
-  save(edited)
-  true
 }
 
 // Undo is forgotten at a reload, so this asks before it drops the surveyor's own work.

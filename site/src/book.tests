@@ -181,6 +181,22 @@ test "Undo brings back what another tab saved while Replace was asking" {
   expect shown_loss(tab) == "2.804"
 }
 
+test "a visit stays if another tab changes the survey while its removal is being asked about" {
+  tab = open_tab("/")
+  for button in ["Visits", "Remove visit 4"] { tab.click(button) }
+  change = if each(true, false) {
+    Change.add_visit(sample.day(7, 1))
+  } else {
+    Change.set_found(6, 3, 2.11)
+  }
+
+  theirs = json.encode(changes.changed(sample.survey(), change))
+  tab.store(:unsent, "survey", theirs, is_heard: each(true, false))
+  tab.click("Remove the visit")
+  expect tab.has_text(css(".toast"), "That wasn't kept. Another tab has changed the survey")
+  expect tab.stored(:unsent, "survey") == theirs
+}
+
 test "a blank survey can be filled in from nothing" {
   tab = open_tab("/")
   tab.click("Survey")

@@ -36,7 +36,9 @@ test "the last visit can be removed, but not one in midseason that holds a reset
   tab.click("Visits")
   tab.click("Remove visit 2")
   expect tab.has_text(css(".toast"), "A stake was reset on that visit.")
+  expect not tab.is_visible("Remove the visit")
   tab.click("Remove visit 4")
+  tab.click("Remove the visit")
   tab.click("Close")
   expect column(tab, "lowering", 3) == ["3.96", "3.39", "—", "2.73", "1.71", "1.32", "0.89"]
 }
@@ -48,7 +50,12 @@ test "a double click moves or removes just one visit" {
   tab.double_click("Move visit 1")
   expect tab.value("Date of visit 1") == "2026-06-10"
   tab.double_click("Remove visit 1")
+  tab.click("Remove the visit")
   expect tab.value("Date of visit 1") == "2026-07-17"
+  tab.type("Date of a new visit", "2026-06-10")
+  tab.click("Add visit")
+  tab.double_click("Remove visit 1")
+  expect tab.value("Date of visit 1") == "2026-07-17" and not tab.is_visible("Remove the visit")
 }
 
 test "a visit that's given the wrong year can be told from the others" {
@@ -102,19 +109,20 @@ fn seen(tab: BrowserTab) -> (Int, Bool) {
   (lengths, tab.has_text(css("#readings"), "S1 is left out"))
 }
 
-test "a visit's removal does just what its question said, and takes no length unasked" (
-  odd_one: Reading,
-  places: (u8, u8),
-) {
+test "a visit's removal does just what its question said, and takes no length unasked" {
+  // The odd reading goes with its visit, or else becomes the season's first or last.
+  (odd, removed) = each((0, 0), (1, 0), (1, 1), (2, 3), (3, 3))
   var readings = List.filled(4, Reading { found: 1.00 })
-  readings[places.0 % 4] = odd_one
+  if each(true, false) { readings[odd].found = 0.50 }
+  if each(true, false) { readings[odd].fresh = 0.30 }
+  readings[odd].is_reset = each(true, false)
   var saved = sample.survey()
   saved.stakes = [Stake { id: 1, name: "S1", elevation: 2500, readings }]
   tab = open_blank_tab()
   tab.store(:local, "survey", json.encode(saved))
   tab.visit("/")
   (had, was_out) = seen(tab)
-  for button in ["Visits", "Remove visit {places.1 % 4 + 1}"] { tab.click(button) }
+  for button in ["Visits", "Remove visit {removed + 1}"] { tab.click(button) }
   question = tab.texts(css("[role='alertdialog'] p")).join(" ")
   if question != "" { tab.click("Remove the visit") }
   tab.click("Close")
