@@ -81,3 +81,15 @@ test "when only elevations are lacking for an answer, the panel asks for them" {
   enter(tab, "Elevation of S7", "")
   expect tab.texts(css("#standing")) == ["Give the stakes their elevations."]
 }
+
+test "no hatching runs through a band's figure, whichever bands are estimated" {
+  tab = open_tab("/")
+  tab.resize(each(390, 1440), 900)
+  for id in [4, 1, 7, 2, 5] {
+    (figures, hatches) =
+      (tab.bounding_boxes(css(".bar text")), tab.bounding_boxes(css(".bar rect:not(.water)")))
+    expect not figures.is_empty() and not hatches.is_empty()
+    expect figures.all(figure => hatches.all(hatch => not hatch.overlaps(figure)))
+    tab.click("Use S{id}")
+  }
+}
