@@ -5,7 +5,8 @@ import ../rules/format
 import ../spotlight { TouchableShape }
 import ./scene
 
-const top = 440.0
+const caption_y = 431.0
+const top = 457.0
 const deepest = 84.0
 
 pub view LossBars() {
@@ -14,8 +15,8 @@ pub view LossBars() {
   per_mm = deepest / F64(max(1, balance.coverage.bands.map(band => band.loss_mm).max() else 1))
   mean_y = top + F64(balance.loss_mm) * per_mm
 
-  <text class="caption" x={scene.left} y={top - 8.0}>"Loss in each band, m w.e."</text>
-  <text class="caption" x={scene.right} y={top - 8.0} text-anchor="end">
+  <text class="caption" x={scene.left} y={caption_y}>"Loss in each band, m w.e."</text>
+  <text class="caption" x={scene.right} y={caption_y} text-anchor="end">
     "Hatched bands are estimated"
   </text>
   for i, band in balance.coverage.bands key i {
@@ -26,8 +27,9 @@ pub view LossBars() {
       if band.basis != :measured {
         <rect fill="url(#hatch)" x={span.x} y={top} width={span.width} height={depth}/>
       }
+      // The figure stands above its bar, where neither the hatching nor the mean can cross it.
       if span.width >= 29.0 {
-        <text class.tight={span.width < 44.0} x={span.middle()} y={top} dy="1.1em">
+        <text class.tight={span.width < 44.0} x={span.middle()} y={top - 6.0}>
           {format.from_mm(band.loss_mm)}
         </text>
       }

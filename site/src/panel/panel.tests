@@ -55,7 +55,7 @@ test "a stake stands at its elevation, and the mean's line hangs at the answer" 
   tab = open_tab("/")
   foot = ".pole[aria-label='S4 on the profile'] circle"
   expect pixels(tab, foot, "cx") == "273.5" and pixels(tab, foot, "cy") == "200.5"
-  expect tab.attribute(css(".mean"), "style")?.contains("487.76") == true
+  expect tab.attribute(css(".mean"), "style")?.contains("504.76") == true
   expect tab.texts(css(".pole.unknown")) == ["S6"]
   expect [4, 5, 6, 7].map(band => tab.count(css(".bar[data-band='{band}'] rect"))) == [1, 2, 1, 2]
 }

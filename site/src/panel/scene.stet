@@ -3,7 +3,7 @@
 import ../rules/survey { Bands, Stake }
 
 pub const width = 680.0
-pub const height = 530.0
+pub const height = 547.0
 pub const left = 16.0
 pub const right = 616.0
 pub const head_y = 52.0
