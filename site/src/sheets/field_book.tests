@@ -1,8 +1,9 @@
 import json
-import test_tabs { css, open_blank_tab, open_tab }
+import test_tabs { css, open_blank_tab, open_tab, wait }
 import ../helpers { column, enter, shown_loss }
 import ../rules/readings { Reading }
 import ../rules/sample
+import ../rules/changes
 
 with test_tabs
 
@@ -147,5 +148,23 @@ test "every length in a saved survey is shown" (readings: [Reading; 4]) {
     if reading.fresh is some(length) {
       expect tab.value("{name}, after the reset") == length.text()
     }
+  }
+}
+
+test "the readings say that they scroll just when some are out of sight" {
+  var saved = sample.survey()
+  for day in 1..=each(0, 1, 4) {
+    saved = changes.changed(saved, :add_visit(sample.day(8, day)))
+  }
+
+  tab = open_blank_tab()
+  tab.store(:local, "survey", json.encode(saved))
+  tab.visit("/")
+  tab.set_reduced_motion(each(true, false))
+  for width in [1440, 390, 2560, 1024] {
+    tab.resize(width, 900)
+    wait(100ms)
+    expect tab.is_visible("Scroll sideways to see all {saved.visits.size} visits")
+      == tab.overflows_horizontally(css("#readings .ledger"))
   }
 }
