@@ -6,7 +6,7 @@ It's written in Stet, whose pages are experimental. It has only been tried in Ch
 
     stet run --watch                  # serves the page
     stet prove --thorough             # proves the claims
-    stet test --thorough --scripts    # runs the tests, some of them in Chromium
+    stet test --thorough --scripts    # runs the tests, those of the page in Chromium
     stet release                      # writes the site to site/dist
 
 ## Using it
@@ -40,6 +40,7 @@ Each step is rounded to a millimeter, and starts from the figures that the last 
 - If the survey in the browser can't be read, the page warns and shows the example. The next edit moves it to "survey.unread" in the browser's storage, and it isn't offered as a download.
 - A date that's typed under Visits is dropped at Close, unless Move or Add visit was pressed.
 - An edit is refused if another tab has changed the visits, stakes or bands, and this one didn't show that yet.
+- When the readings are too wide for the window, a line above them says that they scroll.
 - Visits show their year if the season isn't all in one.
 - With no stake in use, or no area, there's no answer. While any area is missing there's none either, nor any other figure that needs the total area, and the page names the bands that need one. Each band's own loss still shows.
 - Width in the profile is area, and not distance, though the bands are drawn alike while an area is missing. The ice's thickness is only for looks.

@@ -7,6 +7,7 @@ import ../rules/format
 import ../rules/remarks
 import ../rules/survey { Stake }
 import ../spotlight
+import ./scroll_frame { ScrollFrame }
 import ./sheet { NumberField, Sheet, Switch }
 import ./visits { VisitsButton }
 
@@ -28,13 +29,15 @@ pub view FieldBook() {
         <Icon name={icons.plus}/>"Add a stake"
       </button>
     </header>
-    <Sheet
-      label="Exposed lengths"
-      lines={sheet.stake_lines(book.survey.stakes)}
-      columns={@columns}
-      empty="Add a stake to begin."
-      cell={Cell}
-    />
+    <ScrollFrame hint="Scroll sideways to see all {book.survey.visits.size} visits">
+      <Sheet
+        label="Exposed lengths"
+        lines={sheet.stake_lines(book.survey.stakes)}
+        columns={@columns}
+        empty="Add a stake to begin."
+        cell={Cell}
+      />
+    </ScrollFrame>
     <div role="status">
       for stake in book.survey.stakes {
         warning = remarks.warning(book.worked, stake) else continue

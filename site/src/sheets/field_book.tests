@@ -1,5 +1,5 @@
 import json
-import test_tabs { css, open_blank_tab, open_tab, wait }
+import test_tabs { becomes_true, css, open_blank_tab, open_tab, wait }
 import ../helpers { column, enter, shown_loss }
 import ../rules/readings { Reading }
 import ../rules/sample
@@ -108,6 +108,7 @@ test "a new length stays in sight when its reset is unmarked, and leaves its sta
   } else {
     tab.click("More for S2")
     tab.click("Was reset on 17 Jul")
+    tab.press("escape")
   }
 
   expect shown_loss(tab) == "2.603"
@@ -136,7 +137,11 @@ test "an unmarked new length on the last visit stays in sight, and counts for no
   expect tab.texts(css("#readings .caution")) == ["S6 is left out: it has no reading on 24 Sep."]
 }
 
-test "every length in a saved survey is shown" (readings: [Reading; 4]) {
+test "every length in a saved survey is shown" {
+  var kind = Reading { is_reset: each(true, false) }
+  if each(true, false) { kind.found = 1.25 }
+  if each(true, false) { kind.fresh = 0 }
+  readings = List.filled(4, kind)
   var saved = sample.survey()
   saved.stakes = [Stake { id: 1, name: "S1", elevation: 2500, readings }]
   tab = open_blank_tab()
@@ -160,11 +165,18 @@ test "the readings say that they scroll just when some are out of sight" {
   tab = open_blank_tab()
   tab.store(:local, "survey", json.encode(saved))
   tab.visit("/")
-  tab.set_reduced_motion(each(true, false))
   for width in [1440, 390, 2560, 1024] {
     tab.resize(width, 900)
     wait(100ms)
     expect tab.is_visible("Scroll sideways to see all {saved.visits.size} visits")
       == tab.overflows_horizontally(css("#readings .ledger"))
   }
+}
+
+test "the readings' edge is shaded until they've been scrolled to their end" {
+  tab = open_tab("/")
+  tab.resize(390, 900)
+  expect becomes_true(1s, () => tab.count(css(".has-more")) == 1)
+  tab.scroll_by(css("#readings .ledger"), 1000.0, 0.0)
+  expect becomes_true(1s, () => tab.count(css(".has-more")) == 0)
 }
