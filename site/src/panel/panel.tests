@@ -1,5 +1,8 @@
-import test_tabs { BrowserTab, css, open_tab }
+import json
+import test_tabs { BrowserTab, css, open_blank_tab, open_tab, wait }
 import ../helpers { enter }
+import ../rules/sample
+import ../rules/survey { Stake }
 
 with test_tabs
 
@@ -91,5 +94,32 @@ test "no hatching runs through a band's figure, whichever bands are estimated" {
     expect not figures.is_empty() and not hatches.is_empty()
     expect figures.all(figure => hatches.all(hatch => not hatch.overlaps(figure)))
     tab.click("Use S{id}")
+  }
+}
+
+fn open_icefall(width: Int) -> BrowserTab {
+  var crowded = sample.survey()
+  crowded.stakes = List.filled_by(22, i => {
+    Stake { ..crowded.stakes[2], id: i + 1, name: "Icefall {i + 1}", elevation: 2410 + 37 * i }
+  })
+
+  tab = open_blank_tab()
+  tab.store(:local, "survey", json.encode(crowded))
+  tab.resize(width, 900)
+  tab.visit("/")
+  wait(100ms)
+  tab
+}
+
+test "22 tags keep clear of the ice, the elevations and each other" {
+  tab = open_icefall(each(1440, 1024, 390))
+  tags = tab.bounding_boxes(css(".pole rect"))
+  labels = tab.bounding_boxes(css("svg .caption"))
+  feet = tab.bounding_boxes(css("[aria-label='Profile of the glacier'] circle"))
+  expect tags.size == 22 and feet.size == 22
+  for tag in tags {
+    expect labels.all(label => not label.overlaps(tag))
+    expect feet.all(foot => foot.x > tag.x + tag.width or foot.y > tag.y + tag.height)
+    expect tags.count(other => other.overlaps(tag)) == 1
   }
 }
