@@ -43,7 +43,7 @@ Each step is rounded to a millimeter, and starts from the figures that the last 
 - When the readings are too wide for the window, a line above them says that they scroll.
 - Visits show their year if the season isn't all in one.
 - With no stake in use, or no area, there's no answer. While any area is missing there's none either, nor any other figure that needs the total area, and the page names the bands that need one. Each band's own loss still shows.
-- Width in the profile is area, and not distance, though the bands are drawn alike while an area is missing. The ice's thickness is only for looks.
+- Width in the profile is area, and not distance, though the bands are drawn alike while an area is missing. The ice's thickness is only for looks. A stake's tag goes in the nearest free sky, clear of the ice and the elevations, so in a crowd its pole may slant, and the picture may shrink to make room.
 
 ## The rules, and how each is checked
 

@@ -56,7 +56,7 @@ test "one stake covers the whole glacier, and with none there's no answer" {
 // S4 has 2.146 of the 5 km² below it, and is 360 m up the glacier's 800.
 test "a stake stands at its elevation, and the mean's line hangs at the answer" {
   tab = open_tab("/")
-  foot = ".pole[aria-label='S4 on the profile'] circle"
+  foot = ".shaft[data-stake='4'] circle"
   expect pixels(tab, foot, "cx") == "273.5" and pixels(tab, foot, "cy") == "200.5"
   expect tab.attribute(css(".mean"), "style")?.contains("504.76") == true
   expect tab.texts(css(".pole.unknown")) == ["S6"]
@@ -115,11 +115,20 @@ test "22 tags keep clear of the ice, the elevations and each other" {
   tab = open_icefall(each(1440, 1024, 390))
   tags = tab.bounding_boxes(css(".pole rect"))
   labels = tab.bounding_boxes(css("svg .caption"))
-  feet = tab.bounding_boxes(css("[aria-label='Profile of the glacier'] circle"))
+  feet = tab.bounding_boxes(css(".shaft circle"))
   expect tags.size == 22 and feet.size == 22
   for tag in tags {
     expect labels.all(label => not label.overlaps(tag))
     expect feet.all(foot => foot.x > tag.x + tag.width or foot.y > tag.y + tag.height)
     expect tags.count(other => other.overlaps(tag)) == 1
+  }
+}
+
+test "in a crowd, a press on a tag switches its own stake" {
+  set_time_limit(3m)
+  tab = open_icefall(1440)
+  for id in 12..=22 {
+    tab.click("Icefall {id} on the profile")
+    expect not tab.is_checked("Use Icefall {id}")
   }
 }

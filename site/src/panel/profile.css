@@ -14,25 +14,25 @@ polyline { fill: none; stroke-linejoin: round; stroke-linecap: round; }
 .ribbon text { transition: translate var(--glide); }
 .ribbon text, .pole text { fill: var(--night); font-size: 13px; font-weight: 700; text-anchor: middle; }
 
-.pole { cursor: pointer; outline: none; filter: drop-shadow(0 0 5px var(--tint)); }
-.pole * { transition: fill 0.3s, stroke 0.3s; }
-.pole line { stroke: var(--tint); stroke-width: 2; }
-.pole .grip { stroke: transparent; stroke-width: 30; stroke-linecap: butt; }
-.pole circle { fill: white; }
-.pole rect { fill: var(--tint); stroke: var(--tint); stroke-width: 1.5; }
+.stake { cursor: pointer; outline: none; filter: drop-shadow(0 0 5px var(--tint)); }
+.stake * { transition: fill 0.3s, stroke 0.3s; }
+.stake line { stroke: var(--tint); stroke-width: 2; }
+.stake .grip { stroke: transparent; stroke-width: 30; stroke-linecap: butt; }
+.stake circle { fill: white; }
+.stake rect { fill: var(--tint); stroke: var(--tint); stroke-width: 1.5; }
+.stake text { font-size: calc(13px * var(--lettering)); }
 
-.pole.unknown, .pole[aria-checked="false"] { filter: none; }
-.pole[aria-checked="false"] { --tint: #7f93ad; }
-.pole[aria-checked="false"] text { text-decoration: line-through; }
-.pole:is(.unknown, [aria-checked="false"]) :is(rect, circle) { fill: var(--night); }
-.pole:is(.unknown, [aria-checked="false"]) text { fill: var(--tint); }
-.pole.unknown :is(rect, line) { stroke-dasharray: 3 3; }
-.pole.lit, .ribbon.lit { --tint: var(--lamp); }
+.stake:is(.unknown, .off) { filter: none; }
+.stake.off { --tint: #7f93ad; }
+.stake.off text { text-decoration: line-through; }
+.stake:is(.unknown, .off) :is(rect, circle) { fill: var(--night); }
+.stake:is(.unknown, .off) text { fill: var(--tint); }
+.stake.unknown :is(rect, line) { stroke-dasharray: 3 3; }
+.stake.lit, .ribbon.lit { --tint: var(--lamp); }
 .pole:is(:hover, :focus-visible) rect { stroke: white; stroke-width: 3; }
 
 /* The drawing shrinks with the panel, so its lettering has to grow to stay readable. */
 @container (max-width: 30rem) {
   svg { --lettering: 1.45; }
   .ribbon text { font-size: 17px; }
-  .pole :is(rect, text) { scale: 1.45; transform-box: fill-box; transform-origin: center; }
 }

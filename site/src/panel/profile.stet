@@ -1,4 +1,5 @@
 // The glacier from the side, with its stakes and the ground that each one covers.
+import browser
 import ../book
 import ../rules/survey { Stake }
 import ../spotlight { TouchableShape }
@@ -24,15 +25,27 @@ live patches = {
 }
 
 pub view Profile() {
-  <svg viewBox="0 0 {scene.width} {scene.height}" role="group" aria-label="Profile of the glacier">
+  var lettering = 1.0
+  live poles = scene.poles(@bands, book.worked.stakes_uphill(), @lettering)
+  live top = scene.top(@poles)
+
+  // The style sheet enlarges the lettering in a narrow panel, and the tags need room for that.
+  fn watch(picture: Element) {
+    ResizeObserver(_ => {
+      @lettering = window.get_computed_style(picture).get_property_value("--lettering").to_float()
+        else panic("profile.css sets it")
+    }).observe(picture)
+  }
+
+  <svg viewBox="0 {@top} {scene.width} {scene.height - @top}" on.mount={watch(element)} role="group" aria-label="Profile of the glacier">
     <Backdrop/>
     <Ice/>
     <Ribbon/>
     <LossBars/>
     if @bands.total_area() is none { <Unmeasured/> }
-    for pole in scene.poles(@bands, book.worked.stakes_uphill()) key pole.stake.id {
-      <StakePole pole={pole}/>
-    }
+    // The tags come last, so that no pole crosses one or takes its clicks.
+    for pole in @poles key pole.stake.id { <StakePole pole={pole}/> }
+    for pole in @poles key pole.stake.id { <StakeTag pole={pole}/> }
   </svg>
 }
 
@@ -137,33 +150,45 @@ view Unmeasured() {
 }
 
 view StakePole(pole: Pole) {
-  fn switch() {
-    book.change(:switch_stake(pole.stake.id, not pole.stake.is_on))
-  }
+  <StakeShape stake={pole.stake} class="shaft" aria-hidden="true" data-stake={pole.stake.id}>
+    <line class="grip" x1={pole.x} y1={pole.y} x2={pole.tag.x} y2={pole.tag.y}/>
+    <line x1={pole.x} y1={pole.y} x2={pole.tag.x} y2={pole.tag.y}/>
+    <circle cx={pole.x} cy={pole.y} r="3.5"/>
+  </StakeShape>
+}
 
-  stake = pole.stake
-  tag_x = pole.x - if stake.is_leaning { 15.0 } else { 0.0 }
-  tag_y = pole.y - pole.length
-  tag_width = scene.tag_width(stake)
+view StakeTag(pole: Pole) {
+  Pole { stake, tag, .. } = pole
 
-  <g
-    class="pole tint-{stake.tint()}"
-    class.unknown={book.worked.melt(stake.id) is none}
-    class.lit={spotlight.lit.has(:lowering(stake.id))}
+  <StakeShape
+    stake={stake}
+    class="pole"
     role="switch"
     tabindex="0"
     aria-checked={stake.is_on}
     aria-label="{stake.name} on the profile"
+    on.keydown.enter={switch(stake)}
+    on.keydown.space.prevent={switch(stake)}
+  >
+    <rect x={tag.x - tag.width / 2.0} y={tag.y - tag.height / 2.0} width={tag.width} height={tag.height} rx={tag.height / 2.0}/>
+    <text x={tag.x} y={tag.y} dy="0.35em">{stake.name}</text>
+  </StakeShape>
+}
+
+// A stake's pole and its tag take one color, and answer the pointer alike.
+view StakeShape(stake: Stake, children: view(), ...g) {
+  <g
+    class="stake tint-{stake.tint()}"
+    class.off={not stake.is_on}
+    class.unknown={book.worked.melt(stake.id) is none}
+    class.lit={spotlight.lit.has(:lowering(stake.id))}
     on.pointerenter={spotlight.touch(:water(stake.id))}
     on.pointerleave={spotlight.leave(:water(stake.id))}
-    on.click={switch()}
-    on.keydown.enter={switch()}
-    on.keydown.space.prevent={switch()}
+    on.click={switch(stake)}
+    ...
   >
-    <line class="grip" x1={pole.x} y1={pole.y} x2={tag_x} y2={tag_y}/>
-    <line x1={pole.x} y1={pole.y} x2={tag_x} y2={tag_y}/>
-    <circle cx={pole.x} cy={pole.y} r="3.5"/>
-    <rect x={tag_x - tag_width / 2.0} y={tag_y - 11.0} width={tag_width} height="22" rx="11"/>
-    <text x={tag_x} y={tag_y + 4.5}>{stake.name}</text>
+    children()
   </g>
 }
+
+fn switch(stake: Stake) { book.change(:switch_stake(stake.id, not stake.is_on)) }

@@ -72,33 +72,90 @@ pub fn ticks(bands: Bands) -> List<Int> {
   List.filled_by(bands.areas.size / stride + 1, i => bands.low(i * stride))
 }
 
-pub data Pole { stake: Stake, x: F64, y: F64, length: F64 }
+// A tag is placed by its middle, and a pole by its foot.
+pub data Tag { x: F64, y: F64, width: F64, height: F64 }
+pub data Pole { stake: Stake, x: F64, y: F64, tag: Tag }
 
-const tag_size = 28.0
-const shortest_pole = 38.0
-
-// Stakes that stand close together get poles of different lengths, to keep their tags apart. When
-// the sky is full, a tag hangs below the surface.
-pub fn poles(bands: Bands, stakes: [(Stake, Int)]) -> List<Pole> {
-  var placed = List<Pole>()
-  for (stake, elevation) in stakes {
-    (x, y) = (x_at(bands, elevation), y_at(bands, elevation))
-    var length = shortest_pole
-    while placed.any(pole => pole.is_tag_near(stake, x, y - length)) {
-      length += if length > 0.0 { tag_size } else { -tag_size }
-      if y - length < tag_size / 2.0 { length = -tag_size }
-    }
-
-    placed.push(Pole { stake, x, y, length })
-  }
-
-  // Long poles are drawn first, so that they don't cover a shorter one's tag or take its clicks.
-  placed.sorted_by(pole => -pole.length.abs())
-}
+const tag_height = 22.0
+const tag_gap = 4.0
+const ice_gap = 6.0
+const pole_length = 38.0
 
 pub fn tag_width(stake: Stake) -> F64 { 16.0 + 8.0 * F64(stake.name.char_count()) }
 
-fn Pole.is_tag_near(self, other: Stake, x: F64, y: F64) -> Bool {
-  room = (tag_width(@stake) + tag_width(other)) / 2.0
-  (@x - x).abs() < room and (@y - @length - y).abs() < tag_size
+// Each tag goes in the sky, as near above its stake as there's room. The highest stakes have the
+// least sky, so they choose first. `lettering` is how much the tags are enlarged.
+pub fn poles(bands: Bands, uphill: [(Stake, Int)], lettering: F64) -> List<Pole> {
+  var placed = List<Pole>()
+  for (stake, elevation) in reverse uphill {
+    (x, y) = (x_at(bands, elevation), y_at(bands, elevation))
+    wanted = Tag {
+      x: x - if stake.is_leaning { 15.0 } else { 0.0 },
+      y: y - pole_length * lettering,
+      width: tag_width(stake) * lettering,
+      height: tag_height * lettering,
+    }
+
+    placed.push(Pole { stake, x, y, tag: nearest_room(wanted, bands, placed.map(it => it.tag)) })
+  }
+
+  placed.reversed()
+}
+
+// The picture grows upward when its sky is full.
+pub fn top(poles: [Pole]) -> F64 {
+  var highest = 0.0
+  for pole in poles { highest = min(highest, pole.tag.y - pole.tag.height / 2.0) }
+
+  highest
+}
+
+// A tag that has to move goes in a row, so that a crowd packs closely.
+fn nearest_room(wanted: Tag, bands: Bands, taken: [Tag]) -> Tag {
+  if rooms_beside(wanted, bands, taken).has(wanted) { return wanted }
+  row_height = wanted.height + tag_gap
+  var y = ((wanted.y / row_height).floor() + 0.5) * row_height
+  var best: Tag? = none
+  loop {
+    straight_up = Tag { ..wanted, y }
+    if best is some(found) and found.strain(wanted) <= straight_up.strain(wanted) { return found }
+    for room in rooms_beside(straight_up, bands, taken) {
+      if best is some(found) and found.strain(wanted) <= room.strain(wanted) { continue }
+      best = room
+    }
+
+    y -= row_height
+  }
+}
+
+// To go sideways is worse than to go up, since the stake could seem to lean. To go past the top is
+// worst, since the picture shrinks.
+fn Tag.strain(self, wanted: Tag) -> F64 {
+  (@y - wanted.y).abs() + 2.0 * (@x - wanted.x).abs() + 10.0 * max(0.0, -@y)
+}
+
+// The free places that a tag could slide to, at its own height.
+fn rooms_beside(tag: Tag, bands: Bands, taken: [Tag]) -> List<Tag> {
+  least = tag.width / 2.0
+  most = sky_ends(bands, tag.y + tag.height / 2.0 + ice_gap) - ice_gap - tag.width / 2.0
+  if most < least { return [] }
+  level = taken.filter(it => (it.y - tag.y).abs() < tag.height + tag_gap / 2.0)
+  var places: List<F64> = [tag.x]
+  for other in level {
+    apart = (other.width + tag.width) / 2.0 + tag_gap
+    places += [other.x - apart, other.x + apart]
+  }
+
+  places
+    .map(x => Tag { ..tag, x: x.clamp(least, most) })
+    .filter(
+      room => level.all(it => (it.x - room.x).abs() > (it.width + room.width + tag_gap) / 2.0)
+    )
+}
+
+// Where the sky meets the ice at this height, or above the glacier, the elevations' labels.
+fn sky_ends(bands: Bands, y: F64) -> F64 {
+  whole = bands.head() - bands.foot
+  rise = F64(whole) * (y - foot_y) / (head_y - foot_y)
+  x_at(bands, bands.foot + rise.floor().to_int_clamped(0, whole))
 }

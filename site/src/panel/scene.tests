@@ -1,4 +1,6 @@
+import ../rules/sample
 import ../rules/survey { Area, Thousandths }
+import ../rules/working { Working }
 
 const bands = Bands { foot: 1000, height: 100, areas: [1, 0, 3] }
 
@@ -8,9 +10,10 @@ test "width follows area, and height follows elevation" {
   expect [1000, 1100, 1300].map(it => y_at(bands, it)) == [322.0, 232.0, 52.0]
 }
 
-test "the tags of stakes in one place stay apart and in the picture, with the longest pole first" {
+test "the tags of stakes in one place stack up, and go sideways when they reach the top" {
   crowd = List.filled_by(4, id => (Stake { id, name: "S", elevation: 1260, readings: [] }, 1260))
-  expect poles(bands, crowd).map(pole => pole.y - pole.length) == [22.0, 144.0, 50.0, 116.0]
+  expect poles(bands, crowd, 1.0).map(it => (it.tag.x - it.x, it.tag.y))
+    == [(28.0, 39.0), (-28.0, 39.0), (0.0, 13.0), (0.0, 50.0)]
 }
 
 test "the bands are drawn alike while an area is missing" {
@@ -29,14 +32,26 @@ test "however the stakes and bands lie, each tag is in the sky and clear of the 
     (Stake { id: 1, name, elevation, readings: [], is_leaning }, elevation)
   })
 
-  tags = poles(uneven, crowd).map(it => (it.x, it.y - it.length, tag_width(it.stake)))
-  expect tags.size == crowd.size
-  for (x, y, wide) in tags {
-    expect 0.0 <= x - wide / 2.0 and x + wide / 2.0 <= right
+  placed = poles(uneven, crowd, each(1.0, 1.45))
+  expect placed.map(it => it.stake) == crowd.map(it => it.0)
+  for tag in placed.map(it => it.tag) {
+    (end, bottom) = (tag.x + tag.width / 2.0, tag.y + tag.height / 2.0)
+    expect tag.width / 2.0 <= tag.x and end <= right and top(placed) <= tag.y - tag.height / 2.0
     for elevation in 1000..=1180 by 5 {
-      expect x_at(uneven, elevation) > x + wide / 2.0 or y_at(uneven, elevation) > y + 11.0
+      expect x_at(uneven, elevation) > end or y_at(uneven, elevation) > bottom
     }
 
-    expect tags.count(it => (it.0 - x).abs() < (it.2 + wide) / 2.0 and (it.1 - y).abs() < 22.0) == 1
+    expect placed.count(it => overlap(it.tag, tag)) == 1
   }
+}
+
+fn overlap(one: Tag, other: Tag) -> Bool {
+  (one.x - other.x).abs() < (one.width + other.width) / 2.0 and (one.y - other.y).abs() < one.height
+}
+
+test "the example's tags stand straight above their stakes, apart from the one that leans" {
+  working = Working(sample.survey())
+  placed = poles(working.survey.bands, working.stakes_uphill(), each(1.0, 1.45))
+  expect placed.map(it => (it.tag.x - it.x).round()) == [0.0, 0.0, 0.0, -15.0, 0.0, 0.0, 0.0]
+  expect top(placed) == 0.0
 }
