@@ -37,7 +37,12 @@ pub view Profile() {
     }).observe(picture)
   }
 
-  <svg viewBox="0 {@top} {scene.width} {scene.height - @top}" on.mount={watch(element)} role="group" aria-label="Profile of the glacier">
+  <svg
+    viewBox="0 {@top} {scene.width} {scene.height - @top}"
+    on.mount={watch(element)}
+    role="group"
+    aria-label="Profile of the glacier"
+  >
     <Backdrop/>
     <Ice/>
     <Ribbon/>
@@ -150,7 +155,13 @@ view Unmeasured() {
 }
 
 view StakePole(pole: Pole) {
-  <StakeShape stake={pole.stake} class="shaft" aria-hidden="true" data-stake={pole.stake.id}>
+  <StakeShape
+    stake={pole.stake}
+    class="shaft"
+    role="presentation"
+    data-stake={pole.stake.id}
+    on.click={switch(pole.stake)}
+  >
     <line class="grip" x1={pole.x} y1={pole.y} x2={pole.tag.x} y2={pole.tag.y}/>
     <line x1={pole.x} y1={pole.y} x2={pole.tag.x} y2={pole.tag.y}/>
     <circle cx={pole.x} cy={pole.y} r="3.5"/>
@@ -167,15 +178,22 @@ view StakeTag(pole: Pole) {
     tabindex="0"
     aria-checked={stake.is_on}
     aria-label="{stake.name} on the profile"
+    on.click={switch(stake)}
     on.keydown.enter={switch(stake)}
     on.keydown.space.prevent={switch(stake)}
   >
-    <rect x={tag.x - tag.width / 2.0} y={tag.y - tag.height / 2.0} width={tag.width} height={tag.height} rx={tag.height / 2.0}/>
+    <rect
+      x={tag.x - tag.width / 2.0}
+      y={tag.y - tag.height / 2.0}
+      width={tag.width}
+      height={tag.height}
+      rx={tag.height / 2.0}
+    />
     <text x={tag.x} y={tag.y} dy="0.35em">{stake.name}</text>
   </StakeShape>
 }
 
-// A stake's pole and its tag take one color, and answer the pointer alike.
+// A stake's pole and its tag take one color, and light together.
 view StakeShape(stake: Stake, children: view(), ...g) {
   <g
     class="stake tint-{stake.tint()}"
@@ -184,7 +202,6 @@ view StakeShape(stake: Stake, children: view(), ...g) {
     class.lit={spotlight.lit.has(:lowering(stake.id))}
     on.pointerenter={spotlight.touch(:water(stake.id))}
     on.pointerleave={spotlight.leave(:water(stake.id))}
-    on.click={switch(stake)}
     ...
   >
     children()
