@@ -25,10 +25,10 @@ It's written in Stet, whose pages are experimental. It has only been tried in Ch
 
 Each step is rounded to a millimeter, and starts from the figures that the last one shows. These are the other rules and limits:
 
-- A new stake's elevation, a new band's area and a blank survey's areas are missing until they're given, and so is one that's cleared. A typed 0 is a real number. What's missing stays so in Undo, the browser and a file, and is blank in the CSV. An earlier build can't open a survey that lacks one, and those that it saved count as given.
+- A new stake's elevation, a new band's area and a blank survey's areas are missing until they're given, and so is one that's cleared. A typed 0 is a real number. What's missing stays so in Undo, the browser and a file, and is blank in the CSV. The elevations and areas that an earlier build saved count as given, zeros too, and that build can't open a survey that lacks one.
 - A stake with no elevation is left out, with a warning. Its lowering and water still show, but it isn't on the profile or in the ranking.
 - A missed visit is bridged if the stake stayed in its hole. A stake with no length at either end of the season, or on either side of a reset within it, is left out, and the page says why.
-- A stake that gets shorter with no reset is left out too, even by a centimeter, until the reading is corrected or cleared or the reset is marked. A midseason visit that holds a reset can't be removed.
+- A stake that gets shorter with no reset is left out too, even by a centimeter, until the reading is corrected or cleared or the reset is marked. A midseason visit that holds a marked reset can't be removed.
 - Removing a visit that holds any length asks first. The question counts the lengths, new ones too, and names each stake that would start or stop being left out, whether it's on or off. If another tab changes the survey meanwhile, the visit stays.
 - A new length stays in sight when its reset is unmarked, and its stake is left out, with a warning, until the reset is marked or that length is cleared. On the last visit a new length counts for nothing, so there the stake stays in.
 - A reset that was never written down can't be noticed if the stake still reads longer at the next visit.
@@ -51,7 +51,7 @@ The rules are in site/src/rules, which has no state or views. The proofs run fro
 
 | Rule | Proved | Only tested |
 |-|-|-|
-| A reset never looks like new ice | The lowering is the sum over holes that run from the first visit to the last. No hole spans a marked reset or a new length, and none has a negative lowering. To add or remove a midseason visit never changes the lowering of a stake that has one. | That the sum is the true melt, and that every length is shown, on generated seasons. |
+| A reset never looks like new ice | The lowering is the sum over holes that run from the first visit to the last. No hole spans a marked reset or a new length, and none has a negative lowering. To add or remove a midseason visit never changes the lowering of a stake that has one. | That the sum is the true melt, on generated seasons. That every length is shown. |
 | Lowering becomes water | A stake's water is its lowering times the density, to the nearest millimeter. | The volume in m³. |
 | A missing reading is never zero | Every length that's subtracted was written down. A stake has a whole season just when no length that it needs is missing, it never gets shorter in a hole, and each new length before the last visit has its reset marked. The mean takes each such stake that's on and has an elevation, once, with its own water, and no other. A blank length is stored as missing, and so are a new visit's or stake's. | That a missing length stays so in a file, and shows as a blank. The reason given for leaving a stake out. |
 | Only a given elevation or area counts | No edit brings an elevation or an area that wasn't typed, and a blank survey has none. A blank field is stored as missing. A stake with no elevation isn't in the mean or the ranking. While an area is missing, there's no total area, answer, contribution or ranking. | That they stay missing in Undo, the browser, a file and the CSV. The warnings, the bands that are named, and that the shares and the volume go. |
