@@ -132,3 +132,19 @@ test "in a crowd, a press on a tag switches its own stake" {
     expect not tab.is_checked("Use Icefall {id}")
   }
 }
+
+test "a press on the profile lands, even as it sends an entry that moves what was pressed" {
+  (field, text) = each(("Area of 2600–2700 m", "7.000"), ("Elevation of S2", "2700"))
+  tab = open_tab("/")
+  tab.type(field, text)
+  if each(true, false) {
+    tab.click("S2 on the profile")
+    expect not tab.is_checked("Use S2")
+  } else {
+    tab.click(css(".bar[data-band='1']"))
+    expect tab.is_visible("Unpin")
+  }
+
+  expect not tab.is_focused(field) and tab.value(field) == text
+  expect tab.texts(css("#loss")) != ["2.610"]
+}
