@@ -10,6 +10,7 @@ import ./sheets/band_step { BandStep }
 import ./sheets/field_book { FieldBook }
 import ./sheets/findings { Findings }
 import ./sheets/ranking_step { RankingStep }
+import ./sheets/sheet { leave_field }
 import ./sheets/stake_steps { LoweringStep, WaterStep }
 import ./spotlight
 
@@ -37,10 +38,6 @@ fn run(shortcut: Shortcut) {
 task keep_last_entry {
   window.on_beforeunload(_ => leave_field())
   window.on_pagehide(_ => leave_field())
-}
-
-fn leave_field() {
-  if document.active_element?.as<HTMLInputElement>() is some(field) { field.blur() }
 }
 
 view Page() {

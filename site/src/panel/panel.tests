@@ -142,7 +142,8 @@ test "a press on the profile lands, even as it sends an entry that moves what wa
     expect not tab.is_checked("Use S2")
   } else {
     tab.click(css(".bar[data-band='1']"))
-    expect tab.is_visible("Unpin")
+    tab.hover(css("h1"))  // Another bar may now be under the pointer, and a touch outranks a pin.
+    expect tab.count(css(".pinned")) == 1 and tab.count(css(".bar.lit[data-band='1']")) == 1
   }
 
   expect not tab.is_focused(field) and tab.value(field) == text

@@ -2,6 +2,7 @@
 import browser
 import ../book
 import ../rules/survey { Stake }
+import ../sheets/sheet
 import ../spotlight { TouchableShape }
 import ./loss_bars { LossBars }
 import ./scene { Pole, Span }
@@ -45,12 +46,19 @@ pub view Profile() {
   >
     <Backdrop/>
     <Ice/>
-    <Ribbon/>
-    <LossBars/>
-    if @bands.total_area() is none { <Unmeasured/> }
-    // The tags come last, so that no pole crosses one or takes its clicks.
-    for pole in @poles key pole.stake.id { <StakePole pole={pole}/> }
-    for pole in @poles key pole.stake.id { <StakeTag pole={pole}/> }
+    // An entry can move the shape that's being pressed, so its field is left only after the click.
+    <g
+      role="presentation"
+      on.mousedown={if sheet.focused_field() is not none { event.prevent_default() }}
+      on.click={sheet.leave_field()}
+    >
+      <Ribbon/>
+      <LossBars/>
+      if @bands.total_area() is none { <Unmeasured/> }
+      // The tags come last, so that no pole crosses one or takes its clicks.
+      for pole in @poles key pole.stake.id { <StakePole pole={pole}/> }
+      for pole in @poles key pole.stake.id { <StakeTag pole={pole}/> }
+    </g>
   </svg>
 }
 

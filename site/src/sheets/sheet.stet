@@ -1,4 +1,5 @@
 // The parts that all of the page's tables share.
+import browser
 import fields
 import extra/data_table { Column, Query }
 import widgets/toasts
@@ -70,4 +71,10 @@ pub view NumberField(field: Field, text: Text, ...input) {
   }
 
   <input inputmode="decimal" autocomplete="off" value={text} on.change={enter(value)} .../>
+}
+
+pub fn focused_field() -> HTMLInputElement? { document.active_element?.as<HTMLInputElement>() }
+
+pub fn leave_field() {
+  if focused_field() is some(field) { field.blur() }
 }
