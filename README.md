@@ -13,18 +13,26 @@ It's written in Stet, whose pages are experimental. It has only been tried in Ch
 
 - **Edit** any length, elevation, area or the density. Leave a missed reading blank. Where a stake was reset, press the drill beside that reading and give its new length.
 - **Touch** an underlined figure to see its sum and light the readings behind it. A press pins it, and Escape lets it go.
-- **Switch a stake off**, in a table or on the profile. Its neighbors stretch over its ground, and the answer shifts. Step 4 ranks the stakes by that shift.
+- **Choose a method** in step 3, "Nearest stake" or "Fitted line". The other's answer is given beside the answer. Under either, step 3 gives the line's gradient, and plots loss against elevation.
+- **Switch a stake off**, in a table, on the profile or on the plot. Its neighbors stretch over its ground, or the line swings, and the answer shifts. Step 4 ranks the stakes by that shift, and gives each one's misfit.
 - **Visits** and **Bands** change the survey's shape. **Survey** starts a blank one, saves it to a file, or downloads the working as CSV. Edits are kept in the browser, even after a crash, and can be undone until a reload. What's been typed in a field counts at Enter, or as the field or the page is left.
 
 ## The method
 
 1. A stake's lowering is its last exposed length less its first in each hole, added over the holes.
 2. Its water equivalent is the lowering times the density, over 1000 kg/m³. The surface is taken to be bare ice, so snow and firn aren't allowed for.
-3. Each stake covers the elevations halfway to its neighbors, and the end stakes cover the rest, with no gradient carried past them. A band's area is taken as even over its height. The glacier's loss is the bands' mean, weighted by area.
-4. A stake's shift is the answer without it less the answer with it, while the other switches stay as they are.
+3. The glacier's loss is the bands' mean, weighted by area. A band's loss comes by one of two methods:
+   - **Nearest stake.** Each stake covers the elevations halfway to its neighbors, and the end stakes cover the rest, with no gradient carried past them. A band's area is taken as even over its height.
+   - **Fitted line.** It's the least-squares line of water against elevation, through the stakes in use, each counted once and alike. A band's loss is its value at the band's middle. Bare ice can't gain, so a value below zero is "held at zero".
+4. A stake's shift is the answer without it less the answer with it, while the other switches stay as they are. Its misfit is its water less the value at its elevation of the line through the other stakes in use, held at zero likewise.
 
 Each step is rounded to a millimeter, and starts from the figures that the last one shows. These are the other rules and limits:
 
+- The choice of method is part of the survey, so it's kept in the browser and a file, and is one step of Undo. The example, a blank survey and whatever an earlier build saved use the nearest stake.
+- The line isn't rounded, but a figure that's read from it is, with halves away from zero. The mark "held at zero" and the warning that loss rises with height go by that figure, so neither comes for less than half a millimeter.
+- A line needs stakes that span at least 100 m. With less there's no gradient and no answer by the line. If it's chosen, the nearest stake is used instead, the page says why, and the choice stays. Each answer behind a shift falls back by itself, so a shift may compare a line with the nearest stake.
+- While the line gives the bands' losses, no stake has ground of its own. The page then warns if loss rises with height, and for each end at which the bands run farther past the end stake than the stakes span.
+- A stake has no misfit if the others in use can't make a line. A misfit never leaves a stake out. It needs no area, so the CSV has it even while there's no ranking.
 - A new stake's elevation, a new band's area and a blank survey's areas are missing until they're given, and so is one that's cleared. A typed 0 is a real number. What's missing stays so in Undo, the browser and a file, and is blank in the CSV. The elevations and areas that an earlier build saved count as given, zeros too, and that build can't open a survey that lacks one.
 - A stake with no elevation is left out, with a warning. Its lowering and water still show, but it isn't on the profile or in the ranking.
 - A missed visit is bridged if the stake stayed in its hole. A stake with no length at either end of the season, or on either side of a reset within it, is left out, and the page says why.
@@ -33,8 +41,9 @@ Each step is rounded to a millimeter, and starts from the figures that the last 
 - A new length stays in sight when its reset is unmarked, and its stake is left out, with a warning, until the reset is marked or that length is cleared. On the last visit a new length counts for nothing, so there the stake stays in.
 - A reset that was never written down can't be noticed if the stake still reads longer at the next visit.
 - "Leaning" is a note of doubt. It corrects nothing.
-- Stakes at one elevation share their ground equally, and a meter that's just halfway between two elevations goes to the upper. A stake on the edge between two bands stands in the upper. One outside the bands gets a warning, and still counts wherever it's nearest.
-- A figure lights just the lengths that can move it, apart from rounding, and from a length in mid-hole, which can only get its stake left out. So a stake with no area to cover doesn't light for the answer, and a shift lights only the stakes whose ground changes.
+- Stakes at one elevation share their ground equally, and a meter that's just halfway between two elevations goes to the upper. A stake on the edge between two bands stands in the upper. One outside the bands gets a warning, and still counts wherever it's nearest, and in the line.
+- A figure from a line lights every stake that the line was fitted to, even if it's held at zero or its band has no area. A misfit or a shift also lights its own stake.
+- Any other figure lights just the lengths that can move it, apart from rounding, and from a length in mid-hole, which can only get its stake left out. So a stake with no area to cover doesn't light for the answer, and a shift lights only the stakes whose ground changes.
 - A stake's name has 1 to 10 characters, with no space at either end, and no two are the same, though they may look alike, as "S1" and "s1" do, or be invisible. A file that breaks this is refused. But the page's first version took any names from a file, so a survey in its format still opens, and a name that's bad or taken is cut short and numbered with no notice, as in "Icefal~3".
 - A file or an edit is refused if it would bring more than 100 stakes, 200 visits or 300 bands. With all three at once, the page takes seconds to open and to follow an edit.
 - If the survey in the browser can't be read, the page warns and shows the example. The next edit moves it to "survey.unread" in the browser's storage, and it isn't offered as a download.
