@@ -1,0 +1,71 @@
+// The least-squares line of the stakes' water against their elevation.
+import ./least_squares
+import ./melt { Point }
+
+// Over less height than this, a small error in one stake would swing the line wildly.
+pub const least_span = 100
+
+// The line is kept as exact fractions, so that only what's read from it is rounded. At the
+// elevation x, it's (intercept + slope × x) ÷ divisor. The largest survey's don't fit an Int.
+pub type Line {
+  pub readonly points: List<Point>,
+  pub readonly lowest: Int,
+  pub readonly highest: Int,
+  pub readonly intercept: i128,
+  pub readonly slope: i128,
+  pub readonly divisor: i128,
+}
+  claim @intercept == least_squares.intercept(@points)
+  claim @slope == least_squares.slope(@points)
+  claim @divisor == least_squares.divisor(@points)
+
+pub fn line_through(points: [Point]) -> Line? {
+  claim (result is not none) == least_squares.makes_line(points)
+  claim if result is some(line) {
+    line.points == points
+      and (every point in points { line.lowest <= point.elevation <= line.highest })
+      and (any point in points { point.elevation == line.lowest })
+      and any point in points { point.elevation == line.highest }
+  }
+
+  elevations = points.map(point => point.elevation)
+  (lowest, highest) = (try elevations.min(), try elevations.max())
+  if highest - lowest < least_span { return none }
+
+  count = i128(points.size)
+  x = i128(points.sum(it => it.elevation))
+  y = i128(points.sum(it => it.water_mm))
+  xx = i128(points.sum(it => it.elevation * it.elevation))
+  xy = i128(points.sum(it => it.elevation * it.water_mm))
+  Line {
+    points,
+    lowest,
+    highest,
+    intercept: y * xx - x * xy,
+    slope: count * xy - x * y,
+    divisor: count * xx - x * x,
+  }
+}
+
+// The value halfway between two elevations, which may be on a half meter. It may be below zero.
+pub fn Line.value_mm(self, low: Int, high: Int) -> Int {
+  claim result == least_squares.value_mm(@points, low, high)
+
+  rounded(2 * @intercept + @slope * (low + high), 2 * @divisor)
+}
+
+// The change in loss for each 100 m uphill.
+pub fn Line.gradient_mm(self) -> Int {
+  claim result == least_squares.gradient_mm(@points)
+
+  rounded(100 * @slope, @divisor)
+}
+
+pub fn Line.span(self) -> Int { @highest - @lowest }
+
+fn rounded(amount: i128, divisor: i128) -> Int {
+  require divisor > 0
+  claim result == least_squares.rounded(amount, divisor)
+
+  Int(amount.div_round(divisor, :half_up) else panic("the divisor is positive"))
+}
