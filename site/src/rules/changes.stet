@@ -5,7 +5,7 @@ import ./effects
 import ./ground { Elevation }
 import ./readings { Length, Reading }
 import ./survey {
-  Area, BandHeight, Bands, Density, Stake, StakeName, Survey, are_in_order,
+  Area, BandHeight, Bands, Density, Method, Stake, StakeName, Survey, are_in_order,
   earlier_visits_come_first, most_bands, most_stakes, most_visits, stakes_differ,
 }
 
@@ -17,6 +17,7 @@ pub type End = foot | head
 pub type Change =
   | name_glacier(Text)
   | set_density(Density)
+  | choose_method(Method)
   | add_stake
   | remove_stake(id: Int)
   | name_stake(id: Int, name: Text)
@@ -56,6 +57,7 @@ data Draft {
   visits: List<Date>,
   stakes: List<Stake>,
   bands: Bands,
+  chosen_method: Method,
 }
 
 pub fn changed(survey: Survey, change: Change) -> Survey fails Refusal {
@@ -73,6 +75,10 @@ pub fn changed(survey: Survey, change: Change) -> Survey fails Refusal {
     result.glacier == if change is :name_glacier(to) { unicode.trim(to) } else { survey.glacier }
   }
 
+  claim if succeeds {
+    result.chosen_method == if change is :choose_method(to) { to } else { survey.chosen_method }
+  }
+
   // No edit makes up a number that nobody measured.
   claim if succeeds {
     every stake in result.stakes {
@@ -87,8 +93,8 @@ pub fn changed(survey: Survey, change: Change) -> Survey fails Refusal {
   // A survey that's made here is never too large to be opened from its file.
   claim if succeeds and survey.fits_page() { result.fits_page() }
 
-  Survey { glacier, density, visits, stakes, bands } = copy survey
-  var draft = Draft { glacier, density, visits, stakes, bands }
+  Survey { glacier, density, visits, stakes, bands, chosen_method } = copy survey
+  var draft = Draft { glacier, density, visits, stakes, bands, chosen_method }
   proof stakes_differ(survey.stakes)
   draft.apply(change)
   draft.finish()
@@ -103,17 +109,19 @@ fn Draft.finish(take self) -> Survey {
   proved require @stakes.all_distinct(stake => stake.name)
   claim result.stakes == old @stakes and result.visits == old @visits and result.bands == old @bands
   claim result.glacier == old @glacier and result.density == old @density
+  claim result.chosen_method == old @chosen_method
 
-  Draft { glacier, density, visits, stakes, bands } = take self
+  Draft { glacier, density, visits, stakes, bands, chosen_method } = take self
 
   // allow(slow-guard): A survey is small, and this is the one check of it for each edit.
-  Survey { glacier, density, visits, stakes, bands }
+  Survey { glacier, density, visits, stakes, bands, chosen_method }
 }
 
 fn Draft.apply(edit self, change: Change) {
   match change {
     :name_glacier(name) => @glacier = unicode.trim(name)
     :set_density(density) => @density = density
+    :choose_method(method) => @chosen_method = method
     :add_stake => @add_stake()
     :remove_stake(id) => @stakes.retain(stake => stake.id != id)
     :name_stake(id, name) => @name_stake(id, name)

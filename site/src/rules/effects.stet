@@ -14,7 +14,7 @@ const unread = Reading { found: none, is_reset: false, fresh: none }
 pub spec fn is_allowed(change: Change, survey: Survey) -> Bool {
   Survey { visits, stakes, bands, .. } = survey
   match change {
-    :name_glacier(_) | :set_density(_) | :remove_stake(_) => true
+    :name_glacier(_) | :set_density(_) | :choose_method(_) | :remove_stake(_) => true
     :add_stake => stakes.size < 100
     :name_stake(id, typed) => has_stake(survey, id)
       and 1 <= unicode.trim(typed).char_count() <= 10

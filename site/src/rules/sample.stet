@@ -33,6 +33,7 @@ pub fn survey() -> Survey {
 // A survey with nothing measured yet, for a summer that ends today.
 pub fn blank(today: Date?) -> Survey {
   claim result.stakes.is_empty() and every area in result.bands.areas { area is none }
+  claim result.chosen_method == :nearest
 
   last = today else day(9, 24)
   Survey {

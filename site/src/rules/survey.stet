@@ -63,12 +63,21 @@ pub proof fn bands_fill_the_glacier(bands: Bands, band: Size) {
   claim if bands.total_area() is some(total) { total == method.whole_area(bands) }
 }
 
+// How the stakes' losses are carried to the bands.
+pub table Method | label: Str {
+  nearest        | "Nearest stake"
+  line           | "Fitted line"
+}
+
+pub Method is Json
+
 pub data Survey {
   glacier: Text,
   density: Density,
   visits: List<Date>,
   stakes: List<Stake>,
   bands: Bands,
+  chosen_method: Method = :nearest,
 }
   where visits.size >= 2
     and are_in_order(visits)

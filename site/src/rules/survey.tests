@@ -28,3 +28,11 @@ test "a file can't bring what an edit would refuse" {
   )
   expect json.try_decode<Survey>(json.encode(sample.survey()).replace(good, bad)) is none
 }
+
+test "a survey that was saved before there was a choice uses the nearest stake" {
+  with_line = json.encode(changes.changed(sample.survey(), :choose_method(:line)))
+  expect json.decode<Survey>(with_line).chosen_method == :line
+  expect json.decode<Survey>(with_line.replace(`,"chosen_method":"line"`, "")) == sample.survey()
+  expect sample.survey().chosen_method == :nearest
+  expect json.try_decode<Survey>(with_line.replace(`"line"`, `"spline"`)) is none
+}
