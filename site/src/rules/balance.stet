@@ -1,9 +1,10 @@
 // From the stakes' losses to the whole glacier's, band by band.
+import ./fit { Line }
 import ./ground
 import ./means
 import ./melt { Point }
 import ./method
-import ./survey { Bands }
+import ./survey { Bands, Method }
 
 part proofs/balance
 
@@ -18,10 +19,12 @@ pub table Basis | label: Str {
   beyond        | "estimated, one side"
 }
 
-// `meters` says how much of the band's height lies in each reach.
-pub data BandLoss { meters: List<Int>, basis: Basis, loss_mm: Int }
+// `meters` says how much of the band's height lies in each reach. A band is held at zero where a
+// line would have it gain.
+pub data BandLoss { meters: List<Int>, basis: Basis, loss_mm: Int, is_held: Bool }
 
-// Which stakes cover each band, and what it lost. None of this needs the areas.
+// Which stakes cover each band, and what it lost. None of this needs the areas. A line gives no
+// stake any ground, so then there are no reaches.
 pub type Coverage { pub readonly reaches: List<Reach>, pub readonly bands: List<BandLoss> }
 
 pub type Balance {
@@ -33,11 +36,31 @@ pub type Balance {
   claim @contributions_mm.size == @coverage.bands.size and @contributions_mm.sum() == @loss_mm
 
 // A glacier that's been given no area at all has nothing to cover.
-pub fn coverage_of(points: [Point], bands: Bands) -> Coverage? {
+pub fn coverage_of(points: [Point], bands: Bands, chosen: Method) -> Coverage? {
   claim (result is none) == (points.is_empty() or method.has_zero_area(bands))
-  claim if result is some(coverage) { is_coverage(coverage, points, bands) }
+  claim if result is some(coverage) { is_coverage(coverage, points, bands, chosen) }
 
   if points.is_empty() or bands.total_area() == 0 { return none }
+  if fit.line_in_use(points, chosen) is some(line) { return read_from(line, bands) }
+  from_nearest(points, bands)
+}
+
+fn read_from(line: Line, bands: Bands) -> Coverage {
+  claim is_from_line(result, line.points, bands)
+
+  losses = List.filled_by(bands.areas.size, i => {
+    value_mm = line.value_mm(bands.low(i), bands.high(i))
+    basis = basis_of(line.points, bands, i)
+    BandLoss { meters: [], basis, loss_mm: max(0, value_mm), is_held: value_mm < 0 }
+  })
+
+  Coverage { reaches: [], bands: losses }
+}
+
+fn from_nearest(points: [Point], bands: Bands) -> Coverage {
+  proved require not points.is_empty()
+  claim is_from_nearest(result, points, bands)
+
   levels = levels_of(points)
   borders = ground.borders(levels, bands.foot, bands.head())
   reaches =
@@ -46,18 +69,18 @@ pub fn coverage_of(points: [Point], bands: Bands) -> Coverage? {
     band_loss(reaches, borders, bands.low(i), bands.high(i), basis_of(points, bands, i))
   })
 
-  prove every i, band in losses { band.loss_mm == method.band_mm(points, bands, i) } by {
+  prove every i, band in losses { band.loss_mm == method.nearest_mm(points, bands, i) } by {
     walk_matches(points, reaches, bands.low(i), bands.high(i))
   }
 
   Coverage { reaches, bands: losses }
 }
 
-pub fn balance_of(points: [Point], bands: Bands) -> Balance? {
+pub fn balance_of(points: [Point], bands: Bands, chosen: Method) -> Balance? {
   // One stake is enough for an answer. With none there's no answer, rather than a loss of zero.
   claim (result is none) == (points.is_empty() or not method.has_areas(bands))
-  claim if result is some(balance) { is_coverage(balance.coverage, points, bands) }
-  claim result?.loss_mm == method.glacier_mm(points, bands)
+  claim if result is some(balance) { is_coverage(balance.coverage, points, bands, chosen) }
+  claim result?.loss_mm == method.glacier_mm(points, bands, chosen)
 
   // No band is made to absorb the rounding: each gives its loss times its share, to within 1 mm.
   spec whole = method.whole_area(bands)
@@ -69,18 +92,39 @@ pub fn balance_of(points: [Point], bands: Bands) -> Balance? {
   }
 
   areas = try bands.weights()
-  coverage = try coverage_of(points, bands)
-  volumes = List.filled_by(areas.size, i => coverage.bands[i].loss_mm * areas[i])
-  prove volumes == range_list(0, bands.areas.size).map(band => method.volume(points, bands, band))
+  coverage = try coverage_of(points, bands, chosen)
+
+  // A steep line that's carried far enough gives more than an Int holds.
+  volumes = List.filled_by(areas.size, i => i128(coverage.bands[i].loss_mm) * areas[i])
+  prove every band, volume in volumes { volume == method.volume(points, bands, band, chosen) }
   contributions_mm = means.divide_each(volumes, areas.sum())
   loss_mm = means.nearest(volumes.sum(), areas.sum())
   proof only_one_is_nearest(contributions_mm.sum(), loss_mm, volumes.sum(), areas.sum())
   Balance { coverage, areas, contributions_mm, loss_mm }
 }
 
+pub spec fn is_coverage(coverage: Coverage, points: [Point], bands: Bands, chosen: Method) -> Bool {
+  if method.is_by_line(points, chosen) {
+    is_from_line(coverage, points, bands)
+  } else {
+    is_from_nearest(coverage, points, bands)
+  }
+}
+
+// No stake has ground. Each band has the line's value at its middle, unless that would be a gain.
+spec fn is_from_line(coverage: Coverage, points: [Point], bands: Bands) -> Bool {
+  coverage.reaches.is_empty()
+    and coverage.bands.size == bands.areas.size
+    and every i, band in coverage.bands {
+      is_basis(band.basis, points, bands, i)
+        and band.is_held == (method.line_mm(points, bands, i) < 0)
+        and band.loss_mm == if band.is_held { 0 } else { method.line_mm(points, bands, i) }
+    }
+}
+
 // Each meter of ground belongs to just the stakes that are nearest, and takes their loss. So each
 // band's loss is just what a walk up it would give.
-pub spec fn is_coverage(coverage: Coverage, points: [Point], bands: Bands) -> Bool {
+spec fn is_from_nearest(coverage: Coverage, points: [Point], bands: Bands) -> Bool {
   is_covered(coverage.reaches, bands)
     and (every reach in coverage.reaches { is_of_nearest(reach, points) })
     and coverage.bands.size == bands.areas.size
@@ -89,7 +133,8 @@ pub spec fn is_coverage(coverage: Coverage, points: [Point], bands: Bands) -> Bo
         and band.meters
           == coverage.reaches.map(reach => meters_within(reach, bands.low(i), bands.high(i)))
         and is_basis(band.basis, points, bands, i)
-        and band.loss_mm == method.band_mm(points, bands, i)
+        and band.loss_mm == method.nearest_mm(points, bands, i)
+        and not band.is_held
     }
 }
 
@@ -174,7 +219,7 @@ fn band_loss(reaches: [Reach], borders: [Int], low: Int, high: Int, basis: Basis
   weighted = List.filled_by(reaches.size, i => meters[i] * reaches[i].water_mm)
   prove weighted == reaches.map(reach => meters_within(reach, low, high) * reach.water_mm)
   loss_mm = means.nearest(weighted.sum(), high - low)
-  BandLoss { meters, basis, loss_mm }
+  BandLoss { meters, basis, loss_mm, is_held: false }
 }
 
 fn basis_of(points: [Point], bands: Bands, band: Size) -> Basis {

@@ -6,7 +6,7 @@ const three_bands = Bands { foot: 1000, height: 100, areas: [1, 2, 1] }
 fn point(id: Int, elevation: Int, water_mm: Int) -> Point { Point { id, elevation, water_mm } }
 
 fn worked(points: [Point], bands: Bands) -> Balance {
-  balance_of(points, bands) else panic("there should be an answer")
+  balance_of(points, bands, :nearest) else panic("there should be an answer")
 }
 
 test "the sample's balance is the one that was worked out by hand" {
@@ -38,9 +38,11 @@ test "stakes at one elevation count equally" {
 }
 
 test "there's no answer without a stake, without any area, or while one is missing" {
-  expect balance_of([], three_bands) is none
-  expect balance_of([point(1, 1100, 9)], Bands { ..three_bands, areas: [0] }) is none
-  expect balance_of([point(1, 1100, 9)], Bands { ..three_bands, areas: [1, 2, none] }) is none
+  chosen = each(Method.nearest, Method.line)
+  expect balance_of([], three_bands, chosen) is none
+  expect balance_of([point(1, 1100, 9)], Bands { ..three_bands, areas: [0] }, chosen) is none
+  expect balance_of([point(1, 1100, 9)], Bands { ..three_bands, areas: [1, 2, none] }, chosen)
+    is none
 }
 
 // Walks up the glacier a meter at a time, asking which stakes are nearest. A tie goes uphill.
@@ -63,7 +65,7 @@ test "the loss matches a slow walk, and lies among the stakes' own" (
 ) {
   points = List.filled_by(stakes.size, i => point(i, stakes[i].0, stakes[i].1))
   bands = Bands { foot: 20, height: 40, areas: areas.map(units => Area(Thousandths.units(units))) }
-  balance = balance_of(points, bands) else return
+  balance = balance_of(points, bands, :nearest) else return
 
   // A reach, a band and the mean are each rounded by up to half a millimeter.
   expect (F64(balance.loss_mm) - walked_loss(points, bands)).abs() <= 1.5
@@ -79,7 +81,41 @@ test "a stake's weight is the part of the walk that it gives" (
   bands = Bands { foot: 20, height: 40, areas: areas.map(units => Area(Thousandths.units(units))) }
   for id in 0..6 {
     points = List.filled_by(6, i => point(i, elevations[i], Int(i == id)))
-    balance = balance_of(points, bands) else return
+    balance = balance_of(points, bands, :nearest) else return
     expect (balance.weight_of(id, bands) - walked_loss(points, bands)).abs() < 1e-9
   }
+}
+
+fn by_line(points: [Point], bands: Bands) -> Balance {
+  balance_of(points, bands, :line) else panic("there should be an answer")
+}
+
+test "by the line, each band has the value at its middle, and keeps its mark" {
+  season = sample.survey()
+  balance = by_line(melt.points_in_use(season), season.bands)
+  expect balance.coverage.bands.map(band => band.loss_mm)
+    == [4588, 4004, 3419, 2834, 2250, 1665, 1080, 496]
+  expect balance.coverage.bands[4..].map(band => band.basis)
+    == [:measured, :between, :measured, :beyond]
+  expect balance.loss_mm == 2564 and balance.coverage.reaches.is_empty()
+}
+
+test "a band is held at zero just where the line's figure is below it" {
+  bands = by_line([point(1, 1050, 700), point(2, 1150, 0)], three_bands).coverage.bands
+  expect bands.map(it => (it.loss_mm, it.is_held)) == [(700, false), (0, false), (0, true)]
+
+  // These lines are a quarter and a half of a millimeter below zero in the top band.
+  expect [400, 200].map(span => {
+    by_line([point(1, 1150 - span, 1), point(2, 1150, 0)], three_bands).coverage.bands[2].is_held
+  }) == [false, true]
+}
+
+test "stakes that span less than 100 m give what the nearest stake does" {
+  close = [point(1, 1050, 700), point(2, 1149, 0)]
+  expect by_line(close, three_bands) == worked(close, three_bands)
+}
+
+test "the steepest line can be carried over the largest glacier" {
+  largest = Bands { foot: 9000, height: 1000, areas: List.filled(300, Area(10_000)) }
+  expect by_line([point(1, 0, 0), point(2, 100, 3_980_000)], largest).loss_mm == 39_800 * 159_000
 }

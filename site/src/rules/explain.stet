@@ -144,7 +144,7 @@ fn volume(working: Working) -> Explanation? {
   Explanation {
     title: "Water that left the glacier",
     sum: "{format.from_mm(loss_mm)} m × {format.area(area)} km²",
-    value: (F64(loss_mm * area) / 1_000_000.0).to_fixed(2),
+    value: (F64(loss_mm) * F64(area) / 1_000_000.0).to_fixed(2),
     unit: "million m³",
   }
 }

@@ -1,6 +1,8 @@
 // The least-squares line of the stakes' water against their elevation.
 import ./least_squares
 import ./melt { Point }
+import ./method
+import ./survey { Method }
 
 // Over less height than this, a small error in one stake would swing the line wildly.
 pub const least_span = 100
@@ -45,6 +47,14 @@ pub fn line_through(points: [Point]) -> Line? {
     slope: count * xy - x * y,
     divisor: count * xx - x * x,
   }
+}
+
+// The line that gives the bands' losses. Where there's none, the nearest stakes give them.
+pub fn line_in_use(points: [Point], chosen: Method) -> Line? {
+  claim (result is not none) == method.is_by_line(points, chosen)
+  claim if result is some(line) { line.points == points }
+
+  if chosen == :line { line_through(points) } else { none }
 }
 
 // The value halfway between two elevations, which may be on a half meter. It may be below zero.

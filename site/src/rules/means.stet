@@ -5,16 +5,16 @@ pub spec fn is_nearest(whole: Int, amount: Int, divisor: Int) -> Bool {
   -divisor <= 2 * (amount - whole * divisor) < divisor
 }
 
-pub fn nearest(amount: Int, divisor: Int) -> Int {
+pub fn nearest(amount: i128, divisor: Int) -> Int {
   require divisor > 0
   claim is_nearest(result, amount, divisor)
 
-  (2 * amount + divisor).floor_div(2 * divisor)
+  Int((2 * amount + divisor).floor_div(2 * divisor))
 }
 
 // Divides each amount by `divisor`. To round each by itself could leave the column a few units away
 // from its total. So all are rounded down, and the units left over go to those that lost the most.
-pub fn divide_each(amounts: [Int], divisor: Int) -> List<Int> {
+pub fn divide_each(amounts: [i128], divisor: Int) -> List<Int> {
   require divisor > 0
 
   // The parts add up to the exact total, rounded once, and none is a whole unit from the truth.
@@ -26,8 +26,8 @@ pub fn divide_each(amounts: [Int], divisor: Int) -> List<Int> {
   for done, amount in amounts {
     invariant lost.sum() == amounts[..done].sum() - parts.sum() * divisor and lost.sum() >= 0
 
-    parts.push(amount.floor_div(divisor))
-    lost.push(amount.floor_mod(divisor))
+    parts.push(Int(amount.floor_div(divisor)))
+    lost.push(Int(amount.floor_mod(divisor)))
   }
 
   while 2 * lost.sum() >= divisor {

@@ -1,15 +1,17 @@
-// What the glacier's loss should be, said a meter at a time, with no sorting, borders or reaches.
-// None of this runs. The claims compare balance.stet with it, so keep the two apart.
+// What the glacier's loss should be. The nearest stakes are found a meter at a time, with no
+// sorting, borders or reaches. None of this runs. The claims compare balance.stet with it, so keep
+// the two apart.
+import ./least_squares
 import ./melt { Point }
-import ./survey { Area, Bands }
+import ./survey { Area, Bands, Method }
 
 part proofs/method
 
 // The bands' losses, weighted by area. There's no answer without a stake, or without the areas.
-pub spec fn glacier_mm(points: [Point], bands: Bands) -> Int? {
+pub spec fn glacier_mm(points: [Point], bands: Bands, chosen: Method) -> Int? {
   if points.is_empty() or not has_areas(bands) { return none }
   rounded(
-    range_list(0, bands.areas.size).sum(band => volume(points, bands, band)),
+    range_list(0, bands.areas.size).sum(band => volume(points, bands, band, chosen)),
     whole_area(bands),
   )
 }
@@ -26,12 +28,30 @@ pub spec fn whole_area(bands: Bands) -> Int { bands.areas.sum(area => units(area
 // No figure comes of this zero, since `is_measured` has ruled out a missing area first.
 pub spec fn units(area: Area?) -> Int { area?.units else 0 }
 
-pub spec fn volume(points: [Point], bands: Bands, band: Int) -> Int {
-  band_mm(points, bands, band) * units(bands.areas.get(band) else none)
+pub spec fn volume(points: [Point], bands: Bands, band: Int, chosen: Method) -> Int {
+  band_mm(points, bands, band, chosen) * units(bands.areas.get(band) else none)
 }
 
-// A band's loss is the mean over the meters of its height.
-pub spec fn band_mm(points: [Point], bands: Bands, band: Int) -> Int {
+pub spec fn is_by_line(points: [Point], chosen: Method) -> Bool {
+  chosen == :line and least_squares.makes_line(points)
+}
+
+pub spec fn band_mm(points: [Point], bands: Bands, band: Int, chosen: Method) -> Int {
+  if is_by_line(points, chosen) {
+    max(0, line_mm(points, bands, band))
+  } else {
+    nearest_mm(points, bands, band)
+  }
+}
+
+// The line's value at a band's middle.
+pub spec fn line_mm(points: [Point], bands: Bands, band: Int) -> Int {
+  low = bands.foot + band * bands.height
+  least_squares.value_mm(points, low, low + bands.height)
+}
+
+// By the nearest stakes, a band's loss is the mean over the meters of its height.
+pub spec fn nearest_mm(points: [Point], bands: Bands, band: Int) -> Int {
   low = bands.foot + band * bands.height
   rounded(walked_mm(points, low, low + bands.height), bands.height)
 }
@@ -68,14 +88,14 @@ pub spec fn rounded(amount: Int, divisor: Int) -> Int {
   (2 * amount + divisor).floor_div(2 * divisor)
 }
 
-// However the stakes stand, no band and no answer has more loss than every stake, or less. So a gap
-// between stakes can't thin the answer out, and nothing can turn it into new ice.
+// By the nearest stakes, however they stand, no band and no answer has more loss than every stake,
+// or less. So a gap between stakes can't thin the answer out.
 pub proof fn lies_among_the_stakes(points: [Point], bands: Bands, least: Int, most: Int) {
   require not points.is_empty() and every point in points { least <= point.water_mm <= most }
-  claim every band in 0..bands.areas.size { least <= band_mm(points, bands, band) <= most }
-  claim if glacier_mm(points, bands) is some(loss) { least <= loss <= most }
+  claim every band in 0..bands.areas.size { least <= band_mm(points, bands, band, :nearest) <= most }
+  claim if glacier_mm(points, bands, :nearest) is some(loss) { least <= loss <= most }
 
-  prove every band in 0..bands.areas.size { least <= band_mm(points, bands, band) <= most } by {
+  prove every band in 0..bands.areas.size { least <= nearest_mm(points, bands, band) <= most } by {
     band_is_bounded(points, bands, band, least, most)
   }
 
@@ -83,12 +103,12 @@ pub proof fn lies_among_the_stakes(points: [Point], bands: Bands, least: Int, mo
 }
 
 // It doesn't matter where in the field book a stake is listed.
-pub proof fn order_is_ignored(points: [Point], others: [Point], bands: Bands) {
+pub proof fn order_is_ignored(points: [Point], others: [Point], bands: Bands, chosen: Method) {
   require is_permutation(points, others)
-  claim glacier_mm(points, bands) == glacier_mm(others, bands)
+  claim glacier_mm(points, bands, chosen) == glacier_mm(others, bands, chosen)
 
   prove every band in 0..bands.areas.size {
-    volume(points, bands, band) == volume(others, bands, band)
+    volume(points, bands, band, chosen) == volume(others, bands, band, chosen)
   } by {
     walks_agree(
       points,

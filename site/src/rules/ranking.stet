@@ -2,7 +2,7 @@
 import ./balance
 import ./melt { Point }
 import ./method
-import ./survey { Bands }
+import ./survey { Bands, Method }
 
 // The glacier's loss with and without one stake. Without the only stake there's no answer.
 pub data Influence { key stake: Int, with_mm: Int, without_mm: Int? }
@@ -17,20 +17,20 @@ pub fn Influence.shift_mm(self) -> Int? {
 pub fn Influence.size_mm(self) -> Int { (@shift_mm() else 0).abs() }
 
 // The other stakes stay as they are, so a stake has the same influence whether it's on or off.
-pub fn influence_of(point: Point, in_use: [Point], bands: Bands) -> Influence? {
+pub fn influence_of(point: Point, in_use: [Point], bands: Bands, chosen: Method) -> Influence? {
   spec rest = in_use.filter(other => other.id != point.id)
   claim (result is not none) == method.has_areas(bands)
   claim if result is some(influence) {
     influence.stake == point.id
-      and method.glacier_mm(rest + [point], bands) == some(influence.with_mm)
-      and method.glacier_mm(rest, bands) == influence.without_mm
+      and method.glacier_mm(rest + [point], bands, chosen) == some(influence.with_mm)
+      and method.glacier_mm(rest, bands, chosen) == influence.without_mm
   }
 
   others = in_use.filter(other => other.id != point.id)
   Influence {
     stake: point.id,
-    with_mm: (try balance.balance_of(others + [point], bands)).loss_mm,
-    without_mm: balance.balance_of(others, bands)?.loss_mm,
+    with_mm: (try balance.balance_of(others + [point], bands, chosen)).loss_mm,
+    without_mm: balance.balance_of(others, bands, chosen)?.loss_mm,
   }
 }
 

@@ -115,7 +115,8 @@ fn others_in_use(working: Working, id: Int) -> List<Point> {
 
 // Those of `points` that have a different weight in their mean than in the mean of `others`.
 fn reweighed(points: [Point], others: [Point], bands: Bands) -> List<Int> {
-  (own, other) = (balance.balance_of(points, bands), balance.balance_of(others, bands))
+  (own, other) =
+    (balance.balance_of(points, bands, :nearest), balance.balance_of(others, bands, :nearest))
   points
     .map(point => point.id)
     .filter(id => (own?.weight_of(id, bands) else 0.0) != (other?.weight_of(id, bands) else 0.0))

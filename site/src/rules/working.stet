@@ -6,7 +6,7 @@ import ./melt { Melt, Point, Season }
 import ./method
 import ./ranking { Influence }
 import ./readings
-import ./survey { Bands, Density, Stake, Survey, stakes_differ }
+import ./survey { Bands, Density, Method, Stake, Survey, stakes_differ }
 
 part proofs/working
 
@@ -23,11 +23,16 @@ pub fn Working.new(survey: Survey) -> Working {
   claim result.survey == survey
 
   // The bands and the answer come from just the stakes that are on and aren't left out.
-  claim result.coverage == balance.coverage_of(melt.points_in_use(survey), survey.bands)
-  claim result.balance == balance.balance_of(melt.points_in_use(survey), survey.bands)
+  claim result.coverage
+    == balance.coverage_of(melt.points_in_use(survey), survey.bands, survey.chosen_method)
+  claim result.balance
+    == balance.balance_of(melt.points_in_use(survey), survey.bands, survey.chosen_method)
   claim result.balance?.loss_mm == answer(survey)
-  claim result.all_on_mm
-    == method.glacier_mm(melt.points_of(survey.stakes, survey.density), survey.bands)
+  claim result.all_on_mm == method.glacier_mm(
+    melt.points_of(survey.stakes, survey.density),
+    survey.bands,
+    survey.chosen_method,
+  )
 
   // While an area is missing, there's no figure that could be published as the glacier's.
   claim if any area in survey.bands.areas { area is none } {
@@ -46,20 +51,21 @@ pub fn Working.new(survey: Survey) -> Working {
   claim result.ranking.all_distinct(influence => influence.stake)
   claim ranking.is_ranked(result.ranking)
 
+  (bands, chosen) = (survey.bands, survey.chosen_method)
   usable = melt.usable_points(survey)
   in_use = melt.points_in_use(survey)
-  influences = usable.filter_map(point => ranking.influence_of(point, in_use, survey.bands))
+  influences = usable.filter_map(point => ranking.influence_of(point, in_use, bands, chosen))
   proof stakes_differ(survey.stakes)
   proof melt.points_differ(survey.stakes, survey.density)
-  proof influences_differ(usable, in_use, survey.bands)
+  proof influences_differ(usable, in_use, bands, chosen)
   prove every stake in survey.stakes {
     (any influence in influences { influence.stake == stake.id })
-      == (melt.is_usable(stake) and method.has_areas(survey.bands))
+      == (melt.is_usable(stake) and method.has_areas(bands))
   }
 
   prove every stake in survey.stakes {
     if melt.point_of(stake, survey.density) is some(point)
-        and ranking.influence_of(point, in_use, survey.bands) is some(influence) {
+        and ranking.influence_of(point, in_use, bands, chosen) is some(influence) {
       is_switching(influence, survey)
     }
   } by {
@@ -70,22 +76,23 @@ pub fn Working.new(survey: Survey) -> Working {
 
   Working {
     survey,
-    coverage: balance.coverage_of(in_use, survey.bands),
-    balance: balance.balance_of(in_use, survey.bands),
+    coverage: balance.coverage_of(in_use, bands, chosen),
+    balance: balance.balance_of(in_use, bands, chosen),
     ranking: ranking.ranked(influences),
-    all_on_mm: balance.balance_of(usable, survey.bands)?.loss_mm,
+    all_on_mm: balance.balance_of(usable, bands, chosen)?.loss_mm,
   }
 }
 
 pub spec fn answer(survey: Survey) -> Int? {
   on = survey.stakes.filter(stake => stake.is_on)
-  method.glacier_mm(melt.points_of(on, survey.density), survey.bands)
+  method.glacier_mm(melt.points_of(on, survey.density), survey.bands, survey.chosen_method)
 }
 
 pub spec fn answer_if_switched(survey: Survey, id: Int, is_on: Bool) -> Int? {
   method.glacier_mm(
     melt.points_of(on_if_switched(survey.stakes, id, is_on), survey.density),
     survey.bands,
+    survey.chosen_method,
   )
 }
 

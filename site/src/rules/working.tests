@@ -10,8 +10,14 @@ test "the sample's stakes are ranked by the size of their shift" {
   ]
 }
 
+test "the ranking follows the line once that's chosen" {
+  expect shifts(Survey { ..sample.survey(), chosen_method: :line })
+    == [(4, some(-139)), (5, some(70)), (7, some(63)), (3, some(32)), (2, some(12)), (1, some(9))]
+}
+
 test "a stake's shift is just what switching it does to the answer" (switches: [Bool; 7]) {
   var survey = sample.survey()
+  survey.chosen_method = each(Method.nearest, Method.line)
   for i, is_on in switches { survey.stakes[i].is_on = is_on }
 
   for influence in Working(survey).ranking {

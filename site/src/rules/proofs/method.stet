@@ -39,7 +39,7 @@ proof fn meter_is_bounded(points: [Point], meter: Int, least: Int, most: Int) {
 
 proof fn band_is_bounded(points: [Point], bands: Bands, band: Int, least: Int, most: Int) {
   require not points.is_empty() and every point in points { least <= point.water_mm <= most }
-  claim least <= band_mm(points, bands, band) <= most
+  claim least <= nearest_mm(points, bands, band) <= most
 
   low = bands.foot + band * bands.height
   prove every meter in low..low + bands.height { least <= meter_mm(points, meter) <= most } by {
@@ -51,14 +51,14 @@ proof fn band_is_bounded(points: [Point], bands: Bands, band: Int, least: Int, m
 
 proof fn volumes_are_bounded(points: [Point], bands: Bands, count: Int, least: Int, most: Int) {
   require 0 <= count <= bands.areas.size
-  require every band in 0..count { least <= band_mm(points, bands, band) <= most }
+  require every band in 0..count { least <= nearest_mm(points, bands, band) <= most }
 
   spec area = bands.areas[..count].sum(it => units(it))
-  claim least * area <= range_list(0, count).sum(band => volume(points, bands, band)) <= most * area
+  claim least * area <= range_list(0, count).sum(band => volume(points, bands, band, :nearest)) <= most * area
 
   if count > 0 {
     volumes_are_bounded(points, bands, count - 1, least, most)
     top = units(bands.areas[count - 1])
-    prove least * top <= volume(points, bands, count - 1) <= most * top
+    prove least * top <= volume(points, bands, count - 1, :nearest) <= most * top
   }
 }

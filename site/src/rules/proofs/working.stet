@@ -5,8 +5,9 @@ proof fn leaving_out_is_switching(survey: Survey, stake: Stake, point: Point) {
   require survey.stakes.has(stake) and melt.point_of(stake, survey.density) == some(point)
 
   spec rest = other_points(survey.stakes, survey.density, stake.id)
-  claim method.glacier_mm(rest, survey.bands) == answer_if_switched(survey, stake.id, false)
-  claim method.glacier_mm(rest + [point], survey.bands)
+  claim method.glacier_mm(rest, survey.bands, survey.chosen_method)
+    == answer_if_switched(survey, stake.id, false)
+  claim method.glacier_mm(rest + [point], survey.bands, survey.chosen_method)
     == answer_if_switched(survey, stake.id, true)
 
   off_leaves_the_others(survey.stakes, survey.density, stake.id)
@@ -15,6 +16,7 @@ proof fn leaving_out_is_switching(survey: Survey, stake: Stake, point: Point) {
     melt.points_of(on_if_switched(survey.stakes, stake.id, true), survey.density),
     rest + [point],
     survey.bands,
+    survey.chosen_method,
   )
 }
 
@@ -48,13 +50,15 @@ proof fn on_adds_its_point(stakes: [Stake], density: Density, stake: Stake, poin
   }
 }
 
-proof fn influences_differ(points: [Point], in_use: [Point], bands: Bands) {
+proof fn influences_differ(points: [Point], in_use: [Point], bands: Bands, chosen: Method) {
   require points.all_distinct(point => point.id)
   claim points
-    .filter_map(point => ranking.influence_of(point, in_use, bands))
+    .filter_map(point => ranking.influence_of(point, in_use, bands, chosen))
     .all_distinct(influence => influence.stake)
 
-  if points.size > 0 { influences_differ(points[..points.size - 1], in_use, bands) }
+  if points.size > 0 {
+    influences_differ(points[..points.size - 1], in_use, bands, chosen)
+  }
 }
 
 pub proof fn switched_points(was: [Stake], now: [Stake], density: Density, id: Int, is_on: Bool) {
