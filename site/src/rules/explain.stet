@@ -1,7 +1,9 @@
 // Each figure of the working as it's shown, with the sum that gives it.
 import ./balance { Cover }
+import ./fit { Line }
 import ./format
 import ./means
+import ./melt
 import ./trace { Figure }
 import ./working { Working }
 
@@ -15,11 +17,13 @@ pub fn explain(working: Working, figure: Figure) -> Explanation? {
     :lowering(stake) => lowering(working, stake)
     :water(stake) => water(working, stake)
     :ground(stake) => ground(working, stake)
+    :gradient => gradient(try working.line)
     :band_loss(band) => band_loss(working, band)
     :total_area => total_area(working)
     :share(band) => share(working, band)
     :contribution(band) => contribution(working, band)
     :loss => loss(working)
+    :other_loss => other_loss(working)
     :volume => volume(working)
     :loss_without(stake) => loss_without(working, stake)
     :shift(stake) => shift(working, stake)
@@ -72,13 +76,44 @@ fn ground(working: Working, id: Int) -> Explanation? {
   }
 }
 
-fn band_loss(working: Working, band: Size) -> Explanation? {
-  coverage = try working.coverage
+fn gradient(line: Line) -> Explanation {
+  count = F64(line.points.size)
+  (products, squares) = (F64(line.slope) / count / 1000.0, F64(line.divisor) / count)
   Explanation {
-    title: "Loss at {format.band(working.survey.bands, band)}",
-    sum: coverage.covers(band).map(cover => cover_term(working, cover)).join(" + "),
-    value: format.from_mm((try coverage.bands.get(band)).loss_mm),
+    title: "Gradient of the fitted line",
+    sum: "100 × Σ(Δheight × Δwater) ÷ Σ(Δheight²), from the means of {line.points.size} stakes: "
+      + "100 × {format.exact(products, 3)} ÷ {format.exact(squares, 1)}",
+    value: format.shift(line.gradient_mm()),
+    unit: "m w.e. per 100 m",
   }
+}
+
+fn band_loss(working: Working, band: Size) -> Explanation? {
+  (coverage, bands) = (try working.coverage, working.survey.bands)
+  loss_mm = (try coverage.bands.get(band)).loss_mm
+  Explanation {
+    title: "Loss at {format.band(bands, band)}",
+    sum: if working.line_in_use() is some(line) {
+      "The line at the band's middle: {line_term(line, bands.low(band), bands.high(band))}"
+    } else {
+      coverage.covers(band).map(cover => cover_term(working, cover)).join(" + ")
+    },
+    value: format.from_mm(loss_mm),
+  }
+}
+
+// The line runs through its stakes' mean water at their mean elevation. It isn't rounded, so its
+// terms have more places than a figure has.
+fn line_term(line: Line, low: Int, high: Int) -> Text {
+  count = F64(line.points.size)
+  mean_water = F64(line.points.sum(it => it.water_mm)) / count / 1000.0
+  mean_elevation = F64(line.points.sum(it => it.elevation)) / count
+  per_100_m = F64(line.slope) / F64(line.divisor) / 10.0
+  middle = (F64(low + high) / 2.0).to_fixed((low + high) % 2)
+  term = "{mean_water.to_fixed(4)} {if line.slope < 0 { "−" } else { "+" }} "
+    + "{per_100_m.abs().to_fixed(6)} × ({middle} − {mean_elevation.to_fixed(3)}) ÷ 100"
+  value_mm = line.value_mm(low, high)
+  if value_mm < 0 { "{term} is {format.shift(value_mm)}, held at zero" } else { term }
 }
 
 fn cover_term(working: Working, cover: Cover) -> Text {
@@ -139,6 +174,15 @@ fn loss(working: Working) -> Explanation? {
   }
 }
 
+fn other_loss(working: Working) -> Explanation? {
+  balance = try working.other_balance
+  Explanation {
+    title: "The loss by the {format.method(working.method_in_use().other())}",
+    sum: balance.contributions_mm.map(format.from_mm).join(" + "),
+    value: format.from_mm(balance.loss_mm),
+  }
+}
+
 fn volume(working: Working) -> Explanation? {
   (loss_mm, area) = ((try working.balance).loss_mm, try working.survey.bands.total_area())
   Explanation {
@@ -150,43 +194,73 @@ fn volume(working: Working) -> Explanation? {
 }
 
 fn loss_without(working: Working, id: Int) -> Explanation? {
-  stand_ins = working.names(trace.stand_ins(working, id))
   Explanation {
     title: "The loss without {working.names([id])}",
-    sum: if stand_ins.is_empty() {
-      "The same mean, since it covers no ground"
-    } else {
-      "The mean with its ground given to {stand_ins}"
-    },
+    sum: mean_without(working, id),
     value: format.from_mm(try (try working.influence(id)).without_mm),
   }
+}
+
+fn mean_without(working: Working, id: Int) -> Text {
+  if trace.line_without(working, id) is some(line) {
+    return "The mean from the line through the other {line.points.size} stakes"
+  }
+
+  if trace.line_with(working, id) is not none {
+    return "The mean by the nearest stake, since the rest can't make a line"
+  }
+
+  stand_ins = working.names(trace.stand_ins(working, id))
+  if stand_ins.is_empty() { return "The same mean, since it covers no ground" }
+  "The mean with its ground given to {stand_ins}"
 }
 
 fn shift(working: Working, id: Int) -> Explanation? {
   influence = try working.influence(id)
   without = format.from_mm(try influence.without_mm)
-  stand_ins = working.names(trace.stand_ins(working, id))
-  how = if stand_ins.is_empty() { "without it" } else { "with {stand_ins} standing in" }
   Explanation {
     title: "Shift without {working.names([id])}",
-    sum: "{without} {how} − {format.from_mm(influence.with_mm)}",
+    sum: "{without} {how_without(working, id)} − {format.from_mm(influence.with_mm)}",
     value: format.shift(try influence.shift_mm()),
   }
 }
 
+fn how_without(working: Working, id: Int) -> Text {
+  if trace.line_without(working, id) is not none { return "with the line fitted to the rest" }
+  if trace.line_with(working, id) is not none {
+    return "by the nearest stake (the rest can't make a line)"
+  }
+
+  stand_ins = working.names(trace.stand_ins(working, id))
+  if stand_ins.is_empty() { "without it" } else { "with {stand_ins} standing in" }
+}
+
 fn loss_all_on(working: Working) -> Explanation? {
+  stakes = "all {working.ranking.size} stakes that have an elevation and a whole season"
   Explanation {
     title: "The loss with every stake on",
-    sum: "The mean from all {working.ranking.size} stakes that have an elevation and a whole season",
+    sum: "The mean from {if has_line_all_on(working) { "the line through " } else { "" }}{stakes}",
     value: format.from_mm(try working.all_on_mm),
   }
 }
 
+fn has_line_all_on(working: Working) -> Bool {
+  working.survey.chosen_method == :line
+    and fit.line_through(melt.usable_points(working.survey)) is not none
+}
+
 fn shift_from_all_on(working: Working) -> Explanation? {
   (now, all_on) = ((try working.balance).loss_mm, try working.all_on_mm)
+  is_mixed = working.method_in_use() == :nearest and has_line_all_on(working)
+  (how_now, how_all_on) = if is_mixed {
+    (" by the nearest stake", " by the line")
+  } else {
+    ("", "")
+  }
+
   Explanation {
     title: "Shift from the stakes that are off",
-    sum: "{format.from_mm(now)} now − {format.from_mm(all_on)} with every stake on",
+    sum: "{format.from_mm(now)} now{how_now} − {format.from_mm(all_on)}{how_all_on} with every stake on",
     value: format.shift(now - all_on),
   }
 }

@@ -59,3 +59,52 @@ test "with one stake on, there's no figure for the loss without it" {
   expect explain(working, :loss_without(7)) is none and explain(working, :shift(7)) is none
   expect explain(working, :shift_from_all_on)?.sum == "0.990 now − 2.610 with every stake on"
 }
+
+// The sample with the line chosen, and these stakes off.
+fn by_line(off: [Int]) -> Working {
+  var survey = changes.changed(sample.survey(), :choose_method(:line))
+  for id in off { survey = changes.changed(survey, :switch_stake(id, false)) }
+
+  Working(survey)
+}
+
+fn said_by_line(off: [Int], figure: Figure) -> Text? {
+  explain(by_line(off), figure).map(it => "{it.sum} = {it.value}")
+}
+
+test "the gradient and the other method's answer have their sums" {
+  expect said(:gradient)
+    == "100 × Σ(Δheight × Δwater) ÷ Σ(Δheight²), from the means of 6 stakes: "
+      + "100 × −1414.200 ÷ 241883.3 = −0.585 m w.e. per 100 m"
+  expect explain(Working(sample.survey()), :other_loss)?.title == "The loss by the fitted line"
+  expect said(:other_loss) == said_by_line([], :loss).map(it => "{it} m w.e.")
+  expect explain(by_line([]), :other_loss)?.title == "The loss by the nearest stake"
+  expect said(:loss) == said_by_line([], :other_loss).map(it => "{it} m w.e.")
+}
+
+test "by the line, each sum speaks of the line, and no stake has ground" {
+  expect said_by_line([], :band_loss(0))
+    == "The line at the band's middle: 3.0000 − 0.584662 × (2450 − 2721.667) ÷ 100 = 4.588"
+  expect said_by_line([1, 2, 3, 7], :band_loss(6))
+    == "The line at the band's middle: 2.6550 − 1.390909 × (3050 − 2815.000) ÷ 100 is −0.614, "
+      + "held at zero = 0.000"
+  expect said_by_line([], :loss_without(4))
+    == "The mean from the line through the other 5 stakes = 2.425"
+  expect said_by_line([], :shift(4)) == "2.425 with the line fitted to the rest − 2.564 = −0.139"
+  expect said_by_line([4], :loss_all_on)
+    == "The mean from the line through all 6 stakes that have an elevation and a whole season = 2.564"
+  expect said_by_line([], :ground(4)) is none
+}
+
+test "a sum says so where too few stakes are left for a line" {
+  expect said_by_line([4, 5, 7], :loss_without(1))
+    == "The mean by the nearest stake, since the rest can't make a line = 3.349"
+  expect said_by_line([4, 5, 7], :shift(1))
+    == "3.349 by the nearest stake (the rest can't make a line) − 2.323 = +1.026"
+  two_on = [1, 4, 5, 7]
+  expect said_by_line(two_on, :shift(2)) == "3.240 with S3 standing in − 3.349 = −0.109"
+  expect said_by_line(two_on, :band_loss(0)) == "100/100 × 3.870 (S2) = 3.870"
+  expect said_by_line(two_on, :shift_from_all_on)
+    == "3.349 now by the nearest stake − 2.564 by the line with every stake on = +0.785"
+  expect said_by_line(two_on, :gradient) is none and said_by_line(two_on, :other_loss) is none
+}

@@ -1,6 +1,6 @@
 // How each kind of number is written on the page.
 import ./readings { Meters }
-import ./survey { Bands, Stake, Survey, Thousandths }
+import ./survey { Bands, Method, Stake, Survey, Thousandths }
 
 const months = ["Jan", "Feb", "Mar", "Apr", "May", "Jun", "Jul", "Aug", "Sep", "Oct", "Nov", "Dec"]
 
@@ -9,6 +9,7 @@ pub fn from_mm(mm: Int) -> Text { Thousandths.units(mm).text() }
 pub fn area(thousandths: Int) -> Text { Thousandths.units(thousandths).text() }
 pub fn elevation(stake: Stake) -> Text { stake.elevation.map(it => "{it}") else "" }
 pub fn percent(fraction: F64) -> Text { "{(fraction * 100.0).to_fixed(1)}%" }
+pub fn method(which: Method) -> Text { which.label.lower_ascii() }
 pub fn band(bands: Bands, index: Size) -> Text { "{bands.low(index)}–{bands.high(index)} m" }
 
 pub fn visit(survey: Survey, index: Size) -> Text {
@@ -22,6 +23,9 @@ pub fn shift(mm: Int) -> Text {
   sign = if mm > 0 { "+" } else if mm < 0 { "−" } else { "" }
   "{sign}{from_mm(mm.abs())}"
 }
+
+// A number that isn't a rounded figure, to enough places to check a sum by.
+pub fn exact(number: F64, places: Int) -> Text { number.to_fixed(places).replace("-", "−") }
 
 pub fn list(names: [Text]) -> Text {
   if names.size <= 2 { return names.join(" and ") }

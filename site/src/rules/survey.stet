@@ -71,6 +71,8 @@ pub table Method | label: Str {
 
 pub Method is Json
 
+pub fn Method.other(self) -> Method { if self == :line { :nearest } else { :line } }
+
 pub data Survey {
   glacier: Text,
   density: Density,

@@ -1,7 +1,8 @@
 // Which figures each figure was worked out from, all the way back to what was written down.
 import ./balance
+import ./fit { Line }
 import ./melt { Point }
-import ./survey { Bands }
+import ./survey { Bands, Method }
 import ./working { Working }
 
 pub type Figure =
@@ -14,11 +15,13 @@ pub type Figure =
   | lowering(stake: Int)
   | water(stake: Int)
   | ground(stake: Int)
+  | gradient
   | band_loss(band: Size)
   | total_area
   | share(band: Size)
   | contribution(band: Size)
   | loss
+  | other_loss
   | volume
   | loss_without(stake: Int)
   | shift(stake: Int)
@@ -41,6 +44,7 @@ pub fn behind(working: Working, figure: Figure) -> Set<Figure> {
 fn sources(working: Working, figure: Figure) -> List<Figure>? {
   bands = working.survey.bands
   band_count = bands.areas.size
+  chosen = working.survey.chosen_method
   match figure {
     :found(_, _) | :fresh(_, _) | :elevation(_) | :area(_) | :density => []
     :leg(stake, index) => ends_of_leg(working, stake, index)
@@ -48,26 +52,38 @@ fn sources(working: Working, figure: Figure) -> List<Figure>? {
       List.filled_by((try working.melt(stake)).legs.size, i => Figure.leg(stake, i))
     :water(stake) => [:lowering(stake), :density]
     :ground(stake) => bounds_of_ground(working, stake)
+    :gradient => placed_waters(stakes_of(try working.line))
+    :band_loss(_) if working.line_in_use() is some(line) => placed_waters(stakes_of(line))
     :band_loss(band) =>
       placed_waters((try working.coverage).covers(band).flat_map(it => it.reach.stakes))
     :total_area => List.filled_by(band_count, band => Figure.area(band))
     :share(_) => [:total_area]
+    :contribution(band) if working.method_in_use() == :line => [:band_loss(band), :share(band)]
     :contribution(band) if bands.areas.get(band) is some(some(area)) and area == 0 => [:share(band)]
     :contribution(band) => [:band_loss(band), :share(band)]
     :loss => List.filled_by(band_count, band => Figure.contribution(band))
+    :other_loss => weighed_waters(weighed(working.in_use, [], bands, chosen.other()))
     :volume => [:loss]
-    :loss_without(stake) => weighed_waters(reweighed(others_in_use(working, stake), [], bands))
+    :loss_without(stake) =>
+      weighed_waters(weighed(others_in_use(working, stake), [], bands, chosen))
+    :shift(stake) if line_with(working, stake) is some(line) => weighed_waters(stakes_of(line))
     :shift(stake) => {
       stretched = stand_ins(working, stake)
       weighed_waters(if stretched.is_empty() { [] } else { stretched + [stake] })
     }
-    :loss_all_on => weighed_waters(reweighed(melt.usable_points(working.survey), [], bands))
-    :shift_from_all_on => {
-      (usable, in_use) = (melt.usable_points(working.survey), melt.points_in_use(working.survey))
-      weighed_waters(reweighed(usable, in_use, bands))
-    }
+    :loss_all_on => weighed_waters(weighed(melt.usable_points(working.survey), [], bands, chosen))
+    :shift_from_all_on =>
+      weighed_waters(weighed(melt.usable_points(working.survey), working.in_use, bands, chosen))
   }
 }
+
+// A line rests on all of its stakes. Otherwise only those that are weighed differently count.
+fn weighed(points: [Point], others: [Point], bands: Bands, chosen: Method) -> List<Int> {
+  if fit.line_in_use(points, chosen) is some(line) { return stakes_of(line) }
+  reweighed(points, others, bands)
+}
+
+fn stakes_of(line: Line) -> List<Int> { line.points.map(point => point.id) }
 
 fn weighed_waters(stakes: [Int]) -> List<Figure> { placed_waters(stakes) + [Figure.total_area] }
 
@@ -95,7 +111,20 @@ fn bounds_of_ground(working: Working, id: Int) -> List<Figure>? {
   nearby.map(stake => Figure.elevation(stake)) + [Figure.total_area]
 }
 
-// The stakes that take over this one's ground when it's off. There are none if it has no ground.
+// The line that gives the answer while this stake is on, if any does.
+pub fn line_with(working: Working, id: Int) -> Line? {
+  if working.survey.chosen_method != :line { return none }
+  point = try melt.point_of(try working.survey.stake(id), working.survey.density)
+  fit.line_through(others_in_use(working, id) + [point])
+}
+
+// Likewise while it's off.
+pub fn line_without(working: Working, id: Int) -> Line? {
+  fit.line_in_use(others_in_use(working, id), working.survey.chosen_method)
+}
+
+// By the nearest stake, the stakes that take over this one's ground when it's off. There are none
+// if it has no ground.
 pub fn stand_ins(working: Working, id: Int) -> List<Int> {
   stake = working.survey.stake(id) else return []
   point = melt.point_of(stake, working.survey.density) else return []
@@ -110,7 +139,7 @@ pub fn stand_ins(working: Working, id: Int) -> List<Int> {
 }
 
 fn others_in_use(working: Working, id: Int) -> List<Point> {
-  melt.points_in_use(working.survey).filter(point => point.id != id)
+  working.in_use.filter(point => point.id != id)
 }
 
 // Those of `points` that have a different weight in their mean than in the mean of `others`.

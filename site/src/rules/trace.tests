@@ -173,3 +173,43 @@ test "an elevation lights for the ground that it moves, and wherever its stake i
     }
   }
 }
+
+// The stakes that a line would be fitted to, by the ticket's words. There are none without a line.
+fn fitted_to(points: [Point]) -> Set<Int>? {
+  if not points.any(low => points.any(it => it.elevation - low.elevation >= 100)) { return none }
+  Set.of(points.map(it => it.id))
+}
+
+test "a figure from a line lights just its stakes, and any other what the nearest stake's does" (
+  sketches: [Sketch; 5],
+  empty_band: u8,
+) {
+  nearest = sketched(sketches, empty_band)
+  working = Working(changes.changed(nearest.survey, :choose_method(:line)))
+  (usable, in_use) = (melt.usable_points(working.survey), melt.points_in_use(working.survey))
+  for (figure, lit) in lighting(working) {
+    stakes = match figure {
+      :band_loss(_) | :contribution(_) | :loss | :volume => fitted_to(in_use)
+      :loss_without(id) => fitted_to(in_use.filter(it => it.id != id))
+      :shift(id) => fitted_to(usable.filter(it => it.id == id or in_use.has(it)))
+      :loss_all_on | :shift_from_all_on => fitted_to(usable)
+      else => none
+    }
+
+    expect if stakes is some(ids) { lights_just(lit, ids) } else { lit == behind(nearest, figure) }
+  }
+
+  ids = fitted_to(in_use) else return
+  expect [working, nearest].all(it => lights_just(behind(it, :gradient), ids))
+  expect not behind(working, :gradient).has(:total_area)
+  expect lights_just(behind(nearest, :other_loss), ids)
+  expect [0, 1, 2, 3, 4].all(id => {
+    behind(working, :other_loss).has(:water(id)) == behind(nearest, :loss).has(:water(id))
+  })
+}
+
+fn lights_just(lit: Set<Figure>, ids: Set<Int>) -> Bool {
+  [0, 1, 2, 3, 4].all(
+    id => [Figure.water(id), :elevation(id)].all(it => lit.has(it) == ids.has(id))
+  )
+}

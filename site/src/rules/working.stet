@@ -1,6 +1,8 @@
 // A survey together with all that follows from it. The views read their figures from one of these.
 import ./balance { Balance, Coverage }
+import ./fit { Line }
 import ./format
+import ./least_squares
 import ./means
 import ./melt { Melt, Point, Season }
 import ./method
@@ -13,11 +15,17 @@ part proofs/working
 // Only `Working.new` can make one, so its figures always belong to its survey.
 pub type Working {
   pub readonly survey: Survey,
+  pub readonly in_use: List<Point>,
+  pub readonly line: Line?,  // This is there whichever method is chosen.
   pub readonly coverage: Coverage?,
   pub readonly balance: Balance?,
+  pub readonly other_balance: Balance?,  // By the method that isn't in use.
   pub readonly ranking: List<Influence>,
   pub readonly all_on_mm: Int?,  // What the loss would be if no stake were switched off.
 }
+  claim @in_use == melt.points_in_use(@survey)
+  claim (@line is not none) == least_squares.makes_line(@in_use)
+  claim if @line is some(line) { line.points == @in_use }
 
 pub fn Working.new(survey: Survey) -> Working {
   claim result.survey == survey
@@ -34,9 +42,15 @@ pub fn Working.new(survey: Survey) -> Working {
     survey.chosen_method,
   )
 
+  // The nearest stake's answer is never passed off as the line's.
+  claim result.other_balance?.loss_mm == other_answer(survey)
+
   // While an area is missing, there's no figure that could be published as the glacier's.
   claim if any area in survey.bands.areas { area is none } {
-    result.balance is none and result.all_on_mm is none and result.ranking.is_empty()
+    result.balance is none
+      and result.other_balance is none
+      and result.all_on_mm is none
+      and result.ranking.is_empty()
   }
 
   // A stake's two figures are the answers with its switch on and off, and the others as they are.
@@ -74,10 +88,18 @@ pub fn Working.new(survey: Survey) -> Working {
     }
   }
 
+  line = fit.line_through(in_use)
   Working {
     survey,
+    in_use,
+    line,
     coverage: balance.coverage_of(in_use, bands, chosen),
     balance: balance.balance_of(in_use, bands, chosen),
+    other_balance: if line is none {
+      none
+    } else {
+      balance.balance_of(in_use, bands, chosen.other())
+    },
     ranking: ranking.ranked(influences),
     all_on_mm: balance.balance_of(usable, bands, chosen)?.loss_mm,
   }
@@ -86,6 +108,15 @@ pub fn Working.new(survey: Survey) -> Working {
 pub spec fn answer(survey: Survey) -> Int? {
   on = survey.stakes.filter(stake => stake.is_on)
   method.glacier_mm(melt.points_of(on, survey.density), survey.bands, survey.chosen_method)
+}
+
+spec fn other_answer(survey: Survey) -> Int? {
+  points = melt.points_of(survey.stakes.filter(stake => stake.is_on), survey.density)
+  if not least_squares.makes_line(points) { return none }
+  match survey.chosen_method {
+    :nearest => method.glacier_mm(points, survey.bands, :line)
+    :line => method.glacier_mm(points, survey.bands, :nearest)
+  }
 }
 
 pub spec fn answer_if_switched(survey: Survey, id: Int, is_on: Bool) -> Int? {
@@ -104,6 +135,19 @@ pub spec fn is_switching(influence: Influence, survey: Survey) -> Bool {
   (any stake in survey.stakes { stake.id == influence.stake })
     and answer_if_switched(survey, influence.stake, true) == some(influence.with_mm)
     and answer_if_switched(survey, influence.stake, false) == influence.without_mm
+}
+
+// The line, if it's chosen and the stakes in use can make one.
+pub fn Working.line_in_use(self) -> read Line? {
+  claim (result is not none) == method.is_by_line(@in_use, @survey.chosen_method)
+
+  if @survey.chosen_method == :line { @line } else { none }
+}
+
+pub fn Working.method_in_use(self) -> Method {
+  claim (result == :line) == method.is_by_line(@in_use, @survey.chosen_method)
+
+  if @line is none { :nearest } else { @survey.chosen_method }
 }
 
 pub fn Working.season(self, stake: Stake) -> Season { melt.season_of(stake, @survey.density) }
