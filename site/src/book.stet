@@ -24,6 +24,7 @@ live has_saved = @saved.found is not none or @saved.is_unreadable
 
 pub live survey = if @has_saved { @saved.value } else { @older.value }
 pub live worked = Working(@survey)
+pub live is_by_line = @worked.method_in_use() == :line
 pub live is_unreadable = if @has_saved { @saved.is_unreadable } else { @older.is_unreadable }
 pub live can_undo = @history.can_undo()
 pub live can_redo = @history.can_redo()

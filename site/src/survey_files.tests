@@ -1,6 +1,6 @@
 import csv
 import test_tabs { BrowserTab, open_blank_tab, open_tab }
-import ./helpers { enter, shown_loss }
+import ./helpers { enter, open_by_line, shown_loss }
 import ./rules/readings { Reading }
 import ./rules/sample
 
@@ -40,6 +40,10 @@ test "a saved survey opens in another browser" {
   tab = open_tab("/")
   tab.click("Use S4")
   expect shown_loss(sent_to_colleague(tab)) == "2.431"
+}
+
+test "a saved survey keeps its method" {
+  expect shown_loss(sent_to_colleague(open_by_line([]))) == "2.564"
 }
 
 test "a missing elevation is blank in the spreadsheet, and stays missing in a file" {

@@ -37,7 +37,11 @@ view Hints() {
     </p>
     <p>
       <Icon name={icons.toggle_left}/>
-      "Press a stake to switch it off, and watch its neighbors stretch."
+      if book.is_by_line {
+        "Press a stake to switch it off, and watch the bands follow the line."
+      } else {
+        "Press a stake to switch it off, and watch its neighbors stretch."
+      }
     </p>
     <p>
       <Icon name={icons.move_horizontal}/>

@@ -26,7 +26,8 @@ p { margin: 0; }
 .answer :global(.figure) { padding: 0 0.1em 0 0; background: none; box-shadow: none; text-shadow: inherit; text-underline-offset: 0.12em; }
 .answer :global(.figure.lit) { color: var(--lamp); }
 .answer .none { font-size: 2.2rem; }
-#standing { color: var(--mist); }
+#method, #standing { color: var(--mist); }
+#method em { color: white; font-style: normal; font-weight: 600; }
 #standing b { display: inline-block; border-radius: 0.3rem; color: var(--night); background: #bfeaff; }
 
 @media screen and (min-width: 64rem) {

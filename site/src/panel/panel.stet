@@ -1,5 +1,7 @@
 // The dark panel, which keeps the answer and the glacier in sight beside the working.
 import ../book
+import ../rules/fit
+import ../rules/format
 import ../rules/remarks
 import ../spotlight { Touchable }
 import ./caption { Caption }
@@ -36,6 +38,7 @@ view Answer() {
     book.worked.ranking.map(it => it.stake).filter(id => book.survey.stake(id)?.is_on == false)
 
   <p class="answer"><strong id="loss"><Touchable figure={:loss}/></strong> " m water equivalent"</p>
+  <Methods/>
   <p id="standing" role="status">
     if @off.is_empty() {
       <Touchable figure={:volume}/>
@@ -46,6 +49,19 @@ view Answer() {
       <b><Touchable figure={:shift_from_all_on}/></b>
       " with {book.worked.names(@off.sorted())} off, from "
       <Touchable figure={:loss_all_on}/>
+    }
+  </p>
+}
+
+view Methods() {
+  live used = book.worked.method_in_use()
+
+  <p id="method">
+    "By the " <em>{format.method(@used)}</em>
+    if book.worked.other_balance is not none {
+      ". The {format.method(@used.other())} gives " <Touchable figure={:other_loss}/>
+    } else {
+      ". A line needs stakes that span {fit.least_span} m."
     }
   </p>
 }

@@ -9,7 +9,10 @@ polyline { fill: none; stroke-linejoin: round; stroke-linecap: round; }
 .flow-line { stroke: white; stroke-opacity: 0.35; }
 .surface { stroke: white; stroke-width: 2.2; filter: drop-shadow(0 0 5px #aee6ff); }
 
-.patch, .ribbon rect { transition: x var(--glide), width var(--glide); }
+.carried { stroke: #bfeaff; stroke-width: 2; stroke-dasharray: 6 5; }
+.spanned { fill: #bfeaff; filter: drop-shadow(0 0 5px #3fb4ff); }
+
+.patch, .ribbon rect, .spanned { transition: x var(--glide), width var(--glide); }
 .ribbon rect { fill: var(--tint); }
 .ribbon text { transition: translate var(--glide); }
 .ribbon text, .pole text { fill: var(--night); font-size: 13px; font-weight: 700; text-anchor: middle; }

@@ -14,10 +14,12 @@ data Patch { stake: Stake, span: Span }
 
 live bands = book.survey.bands
 
-// A stake that's out of use keeps a patch of no width, for its neighbors to close over.
+// A stake that's out of use keeps a patch of no width, for its neighbors to close over. A line gives
+// no stake any ground.
 live patches = {
   var x = scene.left
-  book.worked.stakes_uphill().map(((stake, _)) => {
+  placed = if book.is_by_line { [] } else { book.worked.stakes_uphill() }
+  placed.map(((stake, _)) => {
     weight = book.worked.balance?.weight_of(stake.id, @bands) else 0.0
     span = Span { x, width: weight * (scene.right - scene.left) }
     x += span.width
@@ -52,7 +54,7 @@ pub view Profile() {
       on.mousedown={if sheet.focused_field() is not none { event.prevent_default() }}
       on.click={sheet.leave_field()}
     >
-      <Ribbon/>
+      if book.is_by_line { <LineSpan/> } else { <Ribbon/> }
       <LossBars/>
       if @bands.total_area() is none { <Unmeasured/> }
       // The tags come last, so that no pole crosses one or takes its clicks.
@@ -148,6 +150,20 @@ view Ribbon() {
       }
     </TouchableShape>
   }
+}
+
+// In the ribbon's place, this shows how much of the area lies between the line's end stakes.
+view LineSpan() {
+  line = book.worked.line else return
+  span = scene.span(@bands, line.lowest, line.highest)
+  y = ribbon_y + ribbon_height / 2.0
+
+  if book.worked.balance is none { return }
+  <text class="caption" x={scene.left} y={ribbon_y - 8.0}>
+    "One line for every band, dashed past its end stakes"
+  </text>
+  <line class="carried" x1={scene.left} x2={scene.right} y1={y} y2={y}/>
+  <rect class="spanned" x={span.x} y={y - 3.0} width={span.width} height="6" rx="3"/>
 }
 
 // This stands in for the ribbon and the bars, whose widths need the total area.

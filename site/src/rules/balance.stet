@@ -23,6 +23,8 @@ pub table Basis | label: Str {
 // line would have it gain.
 pub data BandLoss { meters: List<Int>, basis: Basis, loss_mm: Int, is_held: Bool }
 
+pub const held_label = "held at zero"
+
 // Which stakes cover each band, and what it lost. None of this needs the areas. A line gives no
 // stake any ground, so then there are no reaches.
 pub type Coverage { pub readonly reaches: List<Reach>, pub readonly bands: List<BandLoss> }

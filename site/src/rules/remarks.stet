@@ -1,4 +1,5 @@
 // What the surveyor should know about her records, in words.
+import ./fit
 import ./format
 import ./readings { Fault }
 import ./survey { Bands, Stake, Survey }
@@ -34,6 +35,41 @@ pub fn warning(working: Working, stake: Stake) -> Text? {
   elevation = stake.elevation else return "{stake.name} is left out: it has no elevation."
   if bands.foot <= elevation <= bands.head() { return none }
   "{stake.name} stands outside the bands, which run from {bands.foot} to {bands.head()} m."
+}
+
+// Why the stakes in use make no line, if they don't.
+pub fn no_line(working: Working) -> Text? {
+  if working.line is not none { return none }
+  need = "A line needs stakes that span at least {fit.least_span} m of elevation"
+  elevations = working.in_use.map(point => point.elevation)
+  (some(lowest), some(highest)) = (elevations.min(), elevations.max())
+    else return "{need}, and none is in use."
+  if elevations.size == 1 { return "{need}, and only one is in use." }
+  "{need}, and those in use span {highest - lowest} m."
+}
+
+// What to beware of in the line, once it's chosen.
+pub fn line_warnings(working: Working) -> List<Text> {
+  if working.survey.chosen_method != :line { return [] }
+  if no_line(working) is some(why) { return ["The nearest stake is being used instead. {why}"] }
+  line = working.line else return []
+  if working.coverage is none { return [] }
+
+  var warnings = List<Text>()
+  if line.gradient_mm() > 0 {
+    warnings.push("By this line, loss rises with height, though ice usually melts less higher up.")
+  }
+
+  bands = working.survey.bands
+  for (end, meters) in [("bottom", line.lowest - bands.foot), ("top", bands.head() - line.highest)] {
+    if meters > line.span() {
+      warnings.push(
+        "The bands run {meters} m past the {end} stake, while the stakes span {line.span()} m."
+      )
+    }
+  }
+
+  warnings
 }
 
 // Asks for the areas that are missing, and names up to `most` of their bands.

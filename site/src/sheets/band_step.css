@@ -12,7 +12,11 @@
 
 .end-name { flex: 1; }
 
-.estimate {
+.choice { display: flex; flex-wrap: wrap; align-items: center; justify-content: space-between; gap: 0.5rem 1rem; }
+#line-warnings:empty { position: absolute; }
+#line-warnings :global(svg) { flex: none; }
+
+.estimate, .held {
   padding: 0.1rem 0.45rem;
   border: 1px solid #aebccb;
   border-radius: 0.3rem;
@@ -23,6 +27,7 @@
 }
 
 .beyond { border-color: #d9a07c; color: #8f3f10; background: repeating-linear-gradient(55deg, #fbe5d6 0 2px, white 2px 6px); }
+.held { border-color: #7fb2dd; color: #12407c; background: #e9f3fb; }
 
 section :global(tbody tr:last-child > *) { border-top: 2px solid #12305a; font-weight: 700; }
 
@@ -33,7 +38,7 @@ section :global(tbody tr:last-child > *) { border-top: 2px solid #12305a; font-w
 /* On a phone, the share gives way so that the contributions stay in sight. */
 @media (max-width: 40rem) {
   .cover { min-width: 0; }
-  .cover .estimate { padding-inline: 0.2rem; font-size: 0.68rem; white-space: normal; overflow-wrap: normal; }
+  .cover :is(.estimate, .held) { padding-inline: 0.2rem; font-size: 0.68rem; white-space: normal; overflow-wrap: normal; }
   section :global(tr > :first-child) { min-width: 4rem; white-space: normal; }
   section :global(tr > :nth-child(2)) { min-width: 0; }
   section :global(tr > :nth-child(5)) { display: none; }

@@ -1,9 +1,11 @@
 // The third step of the working, from each band's loss and area to the glacier's mean.
 import icons { Icon }
 import ../book
+import ../rules/balance { BandLoss }
 import ../rules/changes { End }
 import ../rules/format
 import ../rules/remarks
+import ../rules/survey { Method }
 import ../spotlight { Touchable }
 import ./sheet { Line, NumberField, Sheet, Tag }
 
@@ -19,7 +21,7 @@ pub view BandStep() {
   var shows_layout = false
   live columns = [
     sheet.name_column("Band"),
-    sheet.text_column("cover", "Covered by"),
+    sheet.text_column("cover", if book.is_by_line { "Basis" } else { "Covered by" }),
     sheet.number_column("loss", "Loss, m w.e."),
     sheet.number_column("area", "Area, km²"),
     sheet.number_column("share", "Share"),
@@ -39,10 +41,21 @@ pub view BandStep() {
       </button>
     </header>
     if @shows_layout { <BandLayout/> }
+    <MethodChoice/>
     <p>
-      "Each stake covers the ground halfway up and down to its neighbors. A band's loss comes from the "
-      "stakes that cover it, and counts by the band's share of the area."
+      if book.is_by_line {
+        "One straight line is fitted to the water of all the stakes in use. A band's loss is the "
+        "line's value at its middle, and counts by the band's share of the area."
+      } else {
+        "Each stake covers the ground halfway up and down to its neighbors. A band's loss comes from the "
+        "stakes that cover it, and counts by the band's share of the area."
+      }
     </p>
+    <div id="line-warnings" role="status">
+      for warning in remarks.line_warnings(book.worked) {
+        <p class="caution cluster"><Icon name={icons.triangle_alert}/>{warning}</p>
+      }
+    </div>
     <Sheet
       label="Elevation bands"
       lines={@lines + [total_line]}
@@ -60,9 +73,38 @@ pub view BandStep() {
       <span class="estimate">"estimated"</span>
       " if no stake in use stands in it. One that's "
       <span class="estimate beyond">"estimated, one side"</span>
-      " lies past the last stake and just repeats it, so trust it least."
+      if book.is_by_line {
+        " lies past the last stake, where the line is only carried on, so trust it least. Bare ice "
+        "can't gain, so a band is "
+        <span class="held">{balance.held_label}</span>
+        " where the line falls below that."
+      } else {
+        " lies past the last stake and just repeats it, so trust it least."
+      }
     </p>
   </section>
+}
+
+view MethodChoice() {
+  <div class="choice">
+    <div class="segmented" role="group" aria-label="Method">
+      for method in Method.all {
+        <button
+          aria-pressed={book.survey.chosen_method == method}
+          on.click={book.change(:choose_method(method))}
+        >
+          {method.label}
+        </button>
+      }
+    </div>
+    <p id="gradient">
+      if book.worked.line is not none {
+        "The line's gradient is " <b><Touchable figure={:gradient}/></b> " m w.e. per 100 m"
+      } else {
+        "There's no line, and so no gradient."
+      }
+    </p>
+  </div>
 }
 
 view Cell(line: Line, field: Text) {
@@ -102,7 +144,7 @@ view TotalCell(field: Str) {
 
 view Cover(band: Size) {
   coverage = book.worked.coverage else return
-  basis = coverage.bands.get(band)?.basis else return
+  BandLoss { basis, is_held, .. } = coverage.bands.get(band) else return
 
   <div class="cluster cover">
     for id in coverage.covers(band).flat_map(cover => cover.reach.stakes) {
@@ -110,7 +152,10 @@ view Cover(band: Size) {
     }
     if basis != :measured {
       <span class="estimate" class.beyond={basis == :beyond}>{basis.label}</span>
+    } else if book.is_by_line {
+      <span class="note">{basis.label}</span>
     }
+    if is_held { " " <span class="held">{balance.held_label}</span> }
   </div>
 }
 

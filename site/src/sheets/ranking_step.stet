@@ -16,9 +16,9 @@ pub view RankingStep() {
     sheet.text_column("bar", "Less loss · More loss"),
     sheet.number_column("shift", "Shift, m w.e."),
     sheet.number_column("without", "Loss without it"),
-  ]
+  ].filter(column => column.field != "ground" or not book.is_by_line)
 
-  <section id="ranking">
+  <section id="ranking" class.by-line={book.is_by_line}>
     <header><h2 data-step="4">"What the answer leans on"</h2></header>
     <p>
       "Here the mean is worked out again without each stake, with the others as you've set them. "
