@@ -1,13 +1,13 @@
 import json
 import test_tabs { css, open_blank_tab, open_tab }
-import ./helpers { shown_loss }
+import ./helpers { open_by_line, shown_loss }
 import ./rules/sample
 import ./rules/survey { Area, Bands, Stake, Survey }
 
 with test_tabs
 
 test "the page and its working fit a phone, a tablet and a laptop" {
-  tab = open_tab("/")
+  tab = if each(true, false) { open_tab("/") } else { open_by_line([1, 2, 3, 7]) }
   for width in [390, 1024, 1280] {
     tab.resize(width, 800)
     for box in ["html", "#lowering .ledger", "#bands .ledger", "#ranking .ledger"] {

@@ -31,9 +31,30 @@ test "the spreadsheet has the page's figures, and leaves unknown ones empty" {
   tab.click("Use S4")
   rows = spreadsheet_rows(tab)
   expect rows.has("Loss (m w.e.),2.431")
-  expect rows.has("S4,2760,off,3.80,3.420,-0.179,Was leaning.")
-  expect rows.has("S6,2960,on,,,,S6 is left out: it has no reading on 24 Sep.")
-  expect rows.has("2900–3000 m,0.770,estimated,1.530,0.236")
+  expect rows.has("S4,2760,off,3.80,3.420,-0.179,Was leaning.,0.779")
+  expect rows.has("S6,2960,on,,,,S6 is left out: it has no reading on 24 Sep.,")
+  expect rows.has("2900–3000 m,0.770,estimated,1.530,0.236,")
+}
+
+test "the spreadsheet marks the bands that are held at zero" {
+  rows = spreadsheet_rows(open_by_line([1, 2, 3, 7]))
+  expect rows[rows.size - 3..] == [
+    "2900–3000 m,0.770,estimated, one side,0.777,0.120,",
+    "3000–3100 m,0.520,estimated, one side,0.000,0.000,held at zero",
+    "3100–3200 m,0.250,estimated, one side,0.000,0.000,held at zero",
+  ]
+}
+
+test "while an area is missing, the spreadsheet has the gradient but neither answer" {
+  tab = open_by_line([])
+  enter(tab, "Area of 2400–2500 m", "")
+  expect spreadsheet_rows(tab)[3..8] == [
+    "Loss (m w.e.),",
+    "Method in use,Fitted line",
+    "Loss by the nearest stake (m w.e.),",
+    "Loss by the fitted line (m w.e.),",
+    "Gradient (m w.e. per 100 m),-0.585",
+  ]
 }
 
 test "a saved survey opens in another browser" {
@@ -50,7 +71,7 @@ test "a missing elevation is blank in the spreadsheet, and stays missing in a fi
   tab = open_tab("/")
   enter(tab, "Elevation of S4", "")
   expect spreadsheet_rows(tab)
-    .has("S4,,on,3.80,3.420,,Was leaning. S4 is left out: it has no elevation.")
+    .has("S4,,on,3.80,3.420,,Was leaning. S4 is left out: it has no elevation.,")
   other = sent_to_colleague(tab)
   expect shown_loss(other) == "2.431" and other.value("Elevation of S4") == ""
 }
@@ -60,8 +81,9 @@ test "a missing area is blank in the spreadsheet, and stays missing in a file" {
   enter(tab, "Area of 2400–2500 m", "")
   enter(tab, "Area of 2500–2600 m", "0")
   rows = spreadsheet_rows(tab)
-  expect rows.has("Loss (m w.e.),") and rows.has("S1,2440,on,5.10,4.590,,")
-  expect rows.has("2400–2500 m,,measured,4.590,") and rows.has("2500–2600 m,0.000,measured,3.870,")
+  expect rows.has("Loss (m w.e.),") and rows.has("S1,2440,on,5.10,4.590,,,-0.112")
+  expect rows.has("2400–2500 m,,measured,4.590,,")
+    and rows.has("2500–2600 m,0.000,measured,3.870,,")
   other = sent_to_colleague(tab)
   expect other.value("Area of 2400–2500 m") == "" and other.value("Area of 2500–2600 m") == "0.000"
   expect shown_loss(other) == "No answer yet"

@@ -30,6 +30,10 @@ p { margin: 0; }
 #method em { color: white; font-style: normal; font-weight: 600; }
 #standing b { display: inline-block; border-radius: 0.3rem; color: var(--night); background: #bfeaff; }
 
+@container (max-width: 24rem) {
+  #method { font-size: 0.78rem; }
+}
+
 @media screen and (min-width: 64rem) {
   .panel { position: sticky; top: 0; height: 100dvh; }
 }

@@ -27,6 +27,7 @@ pub fn explain(working: Working, figure: Figure) -> Explanation? {
     :volume => volume(working)
     :loss_without(stake) => loss_without(working, stake)
     :shift(stake) => shift(working, stake)
+    :misfit(stake) => misfit(working, stake)
     :loss_all_on => loss_all_on(working)
     :shift_from_all_on => shift_from_all_on(working)
   }
@@ -233,6 +234,18 @@ fn how_without(working: Working, id: Int) -> Text {
 
   stand_ins = working.names(trace.stand_ins(working, id))
   if stand_ins.is_empty() { "without it" } else { "with {stand_ins} standing in" }
+}
+
+fn misfit(working: Working, id: Int) -> Explanation? {
+  (point, line) = (try working.point(id), try fit.line_through(working.others_in_use(id)))
+  value_mm = line.value_mm(point.elevation, point.elevation)
+  held = if value_mm < 0 { ", held at zero from {format.shift(value_mm)}" } else { "" }
+  Explanation {
+    title: "Misfit of {working.names([id])}",
+    sum: "{format.from_mm(point.water_mm)} − {format.from_mm(max(0, value_mm))} "
+      + "(the line through {line.points.size} other stakes, at {point.elevation} m{held})",
+    value: format.shift(try working.misfit_mm(id)),
+  }
 }
 
 fn loss_all_on(working: Working) -> Explanation? {

@@ -23,7 +23,8 @@ expect said(:shift(4)) == "2.431 with S3 and S5 standing in − 2.610 = −0.179
 
 test "a figure that the working doesn't have is never made up" {
   missing: List<Figure> = [
-    :lowering(6), :water(6), :ground(6), :shift(6), :leg(3, 1), :water(99), :contribution(8),
+    :lowering(6), :water(6), :ground(6), :shift(6), :misfit(6), :leg(3, 1), :water(99),
+    :contribution(8),
   ]
   for figure in missing { expect said(figure) is none }
 }

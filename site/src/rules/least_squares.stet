@@ -34,6 +34,12 @@ pub spec fn value_mm(points: [Point], low: Int, high: Int) -> Int {
 // How much the line rises in 100 m.
 pub spec fn gradient_mm(points: [Point]) -> Int { rounded(100 * slope(points), divisor(points)) }
 
+// A stake's water, less what the line through the others gives at its elevation.
+pub spec fn misfit_mm(point: Point, others: [Point]) -> Int? {
+  if not makes_line(others) { return none }
+  point.water_mm - max(0, value_mm(others, point.elevation, point.elevation))
+}
+
 // The nearest whole number, with a half going away from zero. Stakes that make a line never give a
 // divisor of zero.
 pub spec fn rounded(amount: Int, by: Int) -> Int {

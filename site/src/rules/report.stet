@@ -1,7 +1,9 @@
 // The working as a spreadsheet. A figure that's unknown is an empty cell, and never a zero.
 import csv
+import ./balance
 import ./format
 import ./remarks
+import ./survey { Method }
 import ./working { Working }
 
 pub fn as_csv(working: Working) -> Text {
@@ -11,6 +13,7 @@ pub fn as_csv(working: Working) -> Text {
   sheet.write_row(["Season", "{visits[0]}", "{visits[visits.size - 1]}"])
   sheet.write_row(["Ice density (kg/m³)", "{working.survey.density}"])
   sheet.write_row(["Loss (m w.e.)", meters(working.balance?.loss_mm)])
+  write_methods(edit sheet, working)
   write_stakes(edit sheet, working)
   write_bands(edit sheet, working)
 
@@ -19,6 +22,18 @@ pub fn as_csv(working: Working) -> Text {
 }
 
 fn meters(mm: Int?) -> Text { mm.map(format.from_mm) else "" }
+
+fn write_methods(edit sheet: csv.Writer, working: Working) {
+  used = working.method_in_use()
+  sheet.write_row(["Method in use", used.label])
+  for method in Method.all {
+    loss_mm = if method == used { working.balance?.loss_mm } else { working.other_balance?.loss_mm }
+    sheet.write_row(["Loss by the {format.method(method)} (m w.e.)", meters(loss_mm)])
+  }
+
+  sheet.write_row(["Gradient (m w.e. per 100 m)", meters(working.line?.gradient_mm())])
+  for warning in remarks.line_warnings(working) { sheet.write_row(["Warning", warning]) }
+}
 
 fn write_stakes(edit sheet: csv.Writer, working: Working) {
   sheet.write_row(["", ""])
@@ -30,6 +45,7 @@ fn write_stakes(edit sheet: csv.Writer, working: Working) {
     "Water (m w.e.)",
     "Shift without it (m w.e.)",
     "Remark",
+    "Misfit (m w.e.)",
   ])
   for stake in working.survey.stakes {
     melt = working.melt(stake.id)
@@ -42,6 +58,7 @@ fn write_stakes(edit sheet: csv.Writer, working: Working) {
       meters(melt?.water_mm),
       meters(working.influence(stake.id)?.shift_mm()),
       [doubt, remarks.warning(working, stake)].filter_map(it => it).join(" "),
+      meters(working.misfit_mm(stake.id)),
     ])
   }
 }
@@ -49,7 +66,14 @@ fn write_stakes(edit sheet: csv.Writer, working: Working) {
 fn write_bands(edit sheet: csv.Writer, working: Working) {
   bands = working.survey.bands
   sheet.write_row(["", ""])
-  sheet.write_row(["Band", "Area (km²)", "Basis", "Loss (m w.e.)", "Contribution (m w.e.)"])
+  sheet.write_row([
+    "Band",
+    "Area (km²)",
+    "Basis",
+    "Loss (m w.e.)",
+    "Contribution (m w.e.)",
+    "Remark",
+  ])
   for i, area in bands.areas {
     sheet.write_row([
       format.band(bands, i),
@@ -57,6 +81,7 @@ fn write_bands(edit sheet: csv.Writer, working: Working) {
       working.coverage?.bands[i].basis.label else "",
       meters(working.coverage?.bands[i].loss_mm),
       meters(working.balance?.contributions_mm[i]),
+      if working.coverage?.bands[i].is_held == true { balance.held_label } else { "" },
     ])
   }
 }

@@ -25,6 +25,7 @@ pub type Figure =
   | volume
   | loss_without(stake: Int)
   | shift(stake: Int)
+  | misfit(stake: Int)
   | loss_all_on
   | shift_from_all_on
 
@@ -64,13 +65,13 @@ fn sources(working: Working, figure: Figure) -> List<Figure>? {
     :loss => List.filled_by(band_count, band => Figure.contribution(band))
     :other_loss => weighed_waters(weighed(working.in_use, [], bands, chosen.other()))
     :volume => [:loss]
-    :loss_without(stake) =>
-      weighed_waters(weighed(others_in_use(working, stake), [], bands, chosen))
+    :loss_without(stake) => weighed_waters(weighed(working.others_in_use(stake), [], bands, chosen))
     :shift(stake) if line_with(working, stake) is some(line) => weighed_waters(stakes_of(line))
     :shift(stake) => {
       stretched = stand_ins(working, stake)
       weighed_waters(if stretched.is_empty() { [] } else { stretched + [stake] })
     }
+    :misfit(stake) => placed_waters(working.others_in_use(stake).map(it => it.id) + [stake])
     :loss_all_on => weighed_waters(weighed(melt.usable_points(working.survey), [], bands, chosen))
     :shift_from_all_on =>
       weighed_waters(weighed(melt.usable_points(working.survey), working.in_use, bands, chosen))
@@ -114,21 +115,19 @@ fn bounds_of_ground(working: Working, id: Int) -> List<Figure>? {
 // The line that gives the answer while this stake is on, if any does.
 pub fn line_with(working: Working, id: Int) -> Line? {
   if working.survey.chosen_method != :line { return none }
-  point = try melt.point_of(try working.survey.stake(id), working.survey.density)
-  fit.line_through(others_in_use(working, id) + [point])
+  fit.line_through(working.others_in_use(id) + [try working.point(id)])
 }
 
 // Likewise while it's off.
 pub fn line_without(working: Working, id: Int) -> Line? {
-  fit.line_in_use(others_in_use(working, id), working.survey.chosen_method)
+  fit.line_in_use(working.others_in_use(id), working.survey.chosen_method)
 }
 
 // By the nearest stake, the stakes that take over this one's ground when it's off. There are none
 // if it has no ground.
 pub fn stand_ins(working: Working, id: Int) -> List<Int> {
-  stake = working.survey.stake(id) else return []
-  point = melt.point_of(stake, working.survey.density) else return []
-  others = others_in_use(working, id)
+  point = working.point(id) else return []
+  others = working.others_in_use(id)
   levels = others.map(it => it.elevation)
   below = levels.filter(it => it < point.elevation).max() else point.elevation
   above = levels.filter(it => it > point.elevation).min() else point.elevation
@@ -136,10 +135,6 @@ pub fn stand_ins(working: Working, id: Int) -> List<Int> {
   // Each row of the ranking asks this, so it weighs only the neighbors.
   neighbors = others.filter(it => below <= it.elevation <= above)
   reweighed(neighbors, neighbors + [point], working.survey.bands)
-}
-
-fn others_in_use(working: Working, id: Int) -> List<Point> {
-  working.in_use.filter(point => point.id != id)
 }
 
 // Those of `points` that have a different weight in their mean than in the mean of `others`.

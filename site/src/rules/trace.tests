@@ -199,6 +199,14 @@ test "a figure from a line lights just its stakes, and any other what the neares
     expect if stakes is some(ids) { lights_just(lit, ids) } else { lit == behind(nearest, figure) }
   }
 
+  for point in usable {
+    others = fitted_to(in_use.filter(it => it.id != point.id))
+    expect (shown(working, :misfit(point.id)) is none) == (others is none)
+    var judged = others else continue
+    judged.add(point.id)
+    expect [working, nearest].all(it => lights_just(behind(it, :misfit(point.id)), judged))
+  }
+
   ids = fitted_to(in_use) else return
   expect [working, nearest].all(it => lights_just(behind(it, :gradient), ids))
   expect not behind(working, :gradient).has(:total_area)

@@ -182,6 +182,33 @@ pub fn Working.influence(self, id: Int) -> Influence? {
   @ranking.first_where(it => it.stake == id)
 }
 
+// A stake as the mean would take it, whether it's on or off. One that's left out has no point.
+pub fn Working.point(self, id: Int) -> Point? {
+  melt.point_of(try @survey.stake(id), @survey.density)
+}
+
+pub fn Working.others_in_use(self, id: Int) -> List<Point> {
+  @in_use.filter(point => point.id != id)
+}
+
+pub fn Working.misfit_mm(self, id: Int) -> Int? {
+  // A stake is judged by the line that there'd be with it off, so it can't pull that toward itself.
+  spec others = melt.points_of(on_if_switched(@survey.stakes, id, false), @survey.density)
+  claim every stake in @survey.stakes {
+    if stake.id == id {
+      if melt.point_of(stake, @survey.density) is some(point) {
+        result == least_squares.misfit_mm(point, others)
+      } else {
+        result is none
+      }
+    }
+  }
+
+  point = try @point(id)
+  line = try fit.line_through(@others_in_use(id))
+  point.water_mm - max(0, line.value_mm(point.elevation, point.elevation))
+}
+
 // Each stake that has an elevation, with it, from the lowest to the highest.
 pub fn Working.stakes_uphill(self) -> List<(Stake, Int)> {
   @survey.stakes.filter_map(stake => (stake, Int(try stake.elevation))).sorted_by(it => it.1)

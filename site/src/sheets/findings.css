@@ -4,6 +4,7 @@
 article {
   display: grid;
   grid-template-columns: 1fr auto;
+  place-content: start stretch;
   align-items: center;
   gap: 0.4rem;
   padding: 0.75rem 0.8rem;

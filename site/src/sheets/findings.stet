@@ -25,6 +25,11 @@ view Doubt(stake: Stake) {
       if stake.is_on { "Switch {stake.name} off" } else { "Switch {stake.name} on" }
     </button>
     <Effect stake={stake.id}/>
+    if book.worked.misfit_mm(stake.id) is not none {
+      <p>"Its misfit from the others' line is " <Touchable figure={:misfit(stake.id)}/></p>
+    } else {
+      <p>"It has no misfit, since the others make no line."</p>
+    }
   </article>
 }
 

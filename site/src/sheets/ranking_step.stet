@@ -16,9 +16,10 @@ pub view RankingStep() {
     sheet.text_column("bar", "Less loss · More loss"),
     sheet.number_column("shift", "Shift, m w.e."),
     sheet.number_column("without", "Loss without it"),
+    sheet.number_column("misfit", "Misfit"),
   ].filter(column => column.field != "ground" or not book.is_by_line)
 
-  <section id="ranking" class.by-line={book.is_by_line}>
+  <section id="ranking">
     <header><h2 data-step="4">"What the answer leans on"</h2></header>
     <p>
       "Here the mean is worked out again without each stake, with the others as you've set them. "
@@ -31,6 +32,11 @@ pub view RankingStep() {
       empty="There's nothing to rank yet."
       cell={Cell}
     />
+    <p class="note">
+      "A stake's misfit is its water less what a line through the other stakes in use gives at its "
+      "elevation, in m w.e. It has none if they can't make a line. A large one is worth a second "
+      "look, but never leaves the stake out."
+    </p>
     if not @unread.is_empty() {
       <p class="note">
         "{book.worked.names(@unread)} can't be ranked without a whole season of readings."
@@ -56,6 +62,7 @@ view Cell(line: Line, field: Text) {
     "ground" => <Touchable figure={:ground(stake.id)}/>
     "bar" => <ShiftBar influence={book.worked.ranking[place]}/>
     "shift" => <Touchable figure={:shift(stake.id)}/>
+    "misfit" => <Touchable figure={:misfit(stake.id)}/>
     else => <Touchable figure={:loss_without(stake.id)}/>
   }
 }
