@@ -7,7 +7,7 @@ import ./rules/changes { Change }
 import ./rules/format
 import ./rules/removal
 import ./rules/sample
-import ./rules/survey { Survey }
+import ./rules/survey { Stake, Survey }
 import ./rules/working { Working }
 
 const overtaken = "That wasn't kept. Another tab has changed the survey, so look again."
@@ -37,6 +37,8 @@ pub fn change(wanted: Change) -> ignorable Bool {
   save(edited(wanted) else return false)
   true
 }
+
+pub fn switch(stake: Stake) { change(:switch_stake(stake.id, not stake.is_on)) }
 
 pub action remove_visit(visit: Size) {
   skip if running

@@ -1,4 +1,7 @@
-import test_tabs { BrowserTab, css, open_tab }
+import json
+import test_tabs { BrowserTab, css, open_blank_tab, open_tab, wait }
+import ./rules/sample
+import ./rules/survey { Stake }
 
 pub fn enter(tab: BrowserTab, field: Str, text: Str) {
   tab.type(field, text)
@@ -13,6 +16,21 @@ pub fn open_by_line(off: [Int]) -> BrowserTab {
   tab.click("Fitted line")
   for id in off { tab.click("Use S{id}") }
 
+  tab
+}
+
+// A survey of 22 stakes with long names.
+pub fn open_icefall(width: Int) -> BrowserTab {
+  var crowded = sample.survey()
+  crowded.stakes = List.filled_by(22, i => {
+    Stake { ..crowded.stakes[2], id: i + 1, name: "Icefall {i + 1}", elevation: 2410 + 37 * i }
+  })
+
+  tab = open_blank_tab()
+  tab.store(:local, "survey", json.encode(crowded))
+  tab.resize(width, 900)
+  tab.visit("/")
+  wait(100ms)
   tab
 }
 

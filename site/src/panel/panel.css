@@ -27,6 +27,7 @@ p { margin: 0; }
 .answer :global(.figure.lit) { color: var(--lamp); }
 .answer .none { font-size: 2.2rem; }
 #method, #standing { color: var(--mist); }
+#method { margin-top: 0.2rem; }
 #method em { color: white; font-style: normal; font-weight: 600; }
 #standing b { display: inline-block; border-radius: 0.3rem; color: var(--night); background: #bfeaff; }
 

@@ -38,7 +38,6 @@ view Answer() {
     book.worked.ranking.map(it => it.stake).filter(id => book.survey.stake(id)?.is_on == false)
 
   <p class="answer"><strong id="loss"><Touchable figure={:loss}/></strong> " m water equivalent"</p>
-  <Methods/>
   <p id="standing" role="status">
     if @off.is_empty() {
       <Touchable figure={:volume}/>
@@ -51,6 +50,7 @@ view Answer() {
       <Touchable figure={:loss_all_on}/>
     }
   </p>
+  <Methods/>
 }
 
 view Methods() {

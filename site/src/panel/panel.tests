@@ -1,8 +1,5 @@
-import json
-import test_tabs { BrowserTab, css, open_blank_tab, open_tab, wait }
-import ../helpers { enter }
-import ../rules/sample
-import ../rules/survey { Stake }
+import test_tabs { BrowserTab, css, open_tab }
+import ../helpers { enter, open_icefall }
 
 with test_tabs
 
@@ -95,20 +92,6 @@ test "no hatching runs through a band's figure, whichever bands are estimated" {
     expect figures.all(figure => hatches.all(hatch => not hatch.overlaps(figure)))
     tab.click("Use S{id}")
   }
-}
-
-fn open_icefall(width: Int) -> BrowserTab {
-  var crowded = sample.survey()
-  crowded.stakes = List.filled_by(22, i => {
-    Stake { ..crowded.stakes[2], id: i + 1, name: "Icefall {i + 1}", elevation: 2410 + 37 * i }
-  })
-
-  tab = open_blank_tab()
-  tab.store(:local, "survey", json.encode(crowded))
-  tab.resize(width, 900)
-  tab.visit("/")
-  wait(100ms)
-  tab
 }
 
 test "22 tags keep clear of the ice, the elevations and each other" {

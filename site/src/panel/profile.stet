@@ -2,7 +2,7 @@
 import browser
 import ../book
 import ../rules/survey { Stake }
-import ../sheets/sheet
+import ../sheets/sheet { Pressable }
 import ../spotlight { TouchableShape }
 import ./loss_bars { LossBars }
 import ./scene { Pole, Span }
@@ -14,8 +14,8 @@ data Patch { stake: Stake, span: Span }
 
 live bands = book.survey.bands
 
-// A stake that's out of use keeps a patch of no width, for its neighbors to close over. A line gives
-// no stake any ground.
+// A stake that's out of use keeps a patch of no width, for its neighbors to close over. A line
+// gives no stake any ground.
 live patches = {
   var x = scene.left
   placed = if book.is_by_line { [] } else { book.worked.stakes_uphill() }
@@ -48,19 +48,14 @@ pub view Profile() {
   >
     <Backdrop/>
     <Ice/>
-    // An entry can move the shape that's being pressed, so its field is left only after the click.
-    <g
-      role="presentation"
-      on.mousedown={if sheet.focused_field() is not none { event.prevent_default() }}
-      on.click={sheet.leave_field()}
-    >
+    <Pressable>
       if book.is_by_line { <LineSpan/> } else { <Ribbon/> }
       <LossBars/>
       if @bands.total_area() is none { <Unmeasured/> }
       // The tags come last, so that no pole crosses one or takes its clicks.
       for pole in @poles key pole.stake.id { <StakePole pole={pole}/> }
       for pole in @poles key pole.stake.id { <StakeTag pole={pole}/> }
-    </g>
+    </Pressable>
   </svg>
 }
 
@@ -184,7 +179,7 @@ view StakePole(pole: Pole) {
     class="shaft"
     role="presentation"
     data-stake={pole.stake.id}
-    on.click={switch(pole.stake)}
+    on.click={book.switch(pole.stake)}
   >
     <line class="grip" x1={pole.x} y1={pole.y} x2={pole.tag.x} y2={pole.tag.y}/>
     <line x1={pole.x} y1={pole.y} x2={pole.tag.x} y2={pole.tag.y}/>
@@ -202,9 +197,9 @@ view StakeTag(pole: Pole) {
     tabindex="0"
     aria-checked={stake.is_on}
     aria-label="{stake.name} on the profile"
-    on.click={switch(stake)}
-    on.keydown.enter={switch(stake)}
-    on.keydown.space.prevent={switch(stake)}
+    on.click={book.switch(stake)}
+    on.keydown.enter={book.switch(stake)}
+    on.keydown.space.prevent={book.switch(stake)}
   >
     <rect
       x={tag.x - tag.width / 2.0}
@@ -231,5 +226,3 @@ view StakeShape(stake: Stake, children: view(), ...g) {
     children()
   </g>
 }
-
-fn switch(stake: Stake) { book.change(:switch_stake(stake.id, not stake.is_on)) }

@@ -92,7 +92,10 @@ pub spec fn rounded(amount: Int, divisor: Int) -> Int {
 // or less. So a gap between stakes can't thin the answer out.
 pub proof fn lies_among_the_stakes(points: [Point], bands: Bands, least: Int, most: Int) {
   require not points.is_empty() and every point in points { least <= point.water_mm <= most }
-  claim every band in 0..bands.areas.size { least <= band_mm(points, bands, band, :nearest) <= most }
+  claim every band in 0..bands.areas.size {
+    least <= band_mm(points, bands, band, :nearest) <= most
+  }
+
   claim if glacier_mm(points, bands, :nearest) is some(loss) { least <= loss <= most }
 
   prove every band in 0..bands.areas.size { least <= nearest_mm(points, bands, band) <= most } by {

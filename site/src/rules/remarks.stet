@@ -42,8 +42,8 @@ pub fn no_line(working: Working) -> Text? {
   if working.line is not none { return none }
   need = "A line needs stakes that span at least {fit.least_span} m of elevation"
   elevations = working.in_use.map(point => point.elevation)
-  (some(lowest), some(highest)) = (elevations.min(), elevations.max())
-    else return "{need}, and none is in use."
+  (some(lowest), some(highest)) =
+    (elevations.min(), elevations.max()) else return "{need}, and none is in use."
   if elevations.size == 1 { return "{need}, and only one is in use." }
   "{need}, and those in use span {highest - lowest} m."
 }
@@ -61,7 +61,10 @@ pub fn line_warnings(working: Working) -> List<Text> {
   }
 
   bands = working.survey.bands
-  for (end, meters) in [("bottom", line.lowest - bands.foot), ("top", bands.head() - line.highest)] {
+  for (end, meters) in [
+    ("bottom", line.lowest - bands.foot),
+    ("top", bands.head() - line.highest),
+  ] {
     if meters > line.span() {
       warnings.push(
         "The bands run {meters} m past the {end} stake, while the stakes span {line.span()} m."

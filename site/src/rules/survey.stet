@@ -71,7 +71,9 @@ pub table Method | label: Str {
 
 pub Method is Json
 
-pub fn Method.other(self) -> Method { if self == :line { :nearest } else { :line } }
+pub fn Method.other(self) -> Method {
+  if self == :line { :nearest } else { :line }
+}
 
 pub data Survey {
   glacier: Text,

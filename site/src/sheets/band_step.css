@@ -13,6 +13,7 @@
 .end-name { flex: 1; }
 
 .choice { display: flex; flex-wrap: wrap; align-items: center; justify-content: space-between; gap: 0.5rem 1rem; }
+#line-warnings { display: grid; gap: 0.3rem; }
 #line-warnings:empty { position: absolute; }
 #line-warnings :global(svg) { flex: none; }
 

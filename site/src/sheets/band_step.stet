@@ -7,6 +7,7 @@ import ../rules/format
 import ../rules/remarks
 import ../rules/survey { Method }
 import ../spotlight { Touchable }
+import ./plot { Plot }
 import ./sheet { Line, NumberField, Sheet, Tag }
 
 const total_line = Line { id: -1, name: "Whole glacier" }
@@ -51,6 +52,7 @@ pub view BandStep() {
         "stakes that cover it, and counts by the band's share of the area."
       }
     </p>
+    <Plot/>
     <div id="line-warnings" role="status">
       for warning in remarks.line_warnings(book.worked) {
         <p class="caution cluster"><Icon name={icons.triangle_alert}/>{warning}</p>

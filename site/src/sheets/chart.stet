@@ -11,7 +11,7 @@ pub const bottom = 272.0
 const margin = 18.0
 const letter_width = 7.0
 const name_height = 14.0
-const name_rows = 4
+const name_rows = 3
 const largest_grip = 18.0
 
 // The numbers from `least` to `most` run from the pixel `from` to the pixel `to`.

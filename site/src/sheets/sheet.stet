@@ -73,7 +73,18 @@ pub view NumberField(field: Field, text: Text, ...input) {
   <input inputmode="decimal" autocomplete="off" value={text} on.change={enter(value)} .../>
 }
 
-pub fn focused_field() -> HTMLInputElement? { document.active_element?.as<HTMLInputElement>() }
+// An entry can move the shape that's being pressed, so its field is left only after the click.
+pub view Pressable(children: view()) {
+  <g
+    role="presentation"
+    on.mousedown={if focused_field() is not none { event.prevent_default() }}
+    on.click={leave_field()}
+  >
+    children()
+  </g>
+}
+
+fn focused_field() -> HTMLInputElement? { document.active_element?.as<HTMLInputElement>() }
 
 pub fn leave_field() {
   if focused_field() is some(field) { field.blur() }

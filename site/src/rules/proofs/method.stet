@@ -54,7 +54,9 @@ proof fn volumes_are_bounded(points: [Point], bands: Bands, count: Int, least: I
   require every band in 0..count { least <= nearest_mm(points, bands, band) <= most }
 
   spec area = bands.areas[..count].sum(it => units(it))
-  claim least * area <= range_list(0, count).sum(band => volume(points, bands, band, :nearest)) <= most * area
+  claim least * area
+    <= range_list(0, count).sum(band => volume(points, bands, band, :nearest))
+    <= most * area
 
   if count > 0 {
     volumes_are_bounded(points, bands, count - 1, least, most)
