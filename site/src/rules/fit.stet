@@ -71,6 +71,13 @@ pub fn Line.gradient_mm(self) -> Int {
   rounded(100 * @slope, @divisor)
 }
 
+pub fn misfit_mm(point: Point, others: [Point]) -> Int? {
+  claim result == least_squares.misfit_mm(point, others)
+
+  line = try line_through(others)
+  point.water_mm - max(0, line.value_mm(point.elevation, point.elevation))
+}
+
 pub fn Line.span(self) -> Int { @highest - @lowest }
 
 fn rounded(amount: i128, divisor: i128) -> Int {

@@ -2,6 +2,8 @@
 // with it, so keep the two apart.
 import ./melt { Point }
 
+part proofs/least_squares
+
 pub spec fn makes_line(points: [Point]) -> Bool {
   any low in points {
     any high in points { high.elevation - low.elevation >= 100 }
@@ -42,8 +44,52 @@ pub spec fn misfit_mm(point: Point, others: [Point]) -> Int? {
 
 // The nearest whole number, with a half going away from zero. Stakes that make a line never give a
 // divisor of zero.
-pub spec fn rounded(amount: Int, by: Int) -> Int {
-  if by <= 0 { return 0 }
-  size = (2 * amount.abs() + by).floor_div(2 * by)
+pub spec fn rounded(amount: Int, scale: Int) -> Int {
+  if scale <= 0 { return 0 }
+  size = (2 * amount.abs() + scale).floor_div(2 * scale)
   if amount < 0 { -size } else { size }
+}
+
+// The sum of the stakes' squared distances from the line (a + b × x) ÷ scale, times `scale`
+// squared.
+pub spec fn squares(points: [Point], a: Int, b: Int, scale: Int) -> Int {
+  points.sum(it => square(scale * it.water_mm - a - b * it.elevation))
+}
+
+// The formulas above do give the least squares: no other line lies closer to the stakes.
+pub proof fn no_line_is_closer(points: [Point], a: Int, b: Int, scale: Int) {
+  require makes_line(points) and scale > 0
+
+  spec own = divisor(points)
+  claim own > 0
+  claim scale * scale * squares(points, intercept(points), slope(points), own)
+    <= own * own * squares(points, a, b, scale)
+
+  divisor_is_positive(points)
+  misses_balance(points)
+  (own_a, own_b) = (scale * intercept(points), scale * slope(points))
+  squares_scale(points, intercept(points), slope(points), own, scale)
+  squares_scale(points, a, b, scale, own)
+  gap_adds_to_squares(points, own_a, own_b, own * a - own_a, own * b - own_b, scale * own)
+  gaps_expand(points, own * a - own_a, own * b - own_b)
+}
+
+// Stakes that lie exactly on the line (a + b × x) ÷ scale give it back.
+pub proof fn exact_line_comes_back(points: [Point], a: Int, b: Int, scale: Int) {
+  require makes_line(points) and scale > 0
+  require every point in points { scale * point.water_mm == a + b * point.elevation }
+  claim divisor(points) > 0
+  claim scale * intercept(points) == a * divisor(points)
+    and scale * slope(points) == b * divisor(points)
+
+  divisor_is_positive(points)
+  sums_on_a_line(points, a, b, scale)
+}
+
+// It doesn't matter where in the field book a stake is listed.
+pub proof fn order_is_ignored(points: [Point], others: [Point]) {
+  require is_permutation(points, others)
+  claim makes_line(points) == makes_line(others)
+  claim intercept(points) == intercept(others)
+  claim slope(points) == slope(others) and divisor(points) == divisor(others)
 }

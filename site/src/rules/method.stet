@@ -105,11 +105,21 @@ pub proof fn lies_among_the_stakes(points: [Point], bands: Bands, least: Int, mo
   volumes_are_bounded(points, bands, bands.areas.size, least, most)
 }
 
+// By either method, no band and no answer shows new ice.
+pub proof fn never_gains(points: [Point], bands: Bands, chosen: Method) {
+  require not points.is_empty() and every point in points { 0 <= point.water_mm }
+  claim every band in 0..bands.areas.size { band_mm(points, bands, band, chosen) >= 0 }
+  claim if glacier_mm(points, bands, chosen) is some(loss) { loss >= 0 }
+
+  lies_among_the_stakes(points, bands, 0, Int.max_value())
+}
+
 // It doesn't matter where in the field book a stake is listed.
 pub proof fn order_is_ignored(points: [Point], others: [Point], bands: Bands, chosen: Method) {
   require is_permutation(points, others)
   claim glacier_mm(points, bands, chosen) == glacier_mm(others, bands, chosen)
 
+  least_squares.order_is_ignored(points, others)
   prove every band in 0..bands.areas.size {
     volume(points, bands, band, chosen) == volume(others, bands, band, chosen)
   } by {

@@ -88,6 +88,7 @@ pub fn Working.new(survey: Survey) -> Working {
     }
   }
 
+  prove every influence in influences { is_switching(influence, survey) }
   line = fit.line_through(in_use)
   Working {
     survey,
@@ -102,6 +103,20 @@ pub fn Working.new(survey: Survey) -> Working {
     },
     ranking: ranking.ranked(influences),
     all_on_mm: balance.balance_of(usable, bands, chosen)?.loss_mm,
+  }
+}
+
+// By either method, no band of any survey gains ice.
+pub proof fn no_band_gains(survey: Survey, points: [Point], coverage: Coverage) {
+  require melt.points_in_use(survey) == points
+  require balance.coverage_of(points, survey.bands, survey.chosen_method) == some(coverage)
+  claim every band in coverage.bands { band.loss_mm >= 0 }
+
+  prove every point in points { point.water_mm >= 0 }
+
+  method.never_gains(points, survey.bands, survey.chosen_method)
+  prove every i, band in coverage.bands {
+    band.loss_mm == method.band_mm(points, survey.bands, i, survey.chosen_method)
   }
 }
 
@@ -184,6 +199,11 @@ pub fn Working.influence(self, id: Int) -> Influence? {
 
 // A stake as the mean would take it, whether it's on or off. One that's left out has no point.
 pub fn Working.point(self, id: Int) -> Point? {
+  claim every stake in @survey.stakes {
+    if stake.id == id { result == melt.point_of(stake, @survey.density) }
+  }
+
+  proof stakes_differ(@survey.stakes)
   melt.point_of(try @survey.stake(id), @survey.density)
 }
 
@@ -204,9 +224,12 @@ pub fn Working.misfit_mm(self, id: Int) -> Int? {
     }
   }
 
+  proof stakes_differ(@survey.stakes)
+  proof off_leaves_the_others(@survey.stakes, @survey.density, id)
   point = try @point(id)
-  line = try fit.line_through(@others_in_use(id))
-  point.water_mm - max(0, line.value_mm(point.elevation, point.elevation))
+  rest = @others_in_use(id)
+  prove identical(rest[..], others[..])
+  fit.misfit_mm(point, rest)
 }
 
 // Each stake that has an elevation, with it, from the lowest to the highest.
