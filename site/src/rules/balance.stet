@@ -101,7 +101,6 @@ pub fn balance_of(points: [Point], bands: Bands, chosen: Method) -> Balance? {
   prove every band, volume in volumes { volume == method.volume(points, bands, band, chosen) }
   contributions_mm = means.divide_each(volumes, areas.sum())
   loss_mm = means.nearest(volumes.sum(), areas.sum())
-  proof only_one_is_nearest(contributions_mm.sum(), loss_mm, volumes.sum(), areas.sum())
   Balance { coverage, areas, contributions_mm, loss_mm }
 }
 

@@ -66,7 +66,6 @@ pub proof fn no_line_is_closer(points: [Point], a: Int, b: Int, scale: Int) {
     <= own * own * squares(points, a, b, scale)
 
   divisor_is_positive(points)
-  misses_balance(points)
   (own_a, own_b) = (scale * intercept(points), scale * slope(points))
   squares_scale(points, intercept(points), slope(points), own, scale)
   squares_scale(points, a, b, scale, own)

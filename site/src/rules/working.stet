@@ -112,12 +112,7 @@ pub proof fn no_band_gains(survey: Survey, points: [Point], coverage: Coverage) 
   require balance.coverage_of(points, survey.bands, survey.chosen_method) == some(coverage)
   claim every band in coverage.bands { band.loss_mm >= 0 }
 
-  prove every point in points { point.water_mm >= 0 }
-
   method.never_gains(points, survey.bands, survey.chosen_method)
-  prove every i, band in coverage.bands {
-    band.loss_mm == method.band_mm(points, survey.bands, i, survey.chosen_method)
-  }
 }
 
 pub spec fn answer(survey: Survey) -> Int? {
@@ -203,7 +198,6 @@ pub fn Working.point(self, id: Int) -> Point? {
     if stake.id == id { result == melt.point_of(stake, @survey.density) }
   }
 
-  proof stakes_differ(@survey.stakes)
   melt.point_of(try @survey.stake(id), @survey.density)
 }
 
@@ -224,7 +218,6 @@ pub fn Working.misfit_mm(self, id: Int) -> Int? {
     }
   }
 
-  proof stakes_differ(@survey.stakes)
   proof off_leaves_the_others(@survey.stakes, @survey.density, id)
   point = try @point(id)
   rest = @others_in_use(id)

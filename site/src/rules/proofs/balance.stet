@@ -25,8 +25,3 @@ proof fn walk_matches(points: [Point], reaches: [Reach], low: Int, high: Int) {
   // The walk is the part below the top reach, and then that reach's own meters.
   range_list_join(low, from, to)
 }
-
-proof fn only_one_is_nearest(one: Int, other: Int, amount: Int, divisor: Int) {
-  require means.is_nearest(one, amount, divisor) and means.is_nearest(other, amount, divisor)
-  claim one == other
-}

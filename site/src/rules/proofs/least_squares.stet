@@ -41,24 +41,13 @@ proof fn divisor_is_positive(points: [Point]) {
 
   (count, total) = (points.size, sum_x(points))
   gaps_expand(points, -total, count)
+
+  // The divisor is the sum of the squared distances from the mean, scaled by the count.
   prove gaps(points, -total, count) == count * divisor(points)
-  prove if gaps(points, -total, count) == 0 {
-    every point in points { count * point.elevation == total }
-  }
-
-  prove gaps(points, -total, count) != 0
 }
 
-// The fitted line's misses add up to zero, both as they are and weighted by elevation.
-proof fn misses_balance(points: [Point]) {
-  claim divisor(points) * sum_y(points)
-    == intercept(points) * points.size + slope(points) * sum_x(points)
-  claim divisor(points) * sum_xy(points)
-    == intercept(points) * sum_x(points) + slope(points) * sum_xx(points)
-}
-
-// Any line's squares are those of a line whose misses balance, plus the squares of the gap between
-// the two. Both are over the one scale.
+// The fitted line's misses add up to zero, both as they are and weighted by elevation. So another
+// line's squares are its own, plus the squares of the gap between the two.
 proof fn gap_adds_to_squares(points: [Point], a: Int, b: Int, da: Int, db: Int, scale: Int) {
   require scale * sum_y(points) == a * points.size + b * sum_x(points)
   require scale * sum_xy(points) == a * sum_x(points) + b * sum_xx(points)
@@ -67,8 +56,6 @@ proof fn gap_adds_to_squares(points: [Point], a: Int, b: Int, da: Int, db: Int, 
 
   squares_expand(points, a, b, scale)
   squares_expand(points, a + da, b + db, scale)
-  prove da * (scale * sum_y(points)) == da * (a * points.size + b * sum_x(points))
-  prove db * (scale * sum_xy(points)) == db * (a * sum_x(points) + b * sum_xx(points))
 }
 
 proof fn squares_scale(points: [Point], a: Int, b: Int, scale: Int, times: Int) {
