@@ -54,7 +54,7 @@ fn sources(working: Working, figure: Figure) -> List<Figure>? {
     :water(stake) => [:lowering(stake), :density]
     :ground(stake) => bounds_of_ground(working, stake)
     :gradient => placed_waters(stakes_of(try working.line))
-    :band_loss(_) if working.line_in_use() is some(line) => placed_waters(stakes_of(line))
+    :band_loss(_) if working.method_in_use() == :line => [:gradient]
     :band_loss(band) =>
       placed_waters((try working.coverage).covers(band).flat_map(it => it.reach.stakes))
     :total_area => List.filled_by(band_count, band => Figure.area(band))

@@ -70,12 +70,13 @@ test "the plot stays while an area is missing, and has no line when the stakes m
   expect tab.count(css("#plot .dashed")) == 0 and tab.count(css(".dot")) == 6
 }
 
-test "a band on the plot and the gradient each light the line's dots" {
+test "a band on the plot and the gradient each light the line and its dots" {
   tab = open_by_line([4])
   tab.hover(
     if each(true, false) { css(".column[data-band='5']") } else { css("#gradient .figure") }
   )
   expect tab.texts(css(".dot.lit")) == ["S1", "S2", "S3", "S5", "S7"]
+  expect tab.count(css(".fit.lit")) == 1
 }
 
 test "a press on a dot lands, even as it sends an entry that moves the dot" {
