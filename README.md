@@ -28,7 +28,7 @@ It's written in Stet, whose pages are experimental. It has only been tried in Ch
 
 Each step is rounded to a millimeter, and starts from the figures that the last one shows. These are the other rules and limits:
 
-- The choice of method is part of the survey, so it's kept in the browser and a file, and is one step of Undo. The example, a blank survey and whatever an earlier build saved use the nearest stake.
+- The choice of method is part of the survey, so it's kept in the browser and a file, and is one step of Undo. The example, a blank survey and whatever an earlier build saved use the nearest stake. An earlier build ignores the choice, and drops it if it saves.
 - The line isn't rounded, but a figure that's read from it is, with halves away from zero. The mark "held at zero" and the warning that loss rises with height go by that figure, so neither comes for less than half a millimeter.
 - A line needs stakes that span at least 100 m. With less there's no gradient and no answer by the line. If it's chosen, the nearest stake is used instead, the page says why, and the choice stays. Each answer behind a shift falls back by itself, so a shift may compare a line with the nearest stake.
 - While the line gives the bands' losses, no stake has ground of its own. The page then warns if loss rises with height, and for each end at which the bands run farther past the end stake than the stakes span.
@@ -52,11 +52,12 @@ Each step is rounded to a millimeter, and starts from the figures that the last 
 - When the readings are too wide for the window, a line above them says that they scroll.
 - Visits show their year if the season isn't all in one.
 - With no stake in use, or no area, there's no answer. While any area is missing there's none either, nor any other figure that needs the total area, and the page names the bands that need one. Each band's own loss still shows.
+- The plot's axes take in every band and every dot, and the line is cut off where it leaves them. In a crowd, a dot's name is left off if there's no room, and shows in the caption while the dot is touched. Dots in one place hide each other, but the keyboard reaches them all.
 - Width in the profile is area, and not distance, though the bands are drawn alike while an area is missing. The ice's thickness is only for looks. A stake's tag goes in the nearest free sky, clear of the ice and the elevations, so in a crowd its pole may slant, and the picture may shrink to make room.
 
 ## The rules, and how each is checked
 
-The rules are in site/src/rules, which has no state or views. The proofs run from a survey to the `Working` that the page reads, and from one survey to the next through any edit. Two files say what's right, and never run: method.stet walks the glacier a meter at a time, and effects.stet says what each edit does. The lemmas that only help are in rules/proofs.
+The rules are in site/src/rules, which has no state or views. The proofs run from a survey to the `Working` that the page reads, and from one survey to the next through any edit. Three files say what's right, and never run: method.stet walks the glacier a meter at a time, least_squares.stet gives the line in exact numbers, and effects.stet says what each edit does. The lemmas that only help are in rules/proofs.
 
 | Rule | Proved | Only tested |
 |-|-|-|
@@ -64,14 +65,17 @@ The rules are in site/src/rules, which has no state or views. The proofs run fro
 | Lowering becomes water | A stake's water is its lowering times the density, to the nearest millimeter. | The volume in m³. |
 | A missing reading is never zero | Every length that's subtracted was written down. A stake has a whole season just when no length that it needs is missing, it never gets shorter in a hole, and each new length before the last visit has its reset marked. The mean takes each such stake that's on and has an elevation, once, with its own water, and no other. A blank length is stored as missing, and so are a new visit's or stake's. | That a missing length stays so in a file, and shows as a blank. The reason given for leaving a stake out. |
 | Only a given elevation or area counts | No edit brings an elevation or an area that wasn't typed, and a blank survey has none. A blank field is stored as missing. A stake with no elevation isn't in the mean or the ranking. While an area is missing, there's no total area, answer, contribution or ranking. | That they stay missing in Undo, the browser, a file and the CSV. The warnings, the bands that are named, and that the shares and the volume go. |
-| The answer is the area-weighted mean | Each band's loss is the mean over its meters of the nearest stakes' loss, and the answer is the bands' mean by area. None is below every stake's loss, or above. The order of the stakes doesn't change the answer. | The percentages, for a band's share and a stake's ground. |
-| The contributions sum to the result | They do so exactly, and each is within 1 mm of its band's loss times its share of the area. | That they still do in the table and the CSV. |
-| The whole glacier stays covered | Given a stake in use and every area, not all zero, there's an answer. The stakes' ground runs from foot to head with no gap or overlap, and fills every band. Each meter belongs to just its nearest stakes, and takes their loss. | The ribbon, and the stakes listed for each band. |
+| The answer is the area-weighted mean | By either method, the answer is the bands' mean by area, no band's loss is negative, and the order of the stakes doesn't change the answer. By the nearest stake, each band's loss is the mean over its meters of the nearest stakes' loss, and none is below every stake's loss, or above. | The percentages, for a band's share and a stake's ground. |
+| The line is the least-squares line | There's a line just when the stakes in use span 100 m, and it's fitted to just those, so one that's off or left out never moves it. No other line has a smaller sum of squares. Stakes that lie exactly on a line give it back, in any order. The gradient is its rise in 100 m, rounded. | The warnings and their distances, and the plot. That the largest survey's sums don't overflow. |
+| The answer follows the chosen method | If the line is chosen and there is one, each band's loss is its rounded value at the band's middle, and is held at zero just where that's below it. Otherwise the nearest stake is used. The other answer is by the other method, and there's none without a line. A blank survey and one in the first version's format use the nearest stake. | The words that name the method and say why. That the choice outlasts Undo, a reload and a file, and that the example and other earlier surveys use the nearest stake. |
+| A misfit is from the other stakes | It's the stake's water less the rounded value, held at zero, of the line that there'd be with that stake off. There's none just when there'd be no line, or the stake is left out. | Step 4's column, the card and the CSV. |
+| The contributions sum to the result | By either method they do so exactly, and each is within 1 mm of its band's loss times its share of the area. | That they still do in the table and the CSV. |
+| The whole glacier stays covered | Given a stake in use and every area, not all zero, there's an answer by either choice of method. By the nearest stake, the stakes' ground runs from foot to head with no gap or overlap, and fills every band. Each meter belongs to just its nearest stakes, and takes their loss. | The ribbon, and the stakes listed for each band. |
 | Estimated bands are marked | A band counts as measured just when a stake in use stands in it. An estimate is one-sided just when the stakes in use are all below it or all above. | The badges and the hatching. |
-| Stakes are ranked by their shift | Given every area, not all zero, each stake with an elevation and a whole season is ranked once, and no other is. Its shift is just what switching it off does to the answer. The largest is first, after any stake that the whole answer rests on. | The table and its bars, and which stakes are said to stand in. |
+| Stakes are ranked by their shift | Given every area, not all zero, each stake with an elevation and a whole season is ranked once, and no other is. Its shift is just what switching it off does to the answer, by either choice of method, even where the rest can't make a line. The largest is first, after any stake that the whole answer rests on. | The table and its bars, and which stakes are said to stand in. |
 | An edit changes only what it names | Each edit sets its own field, and leaves every other reading, reset, stake, visit and band alone. It's refused just for the reasons in effects.stet. No edit gives two stakes one name, puts the visits out of order, or takes a survey past its limits. | That a typed number is read as that number, and that each control sends the right edit, even if another tab changes the survey. |
 | A visit's lengths don't go unasked | The count is just the lengths on that visit, and the stakes named are just those that the edit would put out or bring in. No control can remove a visit as a plain edit. | That the page asks, in what words, and that it heeds the answer. |
-| A figure lights the readings behind it | Nothing. | On generated surveys, every kind of figure lights just the lengths that move it, and at least the density and areas that do. An elevation lights wherever its stake is weighed, and for the ground that a small move of it changes. |
+| A figure lights the readings behind it | Nothing. | On generated surveys, a figure from a line lights just that line's stakes, and its own. Every other kind of figure lights just the lengths that move it, and at least the density and areas that do. An elevation lights wherever its stake is weighed, and for the ground that a small move of it changes. |
 
 Where the proofs stop:
 
@@ -87,4 +91,5 @@ The page uses the look, extra/data_table, extra/undo, uploads, icons, and the di
 - data_table's `grid`, which edits one field to a cell. A reset puts two lengths in one cell, and each has to light by itself.
 - data_table's cards on a phone, which don't label a column whose cells the page works out. The readings scroll sideways there instead.
 - widgets/tabs, since a touched figure lights the steps before it, and those have to stay on the page.
+- extra/zoomable for the plot, which would shrink or enlarge its lettering and take its axes out of sight. The plot is laid out afresh for each width instead, by hand, since there's no part for charts.
 - The menus' `Popover` for the bands' layout, since a click outside it dropped a number that was being typed.
