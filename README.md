@@ -9,9 +9,13 @@ It's written in Stet, whose pages are experimental. It has only been tried in Ch
     stet test --thorough --scripts    # runs the tests, those of the page in Chromium
     stet release                      # writes the site to site/dist
 
+## A question for the owner
+
+What should a hole count for if its last length is forgiven, and is less than its first? Say that a stake is reset to 0.35 and last read at 0.34. Used like any other length, that's a lowering of −0.01, which is new ice, and no hole may ever give that. So the stake stays in, and the hole counts as 0.00 and is marked "held at zero". The other way to keep that rule would be to leave the stake out.
+
 ## Using it
 
-- **Edit** any length, elevation, area or the density. Leave a missed reading blank. Where a stake was reset, press the drill beside that reading and give its new length.
+- **Edit** any length, elevation, area, the reading error or the density. Leave a missed reading blank. Where a stake was reset, press the drill beside that reading and give its new length.
 - **Touch** an underlined figure to see its sum and light the readings behind it. A press pins it, and Escape lets it go.
 - **Choose a method** in step 3, "Nearest stake" or "Fitted line". The other's answer is given beside the answer. Under either, step 3 gives the line's gradient, and plots loss against elevation.
 - **Switch a stake off**, in a table, on the profile or on the plot. Its neighbors stretch over its ground, or the line swings, and the answer shifts. Step 4 ranks the stakes by that shift, and gives each one's misfit.
@@ -19,7 +23,7 @@ It's written in Stet, whose pages are experimental. It has only been tried in Ch
 
 ## The method
 
-1. A stake's lowering is its last exposed length less its first in each hole, added over the holes.
+1. A stake's lowering is its last exposed length less its first in each hole, added over the holes. Bare ice can't gain, so a hole that ends shorter than it began, within the reading error, is "held at zero".
 2. Its water equivalent is the lowering times the density, over 1000 kg/m³. The surface is taken to be bare ice, so snow and firn aren't allowed for.
 3. The glacier's loss is the bands' mean, weighted by area. A band's loss comes by one of two methods:
    - **Nearest stake.** Each stake covers the elevations halfway to its neighbors, and the end stakes cover the rest, with no gradient carried past them. A band's area is taken as even over its height.
@@ -36,14 +40,17 @@ Each step is rounded to a millimeter, and starts from the figures that the last 
 - A new stake's elevation, a new band's area and a blank survey's areas are missing until they're given, and so is one that's cleared. A typed 0 is a real number. What's missing stays so in Undo, the browser and a file, and is blank in the CSV. The elevations and areas that an earlier build saved count as given, zeros too, and that build can't open a survey that lacks one.
 - A stake with no elevation is left out, with a warning. Its lowering and water still show, but it isn't on the profile or in the ranking.
 - A missed visit is bridged if the stake stayed in its hole. A stake with no length at either end of the season, or on either side of a reset within it, is left out, and the page says why.
-- A stake that gets shorter with no reset is left out too, even by a centimeter, until the reading is corrected or cleared or the reset is marked. A midseason visit that holds a marked reset can't be removed.
+- A length is short if it's less than the longest one before it in the same hole. If it's short by no more than the reading error, it's forgiven: it stays as it was written, it's used like any other, and its stake stays in. Step 1 and the CSV name each forgiven reading in a note, even while its stake is off, or is left out for another reason.
+- A stake that's short by more is left out, until the reading is corrected or cleared, the reset is marked or the reading error is raised. The warning gives the first such reading, and says by how much.
+- The reading error is a whole number of centimeters from 0 to 10. It's part of the survey, so it's kept in the browser and a file, and is one step of Undo. The example and a blank survey start at 3, and whatever an earlier build saved has 0. An earlier build ignores it, and drops it if it saves.
+- A midseason visit that holds a marked reset can't be removed.
 - Removing a visit that holds any length asks first. The question counts the lengths, new ones too, and names each stake that would start or stop being left out, whether it's on or off. If another tab changes the survey meanwhile, the visit stays.
 - A new length stays in sight when its reset is unmarked, and its stake is left out, with a warning, until the reset is marked or that length is cleared. On the last visit a new length counts for nothing, so there the stake stays in.
-- A reset that was never written down can't be noticed if the stake still reads longer at the next visit.
+- A reset that was never written down can't be noticed if the stake still reads longer at the next visit, and gets only a note if it's short within the reading error.
 - "Leaning" is a note of doubt. It corrects nothing.
 - Stakes at one elevation share their ground equally, and a meter that's just halfway between two elevations goes to the upper. A stake on the edge between two bands stands in the upper. One outside the bands gets a warning, and still counts wherever it's nearest, and in the line.
 - A figure from a line lights every stake that the line was fitted to, even if it's held at zero or its band has no area. A misfit or a shift also lights its own stake.
-- Any other figure lights just the lengths that can move it, apart from rounding, and from a length in mid-hole, which can only get its stake left out. So a stake with no area to cover doesn't light for the answer, and a shift lights only the stakes whose ground changes.
+- Any other figure lights just the lengths that can move it, apart from rounding, and from a length in mid-hole, which can only get its stake left out. So a stake with no area to cover doesn't light for the answer, and a shift lights only the stakes whose ground changes. The reading error never lights, since it too can only put a stake in or out.
 - A stake's name has 1 to 10 characters, with no space at either end, and no two are the same, though they may look alike, as "S1" and "s1" do, or be invisible. A file that breaks this is refused. But the page's first version took any names from a file, so a survey in its format still opens, and a name that's bad or taken is cut short and numbered with no notice, as in "Icefal~3".
 - A file or an edit is refused if it would bring more than 100 stakes, 200 visits or 300 bands. With all three at once, the page takes seconds to open and to follow an edit.
 - If the survey in the browser can't be read, the page warns and shows the example. The next edit moves it to "survey.unread" in the browser's storage, and it isn't offered as a download.
