@@ -56,6 +56,7 @@ test "to leave the page keeps just what Enter would have, in every kind of field
     ("Elevation of S4", "2770"),
     ("Area of 2600–2700 m", "0.8"),
     ("Ice density, kg/m³", "917"),
+    ("Reading error, cm", "5"),
     ("Height of each band, m", "150"),
     ("Name of S4", "Icefall"),
     ("Name of the glacier", "Vadret Nair"),
@@ -201,7 +202,7 @@ test "a blank survey can be filled in from nothing" {
   tab = open_tab("/")
   tab.click("Survey")
   tab.click("Start a blank survey")
-  expect shown_loss(tab) == "No answer yet"
+  expect shown_loss(tab) == "No answer yet" and tab.value("Reading error, cm") == "3"
   enter(tab, "Name of the glacier", "Vadret Nair")
   tab.click("Add a stake")
   enter(tab, "Elevation of S1", "2250")

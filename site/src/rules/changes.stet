@@ -3,7 +3,7 @@ import time { Date }
 import unicode
 import ./effects
 import ./ground { Elevation }
-import ./readings { Length, Reading }
+import ./readings { Length, Reading, ReadingError }
 import ./survey {
   Area, BandHeight, Bands, Density, Method, Stake, StakeName, Survey, are_in_order,
   earlier_visits_come_first, most_bands, most_stakes, most_visits, stakes_differ,
@@ -17,6 +17,7 @@ pub type End = foot | head
 pub type Change =
   | name_glacier(Text)
   | set_density(Density)
+  | set_reading_error(ReadingError)
   | choose_method(Method)
   | add_stake
   | remove_stake(id: Int)
@@ -58,6 +59,7 @@ data Draft {
   stakes: List<Stake>,
   bands: Bands,
   chosen_method: Method,
+  reading_error: ReadingError,
 }
 
 pub fn changed(survey: Survey, change: Change) -> Survey fails Refusal {
@@ -79,6 +81,10 @@ pub fn changed(survey: Survey, change: Change) -> Survey fails Refusal {
     result.chosen_method == if change is :choose_method(to) { to } else { survey.chosen_method }
   }
 
+  claim if succeeds {
+    result.reading_error == if change is :set_reading_error(to) { to } else { survey.reading_error }
+  }
+
   // No edit makes up a number that nobody measured.
   claim if succeeds {
     every stake in result.stakes {
@@ -93,8 +99,8 @@ pub fn changed(survey: Survey, change: Change) -> Survey fails Refusal {
   // A survey that's made here is never too large to be opened from its file.
   claim if succeeds and survey.fits_page() { result.fits_page() }
 
-  Survey { glacier, density, visits, stakes, bands, chosen_method } = copy survey
-  var draft = Draft { glacier, density, visits, stakes, bands, chosen_method }
+  Survey { glacier, density, visits, stakes, bands, chosen_method, reading_error } = copy survey
+  var draft = Draft { glacier, density, visits, stakes, bands, chosen_method, reading_error }
   proof stakes_differ(survey.stakes)
   draft.apply(change)
   draft.finish()
@@ -109,18 +115,19 @@ fn Draft.finish(take self) -> Survey {
   proved require @stakes.all_distinct(stake => stake.name)
   claim result.stakes == old @stakes and result.visits == old @visits and result.bands == old @bands
   claim result.glacier == old @glacier and result.density == old @density
-  claim result.chosen_method == old @chosen_method
+  claim result.chosen_method == old @chosen_method and result.reading_error == old @reading_error
 
-  Draft { glacier, density, visits, stakes, bands, chosen_method } = take self
+  Draft { glacier, density, visits, stakes, bands, chosen_method, reading_error } = take self
 
   // allow(slow-guard): A survey is small, and this is the one check of it for each edit.
-  Survey { glacier, density, visits, stakes, bands, chosen_method }
+  Survey { glacier, density, visits, stakes, bands, chosen_method, reading_error }
 }
 
 fn Draft.apply(edit self, change: Change) {
   match change {
     :name_glacier(name) => @glacier = unicode.trim(name)
     :set_density(density) => @density = density
+    :set_reading_error(error) => @reading_error = error
     :choose_method(method) => @chosen_method = method
     :add_stake => @add_stake()
     :remove_stake(id) => @stakes.retain(stake => stake.id != id)

@@ -15,6 +15,7 @@ pub spec fn is_allowed(change: Change, survey: Survey) -> Bool {
   Survey { visits, stakes, bands, .. } = survey
   match change {
     :name_glacier(_) | :set_density(_) | :choose_method(_) | :remove_stake(_) => true
+    :set_reading_error(_) => true
     :add_stake => stakes.size < 100
     :name_stake(id, typed) => has_stake(survey, id)
       and 1 <= unicode.trim(typed).char_count() <= 10

@@ -1,7 +1,7 @@
 // Turns what's typed in a number's field into an edit, or says what the field wants instead.
 import ./changes { Change }
 import ./ground { Elevation }
-import ./readings { Length, Meters }
+import ./readings { Length, Meters, ReadingError }
 import ./survey { Area, BandHeight, Density, Thousandths }
 
 pub type Field =
@@ -10,6 +10,7 @@ pub type Field =
   | elevation(stake: Int)
   | area(band: Size)
   | density
+  | reading_error
   | foot
   | band_height
 
@@ -18,6 +19,7 @@ pub table advice(field: Field) -> Str {
   :elevation(_) or :foot       => "Give the elevation in whole meters, from 0 to 9000."
   :area(_)                     => "Give the area in km², from 0 to 10000, such as 0.325."
   :density                     => "Give the density in whole kg/m³, from 300 to 1000."
+  :reading_error               => "Give the reading error in whole centimeters, from 0 to 10."
   :band_height                 => "Give the height in whole meters, from 5 to 1000."
 }
 
@@ -40,6 +42,7 @@ pub fn change_for(field: Field, typed: Str) -> Change? {
     :elevation(stake) => :set_elevation(stake, try Elevation.of(try text.to_int()))
     :area(band) => :set_area(band, try Area.of(try Thousandths.read(text)))
     :density => :set_density(try Density.of(try text.to_int()))
+    :reading_error => :set_reading_error(try ReadingError.of(try text.to_int()))
     :foot => :set_foot(try Elevation.of(try text.to_int()))
     :band_height => :set_band_height(try BandHeight.of(try text.to_int()))
   }
@@ -52,6 +55,7 @@ spec fn is_edit_of(change: Change, field: Field) -> Bool {
     :set_elevation(stake, _) => field == :elevation(stake)
     :set_area(band, _) => field == :area(band)
     :set_density(_) => field == :density
+    :set_reading_error(_) => field == :reading_error
     :set_foot(_) => field == :foot
     :set_band_height(_) => field == :band_height
     else => false
@@ -73,7 +77,11 @@ expect change_for(:elevation(1), "") == Change.set_elevation(1, none)
 expect change_for(:elevation(1), "0") == Change.set_elevation(1, 0)
 expect change_for(:area(0), "") == Change.set_area(0, none)
 expect change_for(:area(0), "0") == Change.set_area(0, 0)
-expect [Field.density, :foot, :band_height].all(field => change_for(field, "") is none)
+
+expect [Field.density, :reading_error, :foot, :band_height].all(
+  field => change_for(field, "") is none
+)
+
 expect change_for(:density, "0.9") is none
 
 test "a mark that stands for no reading is never taken for a length of zero" {
@@ -89,10 +97,12 @@ test "a length or an area can be typed just as it's shown" (length: Length, area
 test "a whole number is kept just as it's typed" (
   elevation: Elevation,
   density: Density,
+  error: ReadingError,
   height: BandHeight,
 ) {
   expect change_for(:elevation(1), "{elevation}") == Change.set_elevation(1, elevation)
   expect change_for(:foot, "{elevation}") == Change.set_foot(elevation)
   expect change_for(:density, "{density}") == Change.set_density(density)
+  expect change_for(:reading_error, "{error}") == Change.set_reading_error(error)
   expect change_for(:band_height, "{height}") == Change.set_band_height(height)
 }

@@ -35,7 +35,7 @@ pub fn upgraded(saved: SurveyV1) -> Survey {
   claim result.stakes.map(stake => stake.readings) == saved.stakes.map(stake => stake.readings)
   claim result.glacier == saved.glacier and result.density == saved.density
   claim result.visits == saved.visits and result.bands == saved.bands
-  claim result.chosen_method == :nearest
+  claim result.chosen_method == :nearest and result.reading_error == 0
   claim result.stakes.map(it => (it.id, it.elevation, it.is_on, it.is_leaning))
     == saved.stakes.map(it => (it.id, some(it.elevation), it.is_on, it.is_leaning))
 

@@ -8,6 +8,9 @@ pub type Meters = Decimal(2)
 // The upper limit catches a length that was typed in centimeters.
 pub type Length = Meters where 0 <= it <= 20
 
+// How many centimeters short a length may come out, and still be believed.
+pub type ReadingError = Int where 0 <= it <= 10
+
 // What was written down for a stake at one visit. `found` is its exposed length on arrival, and if
 // it was then reset in a fresh hole, `fresh` is its length there. A length of none is missing.
 pub data Reading { found: Length? = none, is_reset: Bool = false, fresh: Length? = none }

@@ -5,10 +5,13 @@ import ./ground
 import ./readings { Length, Reading }
 import ./survey { Bands, Stake, Survey }
 
+const usual_reading_error = 3
+
 pub fn survey() -> Survey {
   Survey {
     glacier: "Ptarmigan Glacier",
     density: 900,
+    reading_error: usual_reading_error,
     visits: [day(6, 12), day(7, 17), day(8, 20), day(9, 24)],
     stakes: [
       stake(1, 2440, [seen(0.42), seen(2.31), reset(4.38, 0.35), seen(1.49)]),
@@ -33,12 +36,13 @@ pub fn survey() -> Survey {
 // A survey with nothing measured yet, for a summer that ends today.
 pub fn blank(today: Date?) -> Survey {
   claim result.stakes.is_empty() and every area in result.bands.areas { area is none }
-  claim result.chosen_method == :nearest
+  claim result.chosen_method == :nearest and result.reading_error == 3
 
   last = today else day(9, 24)
   Survey {
     glacier: "",
     density: 900,
+    reading_error: usual_reading_error,
     visits: [last.plus_days(-100) else panic("the calendar began long ago"), last],
     stakes: [],
     bands: Bands { foot: 2000, height: 100, areas: [none, none, none, none, none] },

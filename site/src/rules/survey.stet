@@ -5,7 +5,7 @@ import unicode
 import ./ground { Elevation }
 import ./method
 import ./older_surveys { SurveyV1 }
-import ./readings { Reading }
+import ./readings { Reading, ReadingError }
 
 part proofs/survey
 
@@ -82,6 +82,7 @@ pub data Survey {
   stakes: List<Stake>,
   bands: Bands,
   chosen_method: Method = :nearest,
+  reading_error: ReadingError = 0,  // A survey that was saved without one keeps its answer.
 }
   where visits.size >= 2
     and are_in_order(visits)

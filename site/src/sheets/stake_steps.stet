@@ -14,7 +14,13 @@ pub view LoweringStep() {
   ]
 
   <section id="lowering">
-    <header><h2 data-step="1">"Surface lowering"</h2></header>
+    <header>
+      <h2 data-step="1">"Surface lowering"</h2>
+      <label class="cluster">
+        "Reading error, cm"
+        <NumberField field={:reading_error} text="{book.survey.reading_error}" class="entry"/>
+      </label>
+    </header>
     <p>
       "As the ice melts, more of the stake shows. In each hole, the lowering is the last length less the first. "
       "A reset starts a new hole, and the holes are added together."

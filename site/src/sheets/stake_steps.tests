@@ -53,3 +53,17 @@ test "a warning names the side of a reset that's missing, and a stake that's off
     "S6 is left out: it has no reading on 24 Sep.",
   ]
 }
+
+test "the reading error is a whole number from 0 to 10, and anything else leaves it as it was" {
+  tab = open_tab("/")
+  expect tab.value("Reading error, cm") == "3"
+  enter(tab, "Reading error, cm", "10")
+  expect tab.value("Reading error, cm") == "10" and tab.count(css(".toast")) == 0
+  enter(tab, "Reading error, cm", each("11", "-1", "−1", "2.5", ""))
+  expect tab.is_visible(
+    "That wasn't kept. Give the reading error in whole centimeters, from 0 to 10."
+  )
+  expect tab.value("Reading error, cm") == "10"
+  tab.click("Undo")
+  expect tab.value("Reading error, cm") == "3" and tab.is_disabled("Undo")
+}
