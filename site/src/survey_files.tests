@@ -67,6 +67,14 @@ test "a saved survey keeps its method" {
   expect shown_loss(sent_to_colleague(open_by_line([]))) == "2.564"
 }
 
+test "a saved survey keeps its reading error" {
+  tab = open_tab("/")
+  enter(tab, "S7 on 17 Jul", "0.40")
+  enter(tab, "Reading error, cm", "4")
+  other = sent_to_colleague(tab)
+  expect other.value("Reading error, cm") == "4" and shown_loss(other) == "2.610"
+}
+
 test "a missing elevation is blank in the spreadsheet, and stays missing in a file" {
   tab = open_tab("/")
   enter(tab, "Elevation of S4", "")

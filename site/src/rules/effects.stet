@@ -158,7 +158,7 @@ pub proof fn switching_gives_its_answer(was: Survey, now: Survey, id: Int, is_on
   require changes.changed(was, :switch_stake(id, is_on)) returns after and after == now
   claim working.answer(now) == working.answer_if_switched(was, id, is_on)
 
-  working.switched_points(was.stakes, now.stakes, was.density, id, is_on)
+  working.switched_points(was.stakes, now.stakes, was.density, was.reading_error, id, is_on)
 }
 
 // To add or remove a visit within the season never costs a stake any melt, nor gives it any.
@@ -166,14 +166,22 @@ pub proof fn midseason_visits_keep_the_melt(was: Survey, now: Survey, change: Ch
   require change is :add_visit(_) | :remove_visit(_)
   require changes.changed(was, change) returns after and after == now
   require now.visits.first() == was.visits.first() and now.visits.last() == was.visits.last()
-  require row < was.stakes.size and readings.is_whole_season(was.stakes[row].readings)
+  require row < was.stakes.size
+    and readings.is_whole_season(was.stakes[row].readings, was.reading_error)
   claim row < now.stakes.size
-    and readings.is_whole_season(now.stakes[row].readings)
+    and readings.is_whole_season(now.stakes[row].readings, now.reading_error)
     and readings.melted_cm(now.stakes[row].readings) == readings.melted_cm(was.stakes[row].readings)
 
   if change is :add_visit(date) {
-    readings.gap_is_bridged(was.stakes[row].readings, place_of(date, was.visits), unread)
+    readings.gap_is_bridged(
+      was.stakes[row].readings,
+      place_of(date, was.visits),
+      unread,
+      was.reading_error,
+    )
   }
 
-  if change is :remove_visit(visit) { readings.visit_is_spare(was.stakes[row].readings, visit) }
+  if change is :remove_visit(visit) {
+    readings.visit_is_spare(was.stakes[row].readings, visit, was.reading_error)
+  }
 }

@@ -4,6 +4,7 @@ import ./fit { Line }
 import ./format
 import ./means
 import ./melt
+import ./readings { Leg }
 import ./trace { Figure }
 import ./working { Working }
 
@@ -39,15 +40,19 @@ fn leg(working: Working, id: Int, index: Size) -> Explanation? {
   days = "{format.visit(working.survey, hole.from)} to {format.visit(working.survey, hole.to)}"
   Explanation {
     title: "Lowering at {working.names([id])}, {days}",
-    sum: "{hole.end} − {hole.start}",
+    sum: difference(hole),
     value: format.from_cm(hole.lowering_cm()),
     unit: "m of ice",
   }
 }
 
+fn difference(hole: Leg) -> Text {
+  "{hole.end} − {hole.start}{if hole.is_held() { ", {balance.held_label}" } else { "" }}"
+}
+
 fn lowering(working: Working, id: Int) -> Explanation? {
   melt = try working.melt(id)
-  legs = melt.legs.map(hole => "{hole.end} − {hole.start}")
+  legs = melt.legs.map(difference)
   Explanation {
     title: "Lowering at {working.names([id])}",
     sum: if legs.size == 1 { legs[0] } else { "({legs.join(") + (")})" },

@@ -1,6 +1,6 @@
 // What each stake says about the season by itself: its lowering, and the water that stands for.
 import ./means
-import ./readings { Fault, Leg }
+import ./readings { Fault, Leg, ReadingError }
 import ./survey { Density, Stake, Survey, stakes_differ }
 
 part proofs/melt
@@ -8,12 +8,12 @@ part proofs/melt
 pub data Melt { legs: List<Leg>, lowering_cm: Int, water_mm: Int }
 pub type Season = known(Melt) | unknown(Fault)
 
-pub fn season_of(stake: Stake, density: Density) -> Season {
+pub fn season_of(stake: Stake, density: Density, error: ReadingError) -> Season {
   require stake.readings.size >= 2
 
-  claim (result is :known(_)) == readings.legs_of(stake.readings) succeeds
+  claim (result is :known(_)) == readings.legs_of(stake.readings, error) succeeds
   claim if result is :known(melt) {
-    melt.legs == readings.legs_of(stake.readings)
+    melt.legs == readings.legs_of(stake.readings, error)
       and melt.lowering_cm == melt.legs.sum(leg => leg.lowering_cm())
   }
 
@@ -25,7 +25,7 @@ pub fn season_of(stake: Stake, density: Density) -> Season {
   // A stake never gains ice, and never yields a greater depth of water than it lost of ice.
   claim if result is :known(melt) { 0 <= melt.water_mm <= 10 * melt.lowering_cm }
 
-  legs = readings.legs_of(stake.readings) catch fault { return :unknown(fault) }
+  legs = readings.legs_of(stake.readings, error) catch fault { return :unknown(fault) }
   lowering_cm = legs.sum(leg => leg.lowering_cm())
 
   // A centimeter of ice at 900 kg/m³ melts to 9 mm of water.
@@ -36,47 +36,50 @@ pub fn season_of(stake: Stake, density: Density) -> Season {
 pub data Point { id: Int, elevation: Int, water_mm: Int }
 
 // Any other stake is said to be left out, whether it's on or off.
-pub spec fn is_usable(stake: Stake) -> Bool {
-  stake.elevation is not none and readings.is_whole_season(stake.readings)
+pub spec fn is_usable(stake: Stake, error: ReadingError) -> Bool {
+  stake.elevation is not none and readings.is_whole_season(stake.readings, error)
 }
 
-pub spec fn is_point_of(point: Point, stake: Stake, density: Density) -> Bool {
+pub spec fn is_point_of(point: Point, stake: Stake, density: Density, error: ReadingError) -> Bool {
   stake.readings.size >= 2
-    and readings.is_whole_season(stake.readings)
+    and readings.is_whole_season(stake.readings, error)
     and point.id == stake.id
     and stake.elevation is some(elevation)
     and point.elevation == elevation
     and means.is_nearest(point.water_mm, 10 * readings.melted_cm(stake.readings) * density, 1000)
 }
 
-pub fn point_of(stake: Stake, density: Density) -> Point? {
+pub fn point_of(stake: Stake, density: Density, error: ReadingError) -> Point? {
   require stake.readings.size >= 2
 
-  claim (result is not none) == is_usable(stake)
-  claim if result is some(point) { is_point_of(point, stake, density) }
+  claim (result is not none) == is_usable(stake, error)
+  claim if result is some(point) { is_point_of(point, stake, density, error) }
 
-  :known(melt) = season_of(stake, density) else return none
+  :known(melt) = season_of(stake, density, error) else return none
   Point { id: stake.id, elevation: try stake.elevation, water_mm: melt.water_mm }
 }
 
-pub spec fn points_of(stakes: [Stake], density: Density) -> List<Point> {
+pub spec fn points_of(stakes: [Stake], density: Density, error: ReadingError) -> List<Point> {
   require every stake in stakes { stake.readings.size >= 2 }
 
-  stakes.filter_map(stake => point_of(stake, density))
+  stakes.filter_map(stake => point_of(stake, density, error))
 }
 
 // The stakes that have an elevation and a whole season, whether they're on or off.
 pub fn usable_points(survey: Survey) -> List<Point> {
-  survey.stakes.filter_map(stake => point_of(stake, survey.density))
+  survey.stakes.filter_map(stake => point_of(stake, survey.density, survey.reading_error))
 }
 
 pub fn points_in_use(survey: Survey) -> List<Point> {
-  claim result == points_of(survey.stakes.filter(stake => stake.is_on), survey.density)
+  claim result
+    == points_of(survey.stakes.filter(stake => stake.is_on), survey.density, survey.reading_error)
 
   // A stake that's off, or that lacks a number it needs, has no value at all in the mean, and any
   // other has only the value that its own readings give.
   claim every point in result {
-    any stake in survey.stakes { stake.is_on and is_point_of(point, stake, survey.density) }
+    any stake in survey.stakes {
+      stake.is_on and is_point_of(point, stake, survey.density, survey.reading_error)
+    }
   }
 
   // No stake counts twice.
@@ -85,13 +88,19 @@ pub fn points_in_use(survey: Survey) -> List<Point> {
   // Every other stake is there.
   claim every stake in survey.stakes {
     if stake.is_on
-        and season_of(stake, survey.density) is :known(melt)
+        and season_of(stake, survey.density, survey.reading_error) is :known(melt)
         and stake.elevation is some(elevation) {
       result.has(Point { id: stake.id, elevation, water_mm: melt.water_mm })
     }
   }
 
   proof stakes_differ(survey.stakes)
-  proof points_differ(survey.stakes.filter(stake => stake.is_on), survey.density)
-  survey.stakes.filter(stake => stake.is_on).filter_map(stake => point_of(stake, survey.density))
+  proof points_differ(
+    survey.stakes.filter(stake => stake.is_on),
+    survey.density,
+    survey.reading_error,
+  )
+  survey.stakes
+    .filter(stake => stake.is_on)
+    .filter_map(stake => point_of(stake, survey.density, survey.reading_error))
 }

@@ -31,10 +31,13 @@ pub fn Reading.is_unmarked_reset(self) -> Bool { @fresh is not none and not @is_
 // A stake's time in one hole, between the visits `from` and `to`.
 pub data Leg { from: Size, to: Size, start: Length, end: Length }
 
-pub fn Leg.lowering_cm(self) -> Int {
-  claim @start.units + result == @end.units
+// A forgiven length can end a hole shorter than it began. That's the tape's error, and not new ice.
+pub fn Leg.is_held(self) -> Bool { @end < @start }
 
-  @end.units - @start.units
+pub fn Leg.lowering_cm(self) -> Int {
+  claim if @start <= @end { @start.units + result == @end.units } else { result == 0 }
+
+  if @is_held() { 0 } else { @end.units - @start.units }
 }
 
 // Why a stake gives no lowering for the season.
@@ -42,10 +45,10 @@ pub type Fault =
   | unmarked_reset
   | no_start(visit: Size)
   | no_end(visit: Size)
-  | got_shorter(earlier: Size, visit: Size)
+  | got_shorter(earlier: Size, visit: Size, by_cm: Int)
 
 // Splits the season at each reset, so that lengths from different holes are never compared.
-pub fn legs_of(readings: [Reading]) -> List<Leg> fails Fault {
+pub fn legs_of(readings: [Reading], error: ReadingError) -> List<Leg> fails Fault {
   require readings.size >= 2
 
   // The legs run end to end from the first visit to the last, so no part of the season is lost.
@@ -59,6 +62,11 @@ pub fn legs_of(readings: [Reading]) -> List<Leg> fails Fault {
     every leg in result { leg.lowering_cm() >= 0 }
   }
 
+  // To hold a leg at zero never hides more than the reading error.
+  claim if succeeds {
+    every leg in result { leg.start.units - leg.end.units <= error }
+  }
+
   // No leg runs across a new length. Any within the season is a marked reset's, and starts a leg.
   claim if succeeds {
     every leg in result {
@@ -69,8 +77,13 @@ pub fn legs_of(readings: [Reading]) -> List<Leg> fails Fault {
   }
 
   // A sound record is never turned down, and no other is accepted.
-  claim succeeds == is_whole_season(readings)
+  claim succeeds == is_whole_season(readings, error)
   claim if succeeds { result.sum(leg => leg.lowering_cm()) == melted_cm(readings) }
+
+  // With no reading error, nothing is held at zero, and the lowering is the plain difference.
+  claim if succeeds and error == 0 {
+    melted_cm(readings) == lengthened_cm(readings, readings.size - 1)
+  }
 
   // This comes first, as it may be the cause of any other fault. The season has ended by the time
   // of the last visit's new length.
@@ -79,12 +92,15 @@ pub fn legs_of(readings: [Reading]) -> List<Leg> fails Fault {
   var legs = List<Leg>(), from: Size = 0
   for visit in 1..readings.size {
     invariant is_chain(legs, from) and (visit < readings.size or from == readings.size - 1)
-    invariant is_complete(readings, from) and never_gets_shorter(readings, 0, from)
+    invariant is_complete(readings, from) and is_never_too_short(readings, 0, from, error)
     invariant legs.sum(leg => leg.lowering_cm())
       == if from == 0 { 0 } else { melted_until(readings, from) }
+    invariant if error == 0 and from > 0 {
+      melted_until(readings, from) == lengthened_cm(readings, from)
+    }
 
     if readings[visit].is_reset or visit == readings.size - 1 {
-      legs.push(leg_between(readings, from, visit))
+      legs.push(leg_between(readings, from, visit, error))
       from = visit
     }
   }
@@ -93,24 +109,26 @@ pub fn legs_of(readings: [Reading]) -> List<Leg> fails Fault {
 }
 
 // A missing reading in the middle of a leg does no harm, since only its two ends are subtracted.
-// But bare ice doesn't grow back, so a stake that gets shorter was reset unrecorded, or misread.
-fn leg_between(readings: [Reading], from: Size, to: Size) -> Leg fails Fault {
+// But bare ice doesn't grow back, so a stake that gets shorter by more than the reading error was
+// reset unrecorded, or misread.
+fn leg_between(readings: [Reading], from: Size, to: Size, error: ReadingError) -> Leg fails Fault {
   require from < to < readings.size
   proved require stays_in_hole(readings, from, to)
-  claim if succeeds { never_gets_shorter(readings, from, to) }
+  claim if succeeds { is_never_too_short(readings, from, to, error) }
 
   start = readings[from].left() else fail Fault.no_start(from)
   end = readings[to].found else fail Fault.no_end(to)
   var earlier = from, longest = start
   for visit in from + 1..=to {
-    invariant start <= longest and (visit <= to or longest == end)
+    invariant start <= longest and (visit <= to or longest.units - end.units <= error)
     invariant every seen in from + 1..visit {
       if readings[seen].found is some(length) { length <= longest }
     }
 
     found = readings[visit].found else continue
-    if found < longest { fail Fault.got_shorter(earlier, visit) }
-    (earlier, longest) = (visit, found)
+    short_cm = longest.units - found.units
+    if short_cm > error { fail Fault.got_shorter(earlier, visit, short_cm) }
+    if short_cm <= 0 { (earlier, longest) = (visit, found) }
   }
 
   Leg { from, to, start, end }
@@ -135,17 +153,16 @@ spec fn stays_in_hole(readings: [Reading], from: Int, to: Int) -> Bool {
   every visit, reading in readings { not (from < visit < to and reading.is_reset) }
 }
 
-pub spec fn is_whole_season(readings: [Reading]) -> Bool {
+pub spec fn is_whole_season(readings: [Reading], error: Int) -> Bool {
   last = readings.size - 1
   is_complete(readings, last)
-    and never_gets_shorter(readings, 0, last)
+    and is_never_too_short(readings, 0, last, error)
     and every visit, reading in readings {
       visit == last or reading.fresh is none or reading.is_reset
     }
 }
 
-// A whole season's lowering, reckoned without legs: how much longer the stake ended than it began,
-// plus all that the resets took off it.
+// A whole season's lowering, reckoned without legs, from its two ends and the resets between.
 pub spec fn melted_cm(readings: [Reading]) -> Int {
   require readings.size >= 2
 
@@ -153,6 +170,19 @@ pub spec fn melted_cm(readings: [Reading]) -> Int {
 }
 
 spec fn melted_until(readings: [Reading], last: Int) -> Int {
+  require 0 < last < readings.size
+
+  melted_between(readings[0], readings[1..last].filter(it => it.is_reset), readings[last])
+}
+
+spec fn melted_between(first: Reading, resets: [Reading], last: Reading) -> Int {
+  latest = resets.last() else return max(0, cm(last.found) - cm(first.left()))
+  melted_between(first, resets[..resets.size - 1], latest)
+    + max(0, cm(last.found) - cm(latest.left()))
+}
+
+// How much longer the stake ended than it began, plus all that the resets took off it.
+spec fn lengthened_cm(readings: [Reading], last: Int) -> Int {
   require 0 < last < readings.size
 
   cm(readings[last].found)
@@ -173,12 +203,12 @@ spec fn is_complete(readings: [Reading], last: Int) -> Bool {
   }
 }
 
-spec fn never_gets_shorter(readings: [Reading], from: Int, to: Int) -> Bool {
+spec fn is_never_too_short(readings: [Reading], from: Int, to: Int, error: Int) -> Bool {
   every later, reading in readings {
     every earlier in 0..later {
       if readings[earlier].left() is some(before) and reading.found is some(after) {
         if from <= earlier and later <= to and stays_in_hole(readings, earlier, later) {
-          before <= after
+          before.units - after.units <= error
         }
       }
     }

@@ -2,7 +2,10 @@ const missed = Reading {}
 
 fn seen(found: Length) -> Reading { Reading { found } }
 fn reset(found: Length?, fresh: Length?) -> Reading { Reading { found, is_reset: true, fresh } }
-fn lowerings(readings: [Reading]) -> List<Int> { legs_of(readings).map(leg => leg.lowering_cm()) }
+
+fn lowerings(readings: [Reading], error: ReadingError = 0) -> List<Int> {
+  legs_of(readings, error).map(leg => leg.lowering_cm())
+}
 
 test "the lowering before and after each reset is kept" {
   expect lowerings([seen(0.40), seen(1.00), seen(2.50)]) == [210]
@@ -27,9 +30,37 @@ test "a length of zero is a reading, and a missing one is not" {
 }
 
 test "a stake that gets shorter with no reset is refused, even if it ends longer than it began" {
-  expect lowerings([seen(0.40), seen(3.10), missed, seen(2.00)]) fails Fault.got_shorter(1, 3)
-  expect lowerings([seen(0.40), seen(2.01), seen(2.00)]) fails Fault.got_shorter(1, 2)
+  expect lowerings([seen(0.40), seen(3.10), missed, seen(2.00)]) fails Fault.got_shorter(1, 3, 110)
+  expect lowerings([seen(0.40), seen(2.01), seen(2.00)]) fails Fault.got_shorter(1, 2, 1)
   expect lowerings([seen(0.40), seen(0.40)]) == [0]
+}
+
+test "a length that's short by no more than the reading error is used like any other" {
+  expect lowerings([seen(0.44), seen(0.41), seen(1.54)], error: 3) == [110]
+  expect lowerings([seen(0.44), seen(0.40), seen(1.54)], error: 3) fails Fault.got_shorter(0, 1, 4)
+  expect lowerings([seen(0.44), seen(1.33), seen(1.31)], error: 3) == [87]
+  expect lowerings([seen(0.40), seen(2.00), reset(1.98, 0.30), seen(1.00)], error: 3) == [158, 70]
+}
+
+test "a length is judged by the longest before it in its hole, so small drops can't add up" {
+  sinking: List<Reading> = [seen(0.44), seen(1.35), seen(1.33), missed, seen(1.31)]
+  expect lowerings(sinking, error: 3) fails Fault.got_shorter(1, 4, 4)
+  expect lowerings(sinking, error: 4) == [87]
+  expect lowerings(
+    [seen(0.55), reset(2.13, 0.40), seen(0.36), seen(3.12)],
+    error: 3,
+  ) fails Fault.got_shorter(1, 2, 4)
+}
+
+test "a hole that ends a little shorter than it began is held at zero, and is never new ice" {
+  expect lowerings([seen(0.44), seen(0.43)], error: 3) == [0]
+  expect lowerings([seen(0.42), reset(4.38, 0.35), seen(0.32)], error: 3) == [396, 0]
+  expect lowerings([seen(0.42), reset(0.40, 0.35), seen(1.35)], error: 3) == [0, 100]
+  expect lowerings([seen(0.42), reset(4.38, 0.35), seen(0.31)], error: 3) fails Fault.got_shorter(
+    1,
+    2,
+    4,
+  )
 }
 
 test "a new length with no reset marked is refused, except on the last visit" {

@@ -14,14 +14,13 @@ pub fn fault(survey: Survey, stake: Stake, found: Fault) -> Text {
     :no_end(visit) if stake.readings[visit].is_reset =>
       "it has no length before its reset on {format.visit(survey, visit)}"
     :no_start(visit) | :no_end(visit) => "it has no reading on {format.visit(survey, visit)}"
-    :got_shorter(earlier, visit) =>
-      "it's shorter on {format.visit(survey, visit)} than on {format.visit(survey, earlier)}"
+    :got_shorter(earlier, visit, by_cm) => "it's {by_cm} cm shorter on {format.visit(survey, visit)} than on {format.visit(survey, earlier)}"
   }
 }
 
 table advice(found: Fault) -> Str {
   :unmarked_reset            => " Mark the reset, or clear the new length."
-  :got_shorter(_, _)         => " Was it reset, or misread?"
+  :got_shorter(_, _, _)      => " Was it reset, or misread?"
   :no_start(_) or :no_end(_) => ""
 }
 

@@ -14,19 +14,26 @@ pub fn removal_of(survey: Survey, visit: Size) -> Removal {
       + survey.stakes.count(it => it.readings[visit].fresh is not none)
   claim result.put_out
     == survey.stakes
-      .filter(it => melt.is_usable(it) and not melt.is_usable(without(it, visit)))
+      .filter(
+        it => melt.is_usable(it, survey.reading_error)
+          and not melt.is_usable(without(it, visit), survey.reading_error)
+      )
       .map(it => it.name)
   claim result.brought_in
     == survey.stakes
-      .filter(it => not melt.is_usable(it) and melt.is_usable(without(it, visit)))
+      .filter(
+        it => not melt.is_usable(it, survey.reading_error)
+          and melt.is_usable(without(it, visit), survey.reading_error)
+      )
       .map(it => it.name)
 
   var removal = Removal { lengths: 0, put_out: [], brought_in: [] }
   for stake in survey.stakes {
     reading = stake.readings[visit]
     removal.lengths += Int(reading.found is not none) + Int(reading.fresh is not none)
-    is_in = melt.point_of(stake, survey.density) is not none
-    would_be_in = melt.point_of(without(stake, visit), survey.density) is not none
+    is_in = melt.point_of(stake, survey.density, survey.reading_error) is not none
+    would_be_in =
+      melt.point_of(without(stake, visit), survey.density, survey.reading_error) is not none
     if is_in and not would_be_in { removal.put_out.push(stake.name) }
     if would_be_in and not is_in { removal.brought_in.push(stake.name) }
   }

@@ -7,7 +7,7 @@ import ./means
 import ./melt { Melt, Point, Season }
 import ./method
 import ./ranking { Influence }
-import ./readings
+import ./readings { ReadingError }
 import ./survey { Bands, Density, Method, Stake, Survey, stakes_differ }
 
 part proofs/working
@@ -37,7 +37,7 @@ pub fn Working.new(survey: Survey) -> Working {
     == balance.balance_of(melt.points_in_use(survey), survey.bands, survey.chosen_method)
   claim result.balance?.loss_mm == answer(survey)
   claim result.all_on_mm == method.glacier_mm(
-    melt.points_of(survey.stakes, survey.density),
+    melt.points_of(survey.stakes, survey.density, survey.reading_error),
     survey.bands,
     survey.chosen_method,
   )
@@ -59,7 +59,7 @@ pub fn Working.new(survey: Survey) -> Working {
   // Given the areas, each stake that isn't left out is ranked once, and no other is.
   claim every stake in survey.stakes {
     (any influence in result.ranking { influence.stake == stake.id })
-      == (melt.is_usable(stake) and method.has_areas(survey.bands))
+      == (melt.is_usable(stake, survey.reading_error) and method.has_areas(survey.bands))
   }
 
   claim result.ranking.all_distinct(influence => influence.stake)
@@ -70,20 +70,20 @@ pub fn Working.new(survey: Survey) -> Working {
   in_use = melt.points_in_use(survey)
   influences = usable.filter_map(point => ranking.influence_of(point, in_use, bands, chosen))
   proof stakes_differ(survey.stakes)
-  proof melt.points_differ(survey.stakes, survey.density)
+  proof melt.points_differ(survey.stakes, survey.density, survey.reading_error)
   proof influences_differ(usable, in_use, bands, chosen)
   prove every stake in survey.stakes {
     (any influence in influences { influence.stake == stake.id })
-      == (melt.is_usable(stake) and method.has_areas(bands))
+      == (melt.is_usable(stake, survey.reading_error) and method.has_areas(bands))
   }
 
   prove every stake in survey.stakes {
-    if melt.point_of(stake, survey.density) is some(point)
+    if melt.point_of(stake, survey.density, survey.reading_error) is some(point)
         and ranking.influence_of(point, in_use, bands, chosen) is some(influence) {
       is_switching(influence, survey)
     }
   } by {
-    if melt.point_of(stake, survey.density) is some(point) {
+    if melt.point_of(stake, survey.density, survey.reading_error) is some(point) {
       leaving_out_is_switching(survey, stake, point)
     }
   }
@@ -117,11 +117,16 @@ pub proof fn no_band_gains(survey: Survey, points: [Point], coverage: Coverage) 
 
 pub spec fn answer(survey: Survey) -> Int? {
   on = survey.stakes.filter(stake => stake.is_on)
-  method.glacier_mm(melt.points_of(on, survey.density), survey.bands, survey.chosen_method)
+  method.glacier_mm(
+    melt.points_of(on, survey.density, survey.reading_error),
+    survey.bands,
+    survey.chosen_method,
+  )
 }
 
 spec fn other_answer(survey: Survey) -> Int? {
-  points = melt.points_of(survey.stakes.filter(stake => stake.is_on), survey.density)
+  points =
+    melt.points_of(survey.stakes.filter(stake => stake.is_on), survey.density, survey.reading_error)
   if not least_squares.makes_line(points) { return none }
   match survey.chosen_method {
     :nearest => method.glacier_mm(points, survey.bands, :line)
@@ -131,7 +136,7 @@ spec fn other_answer(survey: Survey) -> Int? {
 
 pub spec fn answer_if_switched(survey: Survey, id: Int, is_on: Bool) -> Int? {
   method.glacier_mm(
-    melt.points_of(on_if_switched(survey.stakes, id, is_on), survey.density),
+    melt.points_of(on_if_switched(survey.stakes, id, is_on), survey.density, survey.reading_error),
     survey.bands,
     survey.chosen_method,
   )
@@ -160,19 +165,22 @@ pub fn Working.method_in_use(self) -> Method {
   if @line is none { :nearest } else { @survey.chosen_method }
 }
 
-pub fn Working.season(self, stake: Stake) -> Season { melt.season_of(stake, @survey.density) }
+pub fn Working.season(self, stake: Stake) -> Season {
+  melt.season_of(stake, @survey.density, @survey.reading_error)
+}
 
 pub fn Working.melt(self, id: Int) -> Melt? {
   // The lowering and the water that are shown for a stake are its own, and those that go into
   // the mean once it has an elevation.
   claim every stake in @survey.stakes {
     if stake.id == id {
-      (result is not none) == readings.is_whole_season(stake.readings)
+      (result is not none) == readings.is_whole_season(stake.readings, @survey.reading_error)
         and if result is some(shown) {
           shown.lowering_cm == readings.melted_cm(stake.readings)
             and means.is_nearest(shown.water_mm, 10 * shown.lowering_cm * @survey.density, 1000)
             and (stake.elevation is none
-              or melt.point_of(stake, @survey.density)?.water_mm == shown.water_mm)
+              or melt.point_of(stake, @survey.density, @survey.reading_error)?.water_mm
+                == shown.water_mm)
         }
     }
   }
@@ -195,10 +203,12 @@ pub fn Working.influence(self, id: Int) -> Influence? {
 // A stake as the mean would take it, whether it's on or off. One that's left out has no point.
 pub fn Working.point(self, id: Int) -> Point? {
   claim every stake in @survey.stakes {
-    if stake.id == id { result == melt.point_of(stake, @survey.density) }
+    if stake.id == id {
+      result == melt.point_of(stake, @survey.density, @survey.reading_error)
+    }
   }
 
-  melt.point_of(try @survey.stake(id), @survey.density)
+  melt.point_of(try @survey.stake(id), @survey.density, @survey.reading_error)
 }
 
 pub fn Working.others_in_use(self, id: Int) -> List<Point> {
@@ -207,10 +217,14 @@ pub fn Working.others_in_use(self, id: Int) -> List<Point> {
 
 pub fn Working.misfit_mm(self, id: Int) -> Int? {
   // A stake is judged by the line that there'd be with it off, so it can't pull that toward itself.
-  spec others = melt.points_of(on_if_switched(@survey.stakes, id, false), @survey.density)
+  spec others = melt.points_of(
+    on_if_switched(@survey.stakes, id, false),
+    @survey.density,
+    @survey.reading_error,
+  )
   claim every stake in @survey.stakes {
     if stake.id == id {
-      if melt.point_of(stake, @survey.density) is some(point) {
+      if melt.point_of(stake, @survey.density, @survey.reading_error) is some(point) {
         result == least_squares.misfit_mm(point, others)
       } else {
         result is none
@@ -218,7 +232,7 @@ pub fn Working.misfit_mm(self, id: Int) -> Int? {
     }
   }
 
-  proof off_leaves_the_others(@survey.stakes, @survey.density, id)
+  proof off_leaves_the_others(@survey.stakes, @survey.density, @survey.reading_error, id)
   point = try @point(id)
   rest = @others_in_use(id)
   prove identical(rest[..], others[..])

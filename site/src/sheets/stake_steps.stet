@@ -1,5 +1,6 @@
 // The first two steps of the working, which take one stake at a time.
 import ../book
+import ../rules/balance
 import ../rules/format
 import ../rules/remarks
 import ../rules/survey { Stake }
@@ -23,7 +24,8 @@ pub view LoweringStep() {
     </header>
     <p>
       "As the ice melts, more of the stake shows. In each hole, the lowering is the last length less the first. "
-      "A reset starts a new hole, and the holes are added together."
+      "A reset starts a new hole, and the holes are added together. "
+      "A length may fall short of the longest before it in its hole by up to the reading error."
     </p>
     <Sheet
       label="Surface lowering"
@@ -94,6 +96,7 @@ view Legs(stake: Stake) {
           <Touchable figure={:leg(stake.id, i)}/>
           <span class="note">" ({leg.end} − {leg.start})"</span>
         </span>
+        if leg.is_held() { <em class="note">" {balance.held_label}"</em> }
       }
       bridged = remarks.bridged_days(book.survey, stake)
       if not bridged.is_empty() {

@@ -33,7 +33,7 @@ test "a reset that isn't marked is questioned, and never counted as new ice" {
     == "Unknown: it has a new length on 20 Aug with no reset marked"
   enter(tab, "S1 on 20 Aug, after the reset", "")
   expect tab.is_visible(
-    "S1 is left out: it's shorter on 24 Sep than on 20 Aug. Was it reset, or misread?"
+    "S1 is left out: it's 289 cm shorter on 24 Sep than on 20 Aug. Was it reset, or misread?"
   )
   expect column(tab, "lowering", 3)[0] == "—"
   tab.click("Reset S1 on 20 Aug")
