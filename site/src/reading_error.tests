@@ -10,6 +10,12 @@ const error_field = "Reading error, cm"
 
 fn other_answer(tab: BrowserTab) -> Text { tab.texts(css("#method .figure"))[0] }
 
+// Each note of a short reading in step 1, after the name of the stake whose row it's in.
+fn notes(tab: BrowserTab) -> List<Text> {
+  names = tab.texts(css("#lowering tr:has(.short) .tag"))
+  List.filled_by(names.size, i => "{names[i]}: {tab.texts(css("#lowering .short"))[i]}")
+}
+
 // S6 has a warning in the example, for a missing reading.
 fn new_warnings(tab: BrowserTab) -> List<Text> {
   tab.texts(css("#readings .caution")).filter(it => not it.starts_with("S6"))
@@ -17,19 +23,22 @@ fn new_warnings(tab: BrowserTab) -> List<Text> {
 
 test "a reading that's a centimeter short stays as it was written, and its stake stays in" {
   tab = open_tab("/")
-  expect tab.value(error_field) == "3" and shown_loss(tab) == "2.610"
+  expect tab.value(error_field) == "3" and shown_loss(tab) == "2.610" and notes(tab).is_empty()
   enter(tab, "S7 on 17 Jul", "0.43")
   expect tab.value("S7 on 17 Jul") == "0.43" and column(tab, "lowering", 3)[6] == "1.10"
   expect shown_loss(tab) == "2.610" and other_answer(tab) == "2.564"
-  expect new_warnings(tab).is_empty()
+  expect new_warnings(tab).is_empty() and tab.count(css("#lowering .caution")) == 1
+  expect notes(tab) == ["S7: 1 cm short on 17 Jul"]
+  tab.click("Use S7")
+  expect notes(tab) == ["S7: 1 cm short on 17 Jul"]
 }
 
 test "a stake is left out just past the reading error, which is one step of Undo and is kept" {
   tab = open_tab("/")
   enter(tab, "S7 on 17 Jul", "0.41")
-  expect shown_loss(tab) == "2.610"
+  expect shown_loss(tab) == "2.610" and notes(tab) == ["S7: 3 cm short on 17 Jul"]
   enter(tab, "S7 on 17 Jul", "0.40")
-  expect shown_loss(tab) == "2.804"
+  expect shown_loss(tab) == "2.804" and notes(tab).is_empty()
   expect new_warnings(tab)
     == ["S7 is left out: it's 4 cm shorter on 17 Jul than on 12 Jun. Was it reset, or misread?"]
   enter(tab, error_field, "4")
@@ -45,6 +54,7 @@ test "a stake is left out just past the reading error, which is one step of Undo
 test "a last reading that's forgiven goes into every figure" {
   tab = open_tab("/")
   enter(tab, "S7 on 24 Sep", "1.31")
+  expect notes(tab) == ["S7: 2 cm short on 24 Sep"]
   expect column(tab, "lowering", 3)[6] == "0.87" and column(tab, "water", 4)[6] == "0.783"
   expect tab.texts(css("#ranking .tag"))[0] == "S7" and column(tab, "ranking", 4)[0] == "+0.239"
   expect tab.is_visible("Misfit of S7: −0.440")
@@ -55,16 +65,18 @@ test "two small drops are judged together" {
   tab = open_tab("/")
   enter(tab, "S7 on 17 Jul", "1.35")
   enter(tab, "S7 on 24 Sep", "1.31")
-  expect shown_loss(tab) == "2.804"
+  expect shown_loss(tab) == "2.804" and notes(tab) == ["S7: 2 cm short on 20 Aug"]
   expect new_warnings(tab)
     == ["S7 is left out: it's 4 cm shorter on 24 Sep than on 17 Jul. Was it reset, or misread?"]
   enter(tab, error_field, "4")
   expect shown_loss(tab) == "2.565"
+  expect notes(tab) == ["S7: 2 cm short on 20 Aug and 4 cm short on 24 Sep"]
 }
 
 test "after a reset, a reading is judged by the new length" {
   tab = open_tab("/")
   enter(tab, "S2 on 20 Aug", "0.38")
+  expect notes(tab) == ["S2: 2 cm short on 20 Aug"]
   expect column(tab, "lowering", 3)[1] == "4.30" and shown_loss(tab) == "2.610"
   enter(tab, "S2 on 20 Aug", "0.36")
   expect shown_loss(tab) == "2.603"
@@ -76,7 +88,7 @@ test "a reading error of 0 forgives nothing" {
   tab = open_tab("/")
   enter(tab, "S7 on 17 Jul", "0.43")
   enter(tab, error_field, "0")
-  expect shown_loss(tab) == "2.804"
+  expect shown_loss(tab) == "2.804" and notes(tab).is_empty()
   expect new_warnings(tab)
     == ["S7 is left out: it's 1 cm shorter on 17 Jul than on 12 Jun. Was it reset, or misread?"]
 }
@@ -99,7 +111,8 @@ test "a survey that was saved before there was a reading error keeps its answer"
 test "a hole that ends shorter than it began is marked as held at zero, and its sums say so" {
   tab = open_tab("/")
   enter(tab, "S1 on 24 Sep", "0.34")
-  expect column(tab, "lowering", 2)[0] == "3.96 (4.38 − 0.42) + 0.00 (0.34 − 0.35) held at zero"
+  expect column(tab, "lowering", 2)[0]
+    == "3.96 (4.38 − 0.42) + 0.00 (0.34 − 0.35) held at zero 1 cm short on 24 Sep"
   expect column(tab, "water", 4)[0] == "3.564" and new_warnings(tab).is_empty()
   tab.focus(css("#lowering .figure", text: "0.00"))
   expect tab.texts(css("#sum")) == ["0.34 − 0.35, held at zero = 0.00 m of ice"]

@@ -134,6 +134,63 @@ fn leg_between(readings: [Reading], from: Size, to: Size, error: ReadingError) -
   Leg { from, to, start, end }
 }
 
+// A length that's `cm` less than the longest one before it in the same hole.
+pub data Shortfall { visit: Size, cm: Int }
+
+// The short lengths that aren't held against their stake, whatever else may be wrong with it.
+pub fn forgiven(readings: [Reading], error: ReadingError) -> List<Shortfall> {
+  // Each is named once, in order, with how short it is, and no other is.
+  claim every short in result {
+    0 < short.cm <= error and is_short_by(readings, short.visit, short.cm)
+  }
+
+  claim every visit in 0..readings.size {
+    every cm in 1..=error {
+      if is_short_by(readings, visit, cm) {
+        any short in result { short.visit == visit and short.cm == cm }
+      }
+    }
+  }
+
+  claim every i in 1..result.size { result[i - 1].visit < result[i].visit }
+
+  // A stake that has a lowering never gets shorter in a hole without a note of it.
+  claim if is_whole_season(readings, error) {
+    every later in 0..readings.size {
+      every earlier in 0..later {
+        drop_cm(readings, earlier, later) <= 0 or any short in result { short.visit == later }
+      }
+    }
+  }
+
+  var shortfalls = List<Shortfall>(), longest: Length? = none
+  for visit, reading in readings {
+    if reading.found is some(found) {
+      cm = (longest else found).units - found.units
+      if 0 < cm <= error { shortfalls.push(Shortfall { visit, cm }) }
+      if cm <= 0 { longest = found }
+    }
+
+    if reading.is_reset { longest = reading.fresh }
+  }
+
+  shortfalls
+}
+
+spec fn is_short_by(readings: [Reading], visit: Int, cm: Int) -> Bool {
+  0 <= visit < readings.size
+    and (any earlier in 0..visit { drop_cm(readings, earlier, visit) == cm })
+    and every earlier in 0..visit { drop_cm(readings, earlier, visit) <= cm }
+}
+
+// How much shorter the stake was at the later visit, if both lengths are there and from one hole.
+spec fn drop_cm(readings: [Reading], earlier: Int, later: Int) -> Int {
+  require 0 <= earlier < later < readings.size
+
+  (some(before), some(after)) = (readings[earlier].left(), readings[later].found) else return 0
+  if stays_in_hole(readings, earlier, later) { before.units - after.units } else { 0 }
+}
+
 pub spec fn is_chain(legs: [Leg], last: Int) -> Bool {
   if legs.is_empty() { return last == 0 }
   legs[0].from == 0

@@ -92,3 +92,39 @@ test "however a stake is reset, its legs add up to the true melt" (
 
   expect lowerings(readings).sum() == steps.sum(step => Int(step.0))
 }
+
+// These lengths are close together, so that many are short, and by about the reading error.
+type Nearby = Int where 0 <= it <= 12
+
+test "the notes, the fault and the lowering agree with a plain reading of the rule" (
+  holes: [(Nearby, [Nearby?; 2], Nearby); 3],
+  error: ReadingError,
+) {
+  var readings: List<Reading> = [missed], shortfalls = List<Shortfall>()
+  for (first, middle, last) in holes {
+    readings[readings.size - 1].is_reset = true
+    readings[readings.size - 1].fresh = length(first)
+    var before: List<Int> = [first]
+    for found in [middle[0], middle[1], some(last)] {
+      readings.push(Reading { found: found.map(it => length(it)) })
+      cm = found else continue
+      longest = before.max() else panic("a hole has a first length")
+      if cm < longest {
+        shortfalls.push(Shortfall { visit: readings.size - 1, cm: longest - cm })
+      }
+
+      before.push(cm)
+    }
+  }
+
+  expect forgiven(readings, error) == shortfalls.filter(it => it.cm <= error)
+  legs = legs_of(readings, error) catch fault {
+    :got_shorter(earlier, visit, cm) = fault else panic("no length is missing")
+    expect shortfalls.first_where(it => it.cm > error) == Shortfall { visit, cm }
+    expect readings[earlier].left()?.units == readings[visit].found.map(it => it.units + cm)
+    return
+  }
+
+  expect shortfalls.all(it => it.cm <= error)
+  expect legs.map(leg => leg.lowering_cm()) == holes.map(hole => max(0, Int(hole.2) - hole.0))
+}

@@ -89,6 +89,13 @@ pub fn missing_areas(bands: Bands, most: Size) -> Text? {
   "Give the {if names.size == 1 { "area" } else { "areas" }} of {format.list(names)}."
 }
 
+// Names each of the stake's forgiven readings, if it has any.
+pub fn short_readings(survey: Survey, stake: Stake) -> Text? {
+  shortfalls = readings.forgiven(stake.readings, survey.reading_error)
+  if shortfalls.is_empty() { return none }
+  format.list(shortfalls.map(it => "{it.cm} cm short on {format.visit(survey, it.visit)}"))
+}
+
 // The days inside a leg on which the stake wasn't read.
 pub fn bridged_days(survey: Survey, stake: Stake) -> List<Text> {
   var days = List<Text>()

@@ -3,7 +3,7 @@ import csv
 import ./balance
 import ./format
 import ./remarks
-import ./survey { Method }
+import ./survey { Method, Stake }
 import ./working { Working }
 
 pub fn as_csv(working: Working) -> Text {
@@ -14,6 +14,8 @@ pub fn as_csv(working: Working) -> Text {
   sheet.write_row(["Ice density (kg/m³)", "{working.survey.density}"])
   sheet.write_row(["Loss (m w.e.)", meters(working.balance?.loss_mm)])
   write_methods(edit sheet, working)
+  sheet.write_row(["Reading error (cm)", "{working.survey.reading_error}"])
+  for warning in remarks.line_warnings(working) { sheet.write_row(["Warning", warning]) }
   write_stakes(edit sheet, working)
   write_bands(edit sheet, working)
 
@@ -32,7 +34,6 @@ fn write_methods(edit sheet: csv.Writer, working: Working) {
   }
 
   sheet.write_row(["Gradient (m w.e. per 100 m)", meters(working.line?.gradient_mm())])
-  for warning in remarks.line_warnings(working) { sheet.write_row(["Warning", warning]) }
 }
 
 fn write_stakes(edit sheet: csv.Writer, working: Working) {
@@ -49,7 +50,6 @@ fn write_stakes(edit sheet: csv.Writer, working: Working) {
   ])
   for stake in working.survey.stakes {
     melt = working.melt(stake.id)
-    doubt: Text? = if stake.is_leaning { "Was leaning." } else { none }
     sheet.write_row([
       stake.name,
       format.elevation(stake),
@@ -57,10 +57,26 @@ fn write_stakes(edit sheet: csv.Writer, working: Working) {
       melt.map(it => format.from_cm(it.lowering_cm)) else "",
       meters(melt?.water_mm),
       meters(working.influence(stake.id)?.shift_mm()),
-      [doubt, remarks.warning(working, stake)].filter_map(it => it).join(" "),
+      remark(working, stake),
       meters(working.misfit_mm(stake.id)),
     ])
   }
+}
+
+fn remark(working: Working, stake: Stake) -> Text {
+  survey = working.survey
+  var sentences = List<Text>()
+  if stake.is_leaning { sentences.push("Was leaning.") }
+  if remarks.short_readings(survey, stake) is some(note) { sentences.push("{note}.") }
+  if working.melt(stake.id) is some(melt) {
+    for leg in melt.legs.filter(it => it.is_held()) {
+      days = "{format.visit(survey, leg.from)} to {format.visit(survey, leg.to)}"
+      sentences.push("The lowering from {days} is {balance.held_label}.")
+    }
+  }
+
+  if remarks.warning(working, stake) is some(warning) { sentences.push(warning) }
+  sentences.join(" ")
 }
 
 fn write_bands(edit sheet: csv.Writer, working: Working) {

@@ -104,6 +104,9 @@ view Legs(stake: Stake) {
       }
     }
   }
+  if remarks.short_readings(book.survey, stake) is some(note) {
+    <div class="note short"><em>{note}</em></div>
+  }
 }
 
 live deepest_mm =
