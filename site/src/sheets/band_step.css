@@ -11,6 +11,7 @@
 }
 
 .end-name { flex: 1; }
+.with-unit { white-space: nowrap; }
 
 .choice { display: flex; flex-wrap: wrap; align-items: center; justify-content: space-between; gap: 0.5rem 1rem; }
 #line-warnings { display: grid; gap: 0.3rem; }

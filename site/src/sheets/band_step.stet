@@ -67,7 +67,7 @@ pub view BandStep() {
     />
     if remarks.missing_areas(@bands, @bands.areas.size) is some(request) {
       <p class="caution cluster">
-        <Icon name={icons.triangle_alert}/>"There's no answer yet. {request}"
+        <Icon name={icons.triangle_alert}/><BandNames text="There's no answer yet. {request}"/>
       </p>
     }
     <p class="note">
@@ -111,13 +111,26 @@ view MethodChoice() {
 
 view Cell(line: Line, field: Text) {
   match field {
-    "name" => "{line.name}"
+    "name" => <BandNames text={line.name}/>
     else => if line == total_line {
       <TotalCell field={field}/>
     } else if @lines.find(line) is some(band) {
       <BandCell band={band} field={field}/>
     }
   }
+}
+
+// A band's name may break after its dash, but not between its number and its unit.
+view BandNames(text: Str) {
+  <span>
+    for i, piece in text.split_text("–").list() key i {
+      if piece.cut_text(" m") is (meters, some(rest)) and i > 0 {
+        "–" <span class="with-unit">"{meters} m"</span> "{rest}"
+      } else {
+        "{piece}"
+      }
+    }
+  </span>
 }
 
 view BandCell(band: Size, field: Str) {

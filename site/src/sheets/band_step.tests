@@ -116,3 +116,18 @@ test "each band keeps its cover and its loss while an area is missing" {
   tab.focus(css("#bands .figure", text: "1.530"))
   expect tab.texts(css(".pole.lit")) == ["S5", "S7"]
 }
+
+test "on a phone, a band's name keeps its unit on the same line as its number" {
+  set_time_limit(3m)
+  tab = open_tab("/")
+  enter(tab, "Area of 2500–2600 m", "")
+  expect tab.texts(css("#bands .with-unit"))
+    == List.filled_by(8, band => "{2500 + 100 * band} m") + ["2600 m"]
+  for method in ["Fitted line", "Nearest stake"] {
+    tab.click(method)
+    for width in [360, 375, 390, 414, 430] {
+      tab.resize(width, 800)
+      expect tab.bounding_boxes(css("#bands .with-unit")).all(box => box.height < 20.0)
+    }
+  }
+}
