@@ -101,6 +101,8 @@ pub fn legs_of(readings: [Reading], error: ReadingError) -> List<Leg> fails Faul
 
     if readings[visit].is_reset or visit == readings.size - 1 {
       legs.push(leg_between(readings, from, visit, error))
+      proof hole_adds_its_melt(readings, from, visit)
+      proof hole_adds_its_length(readings, from, visit)
       from = visit
     }
   }
@@ -114,12 +116,16 @@ pub fn legs_of(readings: [Reading], error: ReadingError) -> List<Leg> fails Faul
 fn leg_between(readings: [Reading], from: Size, to: Size, error: ReadingError) -> Leg fails Fault {
   require from < to < readings.size
   proved require stays_in_hole(readings, from, to)
-  claim if succeeds { is_never_too_short(readings, from, to, error) }
+  claim succeeds
+    == (readings[from].left() is not none
+      and readings[to].found is not none
+      and is_never_too_short(readings, from, to, error))
 
   start = readings[from].left() else fail Fault.no_start(from)
   end = readings[to].found else fail Fault.no_end(to)
   var earlier = from, longest = start
   for visit in from + 1..=to {
+    invariant from <= earlier < visit and (earlier == to or readings[earlier].left() == longest)
     invariant start <= longest and (visit <= to or longest.units - end.units <= error)
     invariant every seen in from + 1..visit {
       if readings[seen].found is some(length) { length <= longest }
@@ -165,6 +171,27 @@ pub fn forgiven(readings: [Reading], error: ReadingError) -> List<Shortfall> {
 
   var shortfalls = List<Shortfall>(), longest: Length? = none
   for visit, reading in readings {
+    invariant is_longest_before(readings, visit, longest)
+    invariant every short in shortfalls {
+      short.visit < visit and 0 < short.cm <= error and is_short_by(readings, short.visit, short.cm)
+    }
+
+    invariant every seen in 0..visit {
+      every cm in 1..=error {
+        if is_short_by(readings, seen, cm) {
+          any short in shortfalls { short.visit == seen and short.cm == cm }
+        }
+      }
+    }
+
+    invariant if is_whole_season(readings, error) {
+      every later in 0..visit {
+        every earlier in 0..later {
+          drop_cm(readings, earlier, later) <= 0 or any short in shortfalls { short.visit == later }
+        }
+      }
+    }
+
     if reading.found is some(found) {
       cm = (longest else found).units - found.units
       if 0 < cm <= error { shortfalls.push(Shortfall { visit, cm }) }
