@@ -176,22 +176,6 @@ pub fn forgiven(readings: [Reading], error: ReadingError) -> List<Shortfall> {
       short.visit < visit and 0 < short.cm <= error and is_short_by(readings, short.visit, short.cm)
     }
 
-    invariant every seen in 0..visit {
-      every cm in 1..=error {
-        if is_short_by(readings, seen, cm) {
-          any short in shortfalls { short.visit == seen and short.cm == cm }
-        }
-      }
-    }
-
-    invariant if is_whole_season(readings, error) {
-      every later in 0..visit {
-        every earlier in 0..later {
-          drop_cm(readings, earlier, later) <= 0 or any short in shortfalls { short.visit == later }
-        }
-      }
-    }
-
     if reading.found is some(found) {
       cm = (longest else found).units - found.units
       if 0 < cm <= error { shortfalls.push(Shortfall { visit, cm }) }

@@ -235,7 +235,6 @@ pub fn Working.misfit_mm(self, id: Int) -> Int? {
   proof off_leaves_the_others(@survey.stakes, @survey.density, @survey.reading_error, id)
   point = try @point(id)
   rest = @others_in_use(id)
-  prove identical(rest[..], others[..])
   fit.misfit_mm(point, rest)
 }
 

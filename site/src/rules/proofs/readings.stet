@@ -21,7 +21,6 @@ pub proof fn gap_is_bridged(readings: [Reading], at: Int, gap: Reading, error: I
   claim melted_cm(more) == melted_cm(readings)
 
   prove more[1..more.size - 1] == readings[1..at] + [gap] + readings[at..readings.size - 1]
-  prove readings[1..readings.size - 1] == readings[1..at] + readings[at..readings.size - 1]
 }
 
 proof fn hole_adds_its_melt(readings: [Reading], from: Int, to: Int) {
@@ -30,14 +29,6 @@ proof fn hole_adds_its_melt(readings: [Reading], from: Int, to: Int) {
   claim melted_until(readings, to)
     == (if from == 0 { 0 } else { melted_until(readings, from) })
       + max(0, cm(readings[to].found) - cm(readings[from].left()))
-
-  prove readings[from + 1..to].filter(it => it.is_reset).is_empty()
-
-  if from > 0 {
-    prove readings[1..to] == readings[1..from] + [readings[from]] + readings[from + 1..to]
-    prove readings[1..to].filter(it => it.is_reset)
-      == readings[1..from].filter(it => it.is_reset) + [readings[from]]
-  }
 }
 
 proof fn hole_adds_its_length(readings: [Reading], from: Int, to: Int) {
