@@ -23,7 +23,7 @@ What should a hole count for if its last length is forgiven, and is less than it
 
 ## The method
 
-1. A stake's lowering is its last exposed length less its first in each hole, added over the holes. Bare ice can't gain, so a hole that ends shorter than it began, within the reading error, is "held at zero".
+1. A stake's lowering is its last exposed length less its first in each hole, added over the holes. Bare ice can't gain, so a hole that ends shorter than it began, within the reading error, is "held at zero". Step 1 and the CSV say so.
 2. Its water equivalent is the lowering times the density, over 1000 kg/m³. The surface is taken to be bare ice, so snow and firn aren't allowed for.
 3. The glacier's loss is the bands' mean, weighted by area. A band's loss comes by one of two methods:
    - **Nearest stake.** Each stake covers the elevations halfway to its neighbors, and the end stakes cover the rest, with no gradient carried past them. A band's area is taken as even over its height.
@@ -68,9 +68,10 @@ The rules are in site/src/rules, which has no state or views. The proofs run fro
 
 | Rule | Proved | Only tested |
 |-|-|-|
-| A reset never looks like new ice | The lowering is the sum over holes that run from the first visit to the last. No hole spans a marked reset or a new length, and none has a negative lowering. To add or remove a midseason visit never changes the lowering of a stake that has one. | That the sum is the true melt, on generated seasons. That every length is shown. |
+| A reset never looks like new ice | The lowering is the sum over holes that run from the first visit to the last. No hole spans a marked reset or a new length, and none has a negative lowering. One is held at zero just when it ends shorter than it began, which is never by more than the reading error. To add or remove a midseason visit never changes the lowering of a stake that has one. | That the sum is the true melt, on generated seasons. That every length is shown, and that a hole that's held at zero is marked. |
+| A short reading is forgiven only within the reading error, and never without a note | A stake that's short by more than the reading error is never used, and one that's short by no more is never left out for it. The list of a stake's forgiven readings has each one once, in order, with how short it is, and no other. With a reading error of 0, any short length leaves its stake out, and a lowering is the plain sum of last lengths less first. A blank survey has 3, and one in the first version's format has 0. | That step 1 and the CSV give that list, and in what words. The warning's days and centimeters. That the reading error outlasts Undo, a reload and a file, that the example has 3, and that other earlier surveys have 0. |
 | Lowering becomes water | A stake's water is its lowering times the density, to the nearest millimeter. | The volume in m³. |
-| A missing reading is never zero | Every length that's subtracted was written down. A stake has a whole season just when no length that it needs is missing, it never gets shorter in a hole, and each new length before the last visit has its reset marked. The mean takes each such stake that's on and has an elevation, once, with its own water, and no other. A blank length is stored as missing, and so are a new visit's or stake's. | That a missing length stays so in a file, and shows as a blank. The reason given for leaving a stake out. |
+| A missing reading is never zero | Every length that's subtracted was written down. A stake has a whole season just when no length that it needs is missing, it's never short by more than the reading error, and each new length before the last visit has its reset marked. The mean takes each such stake that's on and has an elevation, once, with its own water, and no other. A blank length is stored as missing, and so are a new visit's or stake's. | That a missing length stays so in a file, and shows as a blank. The reason given for leaving a stake out. |
 | Only a given elevation or area counts | No edit brings an elevation or an area that wasn't typed, and a blank survey has none. A blank field is stored as missing. A stake with no elevation isn't in the mean or the ranking. While an area is missing, there's no total area, answer, contribution or ranking. | That they stay missing in Undo, the browser, a file and the CSV. The warnings, the bands that are named, and that the shares and the volume go. |
 | The answer is the area-weighted mean | By either method, the answer is the bands' mean by area, no band's loss is negative, and the order of the stakes doesn't change the answer. By the nearest stake, each band's loss is the mean over its meters of the nearest stakes' loss, and none is below every stake's loss, or above. | The percentages, for a band's share and a stake's ground. |
 | The line is the least-squares line | There's a line just when the stakes in use span 100 m, and it's fitted to just those, so one that's off or left out never moves it. No other line has a smaller sum of squares. Stakes that lie exactly on a line give it back, in any order. The gradient is its rise in 100 m, rounded. | The warnings and their distances, and the plot. That the largest survey's sums don't overflow. |
