@@ -64,33 +64,42 @@ Each step is rounded to a millimeter, and starts from the figures that the last 
 
 ## The rules, and how each is checked
 
-The rules are in site/src/rules, which has no state or views. The proofs run from a survey to the `Working` that the page reads, and from one survey to the next through any edit. Three files say what's right, and never run: method.stet walks the glacier a meter at a time, least_squares.stet gives the line in exact numbers, and effects.stet says what each edit does. The lemmas that only help are in rules/proofs.
+The proofs cover the arithmetic, from a survey to its figures, and what each edit does to a survey. They don't cover the page around those. So for every rule below, these are only tested:
 
-| Rule | Proved | Only tested |
+- That what's typed or pressed becomes the right edit, even if another tab changes the survey.
+- That the page and the CSV show the right figures, marks, notes, warnings and drawings.
+- That a survey comes back the same from Undo, a reload or a file, with its method, its reading error and its missing numbers.
+
+A stake is *in use* if it's switched on, and has an elevation and a whole season.
+
+| Rule | Proved | Also only tested |
 |-|-|-|
-| A reset never looks like new ice | The lowering is the sum over holes that run from the first visit to the last. No hole spans a marked reset or a new length, and none has a negative lowering. One is held at zero just when it ends shorter than it began, which is never by more than the reading error. To add or remove a midseason visit never changes the lowering of a stake that has one. | That the sum is the true melt, on generated seasons. That every length is shown, and that a hole that's held at zero is marked. |
-| A short reading is forgiven only within the reading error, and never without a note | A stake that's short by more than the reading error is never used, and one that's short by no more is never left out for it. The list of a stake's forgiven readings has each one once, in order, with how short it is, and no other. With a reading error of 0, any short length leaves its stake out, and a lowering is the plain sum of last lengths less first. A blank survey has 3, and one in the first version's format has 0. | That step 1 and the CSV give that list, and in what words. The warning's days and centimeters. That the reading error outlasts Undo, a reload and a file, that the example has 3, and that other earlier surveys have 0. |
+| A reset never looks like new ice | A stake's lowering is added up hole by hole, from the first visit to the last, and each marked reset starts a new hole. No hole counts as a gain. One that ends shorter than it began counts as zero, and is never short by more than the reading error. Adding or removing a midseason visit never changes the lowering of a stake that already has one. | That the sum is the true melt, on generated seasons. |
+| A short reading is forgiven only within the reading error, and never without a note | A stake that's short by more than the reading error is never used, and one that's short by no more is never left out for it. Every forgiven reading is found, with how short it is, and no other reading is. With a reading error of 0, any short length leaves its stake out, and no hole is held at zero. A blank survey has 3, and one from the page's first version has 0. | That each forgiven reading gets its note. The warning's days and centimeters. That the example has 3, and other earlier surveys have 0. |
 | Lowering becomes water | A stake's water is its lowering times the density, to the nearest millimeter. | The volume in m³. |
-| A missing reading is never zero | Every length that's subtracted was written down. A stake has a whole season just when no length that it needs is missing, it's never short by more than the reading error, and each new length before the last visit has its reset marked. The mean takes each such stake that's on and has an elevation, once, with its own water, and no other. A blank length is stored as missing, and so are a new visit's or stake's. | That a missing length stays so in a file, and shows as a blank. The reason given for leaving a stake out. |
-| Only a given elevation or area counts | No edit brings an elevation or an area that wasn't typed, and a blank survey has none. A blank field is stored as missing. A stake with no elevation isn't in the mean or the ranking. While an area is missing, there's no total area, answer, contribution or ranking. | That they stay missing in Undo, the browser, a file and the CSV. The warnings, the bands that are named, and that the shares and the volume go. |
-| The answer is the area-weighted mean | By either method, the answer is the bands' mean by area, no band's loss is negative, and the order of the stakes doesn't change the answer. By the nearest stake, each band's loss is the mean over its meters of the nearest stakes' loss, and none is below every stake's loss, or above. | The percentages, for a band's share and a stake's ground. |
-| The line is the least-squares line | There's a line just when the stakes in use span 100 m, and it's fitted to just those, so one that's off or left out never moves it. No other line has a smaller sum of squares. Stakes that lie exactly on a line give it back, in any order. The gradient is its rise in 100 m, rounded. | The warnings and their distances, and the plot. That the largest survey's sums don't overflow. |
-| The answer follows the chosen method | If the line is chosen and there is one, each band's loss is its rounded value at the band's middle, and is held at zero just where that's below it. Otherwise the nearest stake is used. The other answer is by the other method, and there's none without a line. A blank survey and one in the first version's format use the nearest stake. | The words that name the method and say why. That the choice outlasts Undo, a reload and a file, and that the example and other earlier surveys use the nearest stake. |
-| A misfit is from the other stakes | It's the stake's water less the rounded value, held at zero, of the line that there'd be with that stake off. There's none just when there'd be no line, or the stake is left out. | Step 4's column, the card and the CSV. |
-| The contributions sum to the result | By either method they do so exactly, and each is within 1 mm of its band's loss times its share of the area. | That they still do in the table and the CSV. |
-| The whole glacier stays covered | Given a stake in use and every area, not all zero, there's an answer by either choice of method. By the nearest stake, the stakes' ground runs from foot to head with no gap or overlap, and fills every band. Each meter belongs to just its nearest stakes, and takes their loss. | The ribbon, and the stakes listed for each band. |
-| Estimated bands are marked | A band counts as measured just when a stake in use stands in it. An estimate is one-sided just when the stakes in use are all below it or all above. | The badges and the hatching. |
-| Stakes are ranked by their shift | Given every area, not all zero, each stake with an elevation and a whole season is ranked once, and no other is. Its shift is just what switching it off does to the answer, by either choice of method, even where the rest can't make a line. The largest is first, after any stake that the whole answer rests on. | The table and its bars, and which stakes are said to stand in. |
-| An edit changes only what it names | Each edit sets its own field, and leaves every other reading, reset, stake, visit and band alone. It's refused just for the reasons in effects.stet. No edit gives two stakes one name, puts the visits out of order, or takes a survey past its limits. | That a typed number is read as that number, and that each control sends the right edit, even if another tab changes the survey. |
-| A visit's lengths don't go unasked | The count is just the lengths on that visit, and the stakes named are just those that the edit would put out or bring in. No control can remove a visit as a plain edit. | That the page asks, in what words, and that it heeds the answer. |
+| A missing reading is never zero | A blank length is taken as missing, and so are a new visit's or stake's. Every length that's subtracted was written down. A stake has a whole season just when it has both ends of every hole, is never short by more than the reading error, and has a reset marked for each new length before the last visit. The mean takes each stake in use once, with its own water, and no other stake. | The reason given for leaving a stake out. |
+| Only a given elevation or area counts | No edit makes up a stake's elevation or a band's area, and a blank survey has none. A blank field is taken as missing. A stake with no elevation isn't in the mean or the ranking. While an area is missing, there's no total area, answer, contribution or ranking. | That the shares and the volume go too. Which bands are named as needing an area. |
+| The answer is the area-weighted mean | By either method, the answer is the bands' mean by area, no band's loss is negative, and the order of the stakes doesn't matter. By the nearest stake, a band's loss is the mean over its meters of height, and lies between the least and the greatest stake's. | The percentages, for a band's share and a stake's ground. |
+| The line is the least-squares line | There's a line just when the stakes in use span at least 100 m, and no other stake moves it. No other line has a smaller sum of squares. Stakes that lie exactly on a line give it back, in any order. The gradient is its rise in 100 m, rounded. | When the line gets a warning. That the largest survey's sums don't overflow. |
+| The answer follows the chosen method | If the line is chosen and there is one, a band's loss is the line's rounded value at its middle, held at zero if that's negative. Otherwise the nearest stake is used. The second answer is by the other method, and there's none without a line. A blank survey and one from the page's first version use the nearest stake. | That the example and other earlier surveys use the nearest stake. |
+| A misfit is from the other stakes | It's the stake's water less what the line through the other stakes in use gives at its elevation, rounded and never below zero. There's none just when they make no line, or the stake is left out. | |
+| The contributions sum to the result | By either method they do so exactly, and each is within 1 mm of its band's loss times its share of the area. | |
+| The whole glacier stays covered | Given a stake in use and every area, not all zero, there's an answer whichever method is chosen. By the nearest stake, the stakes' ground runs from foot to head with no gap or overlap, and each meter takes the loss of its nearest stakes. | The stakes listed for each band. |
+| Estimated bands are marked | A band counts as measured just when a stake in use stands in it. An estimate is one-sided just when the stakes in use are all below it or all above. | That each estimate gets its badge and hatching. |
+| Stakes are ranked by their shift | Given every area, not all zero, each stake with an elevation and a whole season is ranked once, and no other is. Its shift is just what switching it off does to the answer, whichever method is chosen. The largest is first, after any stake that the whole answer rests on. | Which stakes are said to stand in. The panel's shift from all the stakes that are off. |
+| An edit changes only what it names | Each edit leaves every other reading, reset, stake, visit and band alone. No edit gives two stakes one name, puts the visits out of order, or takes a survey past its limits. An edit that reaches the rules is refused just for the reasons in effects.stet. | What the page refuses before that, such as a number out of range, or an edit that another tab has overtaken. |
+| A visit's lengths don't go unasked | The count of the lengths that would go is right, and so are the stakes that would start or stop being left out. A control can't skip the question by removing a visit as an ordinary edit. | That the page asks, and heeds the answer. |
 | A figure lights the readings behind it | Nothing. | On generated surveys, a figure from a line lights just that line's stakes, and its own. Every other kind of figure lights just the lengths that move it, and at least the density and areas that do. An elevation lights wherever its stake is weighed, and for the ground that a small move of it changes. |
 
 Where the proofs stop:
 
-- A proof says nothing of a call that panics, as on an overflow, or that never ends.
-- A survey from a file or the browser is checked as it's read, for the ranges of its numbers, the order of its visits, a reading's place for each visit, and its stakes' ids and names. The name that's made for a new stake is checked at run time too.
-- Opening an older survey is proved to change nothing but a bad or repeated name, and never to panic. That it ends, and the names that it makes, are only tested.
-- All that the page shows is only tested: how figures and sums are written, its drawings, and its undo, storage and files. A crash and a closed tab were tried by hand, since a test can only imitate them.
+- They know only the resets that are in the survey. One that was never written down, or was unmarked and then removed with its visit, can make a lowering too small with no warning.
+- A proof says nothing of a calculation that crashes, as on an overflow, or that never ends.
+- A survey from a file or the browser is checked each time it's read, for the ranges of its numbers, the order of its visits, a reading's place for each visit, and its stakes' ids and names. A new stake's name is checked as it's made.
+- Once a survey from the page's first version has been read, bringing it up to date is proved not to crash, and to change nothing but a bad or repeated name. That it ends, and the names that it makes, are only tested.
+- A crash of the browser and a closed tab were tried by hand, since a test can only imitate them.
+
+The rules are in site/src/rules, which has no state or views. Three files there say what's right, and never run: method.stet walks the glacier a meter at a time, least_squares.stet gives the line in exact numbers, and effects.stet says what each edit does. The lemmas that only help are in rules/proofs.
 
 ## Stet's parts
 
