@@ -41,3 +41,44 @@ These aren't counted as bugs. README.md allows for the first six, but each could
 8. **The volume can round a half down.** A loss of 1.500 over 0.670 km² shows as 1.00 million m³, for 1.005.
 
 README.md's own question, about a hole that's held at zero, is still open. The page does what it says there.
+
+## 8 Jan 2027, second review, of e429246
+
+Two more small bugs, both in the controls. I found no wrong figure, and no lost reading. The code hasn't changed since the review above, so its findings stand, and aren't repeated.
+
+### What I tried
+
+All of it was on the built page, in Chromium alone.
+
+- The captions of 5,616 figures in 126 generated surveys, by both methods. Each sum came to its figure, and the lengths that it listed were the ones that lit. A caption with no sum was checked only for its value and its lengths.
+- About 950 random presses and entries. Nothing crashed, and in all 96 comparisons the tables and drawings matched those of a newly opened tab.
+- The keyboard alone, Ctrl+Z in fields and dialogs, taps on a phone, and double clicks in menus.
+- Storage that's full or blocked, which gets a warning. Back to the page after another tab's edit. A file with a byte-order mark, or with extreme ids. Names that look like formulas, in the CSV.
+- Windows from 320 to 1920 pixels wide, short ones, dark mode, high contrast and printing.
+
+### Bugs
+
+**1. Tab goes to fields that are hidden behind the stakes' names, so a reading is typed over unseen.**
+
+- Input: in a window of 1400 × 900, open the example, and add visits on 1 Jul, 1 Aug and 1 Sep. Click S4's elevation, and press Tab along the row and on to S5's elevation, and then once more. Type 0.63 and press Enter.
+- Right answer: the table scrolls back, so that the field with the focus is in sight. This is the ordinary way to enter a season, row by row.
+- What it did: S5's elevation and its length on 12 Jun both stayed wholly under the Stake column, even during the typing. No field in sight had the focus, and the first length in sight was the blank one on 1 Jul. The 0.63 replaced 12 Jun's 0.36, and the loss went from 2.610 to 2.549.
+- Six visits are enough to hide the elevation, at this width or 1280, and nine hide it at 1920. Shift+Tab hides fields too, even with four visits in a window 390 wide.
+
+**2. A pin moves to another band when a band is added or removed at the foot.**
+
+- Input: in the example, open Bands, and press the loss of 2600–2700 m to pin it. Then add a band at the foot.
+- Right answer: that band's 3.272 stays pinned, since the band is still there and hasn't changed.
+- What it did: the pin went to 2500–2600 m, and its 3.870. Removing the band at the foot sends it to 2700–2800 m instead. The caption does name the band that it then shows.
+
+### For the owner to decide
+
+These aren't counted as bugs, but each could hurt a user.
+
+1. **The line's answer is given without its warnings, unless it's chosen.** Switch off S1, S2, S5 and S7. The panel and the CSV say that the line gives 3.479, beside 3.362, which looks like agreement. Choose the line, and the same 3.479 gets three warnings: loss rises with height, and the bands run 250 m and 440 m past stakes that span 110 m. README.md allows this.
+2. **Removing a band doesn't ask, as removing a stake doesn't.** Remove the band at the head. The loss goes from 2.610 to 2.695 with no warning, and after a reload its area is gone for good.
+3. **A new band height keeps the old areas.** Change it from 100 to 200. The same eight areas now run up to 4000 m, and the loss is 1.561. Nothing says that the areas were given for other bands.
+4. **A stake's open menu can move under the pointer.** At 1400 × 900, mark S5 as leaning. Open its menu again and click "Was leaning", and a second later click the same spot. The menu has moved up, so that marks a reset on 20 Aug, and S5 is left out, with a warning. With two visits, it's "Remove S5" that comes under the pointer. A quick double click does no harm.
+5. **A printout drops the later visits without saying so.** With 15 weekly visits, on Letter paper, the readings stop after the tenth. The CSV has no lengths either.
+6. **In high contrast, no length lights.** With forced colors on, a lit field looks just like any other. The caption still lists the lengths.
+7. **The profile can't be read in a short window.** At 1280 × 590, as on a small laptop, its labels are about 5 pixels high.
