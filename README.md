@@ -9,10 +9,6 @@ It's written in Stet, whose pages are experimental. It has only been tried in Ch
     stet test --thorough --scripts    # runs the tests, those of the page in Chromium
     stet release                      # writes the site to site/dist
 
-## A question for the owner
-
-What should a hole count for if its last length is forgiven, and is less than its first? Say that a stake is reset to 0.35 and last read at 0.34. Used like any other length, that's a lowering of −0.01, which is new ice, and no hole may ever give that. So the stake stays in, and the hole counts as 0.00 and is marked "held at zero". The other way to keep that rule would be to leave the stake out.
-
 ## Using it
 
 - **Edit** any length, elevation, area, the reading error or the density. Leave a missed reading blank. Where a stake was reset, press the drill beside that reading and give its new length.
@@ -23,7 +19,7 @@ What should a hole count for if its last length is forgiven, and is less than it
 
 ## The method
 
-1. A stake's lowering is its last exposed length less its first in each hole, added over the holes. Bare ice can't gain, so a hole that ends shorter than it began, within the reading error, is "held at zero". Step 1 and the CSV say so.
+1. A stake's lowering is its last exposed length less its first in each hole, added over the holes. Bare ice can't gain, so a hole that ends shorter than it began, within the reading error, is "held at zero", and its stake stays in. Step 1 and the CSV say so.
 2. Its water equivalent is the lowering times the density, over 1000 kg/m³. The surface is taken to be bare ice, so snow and firn aren't allowed for.
 3. The glacier's loss is the bands' mean, weighted by area. A band's loss comes by one of two methods:
    - **Nearest stake.** Each stake covers the elevations halfway to its neighbors, and the end stakes cover the rest, with no gradient carried past them. A band's area is taken as even over its height.
