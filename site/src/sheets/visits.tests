@@ -134,3 +134,34 @@ test "a visit's removal does just what its question said, and takes no length un
   expect question.contains("S1 would be left out") == (is_out and not was_out)
   expect question.contains("S1 would no longer be left out") == (was_out and not is_out)
 }
+
+test "a midseason visit stays while it holds a new length, though its reset is unmarked" {
+  tab = open_tab("/")
+  tab.click("Reset S2 on 17 Jul")
+  is_off = each(false, true)
+  if is_off { tab.click("Use S2") }
+  for button in ["Visits", "Remove visit 2"] { tab.click(button) }
+  expect not tab.is_visible("Remove the visit")
+  expect tab.has_text(css(".toast"), "That visit holds a reset or a new length.")
+  tab.click("Close")
+  expect tab.value("S2 on 17 Jul, after the reset") == "0.40" and shown_loss(tab) == "2.603"
+
+  if is_off { tab.click("Use S2") }
+  enter(tab, "S2 on 17 Jul, after the reset", "")
+  for button in ["Visits", "Remove visit 2"] { tab.click(button) }
+  expect tab.is_visible("7 lengths will go.")
+  for button in ["Remove the visit", "Close"] { tab.click(button) }
+  expect shown_loss(tab) == "2.440"
+}
+
+test "the first or the last visit can be removed with a new length in it" {
+  (reading, length, visit, lengths, loss) =
+    each(("S5 on 24 Sep", "0.30", 4, 7, "2.056"), ("S2 on 12 Jun", "0.55", 1, 8, "1.735"))
+  tab = open_tab("/")
+  tab.click("Reset {reading}")
+  enter(tab, "{reading}, after the reset", length)
+  for button in ["Reset {reading}", "Visits", "Remove visit {visit}"] { tab.click(button) }
+  expect tab.has_text(css("[role='alertdialog']"), "{lengths} lengths will go.")
+  for button in ["Remove the visit", "Close"] { tab.click(button) }
+  expect shown_loss(tab) == loss
+}
