@@ -5,7 +5,7 @@ import time { Date }
 import unicode
 import ./changes { Change }
 import ./ground { Elevation }
-import ./readings { Reading }
+import ./readings { Leg, Reading }
 import ./survey { Area, Bands, Stake, Survey }
 import ./working
 
@@ -184,4 +184,23 @@ pub proof fn midseason_visits_keep_the_melt(was: Survey, now: Survey, change: Ch
   if change is :remove_visit(visit) {
     readings.visit_is_spare(was.stakes[row].readings, visit, was.reading_error)
   }
+}
+
+// Whichever visit is removed, no stake is then counted across a reset or a new length that it had,
+// even if it was off or left out before.
+pub proof fn removal_joins_no_holes(was: Survey, now: Survey, visit: Size, row: Size, leg: Leg) {
+  require changes.changed(was, :remove_visit(visit)) returns after and after == now
+  require row < was.stakes.size and row < now.stakes.size
+  require readings.legs_of(now.stakes[row].readings, now.reading_error) returns legs
+    and legs.has(leg)
+  claim every at, reading in was.stakes[row].readings {
+    if place_before(visit, leg.from) < at < place_before(visit, leg.to) {
+      not reading.is_reset and reading.fresh is none
+    }
+  }
+}
+
+// Where a visit stood before another was removed.
+spec fn place_before(removed: Int, place: Int) -> Int {
+  if place < removed { place } else { place + 1 }
 }
