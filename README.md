@@ -39,10 +39,10 @@ Each step is rounded to a millimeter, and starts from the figures that the last 
 - A length is short if it's less than the longest one before it in the same hole. If it's short by no more than the reading error, it's forgiven: it stays as it was written, it's used like any other, and its stake stays in. Step 1 and the CSV name each forgiven reading in a note, even while its stake is off, or is left out for another reason.
 - A stake that's short by more is left out, until the reading is corrected or cleared, the reset is marked or the reading error is raised. The warning gives the first such reading, and says by how much.
 - The reading error is a whole number of centimeters from 0 to 10. It's part of the survey, so it's kept in the browser and a file, and is one step of Undo. The example and a blank survey start at 3, and whatever an earlier build saved has 0. An earlier build ignores it, and drops it if it saves.
-- A midseason visit that holds a marked reset can't be removed.
+- A midseason visit can't be removed while it holds a marked reset or any new length, whether that stake is on or off. It's refused without the question below. The first and last visits can be removed whatever they hold.
 - Removing a visit that holds any length asks first. The question counts the lengths, new ones too, and names each stake that would start or stop being left out, whether it's on or off. If another tab changes the survey meanwhile, the visit stays.
 - A new length stays in sight when its reset is unmarked, and its stake is left out, with a warning, until the reset is marked or that length is cleared. On the last visit a new length counts for nothing, so there the stake stays in.
-- A reset that was never written down can't be noticed if the stake still reads longer at the next visit, and gets only a note if it's short within the reading error.
+- A reset that was never written down, or that's been both unmarked and cleared, can't be noticed if the stake still reads longer at the next visit, and gets only a note if it's short within the reading error.
 - "Leaning" is a note of doubt. It corrects nothing.
 - Stakes at one elevation share their ground equally, and a meter that's just halfway between two elevations goes to the upper. A stake on the edge between two bands stands in the upper. One outside the bands gets a warning, and still counts wherever it's nearest, and in the line.
 - A figure from a line lights every stake that the line was fitted to, even if it's held at zero or its band has no area. A misfit or a shift also lights its own stake.
@@ -70,7 +70,7 @@ A stake is *in use* if it's switched on, and has an elevation and a whole season
 
 | Rule | Proved | Also only tested |
 |-|-|-|
-| A reset never looks like new ice | A stake's lowering is added up hole by hole, from the first visit to the last, and each marked reset starts a new hole. No hole counts as a gain. One that ends shorter than it began counts as zero, and is never short by more than the reading error. Adding or removing a midseason visit never changes the lowering of a stake that already has one. | That the sum is the true melt, on generated seasons. |
+| A reset never looks like new ice | A stake's lowering is added up hole by hole, from the first visit to the last, and each marked reset starts a new hole. No hole counts as a gain. One that ends shorter than it began counts as zero, and is never short by more than the reading error. Adding or removing a midseason visit never changes the lowering of a stake that already has one. Removing any visit never makes a stake count across a reset or a new length. | That the sum is the true melt, on generated seasons. |
 | A short reading is forgiven only within the reading error, and never without a note | A stake that's short by more than the reading error is never used, and one that's short by no more is never left out for it. Every forgiven reading is found, with how short it is, and no other reading is. With a reading error of 0, any short length leaves its stake out, and no hole is held at zero. A blank survey has 3, and one from the page's first version has 0. | That each forgiven reading gets its note. The warning's days and centimeters. That the example has 3, and other earlier surveys have 0. |
 | Lowering becomes water | A stake's water is its lowering times the density, to the nearest millimeter. | The volume in m³. |
 | A missing reading is never zero | A blank length is taken as missing, and so are a new visit's or stake's. Every length that's subtracted was written down. A stake has a whole season just when it has both ends of every hole, is never short by more than the reading error, and has a reset marked for each new length before the last visit. The mean takes each stake in use once, with its own water, and no other stake. | The reason given for leaving a stake out. |
@@ -89,7 +89,7 @@ A stake is *in use* if it's switched on, and has an elevation and a whole season
 
 Where the proofs stop:
 
-- They know only the resets that are in the survey. One that was never written down, or was unmarked and then removed with its visit, can make a lowering too small with no warning.
+- They know only the resets that are in the survey. One that was never written down, or was both unmarked and cleared of its new length, can make a lowering too small with no warning.
 - A proof says nothing of a calculation that crashes, as on an overflow, or that never ends.
 - A survey from a file or the browser is checked each time it's read, for the ranges of its numbers, the order of its visits, a reading's place for each visit, and its stakes' ids and names. A new stake's name is checked as it's made.
 - Once a survey from the page's first version has been read, bringing it up to date is proved not to crash, and to change nothing but a bad or repeated name. That it ends, and the names that it makes, are only tested.

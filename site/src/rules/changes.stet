@@ -44,7 +44,7 @@ pub table Refusal | message: Str {
   date_taken      | "There's already a visit on that day."
   out_of_order    | "A visit has to stay between the ones before and after it."
   too_few_visits  | "A season needs at least two visits."
-  holds_reset     | "A stake was reset on that visit. Without it, the reset would look like new ice."
+  holds_reset     | "That visit holds a reset or a new length. Without it, two holes would count as one."
   last_band       | "The glacier needs at least one band."
   below_sea_level | "That band would be below sea level."
   too_high        | "The glacier's foot can't be that high."
@@ -207,7 +207,9 @@ fn Draft.remove_visit(edit self, visit: Size) {
   if visit >= @visits.size { fail Refusal.gone }
   if @visits.size == 2 { fail Refusal.too_few_visits }
   is_midseason = 0 < visit < @visits.size - 1
-  if is_midseason and @stakes.any(it => it.readings[visit].is_reset) { fail Refusal.holds_reset }
+  if is_midseason and @stakes.any(it => it.readings[visit].shows_reset()) {
+    fail Refusal.holds_reset
+  }
 
   _ = @visits.remove(visit)
   for edit stake in @stakes { _ = stake.readings.remove(visit) }

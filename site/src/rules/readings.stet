@@ -28,6 +28,9 @@ pub fn Reading.left(self) -> Length? {
 // The length in a fresh hole is kept when its mark is taken off, since that may be a slip.
 pub fn Reading.is_unmarked_reset(self) -> Bool { @fresh is not none and not @is_reset }
 
+// Either a mark or a new length is a sign of a fresh hole.
+pub fn Reading.shows_reset(self) -> Bool { @is_reset or @fresh is not none }
+
 // A stake's time in one hole, between the visits `from` and `to`.
 pub data Leg { from: Size, to: Size, start: Length, end: Length }
 

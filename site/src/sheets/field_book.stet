@@ -112,7 +112,7 @@ view ReadingCell(stake: Stake, visit: Size) {
       placeholder="missing"
       aria-label={name}
     />
-    if reading.is_reset or reading.fresh is not none {
+    if reading.shows_reset() {
       <Icon name={icons.corner_down_right}/>
       <NumberField
         field={:fresh(stake.id, visit)}

@@ -35,7 +35,7 @@ test "the last visit can be removed, but not one in midseason that holds a reset
   tab = open_tab("/")
   tab.click("Visits")
   tab.click("Remove visit 2")
-  expect tab.has_text(css(".toast"), "A stake was reset on that visit.")
+  expect tab.has_text(css(".toast"), "That visit holds a reset or a new length.")
   expect not tab.is_visible("Remove the visit")
   tab.click("Remove visit 4")
   tab.click("Remove the visit")
