@@ -180,3 +180,29 @@ test "the readings' edge is shaded until they've been scrolled to their end" {
   tab.scroll_by(css("#readings .ledger"), 1000.0, 0.0)
   expect becomes_true(1s, () => tab.count(css(".has-more")) == 0)
 }
+
+test "a stake's name loses the spaces at its ends" {
+  tab = open_tab("/")
+  enter(tab, "Name of S7", "Icefall ")
+  expect tab.value("Name of Icefall") == "Icefall"
+  enter(tab, "Name of Icefall", " Upper icef ")
+  expect tab.value("Name of Upper icef") == "Upper icef"
+}
+
+test "a stake's name is refused with its reason, and leaves nothing to undo" {
+  key = each("enter", "tab")
+  tab = open_tab("/")
+  for typed in ["Upper basin", "", "   ", " S5"] {
+    tab.type("Name of S7", typed)
+    tab.press(key)
+    reason = if typed == " S5" {
+      "Another stake has that name."
+    } else {
+      "A stake's name has 1 to 10 characters."
+    }
+
+    expect tab.texts(css(".toast")) == [reason]
+    expect tab.value("Name of S7") == "S7" and tab.is_disabled("Undo")
+    wait(6s)
+  }
+}
