@@ -1,6 +1,7 @@
 import json
-import test_tabs { BrowserTab, css, open_blank_tab, open_tab }
+import test_tabs { BrowserTab, css, open_blank_tab, open_tab, wait }
 import ./helpers { enter, shown_loss }
+import ./rules/entries
 
 with test_tabs
 
@@ -234,4 +235,50 @@ test "a saved survey that's damaged is reported" {
   expect tab.is_visible(
     "The survey saved in this browser couldn't be read, so this is the example."
   )
+}
+
+// What the rules make of an entry in each kind of field, or the reason that they give against it.
+fn ruling(label: Str, field: entries.Field?, typed: Str) -> (Survey, List<Text>) {
+  change = if field is some(number) {
+    entries.change_for(number, typed)
+      else return (sample.survey(), ["That wasn't kept. {entries.advice(number)}"])
+  } else if label == "Name of S7" {
+    Change.name_stake(7, typed)
+  } else {
+    Change.name_glacier(typed)
+  }
+
+  edited = changes.changed(sample.survey(), change) catch refusal {
+    return (sample.survey(), [refusal.message])
+  }
+
+  (edited, [])
+}
+
+test "whatever is typed in a field, it's the rules that keep it or say why not" {
+  set_time_limit(3m)
+  fields: List<(Text, entries.Field?)> = [
+    ("Name of S7", none),
+    ("Name of the glacier", none),
+    ("S4 on 24 Sep", :found(4, 3)),
+    ("Elevation of S4", :elevation(4)),
+    ("Area of 2400–2500 m", :area(0)),
+    ("Ice density, kg/m³", :density),
+    ("Reading error, cm", :reading_error),
+  ]
+
+  (label, field) = fields[each(0..fields.size)]
+  tab = open_tab("/")
+  for typed in ["", "  ", " 7 ", "\u{a0}S1", " Überhänge2 ", "12345678901"] {
+    (edited, reasons) = ruling(label, field, typed)
+    enter(tab, label, typed)
+    expect tab.texts(css(".toast")) == reasons
+    expect tab.is_disabled("Undo") == (edited == sample.survey())
+    if edited == sample.survey() {
+      wait(6s)
+    } else {
+      expect tab.stored(:unsent, "survey") == json.encode(edited)
+      tab.click("Undo")
+    }
+  }
 }
