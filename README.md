@@ -47,7 +47,7 @@ Each step is rounded to a millimeter, and starts from the figures that the last 
 - Stakes at one elevation share their ground equally, and a meter that's just halfway between two elevations goes to the upper. A stake on the edge between two bands stands in the upper. One outside the bands gets a warning, and still counts wherever it's nearest, and in the line.
 - A figure from a line lights every stake that the line was fitted to, even if it's held at zero or its band has no area. A misfit or a shift also lights its own stake.
 - Any other figure lights just the lengths that can move it, apart from rounding, and from a length in mid-hole, which can only get its stake left out. So a stake with no area to cover doesn't light for the answer, and a shift lights only the stakes whose ground changes. The reading error never lights, since it too can only put a stake in or out.
-- A stake's name has 1 to 10 characters, with no space at either end, and no two are the same, though they may look alike, as "S1" and "s1" do, or be invisible. A file that breaks this is refused. But the page's first version took any names from a file, so a survey in its format still opens, and a name that's bad or taken is cut short and numbered with no notice, as in "Icefal~3".
+- A stake's name has 1 to 10 characters, with no space at either end, and no two are the same, though they may look alike, as "S1" and "s1" do, or be invisible. The spaces at the ends of a typed name are dropped before it's checked, and one that's then blank, too long or taken is refused with its reason. A file's names aren't trimmed, and a file that breaks the rule is refused. But the page's first version took any names from a file, so a survey in its format still opens, and a name that's bad or taken is cut short and numbered with no notice, as in "Icefal~3".
 - A file or an edit is refused if it would bring more than 100 stakes, 200 visits or 300 bands. With all three at once, the page takes seconds to open and to follow an edit.
 - If the survey in the browser can't be read, the page warns and shows the example. The next edit moves it to "survey.unread" in the browser's storage, and it isn't offered as a download.
 - A date that's typed under Visits is dropped at Close, unless Move or Add visit was pressed.

@@ -1,6 +1,6 @@
 import json
-import test_tabs { BrowserTab, css, open_blank_tab, open_tab, wait }
-import ./helpers { enter, shown_loss }
+import test_tabs { BrowserTab, css, open_blank_tab, open_tab }
+import ./helpers { enter, messages, shown_loss }
 import ./rules/entries
 
 with test_tabs
@@ -272,10 +272,10 @@ test "whatever is typed in a field, it's the rules that keep it or say why not" 
   for typed in ["", "  ", " 7 ", "\u{a0}S1", " Überhänge2 ", "12345678901"] {
     (edited, reasons) = ruling(label, field, typed)
     enter(tab, label, typed)
-    expect tab.texts(css(".toast")) == reasons
+    expect messages(tab) == reasons
     expect tab.is_disabled("Undo") == (edited == sample.survey())
     if edited == sample.survey() {
-      wait(6s)
+      if not reasons.is_empty() { tab.click(css(".toast button")) }
     } else {
       expect tab.stored(:unsent, "survey") == json.encode(edited)
       tab.click("Undo")

@@ -10,6 +10,11 @@ pub fn enter(tab: BrowserTab, field: Str, text: Str) {
 
 pub fn shown_loss(tab: BrowserTab) -> Text { tab.texts(css("#loss"))[0] }
 
+// What each toast says, without its button.
+pub fn messages(tab: BrowserTab) -> List<Text> {
+  tab.texts(css(".toast")).map(text => text.replace(" ×", ""))
+}
+
 // The example, with the line chosen and these stakes switched off.
 pub fn open_by_line(off: [Int]) -> BrowserTab {
   tab = open_tab("/")

@@ -76,12 +76,13 @@ view Cell(line: sheet.Line, field: Text) {
 view NameCell(stake: Stake) {
   <div class="cluster">
     <Switch stake={stake} label="Use {stake.name}"/>
+    // The value is plain text, since a StakeName would be checked before the rules could trim it.
     <input
       class="tag tint-{stake.tint()}"
       class.off={not stake.is_on}
       style.width="{stake.name.char_count() + 4}ch"
       aria-label="Name of {stake.name}"
-      value={stake.name}
+      value="{stake.name}"
       on.change={book.change(:name_stake(stake.id, value))}
     />
     if stake.is_leaning { <em class="note">"leaning"</em> }

@@ -1,6 +1,6 @@
 import json
 import test_tabs { becomes_true, css, open_blank_tab, open_tab, wait }
-import ../helpers { column, enter, shown_loss }
+import ../helpers { column, enter, messages, shown_loss }
 import ../rules/readings { Reading }
 import ../rules/sample
 import ../rules/changes
@@ -201,8 +201,8 @@ test "a stake's name is refused with its reason, and leaves nothing to undo" {
       "A stake's name has 1 to 10 characters."
     }
 
-    expect tab.texts(css(".toast")) == [reason]
+    expect messages(tab) == [reason]
     expect tab.value("Name of S7") == "S7" and tab.is_disabled("Undo")
-    wait(6s)
+    tab.click(css(".toast button"))
   }
 }
