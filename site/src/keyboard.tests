@@ -1,5 +1,5 @@
 import json
-import test_tabs { BrowserTab, css, open_blank_tab, open_tab }
+import test_tabs { BrowserTab, css, open_blank_tab, wait }
 import ./helpers { shown_loss }
 import ./rules/changes
 import ./rules/sample
@@ -62,4 +62,53 @@ test "on a phone, Shift+Tab brings each length out from behind the names" {
     tab.press("shift+tab")
     expect tab.is_focused(field) and is_clear_of_names(tab)
   }
+}
+
+// The same, wherever the focus is. It's also within the window, and nothing floats over it.
+fn is_in_sight(tab: BrowserTab, width: Int, height: Int) -> Bool {
+  focus = tab.bounding_box(css(":focus"))
+  floating = css(".reminder, .trace.active:not(:focus-within)")
+  0.0 <= focus.x <= F64(width) - focus.width
+    and 0.0 <= focus.y <= F64(height) - focus.height
+    and (tab.count(css("tr :focus")) == 0 or is_clear_of_names(tab))
+    and not (tab.is_visible(floating) and tab.bounding_box(floating).overlaps(focus))
+}
+
+test "every stop of the keyboard is in sight, in every table and in both directions" {
+  set_time_limit(5m)
+  (width, height) = each((320, 600), (1024, 590))
+  var saved = with_visits([(7, 1), (8, 1)])
+  saved.stakes = [saved.stakes[0], saved.stakes[3], saved.stakes[6]]
+  for edit stake in saved.stakes { stake.name = "Moraine W{stake.id}" }
+  saved.bands.areas = [1.5, 3.5]
+  tab = open(saved, width, height)
+  (first, last) = ("Name of the glacier", css("#ranking tr:last-child > :last-child .figure"))
+  (from, key, to) = if each(true, false) {
+    (first, "tab", last)
+  } else {
+    (last, "shift+tab", first)
+  }
+
+  tab.focus(from)
+  while not tab.is_focused(to) {
+    tab.press(key)
+    expect is_in_sight(tab, width, height)
+  }
+}
+
+test "the next field is in sight, though the entry that Tab sends pushes the table down" {
+  tab = open(sample.survey(), 1024, 530)
+  tab.type("Name of S4", "Upper icef")
+  tab.press("tab")
+  wait(100ms)
+  expect tab.is_visible("Scroll sideways to see all 4 visits") and is_in_sight(tab, 1024, 530)
+}
+
+test "a field that's been scrolled behind the names comes back as it's typed in" {
+  tab = open(sample.survey(), 390, 800)
+  tab.click("Elevation of S5")
+  tab.scroll_by(css("#readings .ledger"), 100.0, 0.0)
+  expect not is_clear_of_names(tab)
+  tab.press("backspace")
+  expect is_clear_of_names(tab)
 }

@@ -30,7 +30,9 @@ pub spec fn is_allowed(change: Change, survey: Survey) -> Bool {
     :remove_visit(visit) => visit < visits.size
       and visits.size > 2
       and if 0 < visit < visits.size - 1 {
-        every stake in stakes { not stake.readings[visit].is_reset and stake.readings[visit].fresh is none }
+        every stake in stakes {
+          not stake.readings[visit].is_reset and stake.readings[visit].fresh is none
+        }
       }
     :set_foot(_) | :set_band_height(_) => true
     :set_area(band, _) => band < bands.areas.size
