@@ -52,7 +52,8 @@ Each step is rounded to a millimeter, and starts from the figures that the last 
 - If the survey in the browser can't be read, the page warns and shows the example. The next edit moves it to "survey.unread" in the browser's storage, and it isn't offered as a download.
 - A date that's typed under Visits is dropped at Close, unless Move or Add visit was pressed.
 - An edit is refused if another tab has changed the visits, stakes or bands, and this one didn't show that yet.
-- When the readings are too wide for the window, a line above them says that they scroll.
+- When the readings are too wide for the window, a line above them says that they scroll. The names stay put meanwhile.
+- Whatever the keyboard brings the focus to, or types in, is scrolled wholly into sight and clear of the names, at any width from 320. Tab also stops on each table as a whole, which may be too tall for that.
 - Visits show their year if the season isn't all in one.
 - With no stake in use, or no area, there's no answer. While any area is missing there's none either, nor any other figure that needs the total area, and the page names the bands that need one. Each band's own loss still shows.
 - The plot's axes take in every band and every dot, and the line is cut off where it leaves them. In a crowd, a dot's name is left off if there's no room, and shows in the caption while the dot is touched. Dots in one place hide each other, but the keyboard reaches them all.

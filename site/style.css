@@ -30,7 +30,13 @@ main { display: grid; grid-template-columns: minmax(0, 1fr); align-content: star
 
   /* This keeps the keyboard's focus clear of the caption, which rides along the bottom. */
   html:has(:focus-visible) { scroll-padding-bottom: calc(35dvh + 3rem); }
+
+  /* A whole table needs more of the window, and brings no caption of its own. */
+  html:has(.ledger:focus):not(:has(.pinned)) { scroll-padding-bottom: 3rem; }
 }
+
+/* What the keyboard scrolls to has room for its focus ring. */
+:focus-visible { scroll-margin: 6px; }
 
 .eyebrow { color: var(--mist); font-size: 0.75rem; font-weight: 600; letter-spacing: 0.09em; text-transform: uppercase; }
 svg .caption { fill: var(--mist); font-size: calc(12px * var(--lettering)); }

@@ -4,6 +4,7 @@ import widgets/shortcuts { Command }
 import widgets/toasts
 import widgets/tooltips
 import ./book
+import ./keyboard
 import ./masthead { Masthead }
 import ./panel/panel { Panel }
 import ./sheets/band_step { BandStep }
