@@ -1,5 +1,9 @@
-import test_tabs { css, open_tab }
-import ./helpers { enter, shown_loss }
+import json
+import test_tabs { BrowserTab, css, open_blank_tab, open_tab }
+import ./helpers { enter, messages, shown_loss }
+import ./rules/changes { Change }
+import ./rules/sample
+import ./rules/survey { Survey }
 
 with test_tabs
 
@@ -31,4 +35,128 @@ test "a press on a drill marks its own reset, though the entry takes a card away
   expect tab.count(css(".drill[aria-pressed='true']")) == 3
   enter(tab, "S4 on 20 Aug, after the reset", "0.33")
   expect shown_loss(tab) == "2.610"
+}
+
+// A field, what's typed in it, and the edit that this makes.
+data Typing { field: Text, text: Text, change: Change }
+
+// These take cards, rows and dots away, widen the names, and move the profile's shapes.
+const typings = [
+  Typing { field: "S4 on 24 Sep", text: "1.40", change: :set_found(4, 3, 1.40) },
+  Typing { field: "Name of S7", text: "Upper icef", change: :name_stake(7, "Upper icef") },
+  Typing { field: "Area of 2400–2500 m", text: "", change: :set_area(0, none) },
+]
+
+const edits: List<(Text, Change)> = [
+  ("Use S5", :switch_stake(5, false)),
+  ("Reset S3 on 17 Jul", :mark_reset(3, 1, true)),
+  ("Add a stake", :add_stake),
+  ("Switch S4 off", :switch_stake(4, false)),
+  ("S4 in the ranking", :switch_stake(4, false)),
+  ("S4 on the profile", :switch_stake(4, false)),
+  ("S4 on the plot", :switch_stake(4, false)),
+  ("Fitted line", :choose_method(:line)),
+]
+
+fn open_wide() -> BrowserTab {
+  tab = open_blank_tab()
+  tab.add_touch_screen()
+  tab.set_reduced_motion(true)
+  tab.resize(1400, 900)
+  tab.visit("/")
+  tab
+}
+
+fn press_by(tab: BrowserTab, is_finger: Bool, control: Str) {
+  if is_finger { tab.tap(control) } else { tab.click(control) }
+}
+
+fn has_saved(tab: BrowserTab, expected: Survey) -> Bool {
+  tab.stored(:unsent, "survey") == json.encode(expected)
+}
+
+test "whatever an entry moves or takes away, it counts, and then the press does, once" {
+  set_time_limit(3m)
+  (typing, is_finger) = (typings[each(0..typings.size)], each(false, true))
+  entered = changes.changed(sample.survey(), typing.change)
+  tab = open_wide()
+  for (control, change) in edits {
+    tab.type(typing.field, typing.text)
+    press_by(tab, is_finger, control)
+    expect has_saved(tab, changes.changed(entered, change))
+    tab.click("Undo")
+    expect has_saved(tab, entered)
+    tab.click("Undo")
+    expect has_saved(tab, sample.survey()) and tab.is_disabled("Undo")
+  }
+}
+
+test "a press that makes no edit counts after typing too" {
+  set_time_limit(3m)
+  is_finger = each(false, true)
+  tab = open_wide()
+  for (control, outcome) in [
+    ("Visits", css("dialog[open]")),
+    ("More for S5", css("[role='menu']")),
+    ("Bands", css(".layout")),
+    ("S5 on 17 Jul", css("[aria-label='S5 on 17 Jul']:focus")),
+    (css("#water .figure", text: "1.890"), css(".pinned")),
+  ] {
+    tab.type("S4 on 24 Sep", "1.40")
+    expect not tab.is_visible(outcome)
+    press_by(tab, is_finger, control)
+    expect tab.is_visible(outcome) and shown_loss(tab) == "2.431"
+    tab.press("escape")
+    tab.click("Undo")
+  }
+}
+
+test "an entry stays in its field during a press, and counts though the press is dragged away" {
+  tab = open_wide()
+  tab.type("S4 on 24 Sep", "1.40")
+  tab.hover("Use S5")
+  tab.pointer_down()
+  expect tab.value("S4 on 24 Sep") == "1.40"
+  tab.point_at(css("h1"), 5.0, 5.0)
+  tab.pointer_up()
+  expect shown_loss(tab) == "2.431" and tab.is_checked("Use S5")
+}
+
+test "a double click after typing stays on the field where it began" {
+  tab = open_wide()
+  tab.type("S4 on 24 Sep", "1.40")
+  tab.double_click("S5 on 17 Jul")
+  expect tab.is_focused("S5 on 17 Jul") and shown_loss(tab) == "2.431"
+}
+
+test "a press counts after an entry that's refused, and Undo takes back one that's just been typed" {
+  tab = open_wide()
+  tab.type("S4 on 24 Sep", "3.48")
+  tab.hover("Undo")
+  tab.pointer_down()
+  tab.pointer_up()
+  expect tab.value("S4 on 24 Sep") == "4.28" and tab.is_enabled("Redo")
+
+  tab.type("Name of S4", "Upper basin")
+  tab.click("Use S4")
+  expect messages(tab) == ["A stake's name has 1 to 10 characters."] and shown_loss(tab) == "2.431"
+}
+
+test "an entry and its press both stay on the page if they can't be saved" {
+  tab = open_wide()
+  tab.set_storage_full(true)
+  tab.type("S4 on 24 Sep", "1.40")
+  tab.click("Use S7")
+  expect tab.value("S4 on 24 Sep") == "1.40" and shown_loss(tab) == "2.625"
+}
+
+test "an entry doesn't land on another day if another tab adds a visit during the press" {
+  tab = open_wide()
+  tab.type("S6 on 24 Sep", "2.11")
+  tab.hover(css("h1"))
+  tab.pointer_down()
+  theirs = changes.changed(sample.survey(), :add_visit(sample.day(7, 1)))
+  tab.store(:unsent, "survey", json.encode(theirs), is_heard: each(true, false))
+  tab.pointer_up()
+  expect has_saved(tab, theirs)
 }
