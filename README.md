@@ -15,7 +15,7 @@ It's written in Stet, whose pages are experimental. It has only been tried in Ch
 - **Touch** an underlined figure to see its sum and light the readings behind it. A press pins it, and Escape lets it go.
 - **Choose a method** in step 3, "Nearest stake" or "Fitted line". The other's answer is given beside the answer. Under either, step 3 gives the line's gradient, and plots loss against elevation.
 - **Switch a stake off**, in a table, on the profile or on the plot. Its neighbors stretch over its ground, or the line swings, and the answer shifts. Step 4 ranks the stakes by that shift, and gives each one's misfit.
-- **Visits** and **Bands** change the survey's shape. **Survey** starts a blank one, saves it to a file, or downloads the working as CSV. Edits are kept in the browser, even after a crash, and can be undone until a reload. What's been typed in a field counts at Enter, or as the field or the page is left.
+- **Visits** and **Bands** change the survey's shape. **Survey** starts a blank one, saves it to a file, or downloads the working as CSV. Edits are kept in the browser, even after a crash, and can be undone until a reload. What's been typed in a field counts at Enter, or as the field or the page is left. If a press leaves the field, the entry counts as the press ends, and then the press does, on the control where it began. They're two steps of Undo.
 
 ## The method
 

@@ -7,11 +7,11 @@ import ./book
 import ./keyboard
 import ./masthead { Masthead }
 import ./panel/panel { Panel }
+import ./press
 import ./sheets/band_step { BandStep }
 import ./sheets/field_book { FieldBook }
 import ./sheets/findings { Findings }
 import ./sheets/ranking_step { RankingStep }
-import ./sheets/sheet { leave_field }
 import ./sheets/stake_steps { LoweringStep, WaterStep }
 import ./spotlight
 
@@ -39,6 +39,11 @@ fn run(shortcut: Shortcut) {
 task keep_last_entry {
   window.on_beforeunload(_ => leave_field())
   window.on_pagehide(_ => leave_field())
+}
+
+fn leave_field() {
+  if document.active_element?.as<HTMLInputElement>() is some(field) { field.blur() }
+  press.end()
 }
 
 view Page() {

@@ -4,6 +4,7 @@ import extra/undo
 import widgets/dialog
 import widgets/toasts
 import ./rules/changes { Change }
+import ./rules/entries { Place }
 import ./rules/format
 import ./rules/removal
 import ./rules/sample
@@ -12,7 +13,14 @@ import ./rules/working { Working }
 
 const overtaken = "That wasn't kept. Another tab has changed the survey, so look again."
 
+// What was typed, and the survey that the page was showing then.
+data Entry { place: Place, typed: Text, seen: Survey }
+
 var history = undo.History<Survey>.new()
+
+// An entry that's waiting for a press to end. Every edit sends it first, so the two keep their
+// order.
+var held: Entry? = none
 
 // This area outlasts a crash. Once another tab has saved, an Undo here would erase its work.
 live saved =
@@ -26,8 +34,36 @@ pub live survey = if @has_saved { @saved.value } else { @older.value }
 pub live worked = Working(@survey)
 pub live is_by_line = @worked.method_in_use() == :line
 pub live is_unreadable = if @has_saved { @saved.is_unreadable } else { @older.is_unreadable }
-pub live can_undo = @history.can_undo()
+pub live holds_entry = @held is not none
+pub live can_undo = @history.can_undo() or @holds_entry
 pub live can_redo = @history.can_redo()
+
+pub fn hold_entry(place: Place, typed: Text) {
+  send_entry()
+  @held = Entry { place, typed, seen: @survey }
+}
+
+pub fn held_text(place: Place) -> Text? {
+  if @held is some(entry) and entry.place == place { entry.typed } else { none }
+}
+
+pub fn send_entry() {
+  Entry { place, typed, seen } = @held.take() else return
+  if not @survey.is_laid_out_like(seen) {
+    toasts.show(overtaken, kind: :warning)
+    return
+  }
+
+  match place {
+    :glacier_name => change(:name_glacier(typed))
+    :stake_name(stake) => change(:name_stake(stake, typed))
+    :number(field) => if entries.change_for(field, typed) is some(wanted) {
+      change(wanted)
+    } else {
+      toasts.show("That wasn't kept. {entries.advice(field)}", kind: :warning)
+    }
+  }
+}
 
 // Returns false if the edit was refused, after saying why.
 pub fn change(wanted: Change) -> ignorable Bool {
@@ -65,6 +101,7 @@ pub action remove_visit(visit: Size) {
 
 // The survey as the edit would leave it. Returns none if it's refused, after saying why.
 fn edited(wanted: Change) -> Survey? {
+  send_entry()
   seen = copy @survey
   @saved.read_again()
 
@@ -86,6 +123,7 @@ pub action replace_with(next: Survey) {
 
   proved require next.fits_page()
 
+  send_entry()
   @saved.read_again()
   if @survey != sample.survey() {
     detail = "The readings that are here now will go."
@@ -112,12 +150,14 @@ fn store(next: Survey) {
 }
 
 pub fn step_back() {
+  send_entry()
   @saved.read_again()
   var restored = copy @survey
   if @history.undo(edit restored) { store(restored) }
 }
 
 pub fn step_forward() {
+  send_entry()
   @saved.read_again()
   var restored = copy @survey
   if @history.redo(edit restored) { store(restored) }

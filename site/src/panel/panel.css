@@ -10,8 +10,8 @@
 }
 
 .eyebrow { gap: 0.1rem; white-space: nowrap; }
-input { flex: 1; height: 1.6rem; min-width: 0; min-height: 0; padding: 0 0.25rem; border-color: transparent; color: white; background: none; box-shadow: none; font: inherit; letter-spacing: inherit; text-transform: inherit; text-overflow: ellipsis; }
-input:hover { border-color: #35527a; }
+.glacier { flex: 1; height: 1.6rem; min-width: 0; min-height: 0; padding: 0 0.25rem; border-color: transparent; color: white; background: none; box-shadow: none; font: inherit; letter-spacing: inherit; text-transform: inherit; text-overflow: ellipsis; }
+.glacier:hover { border-color: #35527a; }
 
 p { margin: 0; }
 .answer { color: var(--mist); font-size: 1.05rem; line-height: 3.75rem; }

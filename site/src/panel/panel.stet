@@ -3,6 +3,7 @@ import ../book
 import ../rules/fit
 import ../rules/format
 import ../rules/remarks
+import ../sheets/sheet { TextField }
 import ../spotlight { Touchable }
 import ./caption { Caption }
 import ./profile { Profile }
@@ -15,11 +16,12 @@ pub view Panel() {
     <header>
       <div class="cluster eyebrow">
         "Seasonal loss of"
-        <input
+        <TextField
+          place={:glacier_name}
+          text={book.survey.glacier}
+          class="glacier"
           aria-label="Name of the glacier"
           placeholder="Name your glacier"
-          value={book.survey.glacier}
-          on.change={book.change(:name_glacier(value))}
         />
       </div>
       if book.worked.balance is not none {

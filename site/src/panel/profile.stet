@@ -2,7 +2,6 @@
 import browser
 import ../book
 import ../rules/survey { Stake }
-import ../sheets/sheet { Pressable }
 import ../spotlight { TouchableShape }
 import ./loss_bars { LossBars }
 import ./scene { Pole, Span }
@@ -48,14 +47,12 @@ pub view Profile() {
   >
     <Backdrop/>
     <Ice/>
-    <Pressable>
-      if book.is_by_line { <LineSpan/> } else { <Ribbon/> }
-      <LossBars/>
-      if @bands.total_area() is none { <Unmeasured/> }
-      // The tags come last, so that no pole crosses one or takes its clicks.
-      for pole in @poles key pole.stake.id { <StakePole pole={pole}/> }
-      for pole in @poles key pole.stake.id { <StakeTag pole={pole}/> }
-    </Pressable>
+    if book.is_by_line { <LineSpan/> } else { <Ribbon/> }
+    <LossBars/>
+    if @bands.total_area() is none { <Unmeasured/> }
+    // The tags come last, so that no pole crosses one or takes its clicks.
+    for pole in @poles key pole.stake.id { <StakePole pole={pole}/> }
+    for pole in @poles key pole.stake.id { <StakeTag pole={pole}/> }
   </svg>
 }
 

@@ -14,6 +14,9 @@ pub type Field =
   | foot
   | band_height
 
+// Anywhere that an entry can be typed. A name is passed to the rules as it is.
+pub type Place = number(Field) | stake_name(stake: Int) | glacier_name
+
 pub table advice(field: Field) -> Str {
   :found(_, _) or :fresh(_, _) => "Give the length in meters, from 0 to 20, such as 1.25."
   :elevation(_) or :foot       => "Give the elevation in whole meters, from 0 to 9000."

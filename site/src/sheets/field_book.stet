@@ -8,7 +8,7 @@ import ../rules/remarks
 import ../rules/survey { Stake }
 import ../spotlight
 import ./scroll_frame { ScrollFrame }
-import ./sheet { NumberField, Sheet, Switch }
+import ./sheet { NumberField, Sheet, Switch, TextField }
 import ./visits { VisitsButton }
 
 pub view FieldBook() {
@@ -76,14 +76,13 @@ view Cell(line: sheet.Line, field: Text) {
 view NameCell(stake: Stake) {
   <div class="cluster">
     <Switch stake={stake} label="Use {stake.name}"/>
-    // The value is plain text, since a StakeName would be checked before the rules could trim it.
-    <input
+    <TextField
+      place={:stake_name(stake.id)}
+      text={stake.name}
       class="tag tint-{stake.tint()}"
       class.off={not stake.is_on}
       style.width="{stake.name.char_count() + 4}ch"
       aria-label="Name of {stake.name}"
-      value="{stake.name}"
-      on.change={book.change(:name_stake(stake.id, value))}
     />
     if stake.is_leaning { <em class="note">"leaning"</em> }
   </div>

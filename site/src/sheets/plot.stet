@@ -6,7 +6,6 @@ import ../rules/melt
 import ../rules/survey { Stake }
 import ../spotlight { TouchableShape }
 import ./chart { Chart, Dot }
-import ./sheet { Pressable }
 
 live points = melt.usable_points(book.survey)
 live stakes = @points.filter_map(point => book.survey.stake(point.id))
@@ -35,13 +34,11 @@ pub view Plot() {
       aria-label="Loss against elevation"
     >
       <Axes layout={@layout}/>
-      <Pressable>
-        <BandColumns layout={@layout}/>
-        if book.worked.line is some(line) { <FittedLine layout={@layout} line={line}/> }
-        for i, dot in @dots {
-          if @stakes.get(i) is some(stake) { <StakeDot stake={stake} dot={dot}/> }
-        }
-      </Pressable>
+      <BandColumns layout={@layout}/>
+      if book.worked.line is some(line) { <FittedLine layout={@layout} line={line}/> }
+      for i, dot in @dots {
+        if @stakes.get(i) is some(stake) { <StakeDot stake={stake} dot={dot}/> }
+      }
     </svg>
     <Legend/>
   </figure>

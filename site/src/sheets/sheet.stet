@@ -1,10 +1,9 @@
 // The parts that all of the page's tables share.
-import browser
 import fields
 import extra/data_table { Column, Query }
-import widgets/toasts
 import ../book
-import ../rules/entries { Field }
+import ../press
+import ../rules/entries { Field, Place }
 import ../rules/survey { Stake }
 
 // A row is only an id and a name. Its cells look up their own figures in the working.
@@ -61,31 +60,11 @@ pub view Switch(stake: Stake, label: Str) {
 }
 
 // An entry counts at Enter, or as the field is left. One that's refused gives way to `text` again.
+// That's plain text, since a narrower type would be checked here before the rules could explain.
+pub view TextField(place: Place, text: Text, ...input) {
+  <input value={book.held_text(place) else text} on.change={press.take_entry(place, value)} .../>
+}
+
 pub view NumberField(field: Field, text: Text, ...input) {
-  fn enter(typed: Str) {
-    if entries.change_for(field, typed) is some(change) {
-      book.change(change)
-    } else {
-      toasts.show("That wasn't kept. {entries.advice(field)}", kind: :warning)
-    }
-  }
-
-  <input inputmode="decimal" autocomplete="off" value={text} on.change={enter(value)} .../>
-}
-
-// An entry can move the shape that's being pressed, so its field is left only after the click.
-pub view Pressable(children: view()) {
-  <g
-    role="presentation"
-    on.mousedown={if focused_field() is not none { event.prevent_default() }}
-    on.click={leave_field()}
-  >
-    children()
-  </g>
-}
-
-fn focused_field() -> HTMLInputElement? { document.active_element?.as<HTMLInputElement>() }
-
-pub fn leave_field() {
-  if focused_field() is some(field) { field.blur() }
+  <TextField place={:number(field)} text={text} inputmode="decimal" autocomplete="off" .../>
 }
