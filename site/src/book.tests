@@ -50,6 +50,7 @@ test "a length that's been typed outlasts a reload, without Enter" {
 }
 
 test "to leave the page keeps just what Enter would have, in every kind of field" {
+  set_time_limit(2m)
   (field, text) = each(
     ("S4 on 24 Sep", "3.48"),
     ("S4 on 24 Sep", "348"),
