@@ -1,5 +1,5 @@
-import test_tabs { BrowserTab, css, open_tab }
-import ../helpers { enter, open_icefall }
+import test_tabs { BoundingBox, BrowserTab, css, open_tab, wait }
+import ../helpers { enter, open_icefall, shown_loss }
 
 with test_tabs
 
@@ -131,4 +131,42 @@ test "a press on the profile lands, even as it sends an entry that moves what wa
 
   expect not tab.is_focused(field) and tab.value(field) == text
   expect tab.texts(css("#loss")) != ["2.610"]
+}
+
+// The profile's smallest labels were 9 pixels high at 1536 × 730, and the owner asks for no less.
+fn expect_readable(tab: BrowserTab) {
+  labels = tab.bounding_boxes(css(".panel svg text"))
+  expect labels.all(label => label.height > 8.99)
+  expect labels.all(label => labels.count(other => other.overlaps(label)) == 1)
+}
+
+fn is_within(box: BoundingBox, frame: BoundingBox) -> Bool {
+  frame.x <= box.x <= frame.x + frame.width - box.width
+    and frame.y <= box.y <= frame.y + frame.height - box.height
+}
+
+// The answer, the whole profile and the touched figure's sum are all in the window, one under
+// another.
+fn expect_together(tab: BrowserTab, width: Int, height: Int) {
+  window = BoundingBox { x: 0.0, y: 0.0, width: F64(width), height: F64(height) }
+  (header, caption) =
+    (tab.bounding_box(css(".panel > header")), tab.bounding_box(css(".trace.active")))
+  expect is_within(header, window) and is_within(caption, window)
+  expect is_within(tab.bounding_box(css("#sum")), caption)
+  for part in tab.bounding_boxes(css(".panel svg :is(text, .ice, .water, .pole rect)")) {
+    expect is_within(part, window)
+    expect header.y + header.height <= part.y <= caption.y - part.height
+  }
+}
+
+test "on a small laptop, the profile can be read, in sight of the answer and its sum" {
+  (width, height) = each((1280, 590), (1366, 650), (1024, 700))
+  tab = open_tab("/")
+  tab.resize(width, height)
+  tab.hover(css("#loss button"))
+  wait(1s)
+  expect_readable(tab)
+  expect_together(tab, width, height)
+  tab.click("S4 on the profile")
+  expect shown_loss(tab) == "2.431"
 }
