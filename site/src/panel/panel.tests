@@ -170,3 +170,23 @@ test "on a small laptop, the profile can be read, in sight of the answer and its
   tab.click("S4 on the profile")
   expect shown_loss(tab) == "2.431"
 }
+
+// The sizes lie on both sides of each point at which the panel's layout changes.
+test "in any window from 1024 × 590, the profile can be read, by either method" {
+  set_time_limit(5m)
+  tab = open_tab("/")
+  tab.set_reduced_motion(true)
+  if each(false, true) {
+    for button in ["Fitted line", "Use S4"] { tab.click(button) }
+  }
+
+  tab.focus(css("#loss button"))
+  for width in [1024, 1100, 1200, 1230, 1536, 2560] {
+    for height in [590, 703, 704, 1100] {
+      tab.resize(width, height)
+      wait(50ms)
+      expect_readable(tab)
+      expect_together(tab, width, height)
+    }
+  }
+}
