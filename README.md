@@ -58,6 +58,7 @@ Each step is rounded to a millimeter, and starts from the figures that the last 
 - With no stake in use, or no area, there's no answer. While any area is missing there's none either, nor any other figure that needs the total area, and the page names the bands that need one. Each band's own loss still shows.
 - The plot's axes take in every band and every dot, and the line is cut off where it leaves them. In a crowd, a dot's name is left off if there's no room, and shows in the caption while the dot is touched. Dots in one place hide each other, but the keyboard reaches them all.
 - Width in the profile is area, and not distance, though the bands are drawn alike while an area is missing. The ice's thickness is only for looks. A stake's tag goes in the nearest free sky, clear of the ice and the elevations, so in a crowd its pole may slant, and the picture may shrink to make room.
+- In a short window the profile is flattened, by up to half, before it's shrunk, and may label fewer elevations. From 1024 × 590 up, the example's lettering is at least 7.6 pixels with no labels overlapping, and the answer, the whole profile and a touched figure's sum are in sight together. In a narrow panel, the figure of a narrow band is left off its bar.
 
 ## The rules, and how each is checked
 

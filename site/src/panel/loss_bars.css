@@ -10,6 +10,6 @@
 .bar.lit text { fill: var(--lamp); }
 
 @container (max-width: 30rem) {
-  .bar text, .mean text { font-size: 16px; }
+  .bar text, .mean text { font-size: calc(12px * var(--lettering)); }
   .bar .tight { display: none; }
 }

@@ -5,13 +5,11 @@ import ../rules/format
 import ../spotlight { TouchableShape }
 import ./scene
 
-const caption_y = 431.0
-const top = 457.0
-const deepest = 84.0
-
-pub view LossBars() {
+pub view LossBars(relief: F64) {
   balance = book.worked.balance else return
   bands = book.survey.bands
+  (top, deepest) = (scene.bars_y(relief), scene.deepest_bar(relief))
+  caption_y = top - 28.0
   per_mm = deepest / F64(max(1, balance.coverage.bands.map(band => band.loss_mm).max() else 1))
   mean_y = top + F64(balance.loss_mm) * per_mm
 
@@ -29,7 +27,7 @@ pub view LossBars() {
       }
       // The figure stands above its bar, where neither the hatching nor the mean can cross it.
       if span.width >= 29.0 {
-        <text class.tight={span.width < 44.0} x={span.middle()} y={top - 6.0}>
+        <text class.tight={span.width < 48.0} x={span.middle()} y={top - 6.0}>
           {format.from_mm(band.loss_mm)}
         </text>
       }

@@ -36,7 +36,16 @@ p { margin: 0; }
 }
 
 @media screen and (min-width: 64rem) {
-  .panel { position: sticky; top: 0; height: 100dvh; }
+  .panel { position: sticky; top: 0; height: 100dvh; padding-inline: clamp(0.75rem, 12.5vw - 7.25rem, 1.75rem); }
+}
+
+/* On a small laptop, the words above the profile give up some of their room to it. */
+@media screen and (min-width: 64rem) and (height < 44rem) {
+  .panel { padding-block: 0.6rem 0.75rem; }
+  .answer { line-height: 2.75rem; }
+  .answer strong { font-size: 2.5rem; }
+  .answer .none { font-size: 1.8rem; }
+  #method { margin-top: 0; }
 }
 
 @media (max-width: 40rem) {

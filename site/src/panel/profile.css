@@ -5,7 +5,7 @@ polyline { fill: none; stroke-linejoin: round; stroke-linecap: round; }
 .contour { stroke: #9cc3f0; stroke-opacity: 0.1; }
 .ice { fill: #bfeaff; filter: drop-shadow(0 0 22px #3fb4ffcc); }
 .patch { fill: var(--tint); opacity: 0.62; }
-.shade { stroke: #0b56b8; stroke-width: 56; opacity: 0.85; filter: blur(14px); }
+.shade { stroke: #0b56b8; opacity: 0.85; filter: blur(14px); }
 .flow-line { stroke: white; stroke-opacity: 0.35; }
 .surface { stroke: white; stroke-width: 2.2; filter: drop-shadow(0 0 5px #aee6ff); }
 
@@ -34,8 +34,12 @@ polyline { fill: none; stroke-linejoin: round; stroke-linecap: round; }
 .stake.lit, .ribbon.lit { --tint: var(--lamp); }
 .pole:is(:hover, :focus-visible) rect { stroke: white; stroke-width: 3; }
 
+@media screen and (min-width: 64rem) {
+  svg { --is-fitted: 1; }
+}
+
 /* The drawing shrinks with the panel, so its lettering has to grow to stay readable. */
 @container (max-width: 30rem) {
   svg { --lettering: 1.45; }
-  .ribbon text { font-size: 17px; }
+  .ribbon text { font-size: calc(12px * var(--lettering)); }
 }

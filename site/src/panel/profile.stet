@@ -6,12 +6,15 @@ import ../spotlight { TouchableShape }
 import ./loss_bars { LossBars }
 import ./scene { Pole, Span }
 
-const ribbon_y = 384.0
 const ribbon_height = 24.0
 
 data Patch { stake: Stake, span: Span }
 
+var lettering = 1.0
+var relief = 1.0
+
 live bands = book.survey.bands
+live ribbon_y = scene.floor_y(@relief) + 24.0
 
 // A stake that's out of use keeps a patch of no width, for its neighbors to close over. A line
 // gives no stake any ground.
@@ -27,20 +30,24 @@ live patches = {
 }
 
 pub view Profile() {
-  var lettering = 1.0
-  live poles = scene.poles(@bands, book.worked.stakes_uphill(), @lettering)
+  live poles = scene.poles(@bands, book.worked.stakes_uphill(), @lettering, @relief)
   live top = scene.top(@poles)
 
-  // The style sheet enlarges the lettering in a narrow panel, and the tags need room for that.
+  // The style sheet enlarges the lettering in a narrow panel, and the tags need room for that. It
+  // also says whether the picture's height is the panel's to give, or follows from its own shape.
   fn watch(picture: Element) {
     ResizeObserver(_ => {
-      @lettering = window.get_computed_style(picture).get_property_value("--lettering").to_float()
-        else panic("profile.css sets it")
+      style = window.get_computed_style(picture)
+      @lettering =
+        style.get_property_value("--lettering").to_float() else panic("profile.css sets it")
+      box = picture.get_bounding_client_rect()
+      is_fitted = style.get_property_value("--is-fitted") == "1"
+      @relief = if is_fitted { scene.relief_in(box.width, box.height, @lettering) } else { 1.0 }
     }).observe(picture)
   }
 
   <svg
-    viewBox="0 {@top} {scene.width} {scene.height - @top}"
+    viewBox="0 {@top} {scene.width} {scene.height(@relief) - @top}"
     on.mount={watch(element)}
     role="group"
     aria-label="Profile of the glacier"
@@ -48,7 +55,7 @@ pub view Profile() {
     <Backdrop/>
     <Ice/>
     if book.is_by_line { <LineSpan/> } else { <Ribbon/> }
-    <LossBars/>
+    <LossBars relief={@relief}/>
     if @bands.total_area() is none { <Unmeasured/> }
     // The tags come last, so that no pole crosses one or takes its clicks.
     for pole in @poles key pole.stake.id { <StakePole pole={pole}/> }
@@ -64,18 +71,19 @@ view Backdrop() {
   <path
     class="ridge"
     fill="url(#rock)"
+    transform="scale(1 {scene.floor_y(@relief) / scene.floor_y(1.0)})"
     d="M16 250l44-52 22 17 58-83 30 36 24-14 52-74 36 52 26-18 30 24 66-98 34 44 22-12 58-56 44 38 24-16 30 16v308H16z"
   />
-  for elevation in scene.ticks(@bands) {
-    y = scene.y_at(@bands, elevation)
+  for elevation in scene.ticks(@bands, @lettering, @relief) {
+    y = scene.y_at(@bands, elevation, @relief)
     <line class="contour" x1={scene.left} x2={scene.right + 4.0} y1={y} y2={y}/>
     <text class="caption" x={scene.right + 9.0} y={y + 4.0}>"{elevation} m"</text>
   }
-  <polygon fill="url(#rock)" points={scene.rock_outline(@bands)}/>
+  <polygon fill="url(#rock)" points={scene.rock_outline(@bands, @relief)}/>
 }
 
 view Ice() {
-  live outline = scene.ice_outline(@bands)
+  live outline = scene.ice_outline(@bands, @relief)
 
   <clipPath id="ice"><polygon points={@outline}/></clipPath>
   <pattern
@@ -94,16 +102,20 @@ view Ice() {
         class="patch tint-{patch.stake.tint()}"
         x={patch.span.x}
         width={patch.span.width}
-        height={scene.height}
+        height={scene.height(@relief)}
       />
     }
-    <polyline class="shade" points={scene.layer(@bands, 1.0).join(" ")}/>
+    <polyline
+      class="shade"
+      stroke-width={56.0 * @relief}
+      points={scene.layer(@bands, 1.0, @relief).join(" ")}
+    />
     for line in 1..=3 {
-      <polyline class="flow-line" points={scene.layer(@bands, F64(line) / 4.0).join(" ")}/>
+      <polyline class="flow-line" points={scene.layer(@bands, F64(line) / 4.0, @relief).join(" ")}/>
     }
     <EstimatedBands/>
   </g>
-  <polyline class="surface" points={scene.layer(@bands, 0.0).join(" ")}/>
+  <polyline class="surface" points={scene.layer(@bands, 0.0, @relief).join(" ")}/>
 }
 
 view EstimatedBands() {
@@ -118,14 +130,14 @@ view EstimatedBands() {
       fill="url(#hatch)"
       x={span.x}
       width={span.width}
-      height={scene.height}
+      height={scene.height(@relief)}
     />
   }
 }
 
 view Ribbon() {
   if book.worked.balance is none { return }
-  <text class="caption" x={scene.left} y={ribbon_y - 8.0}>
+  <text class="caption" x={scene.left} y={@ribbon_y - 8.0}>
     "Ground that each stake covers, by area"
   </text>
   for patch in @patches key patch.stake.id {
@@ -134,9 +146,9 @@ view Ribbon() {
       class="ribbon tint-{patch.stake.tint()}"
       data-stake={patch.stake.id}
     >
-      <rect x={patch.span.x} y={ribbon_y} width={patch.span.width} height={ribbon_height}/>
+      <rect x={patch.span.x} y={@ribbon_y} width={patch.span.width} height={ribbon_height}/>
       if patch.span.width > scene.tag_width(patch.stake) - 8.0 {
-        <text y={ribbon_y + 16.5} style.translate="{patch.span.middle()}px">
+        <text y={@ribbon_y + 16.5} style.translate="{patch.span.middle()}px">
           {patch.stake.name}
         </text>
       }
@@ -148,10 +160,10 @@ view Ribbon() {
 view LineSpan() {
   line = book.worked.line else return
   span = scene.span(@bands, line.lowest, line.highest)
-  y = ribbon_y + ribbon_height / 2.0
+  y = @ribbon_y + ribbon_height / 2.0
 
   if book.worked.balance is none { return }
-  <text class="caption" x={scene.left} y={ribbon_y - 8.0}>
+  <text class="caption" x={scene.left} y={@ribbon_y - 8.0}>
     "One line for every band, dashed past its end stakes"
   </text>
   <line class="carried" x1={scene.left} x2={scene.right} y1={y} y2={y}/>
@@ -160,11 +172,11 @@ view LineSpan() {
 
 // This stands in for the ribbon and the bars, whose widths need the total area.
 view Unmeasured() {
-  <text class="caption" x={scene.left} y={ribbon_y}>
+  <text class="caption" x={scene.left} y={@ribbon_y}>
     "Bands are drawn alike until each has its area"
   </text>
   if book.worked.coverage is not none {
-    <text class="caption" x={scene.left} y={ribbon_y} dy="1.5em">
+    <text class="caption" x={scene.left} y={@ribbon_y} dy="1.5em">
       "Hatched bands are estimated"
     </text>
   }

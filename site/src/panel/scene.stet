@@ -3,15 +3,33 @@
 import ../rules/survey { Bands, Stake }
 
 pub const width = 680.0
-pub const height = 547.0
 pub const left = 16.0
 pub const right = 616.0
-pub const head_y = 52.0
-pub const foot_y = 322.0
-pub const floor_y = 360.0
+const head_y = 52.0
 
 const ice_depth = 78.0
 const samples = 80
+
+// A short panel flattens the glacier and the bars, so that the lettering needn't shrink. `relief`
+// is how much of their height they keep.
+pub const least_relief = 0.5
+
+// A caption's size in the picture, before it's enlarged, and how many pixels it should come to.
+const caption_size = 12.0
+const readable_pixels = 10.0
+
+fn foot_y(relief: F64) -> F64 { head_y + 270.0 * relief }
+pub fn floor_y(relief: F64) -> F64 { head_y + 308.0 * relief }
+pub fn bars_y(relief: F64) -> F64 { floor_y(relief) + 97.0 }
+pub fn deepest_bar(relief: F64) -> F64 { 84.0 * relief }
+pub fn height(relief: F64) -> F64 { bars_y(relief) + deepest_bar(relief) + 6.0 }
+
+// The most relief that leaves the picture readable in a box of this many pixels, or as wide as it.
+pub fn relief_in(box_width: F64, box_height: F64, lettering: F64) -> F64 {
+  scale = min(box_width / width, readable_pixels / (caption_size * lettering))
+  if box_height >= scale * height(1.0) { return 1.0 }
+  max(least_relief, (box_height / scale - height(0.0)) / (height(1.0) - height(0.0)))
+}
 
 // Until the bands all have their areas, they're drawn alike.
 fn widths(bands: Bands) -> List<Int> {
@@ -30,9 +48,9 @@ pub fn x_at(bands: Bands, elevation: Int) -> F64 {
   left + (right - left) * F64(below) / F64(whole)
 }
 
-pub fn y_at(bands: Bands, elevation: Int) -> F64 {
+pub fn y_at(bands: Bands, elevation: Int, relief: F64) -> F64 {
   rise = elevation.clamp(bands.foot, bands.head()) - bands.foot
-  foot_y + (head_y - foot_y) * F64(rise) / F64(bands.head() - bands.foot)
+  foot_y(relief) + (head_y - foot_y(relief)) * F64(rise) / F64(bands.head() - bands.foot)
 }
 
 pub data Span { x: F64, width: F64 }
@@ -45,7 +63,7 @@ pub fn span(bands: Bands, low: Int, high: Int) -> Span {
 
 // The points of a line along the ice, from `depth` 0 at the surface to 1 at the bed. Nobody has
 // measured the thickness, so that's only for looks.
-pub fn layer(bands: Bands, depth: F64) -> List<Text> {
+pub fn layer(bands: Bands, depth: F64, relief: F64) -> List<Text> {
   steps = samples.ceil_div(bands.areas.size) * bands.areas.size
   List.filled_by(steps + 1, step => {
     elevation = bands.foot + (bands.head() - bands.foot) * step / steps
@@ -53,22 +71,23 @@ pub fn layer(bands: Bands, depth: F64) -> List<Text> {
     along = (x - left) / (right - left)
     bulge = (4.0 * along * (1.0 - along)).sqrt() * (0.62 + 0.55 * along)
     ripple = 1.0 + 0.07 * depth * (along * 17.0).sin()
-    y = y_at(bands, elevation) + ice_depth * depth * bulge * ripple
+    y = y_at(bands, elevation, relief) + ice_depth * relief * depth * bulge * ripple
     "{x.to_fixed(1)},{y.to_fixed(1)}"
   })
 }
 
-pub fn ice_outline(bands: Bands) -> Text {
-  (layer(bands, 0.0) + layer(bands, 1.0).reversed()).join(" ")
+pub fn ice_outline(bands: Bands, relief: F64) -> Text {
+  (layer(bands, 0.0, relief) + layer(bands, 1.0, relief).reversed()).join(" ")
 }
 
-pub fn rock_outline(bands: Bands) -> Text {
-  "{layer(bands, 1.0).join(" ")} {right},{floor_y} {left},{floor_y}"
+pub fn rock_outline(bands: Bands, relief: F64) -> Text {
+  "{layer(bands, 1.0, relief).join(" ")} {right},{floor_y(relief)} {left},{floor_y(relief)}"
 }
 
 // The bands' edges, thinned until their labels fit.
-pub fn ticks(bands: Bands) -> List<Int> {
-  stride = bands.areas.size.ceil_div(10)
+pub fn ticks(bands: Bands, lettering: F64, relief: F64) -> List<Int> {
+  room = (foot_y(relief) - head_y) / (1.4 * caption_size * lettering)
+  stride = bands.areas.size.ceil_div(room.floor().to_int_clamped(1, 10))
   List.filled_by(bands.areas.size / stride + 1, i => bands.low(i * stride))
 }
 
@@ -85,10 +104,10 @@ pub fn tag_width(stake: Stake) -> F64 { 16.0 + 8.0 * F64(stake.name.char_count()
 
 // Each tag goes in the sky, as near above its stake as there's room. The highest stakes have the
 // least sky, so they choose first. `lettering` is how much the tags are enlarged.
-pub fn poles(bands: Bands, uphill: [(Stake, Int)], lettering: F64) -> List<Pole> {
+pub fn poles(bands: Bands, uphill: [(Stake, Int)], lettering: F64, relief: F64) -> List<Pole> {
   var placed = List<Pole>()
   for (stake, elevation) in reverse uphill {
-    (x, y) = (x_at(bands, elevation), y_at(bands, elevation))
+    (x, y) = (x_at(bands, elevation), y_at(bands, elevation, relief))
     wanted = Tag {
       x: x - if stake.is_leaning { 15.0 } else { 0.0 },
       y: y - pole_length * lettering,
@@ -96,7 +115,8 @@ pub fn poles(bands: Bands, uphill: [(Stake, Int)], lettering: F64) -> List<Pole>
       height: tag_height * lettering,
     }
 
-    placed.push(Pole { stake, x, y, tag: nearest_room(wanted, bands, placed.map(it => it.tag)) })
+    tag = nearest_room(wanted, bands, relief, placed.map(it => it.tag))
+    placed.push(Pole { stake, x, y, tag })
   }
 
   placed.reversed()
@@ -111,15 +131,15 @@ pub fn top(poles: [Pole]) -> F64 {
 }
 
 // A tag that has to move goes in a row, so that a crowd packs closely.
-fn nearest_room(wanted: Tag, bands: Bands, taken: [Tag]) -> Tag {
-  if rooms_beside(wanted, bands, taken).has(wanted) { return wanted }
+fn nearest_room(wanted: Tag, bands: Bands, relief: F64, taken: [Tag]) -> Tag {
+  if rooms_beside(wanted, bands, relief, taken).has(wanted) { return wanted }
   row_height = wanted.height + tag_gap
   var y = ((wanted.y / row_height).floor() + 0.5) * row_height
   var best: Tag? = none
   loop {
     straight_up = Tag { ..wanted, y }
     if best is some(found) and found.strain(wanted) <= straight_up.strain(wanted) { return found }
-    for room in rooms_beside(straight_up, bands, taken) {
+    for room in rooms_beside(straight_up, bands, relief, taken) {
       if best is some(found) and found.strain(wanted) <= room.strain(wanted) { continue }
       best = room
     }
@@ -135,9 +155,9 @@ fn Tag.strain(self, wanted: Tag) -> F64 {
 }
 
 // The free places that a tag could slide to, at its own height.
-fn rooms_beside(tag: Tag, bands: Bands, taken: [Tag]) -> List<Tag> {
+fn rooms_beside(tag: Tag, bands: Bands, relief: F64, taken: [Tag]) -> List<Tag> {
   least = tag.width / 2.0
-  most = sky_ends(bands, tag.y + tag.height / 2.0 + ice_gap) - ice_gap - tag.width / 2.0
+  most = sky_ends(bands, relief, tag.y + tag.height / 2.0 + ice_gap) - ice_gap - tag.width / 2.0
   if most < least { return [] }
   level = taken.filter(it => (it.y - tag.y).abs() < tag.height + tag_gap / 2.0)
   var places: List<F64> = [tag.x]
@@ -154,8 +174,8 @@ fn rooms_beside(tag: Tag, bands: Bands, taken: [Tag]) -> List<Tag> {
 }
 
 // Where the sky meets the ice at this height, or above the glacier, the elevations' labels.
-fn sky_ends(bands: Bands, y: F64) -> F64 {
+fn sky_ends(bands: Bands, relief: F64, y: F64) -> F64 {
   whole = bands.head() - bands.foot
-  rise = F64(whole) * (y - foot_y) / (head_y - foot_y)
+  rise = F64(whole) * (y - foot_y(relief)) / (head_y - foot_y(relief))
   x_at(bands, bands.foot + rise.floor().to_int_clamped(0, whole))
 }

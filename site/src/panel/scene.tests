@@ -7,12 +7,12 @@ const bands = Bands { foot: 1000, height: 100, areas: [1, 0, 3] }
 test "width follows area, and height follows elevation" {
   expect [900, 1050, 1100, 1200, 1300, 1400].map(it => x_at(bands, it))
     == [16.0, 91.0, 166.0, 166.0, 616.0, 616.0]
-  expect [1000, 1100, 1300].map(it => y_at(bands, it)) == [322.0, 232.0, 52.0]
+  expect [1000, 1100, 1300].map(it => y_at(bands, it, 1.0)) == [322.0, 232.0, 52.0]
 }
 
 test "the tags of stakes in one place stack up, and go sideways when they reach the top" {
   crowd = List.filled_by(4, id => (Stake { id, name: "S", elevation: 1260, readings: [] }, 1260))
-  expect poles(bands, crowd, 1.0).map(it => (it.tag.x - it.x, it.tag.y))
+  expect poles(bands, crowd, 1.0, 1.0).map(it => (it.tag.x - it.x, it.tag.y))
     == [(28.0, 39.0), (-28.0, 39.0), (0.0, 13.0), (0.0, 50.0)]
 }
 
@@ -32,13 +32,14 @@ test "however the stakes and bands lie, each tag is in the sky and clear of the 
     (Stake { id: 1, name, elevation, readings: [], is_leaning }, elevation)
   })
 
-  placed = poles(uneven, crowd, each(1.0, 1.45))
+  relief = each(1.0, least_relief)
+  placed = poles(uneven, crowd, each(1.0, 1.45), relief)
   expect placed.map(it => it.stake) == crowd.map(it => it.0)
   for tag in placed.map(it => it.tag) {
     (end, bottom) = (tag.x + tag.width / 2.0, tag.y + tag.height / 2.0)
     expect tag.width / 2.0 <= tag.x and end <= right and top(placed) <= tag.y - tag.height / 2.0
     for elevation in 1000..=1180 by 5 {
-      expect x_at(uneven, elevation) > end or y_at(uneven, elevation) > bottom
+      expect x_at(uneven, elevation) > end or y_at(uneven, elevation, relief) > bottom
     }
 
     expect placed.count(it => overlap(it.tag, tag)) == 1
@@ -51,7 +52,21 @@ fn overlap(one: Tag, other: Tag) -> Bool {
 
 test "the example's tags stand straight above their stakes, apart from the one that leans" {
   working = Working(sample.survey())
-  placed = poles(working.survey.bands, working.stakes_uphill(), each(1.0, 1.45))
+  placed =
+    poles(working.survey.bands, working.stakes_uphill(), each(1.0, 1.45), each(1.0, least_relief))
   expect placed.map(it => (it.tag.x - it.x).round()) == [0.0, 0.0, 0.0, -15.0, 0.0, 0.0, 0.0]
   expect top(placed) == 0.0
+}
+
+test "the picture is flattened just enough to be read, or to fill its box's width" {
+  expect relief_in(680.0, 547.0, 1.0) == 1.0 and relief_in(0.0, 0.0, 1.0) == 1.0
+  expect height(relief_in(340.0, 200.0, 1.0)).round() == 400.0
+  expect height(relief_in(2000.0, 400.0, 1.0)).round() == 480.0
+  expect relief_in(680.0, 100.0, 1.0) == least_relief
+}
+
+test "the elevations' labels are thinned where the glacier is too flat for them all" {
+  example = sample.survey().bands
+  expect ticks(example, 1.45, 1.0).size == 9 and ticks(example, 1.0, least_relief).size == 9
+  expect ticks(example, 1.45, least_relief) == [2400, 2600, 2800, 3000, 3200]
 }
