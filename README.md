@@ -64,7 +64,8 @@ Each step is rounded to a millimeter, and starts from the figures that the last 
 
 The proofs cover the arithmetic, from a survey to its figures, and what each edit does to a survey. They don't cover the page around those. So for every rule below, these are only tested:
 
-- That what's typed or pressed becomes the right edit, even if another tab changes the survey.
+- That what's typed or pressed becomes the right edit, even if another tab changes the survey, and that no press is lost to an entry.
+- That the keyboard's focus is in sight, and that the profile can be read on a small laptop.
 - That the page and the CSV show the right figures, marks, notes, warnings and drawings.
 - That a survey comes back the same from Undo, a reload or a file, with its method, its reading error and its missing numbers.
 
