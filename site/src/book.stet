@@ -101,7 +101,6 @@ pub action remove_visit(visit: Size) {
 
 // The survey as the edit would leave it. Returns none if it's refused, after saying why.
 fn edited(wanted: Change) -> Survey? {
-  send_entry()
   seen = copy @survey
   @saved.read_again()
 
@@ -111,6 +110,8 @@ fn edited(wanted: Change) -> Survey? {
     return none
   }
 
+  // This comes after that check, which it would otherwise satisfy by reading the survey again.
+  send_entry()
   changes.changed(@survey, wanted) catch refusal {
     toasts.show(refusal.message, kind: :warning)
     return none

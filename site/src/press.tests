@@ -160,3 +160,13 @@ test "an entry doesn't land on another day if another tab adds a visit during th
   tab.pointer_up()
   expect has_saved(tab, theirs)
 }
+
+test "nor does the press that follows the entry, if this tab didn't show that visit yet" {
+  tab = open_wide()
+  tab.type("S6 on 24 Sep", "2.11")
+  theirs = changes.changed(sample.survey(), :add_visit(sample.day(7, 1)))
+  tab.store(:unsent, "survey", json.encode(theirs), is_heard: false)
+  tab.click("Reset S3 on 17 Jul")
+  expect has_saved(tab, theirs)
+  expect tab.has_text(css(".toast"), "That wasn't kept. Another tab has changed the survey")
+}
