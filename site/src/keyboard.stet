@@ -11,23 +11,28 @@ var is_returning = false
 task follow_focus {
   window.on_blur(_ => @is_returning = document.active_element != document.body)
   document.on_focusin(_ => {
-    if not replace(edit @is_returning, false) { keep_in_sight() }
+    if replace(edit @is_returning, false) { return }
+    control = focused() else return
+    show(control)
+    show_once_drawn(control)
   })
 
-  document.on_input(_ => keep_in_sight())
+  document.on_input(_ => show_once_drawn(focused() else return))
 }
 
-action keep_in_sight() {
+// What's being pressed doesn't count, since it has to stay under the pointer.
+fn focused() -> Element? {
+  control = try document.active_element
+  if control.matches(":focus-visible:not(:active)") { control } else { none }
+}
+
+// An entry that Tab has sent can bring the line that says that the readings scroll. That's measured
+// in one frame, and has pushed the table down by the next.
+action show_once_drawn(control: Element) {
   restart if running
 
-  // What's being pressed has to stay under the pointer.
-  control = document.query_selector(":focus-visible:not(:active)") else return
-  show(control)
-
-  // An entry that Tab has sent can bring the line that says that the readings scroll. That's
-  // measured in one frame, and has pushed the table down by the next.
   for _ in 0..2 { _ = await Window.next_frame() }
-  show(control)
+  if focused() == control { show(control) }
 }
 
 fn show(control: Element) {

@@ -110,5 +110,6 @@ test "a field that's been scrolled behind the names comes back as it's typed in"
   tab.scroll_by(css("#readings .ledger"), 100.0, 0.0)
   expect not is_clear_of_names(tab)
   tab.press("backspace")
+  wait(50ms)
   expect is_clear_of_names(tab)
 }
