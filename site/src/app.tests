@@ -1,6 +1,5 @@
-import json
 import test_tabs { css, open_blank_tab, open_tab }
-import ./helpers { open_by_line, shown_loss }
+import ./helpers { open_by_line, open_saved, shown_loss }
 import ./rules/sample
 import ./rules/survey { Area, Bands, Stake, Survey }
 
@@ -85,9 +84,7 @@ test "a survey of 30 stakes and 30 bands shows every row" {
     bands: Bands { foot: 2400, height: 25, areas: List.filled(30, Area(0.2)) },
   }
 
-  tab = open_blank_tab()
-  tab.store(:local, "survey", json.encode(large))
-  tab.visit("/")
+  tab = open_saved(large)
   expect tab.count(css("#ranking tbody tr")) == 30 and tab.count(css("#bands tbody tr")) == 31
   expect shown_loss(tab) == "3.240"
 }

@@ -1,7 +1,10 @@
 import json
-import test_tabs { BrowserTab, css, open_blank_tab, open_tab }
-import ./helpers { enter, messages, shown_loss }
+import test_tabs { BrowserTab, css, open_tab }
+import ./helpers {
+  enter, has_saved, messages, open_saved, open_stored, save_in_other_tab, shown_loss,
+}
 import ./rules/entries
+import ./rules/examples { example_after, example_by }
 
 with test_tabs
 
@@ -22,16 +25,12 @@ test "edits outlast a crash" {
 }
 
 test "a survey that an earlier build saved is taken up, and kept up to date for that build" {
-  earlier = changes.changed(sample.survey(), :switch_stake(4, false))
-  tab = open_blank_tab()
-  tab.store(:local, "survey", json.encode(earlier))
-  tab.visit("/")
+  tab = open_saved(example_by(:nearest, [4]))
   expect shown_loss(tab) == "2.431"
   tab.click("Use S7")
   tab.reload()
   expect shown_loss(tab) == "2.625"
-  expect tab.stored(:local, "survey")
-    == json.encode(changes.changed(earlier, :switch_stake(7, false)))
+  expect tab.stored(:local, "survey") == json.encode(example_by(:nearest, [4, 7]))
 }
 
 test "edits that can't be saved stay on the page, which says so" {
@@ -105,8 +104,7 @@ test "two tabs keep each other's edits, and neither can undo the other's" {
 
 // Another tab clears S7's last reading, an instant before this one acts.
 fn save_unheard(tab: BrowserTab) {
-  theirs = changes.changed(sample.survey(), :set_found(7, 3, none))
-  tab.store(:unsent, "survey", json.encode(theirs), is_heard: false)
+  save_in_other_tab(tab, example_after([:set_found(7, 3, none)]), is_heard: false)
 }
 
 test "an edit keeps what another tab has only just saved" {
@@ -138,8 +136,7 @@ test "what another tab has only just saved isn't replaced without asking" {
 
 test "a length doesn't land on another day when another tab has just added a visit" {
   tab = open_tab("/")
-  theirs = changes.changed(sample.survey(), :add_visit(sample.day(7, 1)))
-  tab.store(:unsent, "survey", json.encode(theirs), is_heard: false)
+  save_in_other_tab(tab, example_after([:add_visit(sample.day(7, 1))]), is_heard: false)
   enter(tab, "S6 on 24 Sep", "2.11")
   expect tab.value("S6 on 20 Aug") == "1.83"
   expect tab.has_text(css(".toast"), "That wasn't kept. Another tab has changed the survey")
@@ -156,15 +153,11 @@ const rearrangements: List<List<Change>> = [
 ]
 
 test "whatever another tab rearranges, an entry goes where it was typed or is refused aloud" {
-  var theirs = sample.survey()
-  for change in rearrangements[each(0..rearrangements.size)] {
-    theirs = changes.changed(theirs, change)
-  }
-
+  theirs = example_after(rearrangements[each(0..rearrangements.size)])
   field = each("S3 on 20 Aug", "Elevation of S3", "Area of 2600–2700 m")
   tab = open_tab("/")
   tab.type(field, "3")
-  tab.store(:unsent, "survey", json.encode(theirs), is_heard: each(true, false))
+  save_in_other_tab(tab, theirs, is_heard: each(true, false))
   tab.press("enter")
 
   // An edit sets only one field, so if one Undo takes it all back, nothing else was touched.
@@ -173,7 +166,7 @@ test "whatever another tab rearranges, an entry goes where it was typed or is re
     tab.click("Undo")
   }
 
-  expect tab.stored(:unsent, "survey") == json.encode(theirs)
+  expect has_saved(tab, theirs)
 }
 
 test "Undo brings back what another tab saved while Replace was asking" {
@@ -193,11 +186,11 @@ test "a visit stays if another tab changes the survey while its removal is being
     Change.set_found(6, 3, 2.11)
   }
 
-  theirs = json.encode(changes.changed(sample.survey(), change))
-  tab.store(:unsent, "survey", theirs, is_heard: each(true, false))
+  theirs = example_after([change])
+  save_in_other_tab(tab, theirs, is_heard: each(true, false))
   tab.click("Remove the visit")
   expect tab.has_text(css(".toast"), "That wasn't kept. Another tab has changed the survey")
-  expect tab.stored(:unsent, "survey") == theirs
+  expect has_saved(tab, theirs)
 }
 
 test "a blank survey can be filled in from nothing" {
@@ -230,9 +223,7 @@ test "an edited survey isn't replaced without asking" {
 }
 
 test "a saved survey that's damaged is reported" {
-  tab = open_tab("/")
-  tab.store(if each(true, false) { :unsent } else { :local }, "survey", "[]")
-  tab.reload()
+  tab = open_stored(if each(true, false) { :unsent } else { :local }, "[]")
   expect tab.is_visible(
     "The survey saved in this browser couldn't be read, so this is the example."
   )
@@ -249,9 +240,7 @@ fn ruling(label: Str, field: entries.Field?, typed: Str) -> (Survey, List<Text>)
     Change.name_glacier(typed)
   }
 
-  edited = changes.changed(sample.survey(), change) catch refusal {
-    return (sample.survey(), [refusal.message])
-  }
+  edited = example_after([change]) catch refusal { return (sample.survey(), [refusal.message]) }
 
   (edited, [])
 }
@@ -278,7 +267,7 @@ test "whatever is typed in a field, it's the rules that keep it or say why not" 
     if edited == sample.survey() {
       if not reasons.is_empty() { tab.click(css(".toast button")) }
     } else {
-      expect tab.stored(:unsent, "survey") == json.encode(edited)
+      expect has_saved(tab, edited)
       tab.click("Undo")
     }
   }

@@ -1,29 +1,10 @@
-import json
-import test_tabs { BrowserTab, css, open_blank_tab, wait }
-import ./helpers { shown_loss }
-import ./rules/changes
+import test_tabs { BrowserTab, css, wait }
+import ./helpers { open_saved, shown_loss }
+import ./rules/changes { Change }
+import ./rules/examples { example_after }
 import ./rules/sample
-import ./rules/survey { Survey }
 
 with test_tabs
-
-fn open(saved: Survey, width: Int, height: Int) -> BrowserTab {
-  tab = open_blank_tab()
-  tab.store(:local, "survey", json.encode(saved))
-  tab.resize(width, height)
-  tab.visit("/")
-  tab
-}
-
-// The example, with visits added on these months and days.
-fn with_visits(days: [(Int, Int)]) -> Survey {
-  var saved = sample.survey()
-  for (month, day) in days {
-    saved = changes.changed(saved, :add_visit(sample.day(month, day)))
-  }
-
-  saved
-}
 
 // What has the focus is wholly within its table's box, and beside its row's name, which shows too.
 fn is_clear_of_names(tab: BrowserTab) -> Bool {
@@ -39,11 +20,9 @@ fn is_clear_of_names(tab: BrowserTab) -> Bool {
 test "Tab into the next row brings its first fields out from behind the names" {
   set_time_limit(3m)
   (width, more) = each((1400, 0), (1280, 0), (1920, 8))
-  tab = open(
-    with_visits([(7, 1), (8, 1), (9, 1)] + List.filled_by(more, i => (9, 2 + i))),
-    width,
-    900,
-  )
+  days = [(7, 1), (8, 1), (9, 1)] + List.filled_by(more, i => (9, 2 + i))
+  saved = example_after(days.map(((month, day)) => Change.add_visit(sample.day(month, day))))
+  tab = open_saved(saved, window: (width, 900))
   tab.click("Elevation of S4")
   while not tab.is_focused("S5 on 1 Jul") {
     tab.press("tab")
@@ -56,7 +35,7 @@ test "Tab into the next row brings its first fields out from behind the names" {
 }
 
 test "on a phone, Shift+Tab brings each length out from behind the names" {
-  tab = open(sample.survey(), 390, 800)
+  tab = open_saved(sample.survey(), window: (390, 800))
   tab.click("S5 on 24 Sep")
   for field in ["S5 on 20 Aug", "S5 on 17 Jul", "S5 on 12 Jun", "Elevation of S5"] {
     tab.press("shift+tab")
@@ -77,11 +56,11 @@ fn is_in_sight(tab: BrowserTab, width: Int, height: Int) -> Bool {
 test "every stop of the keyboard is in sight, in every table and in both directions" {
   set_time_limit(5m)
   (width, height) = each((320, 600), (1024, 590))
-  var saved = with_visits([(7, 1), (8, 1)])
+  var saved = example_after([:add_visit(sample.day(7, 1)), :add_visit(sample.day(8, 1))])
   saved.stakes = [saved.stakes[0], saved.stakes[3], saved.stakes[6]]
   for edit stake in saved.stakes { stake.name = "Moraine W{stake.id}" }
   saved.bands.areas = [1.5, 3.5]
-  tab = open(saved, width, height)
+  tab = open_saved(saved, window: (width, height))
   (first, last) = ("Name of the glacier", css("#ranking tr:last-child > :last-child .figure"))
   (from, key, to) = if each(true, false) {
     (first, "tab", last)
@@ -97,7 +76,7 @@ test "every stop of the keyboard is in sight, in every table and in both directi
 }
 
 test "the next field is in sight, though the entry that Tab sends pushes the table down" {
-  tab = open(sample.survey(), 1024, 530)
+  tab = open_saved(sample.survey(), window: (1024, 530))
   tab.type("Name of S4", "Upper icef")
   tab.press("tab")
   wait(100ms)
@@ -105,7 +84,7 @@ test "the next field is in sight, though the entry that Tab sends pushes the tab
 }
 
 test "a field that's been scrolled behind the names comes back as it's typed in" {
-  tab = open(sample.survey(), 390, 800)
+  tab = open_saved(sample.survey(), window: (390, 800))
   tab.click("Elevation of S5")
   tab.scroll_by(css("#readings .ledger"), 100.0, 0.0)
   expect not is_clear_of_names(tab)

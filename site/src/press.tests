@@ -1,9 +1,8 @@
-import json
 import test_tabs { BrowserTab, css, open_blank_tab, open_tab }
-import ./helpers { enter, messages, shown_loss }
+import ./helpers { enter, has_saved, messages, save_in_other_tab, shown_loss }
 import ./rules/changes { Change }
+import ./rules/examples { example_after }
 import ./rules/sample
-import ./rules/survey { Survey }
 
 with test_tabs
 
@@ -71,19 +70,15 @@ fn press_by(tab: BrowserTab, is_finger: Bool, control: Str) {
   if is_finger { tab.tap(control) } else { tab.click(control) }
 }
 
-fn has_saved(tab: BrowserTab, expected: Survey) -> Bool {
-  tab.stored(:unsent, "survey") == json.encode(expected)
-}
-
 test "whatever an entry moves or takes away, it counts, and then the press does, once" {
   set_time_limit(3m)
   (typing, is_finger) = (typings[each(0..typings.size)], each(false, true))
-  entered = changes.changed(sample.survey(), typing.change)
+  entered = example_after([typing.change])
   tab = open_wide()
   for (control, change) in edits {
     tab.type(typing.field, typing.text)
     press_by(tab, is_finger, control)
-    expect has_saved(tab, changes.changed(entered, change))
+    expect has_saved(tab, example_after([typing.change, change]))
     tab.click("Undo")
     expect has_saved(tab, entered)
     tab.click("Undo")
@@ -155,8 +150,8 @@ test "an entry doesn't land on another day if another tab adds a visit during th
   tab.type("S6 on 24 Sep", "2.11")
   tab.hover(css("h1"))
   tab.pointer_down()
-  theirs = changes.changed(sample.survey(), :add_visit(sample.day(7, 1)))
-  tab.store(:unsent, "survey", json.encode(theirs), is_heard: each(true, false))
+  theirs = example_after([:add_visit(sample.day(7, 1))])
+  save_in_other_tab(tab, theirs, is_heard: each(true, false))
   tab.pointer_up()
   expect has_saved(tab, theirs)
 }
@@ -164,8 +159,8 @@ test "an entry doesn't land on another day if another tab adds a visit during th
 test "nor does the press that follows the entry, if this tab didn't show that visit yet" {
   tab = open_wide()
   tab.type("S6 on 24 Sep", "2.11")
-  theirs = changes.changed(sample.survey(), :add_visit(sample.day(7, 1)))
-  tab.store(:unsent, "survey", json.encode(theirs), is_heard: false)
+  theirs = example_after([:add_visit(sample.day(7, 1))])
+  save_in_other_tab(tab, theirs, is_heard: false)
   tab.click("Reset S3 on 17 Jul")
   expect has_saved(tab, theirs)
   expect tab.has_text(css(".toast"), "That wasn't kept. Another tab has changed the survey")

@@ -1,8 +1,7 @@
 import json
 import test_tabs { BrowserTab, css, open_tab }
-import ./helpers { column, enter, shown_loss }
-import ./rules/changes
-import ./rules/sample
+import ./helpers { column, enter, open_file, open_stored, shown_loss }
+import ./rules/examples { example_after }
 
 with test_tabs
 
@@ -94,17 +93,10 @@ test "a reading error of 0 forgives nothing" {
 }
 
 test "a survey that was saved before there was a reading error keeps its answer" {
-  earlier = json.encode(changes.changed(sample.survey(), :set_found(7, 1, 0.43)))
-    .replace(`,"reading_error":3`, "")
-  tab = open_tab("/")
-  if each(true, false) {
-    tab.store(:unsent, "survey", earlier)
-    tab.reload()
-  } else {
-    tab.add_file("survey.json", "application/json", earlier.bytes)
-    tab.drop_files("Open", ["survey.json"])
-  }
-
+  earlier = json.encode(example_after([:set_found(7, 1, 0.43)])).replace(`,"reading_error":3`, "")
+  is_file = each(false, true)
+  tab = if is_file { open_tab("/") } else { open_stored(:unsent, earlier) }
+  if is_file { open_file(tab, earlier) }
   expect shown_loss(tab) == "2.804" and tab.value(error_field) == "0"
 }
 

@@ -1,6 +1,6 @@
 import csv
-import test_tabs { BrowserTab, open_blank_tab, open_tab }
-import ./helpers { enter, open_by_line, shown_loss }
+import test_tabs { BrowserTab, open_tab }
+import ./helpers { enter, open_by_line, open_file, open_stored, shown_loss }
 import ./rules/readings { Reading }
 import ./rules/sample
 
@@ -17,8 +17,7 @@ fn sent_to_colleague(tab: BrowserTab) -> BrowserTab {
   tab.click("Survey")
   tab.click("Save the survey to a file")
   other = open_tab("/", browser: "colleague")
-  other.add_file("survey.json", "application/json", last_download(tab).bytes)
-  other.drop_files("Open", ["survey.json"])
+  open_file(other, last_download(tab))
   other
 }
 
@@ -102,9 +101,7 @@ test "a survey that was saved when no elevation or area could be missing keeps i
     + `"stakes":[{"id":1,"name":"S1","elevation":0,"readings":[{"found":0.50,"is_reset":false},`
     + `{"found":2.50,"is_reset":false}],"is_on":true,"is_leaning":false}],`
     + `"bands":{"foot":0,"height":100,"areas":[1.000,0.000]}}`
-  tab = open_tab("/")
-  tab.store(:unsent, "survey", earlier)
-  tab.reload()
+  tab = open_stored(:unsent, earlier)
   expect tab.value("Elevation of S1") == "0" and tab.value("Area of 100–200 m") == "0.000"
   expect shown_loss(tab) == "1.800"
 }
@@ -112,8 +109,7 @@ test "a survey that was saved when no elevation or area could be missing keeps i
 test "a file whose readings don't match its visits is refused" {
   tab = open_tab("/")
   damaged = json.encode(sample.survey()).replace(`"2026-07-17",`, "")
-  tab.add_file("survey.json", "application/json", damaged.bytes)
-  tab.drop_files("Open", ["survey.json"])
+  open_file(tab, damaged)
   expect tab.is_visible("That isn't a survey that this page saved.")
   expect shown_loss(tab) == "2.610"
 }
@@ -122,24 +118,16 @@ test "a file is refused if a stake's name is empty, too long, padded or another 
   tab = open_tab("/")
   name = each("", "Eleven long", "S1 ", "S1")
   damaged = json.encode(sample.survey()).replace(`"S2"`, "\"{name}\"")
-  tab.add_file("survey.json", "application/json", damaged.bytes)
-  tab.drop_files("Open", ["survey.json"])
+  open_file(tab, damaged)
   expect tab.is_visible("That isn't a survey that this page saved.")
   expect tab.value("Name of S2") == "S2"
 }
 
 test "a survey that the first version saved with a name twice still opens, from a file or the browser" {
   older = json.encode(sample.survey()).replace(`"stet_version":2,`, "").replace(`"S2"`, `"S1"`)
-  tab = open_blank_tab()
-  if each(true, false) {
-    tab.store(:local, "survey", older)
-    tab.visit("/")
-  } else {
-    tab.visit("/")
-    tab.add_file("survey.json", "application/json", older.bytes)
-    tab.drop_files("Open", ["survey.json"])
-  }
-
+  is_file = each(false, true)
+  tab = if is_file { open_tab("/") } else { open_stored(:local, older) }
+  if is_file { open_file(tab, older) }
   expect shown_loss(tab) == "2.610" and tab.value("S1~2 on 17 Jul, after the reset") == "0.40"
 }
 
@@ -148,8 +136,7 @@ test "a small file with thousands of bands is refused, before it can replace the
   huge.bands.areas = List.filled(3000, huge.bands.areas[0])
   tab = open_tab("/")
   tab.click("Use S4")
-  tab.add_file("survey.json", "application/json", json.encode(huge).bytes)
-  tab.drop_files("Open", ["survey.json"])
+  open_file(tab, json.encode(huge))
   expect tab.is_visible("A survey can have up to 100 stakes, 200 visits and 300 bands.")
   expect shown_loss(tab) == "2.431"
 }
@@ -176,7 +163,6 @@ test "the largest survey can't grow, and its file is accepted" {
 
   tab = open_tab("/")
   tab.click("Use S4")
-  tab.add_file("survey.json", "application/json", json.encode(largest).bytes)
-  tab.drop_files("Open", ["survey.json"])
+  open_file(tab, json.encode(largest))
   expect tab.is_visible("Replace this survey?")
 }

@@ -133,7 +133,7 @@ test "a press on the profile lands, even as it sends an entry that moves what wa
   expect tab.texts(css("#loss")) != ["2.610"]
 }
 
-// The profile's smallest labels were 9 pixels high at 1536 × 730, and the owner asks for no less.
+// No label overlaps another, and each has lettering of at least 7.6 pixels, whose box is 9 high.
 fn expect_readable(tab: BrowserTab) {
   labels = tab.bounding_boxes(css(".panel svg text"))
   expect labels.all(label => label.height > 8.99)

@@ -1,15 +1,9 @@
+import ./examples { example_after }
 import ./melt
 import ./sample
 import ./working { Working }
 
-fn after(changes: [Change]) -> Survey {
-  var edited = sample.survey()
-  for change in changes { edited = changed(edited, change) }
-
-  edited
-}
-
-fn loss_after(changes: [Change]) -> Int? { Working(after(changes)).balance?.loss_mm }
+fn loss_after(changes: [Change]) -> Int? { Working(example_after(changes)).balance?.loss_mm }
 
 test "an empty stake or midseason visit, or a band with an area of 0, leaves the answer alone" {
   added: List<Change> = [
@@ -24,25 +18,25 @@ test "a season that's made longer has no answer until the stakes are read" {
 }
 
 test "a band that's added or removed at the foot leaves the others where they are" {
-  expect after([:add_band(:foot)]).bands.low(1) == 2400
-  expect after([:add_band(:foot), :remove_band(:foot)]) == sample.survey()
-  expect after([:set_foot(50), :add_band(:foot)]) fails Refusal.below_sea_level
-  expect after(List.filled(8, Change.remove_band(:head))) fails Refusal.last_band
+  expect example_after([:add_band(:foot)]).bands.low(1) == 2400
+  expect example_after([:add_band(:foot), :remove_band(:foot)]) == sample.survey()
+  expect example_after([:set_foot(50), :add_band(:foot)]) fails Refusal.below_sea_level
+  expect example_after(List.filled(8, Change.remove_band(:head))) fails Refusal.last_band
 }
 
 test "visits stay in order, and one that holds a reset stays in the season" {
-  expect after([:add_visit(sample.day(7, 17))]) fails Refusal.date_taken
-  expect after([:move_visit(0, sample.day(7, 17))]) fails Refusal.out_of_order
-  expect after([:remove_visit(1)]) fails Refusal.holds_reset
-  expect after(List.filled(3, Change.remove_visit(0))) fails Refusal.too_few_visits
+  expect example_after([:add_visit(sample.day(7, 17))]) fails Refusal.date_taken
+  expect example_after([:move_visit(0, sample.day(7, 17))]) fails Refusal.out_of_order
+  expect example_after([:remove_visit(1)]) fails Refusal.holds_reset
+  expect example_after(List.filled(3, Change.remove_visit(0))) fails Refusal.too_few_visits
 }
 
 test "no two stakes have one name" {
-  expect after([:name_stake(1, " S2 ")]) fails Refusal.name_taken
-  expect after([:name_stake(1, " ")]) fails Refusal.bad_name
-  expect after([:name_stake(1, "Überhänge 2")]) fails Refusal.bad_name
-  expect after([:name_stake(1, " Überhänge2 ")]).stakes[0].name == "Überhänge2"
-  expect after([:name_stake(1, "S8"), :add_stake]).stakes[7].name == "S9"
+  expect example_after([:name_stake(1, " S2 ")]) fails Refusal.name_taken
+  expect example_after([:name_stake(1, " ")]) fails Refusal.bad_name
+  expect example_after([:name_stake(1, "Überhänge 2")]) fails Refusal.bad_name
+  expect example_after([:name_stake(1, " Überhänge2 ")]).stakes[0].name == "Überhänge2"
+  expect example_after([:name_stake(1, "S8"), :add_stake]).stakes[7].name == "S9"
 }
 
 test "dropping a midseason visit never changes what a stake says" (readings: [Reading; 4]) {

@@ -1,4 +1,4 @@
-import ./changes
+import ./examples { example_after, example_by }
 import ./sample
 
 fn said(figure: Figure) -> Text? {
@@ -30,7 +30,7 @@ test "a figure that the working doesn't have is never made up" {
 }
 
 test "a stake far below the glacier stands in for nobody, and nobody stands in for it" {
-  slipped = Working(changes.changed(sample.survey(), :set_elevation(3, 265)))
+  slipped = Working(example_after([:set_elevation(3, 265)]))
   expect explain(slipped, :loss_without(1))?.sum == "The mean with its ground given to S2"
   expect explain(slipped, :loss_without(3))?.sum == "The same mean, since it covers no ground"
   expect explain(slipped, :shift(3))?.sum == "2.674 without it − 2.674"
@@ -54,23 +54,13 @@ test "the sums follow the density, the bands' height and a shared elevation" {
 }
 
 test "with one stake on, there's no figure for the loss without it" {
-  var survey = sample.survey()
-  for row in 0..6 { survey.stakes[row].is_on = false }
-  working = Working(survey)
+  working = Working(example_by(:nearest, [1, 2, 3, 4, 5, 6]))
   expect explain(working, :loss_without(7)) is none and explain(working, :shift(7)) is none
   expect explain(working, :shift_from_all_on)?.sum == "0.990 now − 2.610 with every stake on"
 }
 
-// The sample with the line chosen, and these stakes off.
-fn by_line(off: [Int]) -> Working {
-  var survey = changes.changed(sample.survey(), :choose_method(:line))
-  for id in off { survey = changes.changed(survey, :switch_stake(id, false)) }
-
-  Working(survey)
-}
-
 fn said_by_line(off: [Int], figure: Figure) -> Text? {
-  explain(by_line(off), figure).map(it => "{it.sum} = {it.value}")
+  explain(Working(example_by(:line, off)), figure).map(it => "{it.sum} = {it.value}")
 }
 
 test "the gradient and the other method's answer have their sums" {
@@ -79,7 +69,8 @@ test "the gradient and the other method's answer have their sums" {
       + "100 × −1414.200 ÷ 241883.3 = −0.585 m w.e. per 100 m"
   expect explain(Working(sample.survey()), :other_loss)?.title == "The loss by the fitted line"
   expect said(:other_loss) == said_by_line([], :loss).map(it => "{it} m w.e.")
-  expect explain(by_line([]), :other_loss)?.title == "The loss by the nearest stake"
+  expect explain(Working(example_by(:line, [])), :other_loss)?.title
+    == "The loss by the nearest stake"
   expect said(:loss) == said_by_line([], :other_loss).map(it => "{it} m w.e.")
 }
 

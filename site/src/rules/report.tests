@@ -1,3 +1,4 @@
+import ./examples { example_by }
 import ./ground { Elevation }
 import ./readings { Reading }
 import ./sample
@@ -77,9 +78,7 @@ test "a stake's remark says which hole is held at zero" {
 
 // The rows from the loss to the first gap, for the sample with these stakes off.
 fn summary(chosen_method: Method, off: [Int]) -> List<Text> {
-  var survey = Survey { ..sample.survey(), chosen_method }
-  for id in off { survey.stakes[id - 1].is_on = false }
-  rows = rows_of(survey).map(cells => cells.join(","))
+  rows = rows_of(example_by(chosen_method, off)).map(cells => cells.join(","))
   rows[3..rows.find(",") else panic("a gap follows them")]
 }
 

@@ -1,4 +1,5 @@
 import ./changes { Change }
+import ./examples { example_by }
 import ./sample
 
 test "an edited survey reads back the same, with its missing lengths and its resets" (
@@ -33,7 +34,7 @@ test "a file can't bring what an edit would refuse" {
 }
 
 test "a survey that was saved before there was a choice uses the nearest stake" {
-  with_line = json.encode(changes.changed(sample.survey(), :choose_method(:line)))
+  with_line = json.encode(example_by(:line, []))
   expect json.decode<Survey>(with_line).chosen_method == :line
   expect json.decode<Survey>(with_line.replace(`,"chosen_method":"line"`, "")) == sample.survey()
   expect sample.survey().chosen_method == :nearest

@@ -1,4 +1,5 @@
 import ./changes { Change }
+import ./examples { example_after }
 import ./explain
 import ./readings { Length, Meters, Reading }
 import ./sample
@@ -24,7 +25,7 @@ test "an estimated band rests on its neighbors, and not on the stake that was lo
 }
 
 test "a stake whose ground has no area is behind its band, but not behind the answer" {
-  working = Working(changes.changed(sample.survey(), :set_area(0, 0)))
+  working = Working(example_after([:set_area(0, 0)]))
   expect behind(working, :band_loss(0)).has(:found(1, 0))
   expect not behind(working, :loss).has(:found(1, 0))
 }
@@ -174,7 +175,7 @@ test "an elevation lights for the ground that it moves, and wherever its stake i
   }
 }
 
-// The stakes that a line would be fitted to, by the ticket's words. There are none without a line.
+// A line is fitted to all of the stakes, so long as they span at least 100 m.
 fn fitted_to(points: [Point]) -> Set<Int>? {
   if not points.any(low => points.any(it => it.elevation - low.elevation >= 100)) { return none }
   Set.of(points.map(it => it.id))

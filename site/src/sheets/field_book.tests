@@ -1,9 +1,9 @@
-import json
-import test_tabs { becomes_true, css, open_blank_tab, open_tab, wait }
-import ../helpers { column, enter, messages, shown_loss }
+import test_tabs { becomes_true, css, open_tab, wait }
+import ../helpers { column, enter, messages, open_saved, shown_loss }
+import ../rules/changes { Change }
+import ../rules/examples { example_after }
 import ../rules/readings { Reading }
 import ../rules/sample
-import ../rules/changes
 
 with test_tabs
 
@@ -144,9 +144,7 @@ test "every length in a saved survey is shown" {
   readings = List.filled(4, kind)
   var saved = sample.survey()
   saved.stakes = [Stake { id: 1, name: "S1", elevation: 2500, readings }]
-  tab = open_blank_tab()
-  tab.store(:local, "survey", json.encode(saved))
-  tab.visit("/")
+  tab = open_saved(saved)
   for visit, reading in readings {
     name = "S1 on {format.visit(saved, visit)}"
     if reading.found is some(length) { expect tab.value(name) == length.text() }
@@ -157,14 +155,8 @@ test "every length in a saved survey is shown" {
 }
 
 test "the readings say that they scroll just when some are out of sight" {
-  var saved = sample.survey()
-  for day in 1..=each(0, 1, 4) {
-    saved = changes.changed(saved, :add_visit(sample.day(8, day)))
-  }
-
-  tab = open_blank_tab()
-  tab.store(:local, "survey", json.encode(saved))
-  tab.visit("/")
+  saved = example_after(List.filled_by(each(0, 1, 4), i => Change.add_visit(sample.day(8, 1 + i))))
+  tab = open_saved(saved)
   for width in [1440, 390, 2560, 1024] {
     tab.resize(width, 900)
     wait(100ms)

@@ -1,6 +1,5 @@
-import json
-import test_tabs { BrowserTab, css, open_blank_tab, open_tab }
-import ../helpers { column, enter, shown_loss }
+import test_tabs { BrowserTab, css, open_tab }
+import ../helpers { column, enter, open_saved, shown_loss }
 import ../rules/readings { Reading }
 import ../rules/sample
 import ../rules/survey { Stake }
@@ -118,9 +117,7 @@ test "a visit's removal does just what its question said, and takes no length un
   readings[odd].is_reset = each(true, false)
   var saved = sample.survey()
   saved.stakes = [Stake { id: 1, name: "S1", elevation: 2500, readings }]
-  tab = open_blank_tab()
-  tab.store(:local, "survey", json.encode(saved))
-  tab.visit("/")
+  tab = open_saved(saved)
   (had, was_out) = seen(tab)
   for button in ["Visits", "Remove visit {removed + 1}"] { tab.click(button) }
   question = tab.texts(css("[role='alertdialog'] p")).join(" ")
