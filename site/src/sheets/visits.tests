@@ -1,8 +1,8 @@
 import test_tabs { BrowserTab, css, open_tab }
-import ../helpers { column, enter, open_saved, shown_loss }
+import ../helpers { column, enter, save_in_other_tab, shown_loss }
 import ../rules/readings { Reading }
 import ../rules/sample
-import ../rules/survey { Stake }
+import ../rules/survey { Stake, Survey }
 
 with test_tabs
 
@@ -98,38 +98,53 @@ test "a visit with no lengths goes at once, but one length is enough to ask" {
 
 // How many lengths the page shows, and whether it says that S1 is left out.
 fn seen(tab: BrowserTab) -> (Int, Bool) {
-  var lengths = 0
-  for day in ["12 Jun", "17 Jul", "20 Aug", "24 Sep"] {
-    for field in ["S1 on {day}", "S1 on {day}, after the reset"] {
-      if tab.count(field) == 1 and tab.value(field) != "" { lengths += 1 }
-    }
-  }
-
+  lengths = tab.count(css(".reading input:not(:placeholder-shown)"))
   (lengths, tab.has_text(css("#readings"), "S1 is left out"))
 }
 
-test "a visit's removal does just what its question said, and takes no length unasked" {
-  // The odd reading goes with its visit, or else becomes the season's first or last.
-  (odd, removed) = each((0, 0), (1, 0), (1, 1), (2, 3), (3, 3))
-  var readings = List.filled(4, Reading { found: 1.00 })
-  if each(true, false) { readings[odd].found = 0.50 }
-  if each(true, false) { readings[odd].fresh = 0.30 }
-  readings[odd].is_reset = each(true, false)
-  var saved = sample.survey()
-  saved.stakes = [Stake { id: 1, name: "S1", elevation: 2500, readings }]
-  tab = open_saved(saved)
+// Every reading that's short or not, with a new length or not, and marked as a reset or not.
+fn odd_readings() -> List<Reading> {
+  var readings = List<Reading>()
+  for is_reset in [true, false] {
+    for reading in [Reading { found: 0.50, is_reset }, Reading { found: 1.00, is_reset }] {
+      readings += [reading, Reading { ..reading, fresh: 0.30 }]
+    }
+  }
+
+  readings
+}
+
+fn expect_removal_as_asked(tab: BrowserTab, visit: Size, is_refused: Bool) {
   (had, was_out) = seen(tab)
-  for button in ["Visits", "Remove visit {removed + 1}"] { tab.click(button) }
+  tab.click("Remove visit {visit + 1}")
   question = tab.texts(css("[role='alertdialog'] p")).join(" ")
   if question != "" { tab.click("Remove the visit") }
-  tab.click("Close")
 
   (has, is_out) = seen(tab)
-  expect (question != "") == (has < had)
-  if has == had { return }
+  expect (question != "") == (has < had) and (has == had) == is_refused
+  if is_refused { return }
   expect question.starts_with("{had - has} length")
   expect question.contains("S1 would be left out") == (is_out and not was_out)
   expect question.contains("S1 would no longer be left out") == (was_out and not is_out)
+}
+
+// Opening the page is slow, so it stays open, and each survey comes to it as another tab's save.
+test "a visit's removal does just what its question said, and takes no length unasked" {
+  set_time_limit(3m)
+  tab = open_tab("/")
+  tab.click("Visits")
+
+  // The odd reading goes with its visit, or else becomes the season's first or last.
+  for (odd, removed) in [(0, 0), (1, 0), (1, 1), (2, 3), (3, 3)] {
+    for reading in odd_readings() {
+      var readings = List.filled(4, Reading { found: 1.00 })
+      readings[odd] = reading
+      stake = Stake { id: 1, name: "S1", elevation: 2500, readings }
+      save_in_other_tab(tab, Survey { ..sample.survey(), stakes: [stake] })
+      is_refused = removed == 1 and (reading.is_reset or reading.fresh is not none)
+      expect_removal_as_asked(tab, removed, is_refused)
+    }
+  }
 }
 
 test "a midseason visit stays while it holds a new length, though its reset is unmarked" {
