@@ -36,6 +36,30 @@ test "a press on a drill marks its own reset, though the entry takes a card away
   expect shown_loss(tab) == "2.610"
 }
 
+test "a press on the profile lands, even as it sends an entry that moves what was pressed" {
+  (field, text) = each(("Area of 2600–2700 m", "7.000"), ("Elevation of S2", "2700"))
+  tab = open_tab("/")
+  tab.type(field, text)
+  if each(true, false) {
+    tab.click("S2 on the profile")
+    expect not tab.is_checked("Use S2")
+  } else {
+    tab.click(css(".bar[data-band='1']"))
+    tab.hover(css("h1"))  // Another bar may now be under the pointer, and a touch outranks a pin.
+    expect tab.count(css(".pinned")) == 1 and tab.count(css(".bar.lit[data-band='1']")) == 1
+  }
+
+  expect not tab.is_focused(field) and tab.value(field) == text
+  expect tab.texts(css("#loss")) != ["2.610"]
+}
+
+test "a press on a dot lands, even as it sends an entry that moves the dot" {
+  tab = open_tab("/")
+  tab.type("Elevation of S2", "2700")
+  tab.click("S2 on the plot")
+  expect not tab.is_checked("Use S2") and tab.value("Elevation of S2") == "2700"
+}
+
 // A field, what's typed in it, and the edit that this makes.
 data Typing { field: Text, text: Text, change: Change }
 

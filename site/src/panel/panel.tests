@@ -116,23 +116,6 @@ test "in a crowd, a press on a tag switches its own stake" {
   }
 }
 
-test "a press on the profile lands, even as it sends an entry that moves what was pressed" {
-  (field, text) = each(("Area of 2600–2700 m", "7.000"), ("Elevation of S2", "2700"))
-  tab = open_tab("/")
-  tab.type(field, text)
-  if each(true, false) {
-    tab.click("S2 on the profile")
-    expect not tab.is_checked("Use S2")
-  } else {
-    tab.click(css(".bar[data-band='1']"))
-    tab.hover(css("h1"))  // Another bar may now be under the pointer, and a touch outranks a pin.
-    expect tab.count(css(".pinned")) == 1 and tab.count(css(".bar.lit[data-band='1']")) == 1
-  }
-
-  expect not tab.is_focused(field) and tab.value(field) == text
-  expect tab.texts(css("#loss")) != ["2.610"]
-}
-
 // No label overlaps another, and each has lettering of at least 7.6 pixels, whose box is 9 high.
 fn expect_readable(tab: BrowserTab) {
   labels = tab.bounding_boxes(css(".panel svg text"))

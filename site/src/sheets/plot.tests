@@ -79,13 +79,6 @@ test "a band on the plot and the gradient each light the line and its dots" {
   expect tab.count(css(".fit.lit")) == 1
 }
 
-test "a press on a dot lands, even as it sends an entry that moves the dot" {
-  tab = open_tab("/")
-  tab.type("Elevation of S2", "2700")
-  tab.click("S2 on the plot")
-  expect not tab.is_checked("Use S2") and tab.value("Elevation of S2") == "2700"
-}
-
 test "with 22 stakes, the names keep apart, and a press on a dot switches its own stake" {
   set_time_limit(3m)
   tab = open_icefall(each(1440, 390))
