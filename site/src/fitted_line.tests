@@ -94,6 +94,18 @@ test "the nearest stake stands in until the stakes span 100 m" {
   expect shown_loss(tab) == "2.382" and gradient(tab) == ["−0.630"]
 }
 
+test "the shift of a stake that would bring the line back compares the two methods" {
+  tab = open_by_line([1, 4, 5, 7])
+  expect shown_loss(tab) == "3.349"
+  tab.hover(css("#ranking [aria-label^='Shift without S7']"))
+  expect tab.texts(css("#sum"))
+    == ["3.349 by the nearest stake (the rest can't make a line) − 2.451 = +0.898 m w.e."]
+  expect tab.texts(css(".pole.lit")) == ["S2", "S3", "S7"]
+  tab.click("Use S7")
+  expect shown_loss(tab) == "2.451"
+  expect methods(tab) == "By the fitted line. The nearest stake gives 2.447"
+}
+
 test "with the line chosen, one stake gives an answer, and none gives none" {
   tab = open_by_line([1, 2, 3, 4, 5])
   expect shown_loss(tab) == "0.990" and warnings(tab)[0].ends_with("and only one is in use.")

@@ -1,3 +1,4 @@
+import csv
 import json
 import test_tabs { BrowserTab, TabStorageArea, css, open_blank_tab, open_tab, wait }
 import ./rules/sample
@@ -71,4 +72,14 @@ pub fn open_icefall(width: Int) -> BrowserTab {
 // The cells in one column of a section's table, counting from 1.
 pub fn column(tab: BrowserTab, section: Str, number: Int) -> List<Text> {
   tab.texts(css("#{section} tbody tr > :nth-child({number})"))
+}
+
+pub fn spreadsheet_rows(tab: BrowserTab) -> List<Text> {
+  tab.click("Survey")
+  tab.click("Download the working as CSV")
+  csv.rows(last_download(tab), ',').map(cells => cells.join(","))
+}
+
+pub fn last_download(tab: BrowserTab) -> Text {
+  tab.downloads().last()?.body.utf8_lossy() else panic("nothing was downloaded")
 }

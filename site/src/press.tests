@@ -1,5 +1,5 @@
 import test_tabs { BrowserTab, css, open_blank_tab, open_tab }
-import ./helpers { enter, has_saved, messages, save_in_other_tab, shown_loss }
+import ./helpers { enter, has_saved, messages, save_in_other_tab, shown_loss, spreadsheet_rows }
 import ./rules/changes { Change }
 import ./rules/examples { example_after }
 import ./rules/sample
@@ -161,6 +161,55 @@ test "a press counts after an entry that's refused, and Undo takes back one that
   expect messages(tab) == ["A stake's name has 1 to 10 characters."] and shown_loss(tab) == "2.431"
 }
 
+test "a stake that's being renamed can be switched, and the two are undone one at a time" {
+  tab = open_wide()
+  tab.type("Name of S4", "Icefall")
+  tab.click("Use S4")
+  expect shown_loss(tab) == "2.431"
+  expect tab.texts(css("#standing")) == ["−0.179 with Icefall off, from 2.610"]
+  tab.click("Undo")
+  expect shown_loss(tab) == "2.610" and tab.value("Name of Icefall") == "Icefall"
+  tab.click("Undo")
+  expect tab.value("Name of S4") == "S4" and tab.is_disabled("Undo")
+}
+
+test "an entry counts before the working is downloaded" {
+  tab = open_wide()
+  tab.type("S4 on 24 Sep", "3.48")
+  rows = spreadsheet_rows(tab)
+  expect rows.has("Loss (m w.e.),2.459") and rows.has("Loss by the fitted line (m w.e.),2.436")
+}
+
+test "an entry counts before the survey is replaced, so the page asks first" {
+  tab = open_wide()
+  tab.type("S4 on 24 Sep", "3.48")
+  for button in ["Survey", "Go back to the example"] { tab.click(button) }
+  expect tab.is_visible("Replace this survey?")
+  tab.click("Cancel")
+  expect shown_loss(tab) == "2.459"
+}
+
+test "a band is added below the foot that's just been typed" {
+  tab = open_wide()
+  tab.click("Bands")
+  tab.type("Foot of the glacier, m", "2300")
+  tab.click("Add a band at the foot")
+  expect tab.value("Foot of the glacier, m") == "2200" and shown_loss(tab) == "No answer yet"
+  expect tab.texts(css("#standing")) == ["Give the area of 2200–2300 m."]
+  tab.click("Undo")
+  expect tab.value("Foot of the glacier, m") == "2300" and shown_loss(tab) == "3.132"
+  tab.click("Undo")
+  expect shown_loss(tab) == "2.610"
+}
+
+test "an entry counts before Redo, and so leaves nothing to redo" {
+  tab = open_wide()
+  for button in ["Use S7", "Undo"] { tab.click(button) }
+  tab.type("S4 on 24 Sep", "3.48")
+  tab.click("Redo")
+  expect tab.is_checked("Use S7") and shown_loss(tab) == "2.459" and tab.is_disabled("Redo")
+}
+
 test "an entry and its press both stay on the page if they can't be saved" {
   tab = open_wide()
   tab.set_storage_full(true)
@@ -188,4 +237,24 @@ test "nor does the press that follows the entry, if this tab didn't show that vi
   tab.click("Reset S3 on 17 Jul")
   expect has_saved(tab, theirs)
   expect tab.has_text(css(".toast"), "That wasn't kept. Another tab has changed the survey")
+}
+
+test "a bad entry gets its field's advice, unless this tab has found that it's been overtaken" {
+  overtaken = "That wasn't kept. Another tab has changed the survey, so look again."
+  advice = "That wasn't kept. Give the length in meters, from 0 to 20, such as 1.25."
+
+  // Only a press that edits looks for a save that this tab didn't hear of. It's refused too.
+  (control, is_heard, message, times) = each(
+    (css("h1"), false, advice, 1),
+    (css("h1"), true, overtaken, 1),
+    ("Use S5", false, overtaken, 2),
+  )
+  tab = open_wide()
+  tab.type("S6 on 24 Sep", "211")
+  tab.hover(control)
+  tab.pointer_down()
+  theirs = example_after([:add_band(:foot)])
+  save_in_other_tab(tab, theirs, is_heard: is_heard)
+  tab.pointer_up()
+  expect messages(tab) == List.filled(times, Text(message)) and has_saved(tab, theirs)
 }

@@ -1,6 +1,6 @@
 import json
 import test_tabs { BrowserTab, css, open_tab }
-import ./helpers { column, enter, open_file, open_stored, shown_loss }
+import ./helpers { column, enter, open_by_line, open_file, open_stored, shown_loss }
 import ./rules/examples { example_after }
 
 with test_tabs
@@ -58,6 +58,19 @@ test "a last reading that's forgiven goes into every figure" {
   expect tab.texts(css("#ranking .tag"))[0] == "S7" and column(tab, "ranking", 4)[0] == "+0.239"
   expect tab.is_visible("Misfit of S7: −0.440")
   expect shown_loss(tab) == "2.565" and other_answer(tab) == "2.509"
+}
+
+test "the density and the reading error both reach every figure of the line" {
+  tab = open_by_line([])
+  enter(tab, "Ice density, kg/m³", "850")
+  enter(tab, "S7 on 24 Sep", "1.28")
+  expect new_warnings(tab)[0].starts_with("S7 is left out")
+  expect shown_loss(tab) == "2.481" and other_answer(tab) == "2.648"
+  enter(tab, error_field, "5")
+  expect notes(tab) == ["S7: 5 cm short on 24 Sep"] and column(tab, "water", 4)[6] == "0.714"
+  expect tab.is_visible("Shift without S7: +0.118") and tab.is_visible("Misfit of S7: −0.441")
+  expect tab.texts(css("#gradient .figure")) == ["−0.582"]
+  expect shown_loss(tab) == "2.363" and other_answer(tab) == "2.418"
 }
 
 test "two small drops are judged together" {

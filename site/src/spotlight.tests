@@ -1,5 +1,5 @@
 import test_tabs { BrowserTab, css, open_tab }
-import ./helpers { enter }
+import ./helpers { enter, shown_loss }
 
 with test_tabs
 
@@ -81,4 +81,20 @@ test "a band lights the elevations of just the stakes that cover it" {
   tab = open_tab("/")
   tab.focus(css("#bands .figure", text: "1.530"))
   expect [1, 2, 3, 4, 5, 6, 7].filter(id => is_lit(tab, "Elevation of S{id}")) == [5, 7]
+}
+
+test "a stake takes Enter and the pointer alike on the profile and the plot, and lights in both" {
+  tab = open_tab("/")
+  tab.resize(1400, 900)
+  tab.press_in("S4 on the profile", "enter")
+  expect shown_loss(tab) == "2.431"
+  tab.press_in("S7 on the plot", "enter")
+  expect shown_loss(tab) == "2.625"
+  for picture in ["plot", "profile"] {
+    tab.hover("S2 on the {picture}")
+    expect tab.texts(css("#sum")) == ["4.30 m of ice × 900 ÷ 1000 = 3.870 m w.e."]
+    expect tab.texts(css(".pole.lit")) == ["S2"] and tab.texts(css(".dot.lit")) == ["S2"]
+    tab.hover("Name of the glacier")
+    expect tab.count(css(".lit")) == 0
+  }
 }

@@ -1,16 +1,11 @@
-import csv
 import test_tabs { BrowserTab, open_tab }
-import ./helpers { enter, open_by_line, open_file, open_stored, shown_loss }
+import ./helpers {
+  enter, last_download, open_by_line, open_file, open_stored, shown_loss, spreadsheet_rows,
+}
 import ./rules/readings { Reading }
 import ./rules/sample
 
 with test_tabs
-
-fn spreadsheet_rows(tab: BrowserTab) -> List<Text> {
-  tab.click("Survey")
-  tab.click("Download the working as CSV")
-  csv.rows(last_download(tab), ',').map(cells => cells.join(","))
-}
 
 // Saves the survey to a file, and opens that in another browser.
 fn sent_to_colleague(tab: BrowserTab) -> BrowserTab {
@@ -19,10 +14,6 @@ fn sent_to_colleague(tab: BrowserTab) -> BrowserTab {
   other = open_tab("/", browser: "colleague")
   open_file(other, last_download(tab))
   other
-}
-
-fn last_download(tab: BrowserTab) -> Text {
-  tab.downloads().last()?.body.utf8_lossy() else panic("nothing was downloaded")
 }
 
 test "the spreadsheet has the page's figures, and leaves unknown ones empty" {

@@ -1,5 +1,6 @@
 import test_tabs { BoundingBox, BrowserTab, css, open_tab, wait }
-import ../helpers { enter, open_icefall, shown_loss }
+import ../helpers { enter, open_icefall, open_saved, shown_loss }
+import ../rules/sample
 
 with test_tabs
 
@@ -172,4 +173,27 @@ test "in any window from 1024 × 590, the profile can be read, by either method"
       expect_together(tab, width, height)
     }
   }
+}
+
+// The picture's frame, the outline of its ice, and where its tags are.
+fn shape(tab: BrowserTab) -> List<Text?> {
+  wait(100ms)
+  [tab.attribute(css(".panel > svg"), "viewBox"), tab.attribute(css(".panel .ice"), "points")]
+    + List.filled_by(7, i => tab.attribute(css(".pole.tint-{i + 1} rect"), "y"))
+}
+
+test "the profile's shape follows its window there and back, and has room to say an area is missing" {
+  phone = shape(open_saved(sample.survey(), window: (390, 800)))
+  tab = open_saved(sample.survey(), window: (1280, 590))
+  laptop = shape(tab)
+  tab.resize(390, 800)
+  expect shape(tab) == phone and phone != laptop
+  tab.resize(1280, 590)
+  expect shape(tab) == laptop
+
+  enter(tab, "Area of 2400–2500 m", "")
+  wait(100ms)
+  expect tab.is_visible("Bands are drawn alike until each has its area")
+  expect tab.is_visible("Hatched bands are estimated")
+  expect_readable(tab)
 }
