@@ -1,4 +1,3 @@
-import browser
 import widgets/dialog
 import widgets/shortcuts { Command }
 import widgets/toasts
@@ -7,17 +6,22 @@ import ./book
 import ./keyboard
 import ./masthead { Masthead }
 import ./panel/panel { Panel }
-import ./press
+import ./questions
 import ./sheets/band_step { BandStep }
 import ./sheets/field_book { FieldBook }
 import ./sheets/findings { Findings }
 import ./sheets/ranking_step { RankingStep }
 import ./sheets/stake_steps { LoweringStep, WaterStep }
 import ./spotlight
+import ./store
+import ./typing
 
 // No control saves a survey except by an edit, by replacing it whole, or by Undo or Redo.
-claim never uses book.save except [book.change, book.remove_visit, book.replace_with]
-claim never uses Storage.set except [book.save, book.step_back, book.step_forward]
+claim never uses store.save except [store.apply, questions.remove_visit, questions.replace_with]
+claim never uses Storage.set except [store.save, store.step_back, store.step_forward]
+
+// Nor can a control get ahead of an entry that's waiting, by going around the book.
+claim never uses Storage.set except [book.carry_out, typing.send_entry]
 
 type Shortcut = undo | redo | unpin
 
@@ -33,17 +37,6 @@ fn run(shortcut: Shortcut) {
     :redo => book.step_forward()
     :unpin => spotlight.clear()
   }
-}
-
-// An entry counts as its field is left, which a browser doesn't do for a page that's closing.
-task keep_last_entry {
-  window.on_beforeunload(_ => leave_field())
-  window.on_pagehide(_ => leave_field())
-}
-
-fn leave_field() {
-  if document.active_element?.as<HTMLInputElement>() is some(field) { field.blur() }
-  press.end()
 }
 
 view Page() {

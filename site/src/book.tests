@@ -5,6 +5,7 @@ import ./helpers {
 }
 import ./rules/entries
 import ./rules/examples { example_after, example_by }
+import ./rules/sample
 
 with test_tabs
 

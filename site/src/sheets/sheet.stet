@@ -2,9 +2,9 @@
 import fields
 import extra/data_table { Column, Query }
 import ../book
-import ../press
 import ../rules/entries { Field, Place }
 import ../rules/survey { Stake }
+import ../typing
 
 // A row is only an id and a name. Its cells look up their own figures in the working.
 pub data Line { id: Int, name: Text }
@@ -62,7 +62,11 @@ pub view Switch(stake: Stake, label: Str) {
 // An entry counts at Enter, or as the field is left. One that's refused gives way to `text` again.
 // That's plain text, since a narrower type would be checked here before the rules could explain.
 pub view TextField(place: Place, text: Text, ...input) {
-  <input value={book.held_text(place) else text} on.change={press.take_entry(place, value)} .../>
+  <input
+    value={typing.waiting_text(place) else text}
+    on.change={typing.take_entry(place, value)}
+    ...
+  />
 }
 
 pub view NumberField(field: Field, text: Text, ...input) {

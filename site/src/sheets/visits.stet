@@ -29,7 +29,7 @@ view Visit(visit: Size, date: Date) {
 
   // The second half of a double click would land on the next visit's button.
   fn remove(click: PointerEvent) {
-    if click.click_count <= 1 { book.remove_visit(visit) }
+    if click.click_count <= 1 { book.change(:remove_visit(visit)) }
   }
 
   <form class="cluster" on.submit={book.change(:move_visit(visit, @typed else return))}>
