@@ -9,7 +9,6 @@ import ./rules/working { Working }
 
 pub live survey = store.survey
 pub live worked = Working(@survey)
-pub live is_by_line = @worked.method_in_use() == :line
 pub live is_unreadable = store.is_unreadable
 pub live can_undo = store.can_undo or typing.is_waiting
 pub live can_redo = store.can_redo

@@ -37,7 +37,7 @@ view Hints() {
     </p>
     <p>
       <Icon name={icons.toggle_left}/>
-      if book.is_by_line {
+      if book.worked.method_in_use == :line {
         "Press a stake to switch it off, and watch the bands follow the line."
       } else {
         "Press a stake to switch it off, and watch its neighbors stretch."

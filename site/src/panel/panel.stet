@@ -56,7 +56,7 @@ view Answer() {
 }
 
 view Methods() {
-  live used = book.worked.method_in_use()
+  live used = book.worked.method_in_use
 
   <p id="method">
     "By the " <em>{format.method(@used)}</em>

@@ -20,7 +20,7 @@ live ribbon_y = scene.floor_y(@relief) + 24.0
 // gives no stake any ground.
 live patches = {
   var x = scene.left
-  placed = if book.is_by_line { [] } else { book.worked.stakes_uphill() }
+  placed = if book.worked.method_in_use == :line { [] } else { book.worked.stakes_uphill() }
   placed.map(((stake, _)) => {
     weight = book.worked.balance?.weight_of(stake.id, @bands) else 0.0
     span = Span { x, width: weight * (scene.right - scene.left) }
@@ -54,7 +54,7 @@ pub view Profile() {
   >
     <Backdrop/>
     <Ice/>
-    if book.is_by_line { <LineSpan/> } else { <Ribbon/> }
+    if book.worked.method_in_use == :line { <LineSpan/> } else { <Ribbon/> }
     <LossBars relief={@relief}/>
     if @bands.total_area() is none { <Unmeasured/> }
     // The tags come last, so that no pole crosses one or takes its clicks.

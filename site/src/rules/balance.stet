@@ -43,8 +43,10 @@ pub fn coverage_of(points: [Point], bands: Bands, chosen: Method) -> Coverage? {
   claim if result is some(coverage) { is_coverage(coverage, points, bands, chosen) }
 
   if points.is_empty() or bands.total_area() == 0 { return none }
-  if fit.line_in_use(points, chosen) is some(line) { return read_from(line, bands) }
-  from_nearest(points, bands)
+  match fit.method_for(points, chosen) {
+    :nearest => from_nearest(points, bands)
+    :line => read_from(try fit.line_through(points), bands)
+  }
 }
 
 fn read_from(line: Line, bands: Bands) -> Coverage {

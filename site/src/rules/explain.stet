@@ -1,9 +1,8 @@
 // Each figure of the working as it's shown, with the sum that gives it.
-import ./balance { Cover }
+import ./balance { Balance, Cover }
 import ./fit { Line }
 import ./format
 import ./means
-import ./melt
 import ./readings { Leg }
 import ./trace { Figure }
 import ./working { Working }
@@ -23,8 +22,11 @@ pub fn explain(working: Working, figure: Figure) -> Explanation? {
     :total_area => total_area(working)
     :share(band) => share(working, band)
     :contribution(band) => contribution(working, band)
-    :loss => loss(working)
-    :other_loss => other_loss(working)
+    :loss => loss("The glacier's loss", try working.balance)
+    :other_loss => loss(
+      "The loss by the {format.method(working.method_in_use.other())}",
+      try working.other_balance,
+    )
     :volume => volume(working)
     :loss_without(stake) => loss_without(working, stake)
     :shift(stake) => shift(working, stake)
@@ -99,10 +101,9 @@ fn band_loss(working: Working, band: Size) -> Explanation? {
   loss_mm = (try coverage.bands.get(band)).loss_mm
   Explanation {
     title: "Loss at {format.band(bands, band)}",
-    sum: if working.line_in_use() is some(line) {
-      "The line at the band's middle: {line_term(line, bands.low(band), bands.high(band))}"
-    } else {
-      coverage.covers(band).map(cover => cover_term(working, cover)).join(" + ")
+    sum: match working.method_in_use {
+      :line => line_term(try working.line, bands.low(band), bands.high(band))
+      :nearest => coverage.covers(band).map(cover => cover_term(working, cover)).join(" + ")
     },
     value: format.from_mm(loss_mm),
   }
@@ -116,7 +117,8 @@ fn line_term(line: Line, low: Int, high: Int) -> Text {
   mean_elevation = F64(line.points.sum(it => it.elevation)) / count
   per_100_m = F64(line.slope) / F64(line.divisor) / 10.0
   middle = (F64(low + high) / 2.0).to_fixed((low + high) % 2)
-  term = "{mean_water.to_fixed(4)} {if line.slope < 0 { "−" } else { "+" }} "
+  term = "The line at the band's middle: "
+    + "{mean_water.to_fixed(4)} {if line.slope < 0 { "−" } else { "+" }} "
     + "{per_100_m.abs().to_fixed(6)} × ({middle} − {mean_elevation.to_fixed(3)}) ÷ 100"
   value_mm = line.value_mm(low, high)
   if value_mm < 0 { "{term} is {format.shift(value_mm)}, held at zero" } else { term }
@@ -171,19 +173,9 @@ fn contribution(working: Working, band: Size) -> Explanation? {
   }
 }
 
-fn loss(working: Working) -> Explanation? {
-  balance = try working.balance
+fn loss(title: Text, balance: Balance) -> Explanation {
   Explanation {
-    title: "The glacier's loss",
-    sum: balance.contributions_mm.map(format.from_mm).join(" + "),
-    value: format.from_mm(balance.loss_mm),
-  }
-}
-
-fn other_loss(working: Working) -> Explanation? {
-  balance = try working.other_balance
-  Explanation {
-    title: "The loss by the {format.method(working.method_in_use().other())}",
+    title,
     sum: balance.contributions_mm.map(format.from_mm).join(" + "),
     value: format.from_mm(balance.loss_mm),
   }
@@ -200,45 +192,47 @@ fn volume(working: Working) -> Explanation? {
 }
 
 fn loss_without(working: Working, id: Int) -> Explanation? {
+  without = format.from_mm(try (try working.influence(id)).without_mm)
   Explanation {
     title: "The loss without {working.names([id])}",
-    sum: mean_without(working, id),
-    value: format.from_mm(try (try working.influence(id)).without_mm),
+    sum: (try words_without(working, id)).alone,
+    value: without,
   }
-}
-
-fn mean_without(working: Working, id: Int) -> Text {
-  if trace.line_without(working, id) is some(line) {
-    return "The mean from the line through the other {line.points.size} stakes"
-  }
-
-  if trace.line_with(working, id) is not none {
-    return "The mean by the nearest stake, since the rest can't make a line"
-  }
-
-  stand_ins = working.names(trace.stand_ins(working, id))
-  if stand_ins.is_empty() { return "The same mean, since it covers no ground" }
-  "The mean with its ground given to {stand_ins}"
 }
 
 fn shift(working: Working, id: Int) -> Explanation? {
   influence = try working.influence(id)
   without = format.from_mm(try influence.without_mm)
+  how = (try words_without(working, id)).in_shift
   Explanation {
     title: "Shift without {working.names([id])}",
-    sum: "{without} {how_without(working, id)} − {format.from_mm(influence.with_mm)}",
+    sum: "{without} {how} − {format.from_mm(influence.with_mm)}",
     value: format.shift(try influence.shift_mm()),
   }
 }
 
-fn how_without(working: Working, id: Int) -> Text {
-  if trace.line_without(working, id) is not none { return "with the line fitted to the rest" }
-  if trace.line_with(working, id) is not none {
-    return "by the nearest stake (the rest can't make a line)"
-  }
+// How the loss without a stake was found, as that figure's own sum and as a part of its shift's.
+data Wording { alone: Text, in_shift: Text }
 
-  stand_ins = working.names(trace.stand_ins(working, id))
-  if stand_ins.is_empty() { "without it" } else { "with {stand_ins} standing in" }
+fn words_without(working: Working, id: Int) -> Wording? {
+  match try trace.absence_of(working, id) {
+    :line_refitted(count) => Wording {
+      alone: "The mean from the line through the other {count} stakes",
+      in_shift: "with the line fitted to the rest",
+    }
+    :line_lost => Wording {
+      alone: "The mean by the nearest stake, since the rest can't make a line",
+      in_shift: "by the nearest stake (the rest can't make a line)",
+    }
+    :ground_taken(stand_ins) => Wording {
+      alone: "The mean with its ground given to {working.names(stand_ins)}",
+      in_shift: "with {working.names(stand_ins)} standing in",
+    }
+    :no_ground => Wording {
+      alone: "The same mean, since it covers no ground",
+      in_shift: "without it",
+    }
+  }
 }
 
 fn misfit(working: Working, id: Int) -> Explanation? {
@@ -255,21 +249,19 @@ fn misfit(working: Working, id: Int) -> Explanation? {
 
 fn loss_all_on(working: Working) -> Explanation? {
   stakes = "all {working.ranking.size} stakes that have an elevation and a whole season"
+  is_by_line = fit.method_for(working.usable, working.survey.chosen_method) == :line
   Explanation {
     title: "The loss with every stake on",
-    sum: "The mean from {if has_line_all_on(working) { "the line through " } else { "" }}{stakes}",
+    sum: "The mean from {if is_by_line { "the line through " } else { "" }}{stakes}",
     value: format.from_mm(try working.all_on_mm),
   }
 }
 
-fn has_line_all_on(working: Working) -> Bool {
-  working.survey.chosen_method == :line
-    and fit.line_through(melt.usable_points(working.survey)) is not none
-}
-
 fn shift_from_all_on(working: Working) -> Explanation? {
   (now, all_on) = ((try working.balance).loss_mm, try working.all_on_mm)
-  is_mixed = working.method_in_use() == :nearest and has_line_all_on(working)
+
+  // Switching stakes off can lose a line, but never make one.
+  is_mixed = working.method_in_use != fit.method_for(working.usable, working.survey.chosen_method)
   (how_now, how_all_on) = if is_mixed {
     (" by the nearest stake", " by the line")
   } else {

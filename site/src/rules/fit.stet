@@ -30,10 +30,7 @@ pub fn line_through(points: [Point]) -> Line? {
       and any point in points { point.elevation == line.highest }
   }
 
-  elevations = points.map(point => point.elevation)
-  (lowest, highest) = (try elevations.min(), try elevations.max())
-  if highest - lowest < least_span { return none }
-
+  (lowest, highest) = try ends_of_line(points)
   count = i128(points.size)
   x = i128(points.sum(it => it.elevation))
   y = i128(points.sum(it => it.water_mm))
@@ -49,12 +46,19 @@ pub fn line_through(points: [Point]) -> Line? {
   }
 }
 
-// The line that gives the bands' losses. Where there's none, the nearest stakes give them.
-pub fn line_in_use(points: [Point], chosen: Method) -> Line? {
-  claim (result is not none) == method.is_by_line(points, chosen)
-  claim if result is some(line) { line.points == points }
+// The method that gives any figure from these stakes. The nearest stake does unless the line is
+// chosen and they can make one. Nothing else decides this.
+pub fn method_for(points: [Point], chosen: Method) -> Method {
+  claim (result == :line) == method.is_by_line(points, chosen)
 
-  if chosen == :line { line_through(points) } else { none }
+  if chosen == :line and ends_of_line(points) is not none { :line } else { :nearest }
+}
+
+// The lowest and the highest stake's elevations, if they're far enough apart for a line.
+fn ends_of_line(points: [Point]) -> (Int, Int)? {
+  elevations = points.map(point => point.elevation)
+  (lowest, highest) = (try elevations.min(), try elevations.max())
+  if highest - lowest < least_span { none } else { (lowest, highest) }
 }
 
 // The value halfway between two elevations, which may be on a half meter. It may be below zero.

@@ -26,7 +26,7 @@ pub fn as_csv(working: Working) -> Text {
 fn meters(mm: Int?) -> Text { mm.map(format.from_mm) else "" }
 
 fn write_methods(edit sheet: csv.Writer, working: Working) {
-  used = working.method_in_use()
+  used = working.method_in_use
   sheet.write_row(["Method in use", used.label])
   for method in Method.all {
     loss_mm = if method == used { working.balance?.loss_mm } else { working.other_balance?.loss_mm }

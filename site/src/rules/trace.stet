@@ -1,6 +1,6 @@
 // Which figures each figure was worked out from, all the way back to what was written down.
 import ./balance
-import ./fit { Line }
+import ./fit
 import ./melt { Point }
 import ./survey { Bands, Method }
 import ./working { Working }
@@ -53,43 +53,70 @@ fn sources(working: Working, figure: Figure) -> List<Figure>? {
       List.filled_by((try working.melt(stake)).legs.size, i => Figure.leg(stake, i))
     :water(stake) => [:lowering(stake), :density]
     :ground(stake) => bounds_of_ground(working, stake)
-    :gradient => placed_waters(stakes_of(try working.line))
-    :band_loss(_) if working.method_in_use() == :line => [:gradient]
-    :band_loss(band) =>
-      placed_waters((try working.coverage).covers(band).flat_map(it => it.reach.stakes))
+    :gradient => sources_of_points(ids((try working.line).points))
+    :band_loss(band) => sources_of_band(working, band)
     :total_area => List.filled_by(band_count, band => Figure.area(band))
     :share(_) => [:total_area]
-    :contribution(band) if working.method_in_use() == :line => [:band_loss(band), :share(band)]
-    :contribution(band) if bands.areas.get(band) is some(some(area)) and area == 0 => [:share(band)]
-    :contribution(band) => [:band_loss(band), :share(band)]
+    :contribution(band) => sources_of_contribution(working, band)
     :loss => List.filled_by(band_count, band => Figure.contribution(band))
-    :other_loss => weighed_waters(weighed(working.in_use, [], bands, chosen.other()))
+    :other_loss => sources_of_mean(working.in_use, bands, chosen.other())
     :volume => [:loss]
-    :loss_without(stake) => weighed_waters(weighed(working.others_in_use(stake), [], bands, chosen))
-    :shift(stake) if line_with(working, stake) is some(line) => weighed_waters(stakes_of(line))
-    :shift(stake) => {
-      stretched = stand_ins(working, stake)
-      weighed_waters(if stretched.is_empty() { [] } else { stretched + [stake] })
-    }
-    :misfit(stake) => placed_waters(working.others_in_use(stake).map(it => it.id) + [stake])
-    :loss_all_on => weighed_waters(weighed(melt.usable_points(working.survey), [], bands, chosen))
-    :shift_from_all_on =>
-      weighed_waters(weighed(melt.usable_points(working.survey), working.in_use, bands, chosen))
+    :loss_without(stake) => sources_of_mean(working.others_in_use(stake), bands, chosen)
+    :shift(stake) => sources_of_shift(working, stake)
+    :misfit(stake) => sources_of_points(ids(working.others_in_use(stake)) + [stake])
+    :loss_all_on => sources_of_mean(working.usable, bands, chosen)
+    :shift_from_all_on => sources_of_mean(working.usable, bands, chosen, less: working.in_use)
   }
 }
 
-// A line rests on all of its stakes. Otherwise only those that are weighed differently count.
-fn weighed(points: [Point], others: [Point], bands: Bands, chosen: Method) -> List<Int> {
-  if fit.line_in_use(points, chosen) is some(line) { return stakes_of(line) }
-  reweighed(points, others, bands)
+fn ids(points: [Point]) -> List<Int> { points.map(point => point.id) }
+
+// A stake reaches a band or a line as its water at its elevation.
+fn sources_of_points(stakes: [Int]) -> List<Figure> {
+  stakes.map(id => Figure.water(id)) + stakes.map(id => Figure.elevation(id))
 }
 
-fn stakes_of(line: Line) -> List<Int> { line.points.map(point => point.id) }
+fn sources_of_band(working: Working, band: Size) -> List<Figure>? {
+  match working.method_in_use {
+    :line => [:gradient]
+    :nearest =>
+      sources_of_points((try working.coverage).covers(band).flat_map(it => it.reach.stakes))
+  }
+}
 
-fn weighed_waters(stakes: [Int]) -> List<Figure> { placed_waters(stakes) + [Figure.total_area] }
+// A band with no area contributes nothing whatever it lost, but a line always lights whole.
+fn sources_of_contribution(working: Working, band: Size) -> List<Figure>? {
+  has_no_area = (try working.survey.bands.areas.get(band))?.units == 0
+  match working.method_in_use {
+    :line => [:band_loss(band), :share(band)]
+    :nearest => if has_no_area { [:share(band)] } else { [:band_loss(band), :share(band)] }
+  }
+}
 
-fn placed_waters(stakes: [Int]) -> List<Figure> {
-  stakes.map(id => Figure.water(id)) + stakes.map(id => Figure.elevation(id))
+// What's behind the mean of `points`, or behind that less the mean of some of them. A line rests on
+// all of its stakes. By the nearest stake, one that has the same ground in both cancels out.
+fn sources_of_mean(
+  points: [Point],
+  bands: Bands,
+  chosen: Method,
+  less: [Point] = [],
+) -> List<Figure> {
+  stakes = match fit.method_for(points, chosen) {
+    :line => ids(points)
+    :nearest => whose_ground_differs(points, less, bands)
+  }
+
+  sources_of_points(stakes) + [Figure.total_area]
+}
+
+fn sources_of_shift(working: Working, id: Int) -> List<Figure>? {
+  stakes: List<Int> = match try absence_of(working, id) {
+    :line_refitted(_) | :line_lost => ids(working.others_in_use(id)) + [id]
+    :ground_taken(by) => by + [id]
+    :no_ground => []
+  }
+
+  sources_of_points(stakes) + [Figure.total_area]
 }
 
 fn ends_of_leg(working: Working, id: Int, index: Size) -> List<Figure>? {
@@ -112,36 +139,39 @@ fn bounds_of_ground(working: Working, id: Int) -> List<Figure>? {
   nearby.map(stake => Figure.elevation(stake)) + [Figure.total_area]
 }
 
-// The line that gives the answer while this stake is on, if any does.
-pub fn line_with(working: Working, id: Int) -> Line? {
-  if working.survey.chosen_method != :line { return none }
-  fit.line_through(working.others_in_use(id) + [try working.point(id)])
+// How the answer is found without one stake. The first two are for an answer that a line gives
+// while it's on, and the others for one that the nearest stake gives.
+pub type Absence =
+  | line_refitted(stake_count: Size)
+  | line_lost
+  | ground_taken(stand_ins: List<Int>)
+  | no_ground
+
+// Returns none for a stake that's left out.
+pub fn absence_of(working: Working, id: Int) -> Absence? {
+  (point, others) = (try working.usable.first_where(it => it.id == id), working.others_in_use(id))
+  chosen = working.survey.chosen_method
+  if fit.method_for(others, chosen) == :line { return :line_refitted(others.size) }
+  if fit.method_for(others + [point], chosen) == :line { return :line_lost }
+  stakes = stand_ins(point, others, working.survey.bands)
+  if stakes.is_empty() { :no_ground } else { :ground_taken(stakes) }
 }
 
-// Likewise while it's off.
-pub fn line_without(working: Working, id: Int) -> Line? {
-  fit.line_in_use(working.others_in_use(id), working.survey.chosen_method)
-}
-
-// By the nearest stake, the stakes that take over this one's ground when it's off. There are none
-// if it has no ground.
-pub fn stand_ins(working: Working, id: Int) -> List<Int> {
-  point = working.point(id) else return []
-  others = working.others_in_use(id)
+// By the nearest stake, those of the others that take over this one's ground when it's off.
+fn stand_ins(point: Point, others: [Point], bands: Bands) -> List<Int> {
   levels = others.map(it => it.elevation)
   below = levels.filter(it => it < point.elevation).max() else point.elevation
   above = levels.filter(it => it > point.elevation).min() else point.elevation
 
   // Each row of the ranking asks this, so it weighs only the neighbors.
   neighbors = others.filter(it => below <= it.elevation <= above)
-  reweighed(neighbors, neighbors + [point], working.survey.bands)
+  whose_ground_differs(neighbors, neighbors + [point], bands)
 }
 
-// Those of `points` that have a different weight in their mean than in the mean of `others`.
-fn reweighed(points: [Point], others: [Point], bands: Bands) -> List<Int> {
+// By the nearest stake, those of `points` whose share of the area isn't what it is among `others`.
+fn whose_ground_differs(points: [Point], others: [Point], bands: Bands) -> List<Int> {
   (own, other) =
     (balance.balance_of(points, bands, :nearest), balance.balance_of(others, bands, :nearest))
-  points
-    .map(point => point.id)
+  ids(points)
     .filter(id => (own?.weight_of(id, bands) else 0.0) != (other?.weight_of(id, bands) else 0.0))
 }

@@ -31,9 +31,8 @@ test "a stake whose ground has no area is behind its band, but not behind the an
 }
 
 test "a stake's stand-ins are the nearest ones in use" {
-  expect [1, 4, 5, 7].map(
-    id => stand_ins(Working(sample.survey()), id).map(it => "S{it}").join(" ")
-  ) == ["S2", "S3 S5", "S4 S7", "S5"]
+  expect [1, 4, 5, 7].filter_map(id => absence_of(Working(sample.survey()), id))
+    == [:ground_taken([2]), :ground_taken([3, 5]), :ground_taken([4, 7]), :ground_taken([5])]
 }
 
 test "a reading is behind a band just if changing it changes that band" {

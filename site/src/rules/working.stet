@@ -15,7 +15,9 @@ part proofs/working
 // Only `Working.new` can make one, so its figures always belong to its survey.
 pub type Working {
   pub readonly survey: Survey,
+  pub readonly usable: List<Point>,  // The stakes that aren't left out, whether they're on or off.
   pub readonly in_use: List<Point>,
+  pub readonly method_in_use: Method,
   pub readonly line: Line?,  // This is there whichever method is chosen.
   pub readonly coverage: Coverage?,
   pub readonly balance: Balance?,
@@ -23,7 +25,9 @@ pub type Working {
   pub readonly ranking: List<Influence>,
   pub readonly all_on_mm: Int?,  // What the loss would be if no stake were switched off.
 }
+  claim @usable == melt.usable_points(@survey)
   claim @in_use == melt.points_in_use(@survey)
+  claim (@method_in_use == :line) == method.is_by_line(@in_use, @survey.chosen_method)
   claim (@line is not none) == least_squares.makes_line(@in_use)
   claim if @line is some(line) { line.points == @in_use }
 
@@ -92,7 +96,9 @@ pub fn Working.new(survey: Survey) -> Working {
   line = fit.line_through(in_use)
   Working {
     survey,
+    usable,
     in_use,
+    method_in_use: fit.method_for(in_use, chosen),
     line,
     coverage: balance.coverage_of(in_use, bands, chosen),
     balance: balance.balance_of(in_use, bands, chosen),
@@ -150,19 +156,6 @@ pub spec fn is_switching(influence: Influence, survey: Survey) -> Bool {
   (any stake in survey.stakes { stake.id == influence.stake })
     and answer_if_switched(survey, influence.stake, true) == some(influence.with_mm)
     and answer_if_switched(survey, influence.stake, false) == influence.without_mm
-}
-
-// The line, if it's chosen and the stakes in use can make one.
-pub fn Working.line_in_use(self) -> read Line? {
-  claim (result is not none) == method.is_by_line(@in_use, @survey.chosen_method)
-
-  if @survey.chosen_method == :line { @line } else { none }
-}
-
-pub fn Working.method_in_use(self) -> Method {
-  claim (result == :line) == method.is_by_line(@in_use, @survey.chosen_method)
-
-  if @line is none { :nearest } else { @survey.chosen_method }
 }
 
 pub fn Working.season(self, stake: Stake) -> Season {

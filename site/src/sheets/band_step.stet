@@ -22,7 +22,10 @@ pub view BandStep() {
   var shows_layout = false
   live columns = [
     sheet.name_column("Band"),
-    sheet.text_column("cover", if book.is_by_line { "Basis" } else { "Covered by" }),
+    sheet.text_column(
+      "cover",
+      if book.worked.method_in_use == :line { "Basis" } else { "Covered by" },
+    ),
     sheet.number_column("loss", "Loss, m w.e."),
     sheet.number_column("area", "Area, km²"),
     sheet.number_column("share", "Share"),
@@ -44,7 +47,7 @@ pub view BandStep() {
     if @shows_layout { <BandLayout/> }
     <MethodChoice/>
     <p>
-      if book.is_by_line {
+      if book.worked.method_in_use == :line {
         "One straight line is fitted to the water of all the stakes in use. A band's loss is the "
         "line's value at its middle, and counts by the band's share of the area."
       } else {
@@ -75,7 +78,7 @@ pub view BandStep() {
       <span class="estimate">"estimated"</span>
       " if no stake in use stands in it. One that's "
       <span class="estimate beyond">"estimated, one side"</span>
-      if book.is_by_line {
+      if book.worked.method_in_use == :line {
         " lies past the last stake, where the line is only carried on, so trust it least. Bare ice "
         "can't gain, so a band is "
         <span class="held">{balance.held_label}</span>
@@ -167,7 +170,7 @@ view Cover(band: Size) {
     }
     if basis != :measured {
       <span class="estimate" class.beyond={basis == :beyond}>{basis.label}</span>
-    } else if book.is_by_line {
+    } else if book.worked.method_in_use == :line {
       <span class="note">{basis.label}</span>
     }
     if is_held { " " <span class="held">{balance.held_label}</span> }

@@ -2,12 +2,11 @@
 import browser
 import ../book
 import ../rules/fit { Line }
-import ../rules/melt
 import ../rules/survey { Stake }
 import ../spotlight { TouchableShape }
 import ./chart { Chart, Dot }
 
-live points = melt.usable_points(book.survey)
+live points = book.worked.usable
 live stakes = @points.filter_map(point => book.survey.stake(point.id))
 
 pub view Plot() {

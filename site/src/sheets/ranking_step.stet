@@ -17,7 +17,7 @@ pub view RankingStep() {
     sheet.number_column("shift", "Shift, m w.e."),
     sheet.number_column("without", "Loss without it"),
     sheet.number_column("misfit", "Misfit"),
-  ].filter(column => column.field != "ground" or not book.is_by_line)
+  ].filter(column => column.field != "ground" or book.worked.method_in_use == :nearest)
 
   <section id="ranking">
     <header><h2 data-step="4">"What the answer leans on"</h2></header>
