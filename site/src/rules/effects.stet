@@ -160,7 +160,7 @@ pub proof fn switching_gives_its_answer(was: Survey, now: Survey, id: Int, is_on
   require changes.changed(was, :switch_stake(id, is_on)) returns after and after == now
   claim working.answer(now) == working.answer_if_switched(was, id, is_on)
 
-  working.switched_points(was.stakes, now.stakes, was.density, was.reading_error, id, is_on)
+  working.switched_points(was.stakes, now.stakes, was.assumed(), id, is_on)
 }
 
 // To add or remove a visit within the season never costs a stake any melt, nor gives it any.

@@ -31,9 +31,8 @@ pub fn removal_of(survey: Survey, visit: Size) -> Removal {
   for stake in survey.stakes {
     reading = stake.readings[visit]
     removal.lengths += Int(reading.found is not none) + Int(reading.fresh is not none)
-    is_in = melt.point_of(stake, survey.density, survey.reading_error) is not none
-    would_be_in =
-      melt.point_of(without(stake, visit), survey.density, survey.reading_error) is not none
+    is_in = melt.point_of(stake, survey.assumed()) is not none
+    would_be_in = melt.point_of(without(stake, visit), survey.assumed()) is not none
     if is_in and not would_be_in { removal.put_out.push(stake.name) }
     if would_be_in and not is_in { removal.brought_in.push(stake.name) }
   }

@@ -96,6 +96,16 @@ pub Survey is Json {
   fn upgrade(take saved: SurveyV1) -> Survey { older_surveys.upgraded(saved) }
 }
 
+// What's assumed of the ice and the tape, to get from any stake's lengths to its water.
+pub data Assumptions { density: Density, reading_error: ReadingError }
+
+pub fn Survey.assumed(self) -> Assumptions {
+  // The other claims call this too, so it's here that they're tied to the survey's own numbers.
+  claim result.density == @density and result.reading_error == @reading_error
+
+  Assumptions { density: @density, reading_error: @reading_error }
+}
+
 pub fn Survey.stake(self, id: Int) -> Stake? { @stakes.first_where(stake => stake.id == id) }
 
 // The work of drawing a survey grows as the cube of its size, so a much larger one freezes the

@@ -7,8 +7,8 @@ import ./means
 import ./melt { Melt, Point, Season }
 import ./method
 import ./ranking { Influence }
-import ./readings { ReadingError }
-import ./survey { Bands, Density, Method, Stake, Survey, stakes_differ }
+import ./readings
+import ./survey { Assumptions, Bands, Method, Stake, Survey, stakes_differ }
 
 part proofs/working
 
@@ -41,7 +41,7 @@ pub fn Working.new(survey: Survey) -> Working {
     == balance.balance_of(melt.points_in_use(survey), survey.bands, survey.chosen_method)
   claim result.balance?.loss_mm == answer(survey)
   claim result.all_on_mm == method.glacier_mm(
-    melt.points_of(survey.stakes, survey.density, survey.reading_error),
+    melt.points_of(survey.stakes, survey.assumed()),
     survey.bands,
     survey.chosen_method,
   )
@@ -74,7 +74,7 @@ pub fn Working.new(survey: Survey) -> Working {
   in_use = melt.points_in_use(survey)
   influences = usable.filter_map(point => ranking.influence_of(point, in_use, bands, chosen))
   proof stakes_differ(survey.stakes)
-  proof melt.points_differ(survey.stakes, survey.density, survey.reading_error)
+  proof melt.points_differ(survey.stakes, survey.assumed())
   proof influences_differ(usable, in_use, bands, chosen)
   prove every stake in survey.stakes {
     (any influence in influences { influence.stake == stake.id })
@@ -82,12 +82,12 @@ pub fn Working.new(survey: Survey) -> Working {
   }
 
   prove every stake in survey.stakes {
-    if melt.point_of(stake, survey.density, survey.reading_error) is some(point)
+    if melt.point_of(stake, survey.assumed()) is some(point)
         and ranking.influence_of(point, in_use, bands, chosen) is some(influence) {
       is_switching(influence, survey)
     }
   } by {
-    if melt.point_of(stake, survey.density, survey.reading_error) is some(point) {
+    if melt.point_of(stake, survey.assumed()) is some(point) {
       leaving_out_is_switching(survey, stake, point)
     }
   }
@@ -123,16 +123,11 @@ pub proof fn no_band_gains(survey: Survey, points: [Point], coverage: Coverage) 
 
 pub spec fn answer(survey: Survey) -> Int? {
   on = survey.stakes.filter(stake => stake.is_on)
-  method.glacier_mm(
-    melt.points_of(on, survey.density, survey.reading_error),
-    survey.bands,
-    survey.chosen_method,
-  )
+  method.glacier_mm(melt.points_of(on, survey.assumed()), survey.bands, survey.chosen_method)
 }
 
 spec fn other_answer(survey: Survey) -> Int? {
-  points =
-    melt.points_of(survey.stakes.filter(stake => stake.is_on), survey.density, survey.reading_error)
+  points = melt.points_of(survey.stakes.filter(stake => stake.is_on), survey.assumed())
   if not least_squares.makes_line(points) { return none }
   match survey.chosen_method {
     :nearest => method.glacier_mm(points, survey.bands, :line)
@@ -142,7 +137,7 @@ spec fn other_answer(survey: Survey) -> Int? {
 
 pub spec fn answer_if_switched(survey: Survey, id: Int, is_on: Bool) -> Int? {
   method.glacier_mm(
-    melt.points_of(on_if_switched(survey.stakes, id, is_on), survey.density, survey.reading_error),
+    melt.points_of(on_if_switched(survey.stakes, id, is_on), survey.assumed()),
     survey.bands,
     survey.chosen_method,
   )
@@ -158,9 +153,7 @@ pub spec fn is_switching(influence: Influence, survey: Survey) -> Bool {
     and answer_if_switched(survey, influence.stake, false) == influence.without_mm
 }
 
-pub fn Working.season(self, stake: Stake) -> Season {
-  melt.season_of(stake, @survey.density, @survey.reading_error)
-}
+pub fn Working.season(self, stake: Stake) -> Season { melt.season_of(stake, @survey.assumed()) }
 
 pub fn Working.melt(self, id: Int) -> Melt? {
   // The lowering and the water that are shown for a stake are its own, and those that go into
@@ -172,8 +165,7 @@ pub fn Working.melt(self, id: Int) -> Melt? {
           shown.lowering_cm == readings.melted_cm(stake.readings)
             and means.is_nearest(shown.water_mm, 10 * shown.lowering_cm * @survey.density, 1000)
             and (stake.elevation is none
-              or melt.point_of(stake, @survey.density, @survey.reading_error)?.water_mm
-                == shown.water_mm)
+              or melt.point_of(stake, @survey.assumed())?.water_mm == shown.water_mm)
         }
     }
   }
@@ -196,12 +188,10 @@ pub fn Working.influence(self, id: Int) -> Influence? {
 // A stake as the mean would take it, whether it's on or off. One that's left out has no point.
 pub fn Working.point(self, id: Int) -> Point? {
   claim every stake in @survey.stakes {
-    if stake.id == id {
-      result == melt.point_of(stake, @survey.density, @survey.reading_error)
-    }
+    if stake.id == id { result == melt.point_of(stake, @survey.assumed()) }
   }
 
-  melt.point_of(try @survey.stake(id), @survey.density, @survey.reading_error)
+  melt.point_of(try @survey.stake(id), @survey.assumed())
 }
 
 pub fn Working.others_in_use(self, id: Int) -> List<Point> {
@@ -210,14 +200,10 @@ pub fn Working.others_in_use(self, id: Int) -> List<Point> {
 
 pub fn Working.misfit_mm(self, id: Int) -> Int? {
   // A stake is judged by the line that there'd be with it off, so it can't pull that toward itself.
-  spec others = melt.points_of(
-    on_if_switched(@survey.stakes, id, false),
-    @survey.density,
-    @survey.reading_error,
-  )
+  spec others = melt.points_of(on_if_switched(@survey.stakes, id, false), @survey.assumed())
   claim every stake in @survey.stakes {
     if stake.id == id {
-      if melt.point_of(stake, @survey.density, @survey.reading_error) is some(point) {
+      if melt.point_of(stake, @survey.assumed()) is some(point) {
         result == least_squares.misfit_mm(point, others)
       } else {
         result is none
@@ -225,7 +211,7 @@ pub fn Working.misfit_mm(self, id: Int) -> Int? {
     }
   }
 
-  proof off_leaves_the_others(@survey.stakes, @survey.density, @survey.reading_error, id)
+  proof off_leaves_the_others(@survey.stakes, @survey.assumed(), id)
   point = try @point(id)
   rest = @others_in_use(id)
   fit.misfit_mm(point, rest)
