@@ -84,6 +84,7 @@ pub fn balance_of(points: [Point], bands: Bands, chosen: Method) -> Balance? {
   // One stake is enough for an answer. With none there's no answer, rather than a loss of zero.
   claim (result is none) == (points.is_empty() or not method.has_areas(bands))
   claim if result is some(balance) { is_coverage(balance.coverage, points, bands, chosen) }
+  claim if result is some(balance) { coverage_of(points, bands, chosen) == some(balance.coverage) }
   claim result?.loss_mm == method.glacier_mm(points, bands, chosen)
 
   // No band is made to absorb the rounding: each gives its loss times its share, to within 1 mm.

@@ -43,6 +43,14 @@ pub spec fn is_usable(stake: Stake, error: ReadingError) -> Bool {
   stake.elevation is not none and readings.is_whole_season(stake.readings, error)
 }
 
+pub fn is_left_out(stake: Stake, error: ReadingError) -> Bool {
+  require stake.readings.size >= 2
+  claim result == not is_usable(stake, error)
+
+  _ = readings.legs_of(stake.readings, error) catch _ { return true }
+  stake.elevation is none
+}
+
 pub spec fn is_point_of(point: Point, stake: Stake, assumed: Assumptions) -> Bool {
   stake.readings.size >= 2
     and readings.is_whole_season(stake.readings, assumed.reading_error)

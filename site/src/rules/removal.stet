@@ -12,29 +12,25 @@ pub fn removal_of(survey: Survey, visit: Size) -> Removal {
   claim result.lengths
     == survey.stakes.count(it => it.readings[visit].found is not none)
       + survey.stakes.count(it => it.readings[visit].fresh is not none)
+
+  spec error = survey.reading_error
   claim result.put_out
     == survey.stakes
-      .filter(
-        it => melt.is_usable(it, survey.reading_error)
-          and not melt.is_usable(without(it, visit), survey.reading_error)
-      )
+      .filter(it => melt.is_usable(it, error) and not melt.is_usable(without(it, visit), error))
       .map(it => it.name)
   claim result.brought_in
     == survey.stakes
-      .filter(
-        it => not melt.is_usable(it, survey.reading_error)
-          and melt.is_usable(without(it, visit), survey.reading_error)
-      )
+      .filter(it => not melt.is_usable(it, error) and melt.is_usable(without(it, visit), error))
       .map(it => it.name)
 
   var removal = Removal { lengths: 0, put_out: [], brought_in: [] }
   for stake in survey.stakes {
     reading = stake.readings[visit]
     removal.lengths += Int(reading.found is not none) + Int(reading.fresh is not none)
-    is_in = melt.point_of(stake, survey.assumed()) is not none
-    would_be_in = melt.point_of(without(stake, visit), survey.assumed()) is not none
-    if is_in and not would_be_in { removal.put_out.push(stake.name) }
-    if would_be_in and not is_in { removal.brought_in.push(stake.name) }
+    is_out = melt.is_left_out(stake, survey.reading_error)
+    would_be_out = melt.is_left_out(without(stake, visit), survey.reading_error)
+    if would_be_out and not is_out { removal.put_out.push(stake.name) }
+    if is_out and not would_be_out { removal.brought_in.push(stake.name) }
   }
 
   removal

@@ -73,40 +73,28 @@ pub fn Working.new(survey: Survey) -> Working {
   usable = melt.usable_points(survey)
   in_use = melt.points_in_use(survey)
   influences = usable.filter_map(point => ranking.influence_of(point, in_use, bands, chosen))
-  proof stakes_differ(survey.stakes)
-  proof melt.points_differ(survey.stakes, survey.assumed())
-  proof influences_differ(usable, in_use, bands, chosen)
-  prove every stake in survey.stakes {
-    (any influence in influences { influence.stake == stake.id })
-      == (melt.is_usable(stake, survey.reading_error) and method.has_areas(bands))
-  }
+  proof influences_are_right(survey, usable, in_use, influences)
 
-  prove every stake in survey.stakes {
-    if melt.point_of(stake, survey.assumed()) is some(point)
-        and ranking.influence_of(point, in_use, bands, chosen) is some(influence) {
-      is_switching(influence, survey)
-    }
-  } by {
-    if melt.point_of(stake, survey.assumed()) is some(point) {
-      leaving_out_is_switching(survey, stake, point)
-    }
-  }
-
-  prove every influence in influences { is_switching(influence, survey) }
   line = fit.line_through(in_use)
+  own = balance.balance_of(in_use, bands, chosen)
+  other = if line is none { none } else { balance.balance_of(in_use, bands, chosen.other()) }
+
+  // A band's loss needs no area, so there can be a coverage while there's no balance.
+  coverage = if own is some(found) {
+    found.coverage
+  } else {
+    balance.coverage_of(in_use, bands, chosen)
+  }
+
   Working {
     survey,
     usable,
     in_use,
     method_in_use: fit.method_for(in_use, chosen),
     line,
-    coverage: balance.coverage_of(in_use, bands, chosen),
-    balance: balance.balance_of(in_use, bands, chosen),
-    other_balance: if line is none {
-      none
-    } else {
-      balance.balance_of(in_use, bands, chosen.other())
-    },
+    coverage,
+    balance: own,
+    other_balance: other,
     ranking: ranking.ranked(influences),
     all_on_mm: balance.balance_of(usable, bands, chosen)?.loss_mm,
   }

@@ -1,5 +1,44 @@
 part of working
 
+// Each stake that should be ranked has one influence, which is what its switch does to the answer.
+proof fn influences_are_right(
+  survey: Survey,
+  usable: [Point],
+  in_use: [Point],
+  influences: [Influence],
+) {
+  spec bands = survey.bands
+  spec chosen = survey.chosen_method
+
+  require melt.usable_points(survey) == usable and melt.points_in_use(survey) == in_use
+  require influences
+    == usable.filter_map(point => ranking.influence_of(point, in_use, bands, chosen))
+
+  require every point in usable { ranking.influence_of(point, in_use, bands, chosen) returns _ }
+
+  claim every stake in survey.stakes {
+    (any influence in influences { influence.stake == stake.id })
+      == (melt.is_usable(stake, survey.reading_error) and method.has_areas(bands))
+  }
+
+  claim influences.all_distinct(influence => influence.stake)
+  claim every influence in influences { is_switching(influence, survey) }
+
+  stakes_differ(survey.stakes)
+  melt.points_differ(survey.stakes, survey.assumed())
+  influences_differ(usable, in_use, bands, chosen)
+  prove every stake in survey.stakes {
+    if melt.point_of(stake, survey.assumed()) is some(point)
+        and ranking.influence_of(point, in_use, bands, chosen) is some(influence) {
+      is_switching(influence, survey)
+    }
+  } by {
+    if melt.point_of(stake, survey.assumed()) is some(point) {
+      leaving_out_is_switching(survey, stake, point)
+    }
+  }
+}
+
 // The ranking takes a point out of those in use, and puts it back at the end of the list.
 proof fn leaving_out_is_switching(survey: Survey, stake: Stake, point: Point) {
   require survey.stakes.has(stake) and melt.point_of(stake, survey.assumed()) == some(point)
