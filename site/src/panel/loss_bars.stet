@@ -3,12 +3,12 @@
 import ../book
 import ../rules/format
 import ../spotlight { TouchableShape }
-import ./scene
+import ./scene { Scene }
 
-pub view LossBars(relief: F64) {
+pub view LossBars(layout: Scene) {
   balance = book.worked.balance else return
-  bands = book.survey.bands
-  (top, deepest) = (scene.bars_y(relief), scene.deepest_bar(relief))
+  bands = layout.bands
+  (top, deepest) = (layout.bars_y(), layout.deepest_bar())
   caption_y = top - 28.0
   per_mm = deepest / F64(max(1, balance.coverage.bands.map(band => band.loss_mm).max() else 1))
   mean_y = top + F64(balance.loss_mm) * per_mm
@@ -18,7 +18,7 @@ pub view LossBars(relief: F64) {
     "Hatched bands are estimated"
   </text>
   for i, band in balance.coverage.bands key i {
-    span = scene.span(bands, bands.low(i), bands.high(i))
+    span = layout.span(bands.low(i), bands.high(i))
     depth = F64(band.loss_mm) * per_mm
     <TouchableShape figure={:band_loss(i)} class="bar" data-band={i}>
       <rect class="water" x={span.x} y={top} width={span.width} height={depth}/>

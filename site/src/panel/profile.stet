@@ -4,7 +4,7 @@ import ../book
 import ../rules/survey { Stake }
 import ../spotlight { TouchableShape }
 import ./loss_bars { LossBars }
-import ./scene { Pole, Span }
+import ./scene { Pole, Scene, Span }
 
 const ribbon_height = 24.0
 
@@ -14,7 +14,8 @@ var lettering = 1.0
 var relief = 1.0
 
 live bands = book.survey.bands
-live ribbon_y = scene.floor_y(@relief) + 24.0
+live layout = Scene { bands: @bands, lettering: @lettering, relief: @relief }
+live ribbon_y = @layout.floor_y() + 24.0
 
 // A stake that's out of use keeps a patch of no width, for its neighbors to close over. A line
 // gives no stake any ground.
@@ -30,7 +31,7 @@ live patches = {
 }
 
 pub view Profile() {
-  live poles = scene.poles(@bands, book.worked.stakes_uphill(), @lettering, @relief)
+  live poles = @layout.poles(book.worked.stakes_uphill())
   live top = scene.top(@poles)
 
   // The style sheet enlarges the lettering in a narrow panel, and the tags need room for that. It
@@ -42,12 +43,12 @@ pub view Profile() {
         style.get_property_value("--lettering").to_float() else panic("profile.css sets it")
       box = picture.get_bounding_client_rect()
       is_fitted = style.get_property_value("--is-fitted") == "1"
-      @relief = if is_fitted { scene.relief_in(box.width, box.height, @lettering) } else { 1.0 }
+      @relief = if is_fitted { @layout.relief_in(box.width, box.height) } else { 1.0 }
     }).observe(picture)
   }
 
   <svg
-    viewBox="0 {@top} {scene.width} {scene.height(@relief) - @top}"
+    viewBox="0 {@top} {scene.width} {@layout.height() - @top}"
     on.mount={watch(element)}
     role="group"
     aria-label="Profile of the glacier"
@@ -55,7 +56,7 @@ pub view Profile() {
     <Backdrop/>
     <Ice/>
     if book.worked.method_in_use == :line { <LineSpan/> } else { <Ribbon/> }
-    <LossBars relief={@relief}/>
+    <LossBars layout={@layout}/>
     if @bands.total_area() is none { <Unmeasured/> }
     // The tags come last, so that no pole crosses one or takes its clicks.
     for pole in @poles key pole.stake.id { <StakePole pole={pole}/> }
@@ -71,19 +72,19 @@ view Backdrop() {
   <path
     class="ridge"
     fill="url(#rock)"
-    transform="scale(1 {scene.floor_y(@relief) / scene.floor_y(1.0)})"
+    transform="scale(1 {@layout.sky_scale()})"
     d="M16 250l44-52 22 17 58-83 30 36 24-14 52-74 36 52 26-18 30 24 66-98 34 44 22-12 58-56 44 38 24-16 30 16v308H16z"
   />
-  for elevation in scene.ticks(@bands, @lettering, @relief) {
-    y = scene.y_at(@bands, elevation, @relief)
+  for elevation in @layout.ticks() {
+    y = @layout.y_at(elevation)
     <line class="contour" x1={scene.left} x2={scene.right + 4.0} y1={y} y2={y}/>
     <text class="caption" x={scene.right + 9.0} y={y + 4.0}>"{elevation} m"</text>
   }
-  <polygon fill="url(#rock)" points={scene.rock_outline(@bands, @relief)}/>
+  <polygon fill="url(#rock)" points={@layout.rock_outline()}/>
 }
 
 view Ice() {
-  live outline = scene.ice_outline(@bands, @relief)
+  live outline = @layout.ice_outline()
 
   <clipPath id="ice"><polygon points={@outline}/></clipPath>
   <pattern
@@ -102,20 +103,20 @@ view Ice() {
         class="patch tint-{patch.stake.tint()}"
         x={patch.span.x}
         width={patch.span.width}
-        height={scene.height(@relief)}
+        height={@layout.height()}
       />
     }
     <polyline
       class="shade"
-      stroke-width={56.0 * @relief}
-      points={scene.layer(@bands, 1.0, @relief).join(" ")}
+      stroke-width={56.0 * @layout.relief}
+      points={@layout.layer(1.0).join(" ")}
     />
     for line in 1..=3 {
-      <polyline class="flow-line" points={scene.layer(@bands, F64(line) / 4.0, @relief).join(" ")}/>
+      <polyline class="flow-line" points={@layout.layer(F64(line) / 4.0).join(" ")}/>
     }
     <EstimatedBands/>
   </g>
-  <polyline class="surface" points={scene.layer(@bands, 0.0, @relief).join(" ")}/>
+  <polyline class="surface" points={@layout.layer(0.0).join(" ")}/>
 }
 
 view EstimatedBands() {
@@ -123,14 +124,14 @@ view EstimatedBands() {
 
   for i, band in coverage.bands key i {
     if band.basis == :measured { continue }
-    span = scene.span(@bands, @bands.low(i), @bands.high(i))
+    span = @layout.span(@bands.low(i), @bands.high(i))
     <rect
       class="estimated"
       data-band={i}
       fill="url(#hatch)"
       x={span.x}
       width={span.width}
-      height={scene.height(@relief)}
+      height={@layout.height()}
     />
   }
 }
@@ -159,7 +160,7 @@ view Ribbon() {
 // In the ribbon's place, this shows how much of the area lies between the line's end stakes.
 view LineSpan() {
   line = book.worked.line else return
-  span = scene.span(@bands, line.lowest, line.highest)
+  span = @layout.span(line.lowest, line.highest)
   y = @ribbon_y + ribbon_height / 2.0
 
   if book.worked.balance is none { return }
