@@ -17,7 +17,7 @@ polyline { fill: none; stroke-linejoin: round; stroke-linecap: round; }
 .ribbon text { transition: translate var(--glide); }
 .ribbon text, .pole text { fill: var(--night); font-size: 13px; font-weight: 700; text-anchor: middle; }
 
-.stake { cursor: pointer; outline: none; filter: drop-shadow(0 0 5px var(--tint)); }
+.stake { cursor: pointer; filter: drop-shadow(0 0 5px var(--tint)); }
 .stake * { transition: fill 0.3s, stroke 0.3s; }
 .stake line { stroke: var(--tint); stroke-width: 2; }
 .stake .grip { stroke: transparent; stroke-width: 30; stroke-linecap: butt; }
@@ -32,7 +32,8 @@ polyline { fill: none; stroke-linejoin: round; stroke-linecap: round; }
 .stake:is(.unknown, .off) text { fill: var(--tint); }
 .stake.unknown :is(rect, line) { stroke-dasharray: 3 3; }
 .stake.lit, .ribbon.lit { --tint: var(--lamp); }
-.pole:is(:hover, :focus-visible) rect { stroke: white; stroke-width: 3; }
+.handle { outline: none; }
+.handle:is(:hover, :focus-visible) rect { stroke: white; stroke-width: 3; }
 
 @media screen and (min-width: 64rem) {
   svg { --is-fitted: 1; }

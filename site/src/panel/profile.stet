@@ -3,6 +3,7 @@ import browser
 import ../book
 import ../rules/survey { Stake }
 import ../spotlight { TouchableShape }
+import ../stake_shapes { StakeShape, StakeSwitch }
 import ./loss_bars { LossBars }
 import ./scene { Pole, Scene, Span }
 
@@ -186,7 +187,8 @@ view Unmeasured() {
 view StakePole(pole: Pole) {
   <StakeShape
     stake={pole.stake}
-    class="shaft"
+    class="stake shaft"
+    class.unknown={is_unknown(pole.stake)}
     role="presentation"
     data-stake={pole.stake.id}
     on.click={book.switch(pole.stake)}
@@ -200,39 +202,18 @@ view StakePole(pole: Pole) {
 view StakeTag(pole: Pole) {
   Pole { stake, tag, .. } = pole
 
-  <StakeShape
-    stake={stake}
-    class="pole"
-    role="switch"
-    tabindex="0"
-    aria-checked={stake.is_on}
-    aria-label="{stake.name} on the profile"
-    on.click={book.switch(stake)}
-    on.keydown.enter={book.switch(stake)}
-    on.keydown.space.prevent={book.switch(stake)}
-  >
-    <rect
-      x={tag.x - tag.width / 2.0}
-      y={tag.y - tag.height / 2.0}
-      width={tag.width}
-      height={tag.height}
-      rx={tag.height / 2.0}
-    />
-    <text x={tag.x} y={tag.y} dy="0.35em">{stake.name}</text>
+  <StakeShape stake={stake} class="stake pole" class.unknown={is_unknown(stake)}>
+    <StakeSwitch stake={stake} picture="profile" class="handle">
+      <rect
+        x={tag.x - tag.width / 2.0}
+        y={tag.y - tag.height / 2.0}
+        width={tag.width}
+        height={tag.height}
+        rx={tag.height / 2.0}
+      />
+      <text x={tag.x} y={tag.y} dy="0.35em">{stake.name}</text>
+    </StakeSwitch>
   </StakeShape>
 }
 
-// A stake's pole and its tag take one color, and light together.
-view StakeShape(stake: Stake, children: view(), ...g) {
-  <g
-    class="stake tint-{stake.tint()}"
-    class.off={not stake.is_on}
-    class.unknown={book.worked.melt(stake.id) is none}
-    class.lit={spotlight.lit.has(:lowering(stake.id))}
-    on.pointerenter={spotlight.touch(:water(stake.id))}
-    on.pointerleave={spotlight.leave(:water(stake.id))}
-    ...
-  >
-    children()
-  </g>
-}
+fn is_unknown(stake: Stake) -> Bool { book.worked.melt(stake.id) is none }

@@ -17,11 +17,7 @@ view Doubt(stake: Stake) {
   if book.worked.influence(stake.id) is none { return }
   <article>
     <h2><Tag stake={stake}/> " was leaning"</h2>
-    <button
-      class="small"
-      class.primary={stake.is_on}
-      on.click={book.change(:switch_stake(stake.id, not stake.is_on))}
-    >
+    <button class="small" class.primary={stake.is_on} on.click={book.switch(stake)}>
       if stake.is_on { "Switch {stake.name} off" } else { "Switch {stake.name} on" }
     </button>
     <Effect stake={stake.id}/>

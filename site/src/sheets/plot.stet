@@ -4,6 +4,7 @@ import ../book
 import ../rules/fit { Line }
 import ../rules/survey { Stake }
 import ../spotlight { TouchableShape }
+import ../stake_shapes { StakeShape, StakeSwitch }
 import ./chart { Chart, Dot }
 
 live points = book.worked.usable
@@ -110,14 +111,7 @@ view FittedLine(layout: Chart, line: Line) {
 }
 
 view StakeDot(stake: Stake, dot: Dot) {
-  <g
-    class="dot tint-{stake.tint()}"
-    class.off={not stake.is_on}
-    class.lit={spotlight.lit.has(:lowering(stake.id))}
-    style.translate="{dot.x}px {dot.y}px"
-    on.pointerenter={spotlight.touch(:water(stake.id))}
-    on.pointerleave={spotlight.leave(:water(stake.id))}
-  >
+  <StakeShape stake={stake} class="dot" style.translate="{dot.x}px {dot.y}px">
     if dot.name is some(name) {
       thread = dot.thread(name)
 
@@ -142,20 +136,11 @@ view StakeDot(stake: Stake, dot: Dot) {
         {stake.name}
       </text>
     }
-    <g
-      class="knob"
-      role="switch"
-      tabindex="0"
-      aria-checked={stake.is_on}
-      aria-label="{stake.name} on the plot"
-      on.click={book.switch(stake)}
-      on.keydown.enter={book.switch(stake)}
-      on.keydown.space.prevent={book.switch(stake)}
-    >
+    <StakeSwitch stake={stake} picture="plot" class="knob">
       <circle class="grip" r={dot.grip}/>
       <circle class="mark" r={dot.radius - 1.0}/>
-    </g>
-  </g>
+    </StakeSwitch>
+  </StakeShape>
 }
 
 view Legend() {
