@@ -98,7 +98,6 @@ main p { margin: 0; }
 .entry { width: 3.7rem; height: 1.75rem; min-height: 0; padding: 0 0.35rem; border-color: #c9d3de; text-align: end; }
 .entry:placeholder-shown { border: 1px dashed #b4541b; }
 .entry::placeholder { color: #a34a15; font-size: 0.78rem; font-style: italic; }
-.entry:invalid { border-color: #c62828; background: #fff0f0; }
 
 @media (max-width: 40rem) {
   .ledger :is(td, th) { padding-inline: 0.2rem; font-size: 0.8rem; }

@@ -121,7 +121,7 @@ fn line_term(line: Line, low: Int, high: Int) -> Text {
     + "{mean_water.to_fixed(4)} {if line.slope < 0 { "−" } else { "+" }} "
     + "{per_100_m.abs().to_fixed(6)} × ({middle} − {mean_elevation.to_fixed(3)}) ÷ 100"
   value_mm = line.value_mm(low, high)
-  if value_mm < 0 { "{term} is {format.shift(value_mm)}, held at zero" } else { term }
+  if value_mm < 0 { "{term} is {format.shift(value_mm)}, {balance.held_label}" } else { term }
 }
 
 fn cover_term(working: Working, cover: Cover) -> Text {
@@ -238,7 +238,7 @@ fn words_without(working: Working, id: Int) -> Wording? {
 fn misfit(working: Working, id: Int) -> Explanation? {
   (point, line) = (try working.point(id), try fit.line_through(working.others_in_use(id)))
   value_mm = line.value_mm(point.elevation, point.elevation)
-  held = if value_mm < 0 { ", held at zero from {format.shift(value_mm)}" } else { "" }
+  held = if value_mm < 0 { ", {balance.held_label} from {format.shift(value_mm)}" } else { "" }
   Explanation {
     title: "Misfit of {working.names([id])}",
     sum: "{format.from_mm(point.water_mm)} − {format.from_mm(max(0, value_mm))} "

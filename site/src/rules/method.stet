@@ -16,16 +16,16 @@ pub spec fn glacier_mm(points: [Point], bands: Bands, chosen: Method) -> Int? {
   )
 }
 
-pub spec fn has_areas(bands: Bands) -> Bool { is_measured(bands) and whole_area(bands) > 0 }
-pub spec fn has_zero_area(bands: Bands) -> Bool { is_measured(bands) and whole_area(bands) == 0 }
+pub spec fn has_areas(bands: Bands) -> Bool { has_every_area(bands) and whole_area(bands) > 0 }
+pub spec fn has_zero_area(bands: Bands) -> Bool { has_every_area(bands) and whole_area(bands) == 0 }
 
-spec fn is_measured(bands: Bands) -> Bool {
+spec fn has_every_area(bands: Bands) -> Bool {
   every area in bands.areas { area is not none }
 }
 
 pub spec fn whole_area(bands: Bands) -> Int { bands.areas.sum(area => units(area)) }
 
-// No figure comes of this zero, since `is_measured` has ruled out a missing area first.
+// No figure comes of this zero, since `has_every_area` has ruled out a missing area first.
 pub spec fn units(area: Area?) -> Int { area?.units else 0 }
 
 pub spec fn volume(points: [Point], bands: Bands, band: Int, chosen: Method) -> Int {

@@ -38,6 +38,7 @@ pub data Leg { from: Size, to: Size, start: Length, end: Length }
 pub fn Leg.is_held(self) -> Bool { @end < @start }
 
 pub fn Leg.lowering_cm(self) -> Int {
+  // Nothing ever counts as new ice, whatever the leg.
   claim if @start <= @end { @start.units + result == @end.units } else { result == 0 }
 
   if @is_held() { 0 } else { @end.units - @start.units }
@@ -58,11 +59,6 @@ pub fn legs_of(readings: [Reading], error: ReadingError) -> List<Leg> fails Faul
   claim if succeeds { is_chain(result, readings.size - 1) }
   claim if succeeds {
     every leg in result { is_one_hole(readings, leg) }
-  }
-
-  // Nothing ever counts as new ice.
-  claim if succeeds {
-    every leg in result { leg.lowering_cm() >= 0 }
   }
 
   // To hold a leg at zero never hides more than the reading error.

@@ -8,15 +8,15 @@ import ../rules/remarks
 import ../rules/survey { Method }
 import ../spotlight { Touchable }
 import ./plot { Plot }
-import ./sheet { Line, NumberField, Sheet, Tag }
+import ./sheet { NumberField, Row, Sheet, Tag }
 
-const total_line = Line { id: -1, name: "Whole glacier" }
+const total_row = Row { id: -1, name: "Whole glacier" }
 
 live bands = book.survey.bands
 
 // A row's id is its elevation, so that an area that's being typed stays with its band.
-live lines =
-  List.filled_by(@bands.areas.size, i => Line { id: @bands.low(i), name: format.band(@bands, i) })
+live rows =
+  List.filled_by(@bands.areas.size, i => Row { id: @bands.low(i), name: format.band(@bands, i) })
 
 pub view BandStep() {
   var shows_layout = false
@@ -63,7 +63,7 @@ pub view BandStep() {
     </div>
     <Sheet
       label="Elevation bands"
-      lines={@lines + [total_line]}
+      rows={@rows + [total_row]}
       columns={@columns}
       empty=""
       cell={Cell}
@@ -112,12 +112,12 @@ view MethodChoice() {
   </div>
 }
 
-view Cell(line: Line, field: Text) {
+view Cell(row: Row, field: Text) {
   match field {
-    "name" => <BandNames text={line.name}/>
-    else => if line == total_line {
+    "name" => <BandNames text={row.name}/>
+    else => if row == total_row {
       <TotalCell field={field}/>
-    } else if @lines.find(line) is some(band) {
+    } else if @rows.find(row) is some(band) {
       <BandCell band={band} field={field}/>
     }
   }

@@ -32,7 +32,7 @@ pub view FieldBook() {
     <ScrollFrame hint="Scroll sideways to see all {book.survey.visits.size} visits">
       <Sheet
         label="Exposed lengths"
-        lines={sheet.stake_lines(book.survey.stakes)}
+        rows={sheet.stake_rows(book.survey.stakes)}
         columns={@columns}
         empty="Add a stake to begin."
         cell={Cell}
@@ -53,8 +53,8 @@ pub view FieldBook() {
 
 fn day_of(visit: Size) -> Text { format.visit(book.survey, visit) }
 
-view Cell(line: sheet.Line, field: Text) {
-  stake = book.survey.stake(line.id) else return
+view Cell(row: sheet.Row, field: Text) {
+  stake = book.survey.stake(row.id) else return
 
   match field {
     "name" => <NameCell stake={stake}/>

@@ -2,7 +2,7 @@
 import ../book
 import ../rules/ranking { Influence }
 import ../spotlight { Touchable }
-import ./sheet { Line, Sheet, Switch, Tag }
+import ./sheet { Row, Sheet, Switch, Tag }
 
 live largest_mm = book.worked.ranking.map(it => it.size_mm()).max() else 0
 
@@ -27,7 +27,7 @@ pub view RankingStep() {
     </p>
     <Sheet
       label="Stakes by their shift"
-      lines={sheet.stake_lines(@stakes)}
+      rows={sheet.stake_rows(@stakes)}
       columns={@columns}
       empty="There's nothing to rank yet."
       cell={Cell}
@@ -48,9 +48,9 @@ pub view RankingStep() {
   </section>
 }
 
-view Cell(line: Line, field: Text) {
-  stake = book.survey.stake(line.id) else return
-  place = book.worked.ranking.find_where(it => it.stake == line.id) else return
+view Cell(row: Row, field: Text) {
+  stake = book.survey.stake(row.id) else return
+  place = book.worked.ranking.find_where(it => it.stake == row.id) else return
 
   match field {
     "name" => <div class="cluster">

@@ -7,11 +7,11 @@ import ../rules/survey { Stake }
 import ../typing
 
 // A row is only an id and a name. Its cells look up their own figures in the working.
-pub data Line { id: Int, name: Text }
-pub Line is fields.Fields
+pub data Row { id: Int, name: Text }
+pub Row is fields.Fields
 
-pub fn stake_lines(stakes: [Stake]) -> List<Line> {
-  stakes.map(it => Line { id: it.id, name: it.name })
+pub fn stake_rows(stakes: [Stake]) -> List<Row> {
+  stakes.map(it => Row { id: it.id, name: it.name })
 }
 
 pub fn name_column(label: Str) -> Column { data_table.column("name", label, sortable: false) }
@@ -27,13 +27,13 @@ pub fn number_column(field: Str, label: Str) -> Column {
 // Every row shows at once, in the order given, so that a column can be added up by eye.
 pub view Sheet(
   label: Str,
-  lines: List<Line>,
+  rows: List<Row>,
   columns: List<Column>,
   empty: Str,
-  cell: view(Line, Text),
+  cell: view(Row, Text),
 ) {
   live table =
-    data_table.table(lines, line => "{line.id}", columns, Query { page_size: max(1, lines.size) })
+    data_table.table(rows, row => "{row.id}", columns, Query { page_size: max(1, rows.size) })
 
   <data_table.Table
     table={@table}

@@ -5,7 +5,7 @@ import ../rules/format
 import ../rules/remarks
 import ../rules/survey { Stake }
 import ../spotlight { Touchable }
-import ./sheet { Line, NumberField, Sheet, Tag }
+import ./sheet { NumberField, Row, Sheet, Tag }
 
 pub view LoweringStep() {
   live columns = [
@@ -29,7 +29,7 @@ pub view LoweringStep() {
     </p>
     <Sheet
       label="Surface lowering"
-      lines={sheet.stake_lines(book.survey.stakes)}
+      rows={sheet.stake_rows(book.survey.stakes)}
       columns={@columns}
       empty="There are no stakes yet."
       cell={Cell}
@@ -64,7 +64,7 @@ pub view WaterStep() {
     </p>
     <Sheet
       label="Water equivalent"
-      lines={sheet.stake_lines(book.survey.stakes)}
+      rows={sheet.stake_rows(book.survey.stakes)}
       columns={@columns}
       empty="There are no stakes yet."
       cell={Cell}
@@ -72,8 +72,8 @@ pub view WaterStep() {
   </section>
 }
 
-view Cell(line: Line, field: Text) {
-  stake = book.survey.stake(line.id) else return
+view Cell(row: Row, field: Text) {
+  stake = book.survey.stake(row.id) else return
 
   match field {
     "name" => <Tag stake={stake}/>
