@@ -67,6 +67,8 @@ pub spec fn is_point_of(point: Point, stake: Stake, assumed: Assumptions) -> Boo
 pub fn point_of(stake: Stake, assumed: Assumptions) -> Point? {
   require stake.readings.size >= 2
 
+  // Many claims call this, and without this line they would have to assume that it returns.
+  claim never panics
   claim (result is not none) == is_usable(stake, assumed.reading_error)
   claim if result is some(point) { is_point_of(point, stake, assumed) }
 
@@ -82,6 +84,8 @@ pub spec fn points_of(stakes: [Stake], assumed: Assumptions) -> List<Point> {
 
 // The stakes that have an elevation and a whole season, whether they're on or off.
 pub fn usable_points(survey: Survey) -> List<Point> {
+  claim result == points_of(survey.stakes, survey.assumed())
+
   survey.stakes.filter_map(stake => point_of(stake, survey.assumed()))
 }
 
